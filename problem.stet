@@ -1,0 +1,22 @@
+// Why a call was refused. A call that's refused changes nothing.
+
+pub type Problem =
+  | no_such_row
+  | no_such_field
+  | name_in_use
+  | not_wider
+  | does_not_fit
+  | out_of_versions
+
+Problem is Shown {
+  fn text(self) -> Text {
+    match self {
+      :no_such_row => "the table has no such row"
+      :no_such_field => "the table has no such field"
+      :name_in_use => "the table already has a field with that name"
+      :not_wider => "the new kind isn't a wider form of the field's kind"
+      :does_not_fit => "the value is of the wrong kind for the field, or is too large for it"
+      :out_of_versions => "the table has used all of its 2^32 - 1 versions"
+    }
+  }
+}

@@ -1,0 +1,202 @@
+// A table's fields as they are now. Of their history it keeps just what an old row needs: the
+// version that added each field, and the default that the field had then.
+
+import ./cell { Kind, Value }
+import ./problem { Problem }
+
+// Refers to one field of one table. Once that field is dropped it refers to nothing, even if a
+// later field has the same name and column, since no two fields are added in the same version.
+pub type Field { internal column: u32, internal added_in: u32 }
+pub Field is Equal
+
+// A Value that owns its text.
+pub type Default = bool(Bool) | int(Int) | text(Text)
+
+fn Default.of(value: Value) -> Default {
+  match value {
+    :bool(flag) => :bool(flag)
+    :int(number) => :int(number)
+    :text(text) => :text(text)
+  }
+}
+
+pub fn Default.value(self) -> Value {
+  match self {
+    :bool(flag) => :bool(flag)
+    :int(number) => :int(number)
+    :text(text) => :text(text)
+  }
+}
+
+pub data Definition {
+  name: Text,
+  kind: Kind,
+  added_in: u32,
+  first_default: Default,  // This is for the rows that are older than the field.
+  default: Default,        // This is for the rows that are inserted now.
+}
+
+// A field keeps its column for life, so every version's plan can be indexed by column. A dropped
+// field's column is reused, so a long history doesn't make the plans longer.
+pub type Schema { pub readonly version: u32, pub readonly columns: List<Definition?> }
+  claim every column in @columns {
+    if column is some(now) { now.added_in <= @version }
+  }
+  claim every column in @columns {
+    if column is some(now) {
+      now.kind.holds(now.first_default.value()) and now.kind.holds(now.default.value())
+    }
+  }
+  claim every pub method { follows(old self, self) }
+
+// What any change, or any series of changes, may do to the fields.
+pub spec fn follows(before: Schema, after: Schema) -> Bool {
+  before.version <= after.version and every field: Field {
+    if after.definition(field) is some(now) {
+      match before.definition(field) {
+        some(was) => now.first_default == was.first_default
+          and (now.kind == was.kind or was.kind.widens_to(now.kind))
+        none => field.added_in > before.version
+      }
+    }
+  }
+}
+
+pub fn Schema.new() -> Schema { Schema { version: 1, columns: [] } }
+
+pub inline fn Schema.definition(self, field: Field) -> read Definition? {
+  if @columns.get(field.column) is some(some(found)) and found.added_in == field.added_in {
+    found
+  } else {
+    none
+  }
+}
+
+pub fn Schema.find(self, name: Str) -> Field? {
+  for column, entry in @columns {
+    if entry is some(found) and found.name == name {
+      return Field { column: u32(column), added_in: found.added_in }
+    }
+  }
+
+  none
+}
+
+// Returns the fields in the order that they were added.
+pub fn Schema.fields(self) -> List<Field> {
+  var fields = List<Field>()
+  for column, entry in @columns {
+    if entry is some(found) {
+      fields.push(Field { column: u32(column), added_in: found.added_in })
+    }
+  }
+
+  fields.sorted_by(field => field.added_in)
+}
+
+pub fn Schema.add(edit self, name: Str, kind: Kind, default: Value) -> Field fails Problem {
+  claim if fails { identical(self, old self) }
+  claim fails
+    == ((old self).find(name) is not none or not kind.holds(default) or (old self).is_spent())
+  claim if succeeds {
+    @version == old @version + 1
+      and result.added_in == @version
+      and @definition(result) is some(added)
+      and added.name == name
+      and added.kind == kind
+      and added.first_default.value() == default
+      and added.default.value() == default
+  }
+
+  claim if succeeds { changes_only(result, old self, self) }
+
+  if @find(name) is not none { fail :name_in_use }
+  if not kind.holds(default) { fail :does_not_fit }
+  added_in = @next_version()
+  kept = Default.of(default)
+  added = Definition { name, kind, added_in, first_default: kept, default: kept }
+  column = @columns.find_where(entry => entry is none) else @columns.size
+  if column == @columns.size { @columns.push(added) } else { @columns[column] = added }
+  @version = added_in
+  Field { column: u32(column), added_in }
+}
+
+pub fn Schema.drop(edit self, field: Field) fails Problem {
+  claim if fails { identical(self, old self) }
+  claim fails == ((old self).definition(field) is none or (old self).is_spent())
+  claim if succeeds { @version == old @version + 1 and @definition(field) is none }
+  claim changes_only(field, old self, self)
+
+  if @definition(field) is none { fail :no_such_field }
+  @version = @next_version()
+  @columns[field.column] = none
+}
+
+pub fn Schema.widen(edit self, field: Field, kind: Kind) fails Problem {
+  claim if fails { identical(self, old self) }
+  claim succeeds
+    == ((old self).definition(field) is some(was)
+      and was.kind.widens_to(kind)
+      and not (old self).is_spent())
+
+  claim if succeeds and (old self).definition(field) is some(was) {
+    @version == old @version + 1 and @definition(field) == Definition { ..was, kind }
+  }
+
+  claim changes_only(field, old self, self)
+
+  was = @definition(field) else fail :no_such_field
+  if not was.kind.widens_to(kind) { fail :not_wider }
+  widened = Definition { ..was, kind }
+  @version = @next_version()
+  @columns[field.column] = widened
+}
+
+// This needs no new version, since it doesn't change how any row is read.
+pub fn Schema.set_default(edit self, field: Field, default: Value) fails Problem {
+  claim if fails { identical(self, old self) }
+  claim succeeds == ((old self).definition(field) is some(was) and was.kind.holds(default))
+  claim if succeeds {
+    @definition(field) is some(now) and now.default.value() == default
+  }
+
+  claim @version == old @version and changes_only(field, old self, self)
+
+  was = @definition(field) else fail :no_such_field
+  if not was.kind.holds(default) { fail :does_not_fit }
+  @columns[field.column] = Definition { ..was, default: Default.of(default) }
+}
+
+// Starting over at 0 would make new fields look older than the rows.
+fn Schema.next_version(self) -> u32 fails Problem {
+  @version.checked_add(1) else fail :out_of_versions
+}
+
+pub spec fn Schema.is_spent(self) -> Bool { @version == 0xffff_ffff }
+
+pub spec fn changes_only(field: Field, before: Schema, after: Schema) -> Bool {
+  every other: Field {
+    other == field or after.definition(other) == before.definition(other)
+  }
+}
+
+// This extends `follows` from one change to any history.
+pub proof fn changes_compose(first: Schema, second: Schema, third: Schema) {
+  require follows(first, second), follows(second, third)
+
+  claim follows(first, third)
+}
+
+// Whatever has happened since, a dropped field is still dropped, and every field that was added
+// since is newer than all of the rows that could hold its values.
+pub proof fn nothing_is_revived(dropped: Field, before: Schema, after: Schema) {
+  require dropped.added_in <= before.version, before.definition(dropped) is none
+  require follows(before, after)
+
+  claim after.definition(dropped) is none
+  claim every field: Field {
+    if after.definition(field) is not none and before.definition(field) is none {
+      field.added_in > before.version
+    }
+  }
+}
