@@ -7,6 +7,7 @@ pub type Problem =
   | not_wider
   | does_not_fit
   | out_of_versions
+  | out_of_ids
 
 Problem is Shown {
   fn text(self) -> Text {
@@ -17,6 +18,7 @@ Problem is Shown {
       :not_wider => "the new kind isn't a wider form of the field's kind"
       :does_not_fit => "the value is of the wrong kind for the field, or is too large for it"
       :out_of_versions => "the table has used all of its 2^32 - 1 versions"
+      :out_of_ids => "the table has used all of its 2^32 row ids"
     }
   }
 }

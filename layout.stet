@@ -1,0 +1,64 @@
+// How the rows of one version are laid out, and those rows.
+
+import ./cell { Cell, Value }
+import ./schema { Definition, Field, Schema }
+import ./slab { Slab }
+
+// A row begins with its id, so that whatever moves it can record where it went.
+const id_size = 4
+
+pub type Layout {
+  pub readonly version: u32,
+  plan: List<Cell?>,  // This is indexed by column, and never changes.
+  row_size: Size,
+  pub rows: Slab,
+}
+
+// Lays out the schema's fields with no padding, oldest first.
+pub fn Layout.of(schema: Schema) -> Layout {
+  var plan = List<Cell?>.filled(schema.columns.size, none), row_size: Size = id_size
+  for field in schema.fields() {
+    kind = definition_of(schema, field).kind
+    plan[field.column] = Cell { offset: row_size, kind }
+    row_size += kind.width()
+  }
+
+  Layout { version: schema.version, plan, row_size, rows: Slab.new(row_size) }
+}
+
+fn definition_of(schema: Schema, field: Field) -> read Definition {
+  schema.definition(field) else panic("a schema only lists fields that it has")
+}
+
+// Says where these rows keep a field that the table has now, or returns none if they're older than
+// it. One comparison stands for the whole history since this version, however long that is.
+pub inline fn Layout.cell(self, field: Field) -> Cell? {
+  // Whatever these rows have in a newer field's column belongs to a field that was dropped.
+  claim if field.added_in > @version { result is none }
+
+  if field.added_in > @version { return none }
+  @plan[field.column] else panic("a version has every live field that isn't newer than it")
+}
+
+// Returns a row of the current layout in which each field has the value that `choose` gives it.
+pub fn Layout.filled_row(self, schema: Schema, choose: fn(Definition) -> Value) -> List<u8> {
+  require schema.version == @version
+
+  var row = List.filled(@row_size, u8(0))
+  for column, entry in schema.columns {
+    if entry is some(definition) { @cell_at(column).store(edit row, choose(definition)) }
+  }
+
+  row
+}
+
+pub inline fn Layout.cell_at(self, column: Int) -> Cell {
+  @plan[column] else panic("the current layout has every live field")
+}
+
+// Adds a copy of the template as the row with this id, and returns its position.
+pub fn Layout.push(edit self, id: u32, template: [u8]) -> u32 {
+  position = @rows.push(template)
+  @rows.row(position).store_le32(0, id)
+  u32(position)
+}

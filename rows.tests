@@ -1,0 +1,41 @@
+type Shop { orders: Table, total: Field, coupon: Field, first: RowId, second: RowId }
+
+// A table at version 3, with two orders.
+fn shop() -> Shop {
+  var orders = Table.new()
+  total = orders.add_field("total", :int16, :int(0))
+  coupon = orders.add_field("coupon", :text(6), :text("none"))
+  first = orders.insert([(total, :int(-1200)), (coupon, :text("SPRING"))])
+  second = orders.insert([(total, :int(75))])
+  Shop { orders, total, coupon, first, second }
+}
+
+fn row_counts(orders: Table) -> List<(Int, Int)> {
+  orders.layouts().map(used => (used.version, Int(used.rows)))
+}
+
+test "a row has the values that it was given, and defaults for the rest" {
+  Shop { orders, total, coupon, first, second } = shop()
+  expect orders.get(first, total) == :int(-1200) and orders.get(first, coupon) == :text("SPRING")
+  expect orders.get(second, total) == :int(75) and orders.get(second, coupon) == :text("none")
+  expect orders.field("total") == total and orders.field("tax") is none
+  expect orders.size == 2 and row_counts(orders) == [(3, 2)]
+  expect orders.get(RowId(2), total) fails :no_such_row
+}
+
+test "an insert with one bad value adds nothing" {
+  var s = shop()
+  expect s.orders.insert([(s.total, :int(1)), (s.coupon, :text("TOOLONG"))]) fails :does_not_fit
+  expect s.orders.insert([(s.total, :text("1"))]) fails :does_not_fit
+  expect s.orders.size == 2 and s.orders.insert([]) == RowId(2)
+}
+
+test "adding a field leaves the old rows in their own layout" {
+  var s = shop()
+  gift = s.orders.add_field("gift", :bool, :bool(true))
+  third = s.orders.insert([(gift, :bool(false))])
+  expect s.orders.get(s.first, gift) == :bool(true) and s.orders.get(third, gift) == :bool(false)
+  expect s.orders.get(s.first, s.total) == :int(-1200)
+  expect s.orders.version_of(s.first) == 3 and s.orders.version_of(third) == 4
+  expect s.orders.version() == 4 and row_counts(s.orders) == [(3, 2), (4, 1)]
+}
