@@ -18,16 +18,12 @@ pub type Layout {
 pub fn Layout.of(schema: Schema) -> Layout {
   var plan = List<Cell?>.filled(schema.columns.size, none), row_size: Size = id_size
   for field in schema.fields() {
-    kind = definition_of(schema, field).kind
+    kind = schema.listed(field).kind
     plan[field.column] = Cell { offset: row_size, kind }
     row_size += kind.width()
   }
 
   Layout { version: schema.version, plan, row_size, rows: Slab.new(row_size) }
-}
-
-fn definition_of(schema: Schema, field: Field) -> read Definition {
-  schema.definition(field) else panic("a schema only lists fields that it has")
 }
 
 // Says where these rows keep a field that the table has now, or returns none if they're older than

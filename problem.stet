@@ -6,6 +6,7 @@ pub type Problem =
   | name_in_use
   | not_wider
   | does_not_fit
+  | wrong_kind
   | out_of_versions
   | out_of_ids
 
@@ -17,6 +18,7 @@ Problem is Shown {
       :name_in_use => "the table already has a field with that name"
       :not_wider => "the new kind isn't a wider form of the field's kind"
       :does_not_fit => "the value is of the wrong kind for the field, or is too large for it"
+      :wrong_kind => "the field was read as a kind that it isn't"
       :out_of_versions => "the table has used all of its 2^32 - 1 versions"
       :out_of_ids => "the table has used all of its 2^32 row ids"
     }

@@ -45,6 +45,24 @@ pub fn Table.add_field(edit self, name: Str, kind: Kind, default: Value) -> Fiel
   field
 }
 
+// Drops a field. Its bytes stay in each row, unread, until that row is upgraded.
+pub fn Table.drop_field(edit self, field: Field) fails Problem {
+  @schema.drop(field)
+  @start_layout()
+}
+
+// Changes a field to a larger integer, or to a text with more capacity.
+pub fn Table.widen_field(edit self, field: Field, kind: Kind) fails Problem {
+  @schema.widen(field, kind)
+  @start_layout()
+}
+
+// Sets the default for rows that are inserted from now on. No existing row changes.
+pub fn Table.set_default(edit self, field: Field, default: Value) fails Problem {
+  @schema.set_default(field, default)
+  @current.cell_at(field.column).store(edit @new_row, default)
+}
+
 fn Table.start_layout(edit self) {
   previous = replace(edit @current, Layout.of(@schema))
 
@@ -55,6 +73,16 @@ fn Table.start_layout(edit self) {
 
 // Finds a field by its name. That searches all of them, so keep the result for a loop.
 pub fn Table.field(self, name: Str) -> Field? { @schema.find(name) }
+
+pub data FieldInfo { field: Field, name: Str, kind: Kind, default: Value }
+
+// Lists the fields in the order that they were added.
+pub fn Table.fields(self) -> List<FieldInfo> {
+  @schema.fields().map(field => {
+    found = @schema.listed(field)
+    FieldInfo { field, name: found.name, kind: found.kind, default: found.default.value() }
+  })
+}
 
 // Adds a row in the current layout. Fields that are left out get their defaults, and a field that's
 // given twice gets its last value.
@@ -86,6 +114,22 @@ pub inline fn Table.get(self, row: RowId, field: Field) -> Value fails Problem {
     some(cell) => cell.load(own.rows.row(place.position))
     none => definition.first_default.value()
   }
+}
+
+// These three are `get` for a caller who knows the field's kind.
+pub inline fn Table.get_int(self, row: RowId, field: Field) -> Int fails Problem {
+  :int(number) = @get(row, field) else fail :wrong_kind
+  number
+}
+
+pub inline fn Table.get_bool(self, row: RowId, field: Field) -> Bool fails Problem {
+  :bool(flag) = @get(row, field) else fail :wrong_kind
+  flag
+}
+
+pub inline fn Table.get_text(self, row: RowId, field: Field) -> Str fails Problem {
+  :text(text) = @get(row, field) else fail :wrong_kind
+  text
 }
 
 inline fn Table.place(self, row: RowId) -> Place? { @places.get(Int(row)) }

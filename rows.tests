@@ -39,3 +39,41 @@ test "adding a field leaves the old rows in their own layout" {
   expect s.orders.version_of(s.first) == 3 and s.orders.version_of(third) == 4
   expect s.orders.version() == 4 and row_counts(s.orders) == [(3, 2), (4, 1)]
 }
+
+test "an old row shows the default that the field was added with" {
+  var s = shop()
+  tax = s.orders.add_field("tax", :int8, :int(19))
+  before = s.orders.insert([])
+  s.orders.set_default(tax, :int(21))
+  after = s.orders.insert([])
+  expect [s.first, before, after].map(row => s.orders.get_int(row, tax)) == [19, 19, 21]
+}
+
+test "a field that's dropped and added again has none of its old values" {
+  var s = shop()
+  s.orders.drop_field(s.coupon)
+  expect s.orders.field("coupon") is none
+  again = s.orders.add_field("coupon", :text(6), :text(""))
+  expect s.orders.get_text(s.first, again) == ""
+  expect s.orders.get(s.first, s.coupon) fails :no_such_field
+  expect s.orders.insert([(s.coupon, :text("X"))]) fails :no_such_field
+}
+
+test "a widened field keeps its narrow values, and takes wide ones" {
+  var s = shop()
+  expect s.orders.insert([(s.total, :int(1 << 40))]) fails :does_not_fit
+  s.orders.widen_field(s.total, :int64)
+  third = s.orders.insert([(s.total, :int(1 << 40))])
+  expect s.orders.get_int(s.first, s.total) == -1200 and s.orders.get_int(third, s.total) == 1 << 40
+  expect s.orders.fields() == [
+    FieldInfo { field: s.total, name: "total", kind: :int64, default: :int(0) },
+    FieldInfo { field: s.coupon, name: "coupon", kind: :text(6), default: :text("none") },
+  ]
+}
+
+test "a value isn't read as another kind" {
+  s = shop()
+  expect s.orders.get_int(s.first, s.coupon) fails :wrong_kind
+  expect s.orders.get_bool(s.first, s.total) fails :wrong_kind
+  expect s.orders.get_text(s.first, s.total) fails :wrong_kind
+}

@@ -94,6 +94,11 @@ pub fn Schema.fields(self) -> List<Field> {
   fields.sorted_by(field => field.added_in)
 }
 
+// Returns the definition of a field that `fields` listed.
+pub fn Schema.listed(self, field: Field) -> read Definition {
+  @definition(field) else panic("a schema only lists fields that it has")
+}
+
 pub fn Schema.add(edit self, name: Str, kind: Kind, default: Value) -> Field fails Problem {
   claim if fails { identical(self, old self) }
   claim fails
