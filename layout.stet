@@ -3,6 +3,7 @@
 import ./cell { Cell, Value }
 import ./schema { Definition, Field, Schema }
 import ./slab { Slab }
+import ./upgrade { Upgrade }
 
 // A row begins with its id, so that whatever moves it can record where it went.
 const id_size = 4
@@ -12,6 +13,8 @@ pub type Layout {
   plan: List<Cell?>,  // This is indexed by column, and never changes.
   row_size: Size,
   pub rows: Slab,
+  upgrade: Upgrade = Upgrade.new(),
+  upgrade_target: u32 = 0,  // The version that `upgrade` leads to. No version is 0.
 }
 
 // Lays out the schema's fields with no padding, oldest first.
@@ -57,4 +60,35 @@ pub fn Layout.push(edit self, id: u32, template: [u8]) -> u32 {
   position = @rows.push(template)
   @rows.row(position).store_le32(0, id)
   u32(position)
+}
+
+pub fn Layout.id_at(self, position: Size) -> u32 { @rows.row(position).load_le32(0) }
+
+// Adds a row's upgraded copy to the current layout, and returns its position there. The fields that
+// this layout lacks come from the template.
+pub fn Layout.copy_up(
+  edit self,
+  position: Size,
+  edit current: Layout,
+  schema: Schema,
+  template: [u8],
+) -> u32 {
+  // This is done on first use, so that a change to the fields needn't visit the old layouts.
+  if @upgrade_target != current.version {
+    @upgrade = @compose_upgrade(current, schema)
+    @upgrade_target = current.version
+  }
+
+  new_position = current.push(@id_at(position), template)
+  @upgrade.apply(@rows.row(position), edit current.rows.row(new_position))
+  new_position
+}
+
+fn Layout.compose_upgrade(self, current: Layout, schema: Schema) -> Upgrade {
+  var composed = Upgrade.new()
+  for field in schema.fields() {
+    if @cell(field) is some(from) { composed.carry(from, current.cell_at(field.column)) }
+  }
+
+  composed
 }

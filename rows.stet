@@ -24,9 +24,10 @@ type Place { version: u32, position: u32 }
 pub type Table {
   schema: Schema,
   current: Layout,
-  older: Deque<Layout>,  // These are the versions just before the current one, oldest first.
-  places: List<Place>,   // This is indexed by row id.
-  new_row: List<u8>,     // This has today's defaults, in the current layout.
+  older: Deque<Layout>,    // These are the versions just before the current one, oldest first.
+  places: List<Place>,     // This is indexed by row id.
+  new_row: List<u8>,       // This has today's defaults, in the current layout.
+  upgraded_row: List<u8>,  // This has each field's first default, in the current layout.
   pub readonly size: Size,
 }
 
@@ -34,8 +35,16 @@ pub type Table {
 pub fn Table.new() -> Table {
   fields = Schema.new()
   current = Layout.of(fields)
-  new_row = current.filled_row(fields, field => field.default.value())
-  Table { schema: fields, current, older: Deque(), places: [], new_row, size: 0 }
+  blank = current.filled_row(fields, field => field.default.value())
+  Table {
+    schema: fields,
+    current,
+    older: Deque(),
+    places: [],
+    new_row: blank,
+    upgraded_row: blank,
+    size: 0,
+  }
 }
 
 // Adds a field. The rows that are already there show this default until they're given a value.
@@ -69,6 +78,7 @@ fn Table.start_layout(edit self) {
   // Setting up an empty table's fields leaves no layouts behind.
   if previous.rows.size > 0 or not @older.is_empty() { @older.push_back(previous) }
   @new_row = @current.filled_row(@schema, field => field.default.value())
+  @upgraded_row = @current.filled_row(@schema, field => field.first_default.value())
 }
 
 // Finds a field by its name. That searches all of them, so keep the result for a loop.
@@ -130,6 +140,45 @@ pub inline fn Table.get_bool(self, row: RowId, field: Field) -> Bool fails Probl
 pub inline fn Table.get_text(self, row: RowId, field: Field) -> Str fails Problem {
   :text(text) = @get(row, field) else fail :wrong_kind
   text
+}
+
+// Writes a value. The row is upgraded only if its own layout can't show that value: either the
+// value needs the field's wider kind, or the row is older than the field and the value isn't the
+// default that it shows already.
+pub fn Table.set(edit self, row: RowId, field: Field, value: Value) fails Problem {
+  definition = @schema.definition(field) else fail :no_such_field
+  place = @place(row) else fail :no_such_row
+  edit own = @layout(place.version)
+  match own.cell(field) {
+    some(cell) => if cell.kind.holds(value) {
+      cell.store(edit own.rows.row(place.position), value)
+      return
+    }
+    none => if value == definition.first_default.value() { return }
+  }
+
+  if not definition.kind.holds(value) { fail :does_not_fit }
+  position = @upgrade(row, place)
+  @current.cell_at(field.column).store(edit @current.rows.row(position), value)
+}
+
+// Moves a row from an older layout to the current one, and returns its position there.
+fn Table.upgrade(edit self, row: RowId, place: Place) -> u32 {
+  edit own = @older[@older.size - Int(@current.version - place.version)]
+  position = own.copy_up(place.position, edit @current, @schema, @upgraded_row)
+  @vacate(place)
+  @places[Int(row)] = Place { version: @current.version, position }
+  position
+}
+
+// Takes a row's bytes out of their layout, whose last row fills the gap.
+fn Table.vacate(edit self, place: Place) {
+  edit own = @layout(place.version)
+  own.rows.swap_remove(place.position)
+  if place.position < own.rows.size {
+    moved = own.id_at(place.position)
+    @places[moved] = place
+  }
 }
 
 inline fn Table.place(self, row: RowId) -> Place? { @places.get(Int(row)) }

@@ -10,6 +10,10 @@ fn shop() -> Shop {
   Shop { orders, total, coupon, first, second }
 }
 
+fn values(orders: Table, row: RowId) -> List<Value> {
+  orders.fields().map(info => orders.get(row, info.field))
+}
+
 fn row_counts(orders: Table) -> List<(Int, Int)> {
   orders.layouts().map(used => (used.version, Int(used.rows)))
 }
@@ -76,4 +80,56 @@ test "a value isn't read as another kind" {
   expect s.orders.get_int(s.first, s.coupon) fails :wrong_kind
   expect s.orders.get_bool(s.first, s.total) fails :wrong_kind
   expect s.orders.get_text(s.first, s.total) fails :wrong_kind
+}
+
+test "a write that the row's own layout can show doesn't upgrade it" {
+  var s = shop()
+  s.orders.widen_field(s.total, :int64)
+  s.orders.widen_field(s.coupon, :text(20))
+  tax = s.orders.add_field("tax", :int8, :int(19))
+  s.orders.set_default(tax, :int(21))
+  s.orders.set(s.first, s.total, :int(32_767))
+  s.orders.set(s.first, s.coupon, :text("WINTER"))
+  s.orders.set(s.first, tax, :int(19))
+  expect s.orders.version_of(s.first) == 3
+  expect values(s.orders, s.first) == [:int(32_767), :text("WINTER"), :int(19)]
+}
+
+test "any other write upgrades just that row, straight to the current layout" {
+  var s = shop()
+  s.orders.widen_field(s.total, :int64)
+  s.orders.widen_field(s.coupon, :text(20))
+  tax = s.orders.add_field("tax", :int8, :int(19))
+  s.orders.set_default(tax, :int(21))
+  var expected: List<Value> = [:int(-1200), :text("SPRING"), :int(19)]
+  (at, value) = each((0, Value.int(32_768)), (1, Value.text("AUTUMN7")), (2, Value.int(21)))
+  s.orders.set(s.first, [s.total, s.coupon, tax][at], value)
+  expected[at] = value
+  expect values(s.orders, s.first) == expected
+  expect values(s.orders, s.second) == [:int(75), :text("none"), :int(19)]
+  expect s.orders.version_of(s.first) == 6 and s.orders.version_of(s.second) == 3
+}
+
+test "a write that's refused doesn't upgrade the row" {
+  var s = shop()
+  tax = s.orders.add_field("tax", :int8, :int(19))
+  expect s.orders.set(s.first, tax, :int(128)) fails :does_not_fit
+  expect s.orders.set(s.first, s.total, :bool(true)) fails :does_not_fit
+  expect s.orders.set(RowId(2), tax, :int(19)) fails :no_such_row
+  expect s.orders.version_of(s.first) == 3
+}
+
+test "upgrading doesn't carry a dropped field's value into its namesake" {
+  var s = shop()
+  s.orders.drop_field(s.coupon)
+  _ = s.orders.add_field("coupon", :text(6), :text(""))
+  gift = s.orders.add_field("gift", :bool, :bool(false))
+  s.orders.set(s.first, gift, :bool(true))
+  expect values(s.orders, s.first) == [:int(-1200), :text(""), :bool(true)]
+}
+
+test "a text that was read from one row can be written to another" {
+  var s = shop()
+  s.orders.set(s.second, s.coupon, :text(copy s.orders.get_text(s.first, s.coupon)))
+  expect s.orders.get_text(s.second, s.coupon) == "SPRING"
 }

@@ -1,0 +1,38 @@
+// All of the changes between an old layout and the current one, composed into one rewrite. A row
+// goes straight to the current layout, however many versions lie between.
+
+import ./cell { Cell }
+
+// Bytes that mean the same in both layouts.
+data Run { from: Size, to: Size, size: Size }
+
+data Widening { from: Cell, to: Cell }
+
+pub type Upgrade { runs: List<Run> = [], widenings: List<Widening> = [] }
+
+pub fn Upgrade.new() -> Upgrade { Upgrade {} }
+
+// Adds a field that both layouts have. Neighbors that are added in order share one copy.
+pub fn Upgrade.carry(edit self, from: Cell, to: Cell) {
+  require from.kind == to.kind or from.kind.widens_to(to.kind)
+
+  // A text's bytes are the same at any capacity, but an integer's sign has to be extended.
+  if from.kind != to.kind and from.kind is not :text(_) {
+    @widenings.push(Widening { from, to })
+  } else if edit @runs.last() is some(run)
+      and run.from + run.size == from.offset
+      and run.to + run.size == to.offset {
+    run.size += from.kind.width()
+  } else {
+    @runs.push(Run { from: from.offset, to: to.offset, size: from.kind.width() })
+  }
+}
+
+// Writes the carried fields into the new row, and leaves its other bytes as they are.
+pub inline fn Upgrade.apply(self, old_row: [u8], edit new_row: [u8]) {
+  for run in @runs {
+    new_row[run.to..run.to + run.size].copy_from(old_row[run.from..run.from + run.size])
+  }
+
+  for widening in @widenings { widening.to.store(edit new_row, widening.from.load(old_row)) }
+}

@@ -1,0 +1,22 @@
+import ./cell { Kind }
+
+fn carried(pairs: [(Size, Kind, Size, Kind)]) -> Upgrade {
+  var upgrade = Upgrade.new()
+  for (from, was, to, now) in pairs {
+    upgrade.carry(Cell { offset: from, kind: was }, Cell { offset: to, kind: now })
+  }
+
+  upgrade
+}
+
+test "fields that stay side by side are copied together" {
+  upgrade = carried([(0, :int32, 0, :int32), (4, :bool, 4, :bool), (9, :int8, 5, :int8)])
+  expect upgrade.runs == [Run { from: 0, to: 0, size: 5 }, Run { from: 9, to: 5, size: 1 }]
+}
+
+test "a widened integer keeps its sign, and a widened text moves its neighbor along" {
+  upgrade = carried([(0, :int8, 0, :int16), (1, :text(1), 2, :text(2)), (4, :bool, 6, :bool)])
+  var new_row = [u8(9); 8]
+  upgrade.apply([0xfe, 1, 0, 'a', 1], edit new_row)
+  expect new_row == [0xfe, 0xff, 1, 0, 'a', 9, 1, 9]
+}
