@@ -162,6 +162,32 @@ pub fn Table.set(edit self, row: RowId, field: Field, value: Value) fails Proble
   @current.cell_at(field.column).store(edit @current.rows.row(position), value)
 }
 
+pub data Swept { upgraded: Size, retired: Size, is_done: Bool }
+
+// Does up to `budget` units of work, where a unit upgrades one row or retires one layout. It takes
+// the oldest layout first, and keeps no position, so any other call may come between two sweeps.
+pub fn Table.sweep(edit self, budget: Size) -> Swept {
+  claim result.upgraded + result.retired <= budget
+  claim result.is_done or result.upgraded + result.retired == budget
+  claim result.is_done == @older.is_empty()
+
+  var upgraded: Size = 0, retired: Size = 0
+  while upgraded + retired < budget and not @older.is_empty() {
+    oldest = @older[0]
+    if oldest.rows.size == 0 {
+      @older.pop_front()
+      retired += 1
+    } else {
+      // Taking the last row leaves no gap to fill.
+      last = u32(oldest.rows.size - 1)
+      _ = @upgrade(RowId(oldest.id_at(last)), Place { version: oldest.version, position: last })
+      upgraded += 1
+    }
+  }
+
+  Swept { upgraded, retired, is_done: @older.is_empty() }
+}
+
 // Moves a row from an older layout to the current one, and returns its position there.
 fn Table.upgrade(edit self, row: RowId, place: Place) -> u32 {
   edit own = @older[@older.size - Int(@current.version - place.version)]

@@ -133,3 +133,37 @@ test "a text that was read from one row can be written to another" {
   s.orders.set(s.second, s.coupon, :text(copy s.orders.get_text(s.first, s.coupon)))
   expect s.orders.get_text(s.second, s.coupon) == "SPRING"
 }
+
+test "a sweep stops at its budget, and retires a layout only after its last row" {
+  var s = shop()
+  tax = s.orders.add_field("tax", :int8, :int(19))
+  s.orders.set_default(tax, :int(21))
+  expect s.orders.sweep(0) == Swept { upgraded: 0, retired: 0, is_done: false }
+  expect s.orders.sweep(1) == Swept { upgraded: 1, retired: 0, is_done: false }
+  expect row_counts(s.orders) == [(3, 1), (4, 1)]
+  expect s.orders.sweep(9) == Swept { upgraded: 1, retired: 1, is_done: true }
+  expect row_counts(s.orders) == [(4, 2)]
+  expect s.orders.sweep(9) == Swept { upgraded: 0, retired: 0, is_done: true }
+  expect values(s.orders, s.first) == [:int(-1200), :text("SPRING"), :int(19)]
+  expect values(s.orders, s.second) == [:int(75), :text("none"), :int(19)]
+}
+
+test "the fields can change in the middle of a sweep" {
+  var s = shop()
+  s.orders.widen_field(s.total, :int32)
+  _ = s.orders.sweep(1)
+  s.orders.drop_field(s.coupon)
+  s.orders.widen_field(s.total, :int64)
+  expect row_counts(s.orders) == [(3, 1), (4, 1), (5, 0), (6, 0)]
+  expect s.orders.sweep(5) == Swept { upgraded: 2, retired: 3, is_done: true }
+  expect values(s.orders, s.first) == [:int(-1200)] and values(s.orders, s.second) == [:int(75)]
+}
+
+test "a table can lose all of its fields and keep its rows" {
+  var s = shop()
+  s.orders.drop_field(s.total)
+  s.orders.drop_field(s.coupon)
+  expect s.orders.sweep(9).is_done
+  total = s.orders.add_field("total", :int16, :int(7))
+  expect s.orders.size == 2 and s.orders.get_int(s.first, total) == 7
+}
