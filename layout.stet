@@ -64,6 +64,10 @@ pub fn Layout.push(edit self, id: u32, template: [u8]) -> u32 {
 
 pub fn Layout.id_at(self, position: Size) -> u32 { @rows.row(position).load_le32(0) }
 
+pub fn Layout.each_row<E>(self, visit: fn(u32, [u8]) fails E) fails E {
+  @rows.each(row => visit(row.load_le32(0), row))
+}
+
 // Adds a row's upgraded copy to the current layout, and returns its position there. The fields that
 // this layout lacks come from the template.
 pub fn Layout.copy_up(

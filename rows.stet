@@ -21,6 +21,9 @@ pub type RowId = distinct u32
 // A row's stamp, and its position among the rows that have that stamp.
 type Place { version: u32, position: u32 }
 
+// Versions start at 1.
+const removed = Place { version: 0, position: 0 }
+
 pub type Table {
   schema: Schema,
   current: Layout,
@@ -142,6 +145,19 @@ pub inline fn Table.get_text(self, row: RowId, field: Field) -> Str fails Proble
   text
 }
 
+// Visits one field of every row, in no particular order. This is faster than a `get` for each row,
+// since it consults each layout's plan once. It stops at the first visit that fails.
+pub fn Table.scan<E>(self, field: Field, visit: fn(RowId, Value) fails E) fails Problem | E {
+  definition = @schema.definition(field) else fail Problem.no_such_field
+  for age in reverse 0..=@older.size {
+    own = @layout(u32(@current.version - age))
+    match own.cell(field) {
+      some(cell) => own.each_row((id, bytes) => visit(RowId(id), cell.load(bytes)))
+      none => own.each_row((id, _) => visit(RowId(id), definition.first_default.value()))
+    }
+  }
+}
+
 // Writes a value. The row is upgraded only if its own layout can't show that value: either the
 // value needs the field's wider kind, or the row is older than the field and the value isn't the
 // default that it shows already.
@@ -161,6 +177,16 @@ pub fn Table.set(edit self, row: RowId, field: Field, value: Value) fails Proble
   position = @upgrade(row, place)
   @current.cell_at(field.column).store(edit @current.rows.row(position), value)
 }
+
+// Removes a row, from whichever layout it has.
+pub fn Table.remove(edit self, row: RowId) fails Problem {
+  place = @place(row) else fail :no_such_row
+  @vacate(place)
+  @places[Int(row)] = removed
+  @size -= 1
+}
+
+pub fn Table.has(self, row: RowId) -> Bool { @place(row) is not none }
 
 pub data Swept { upgraded: Size, retired: Size, is_done: Bool }
 
@@ -207,7 +233,10 @@ fn Table.vacate(edit self, place: Place) {
   }
 }
 
-inline fn Table.place(self, row: RowId) -> Place? { @places.get(Int(row)) }
+inline fn Table.place(self, row: RowId) -> Place? {
+  place = try @places.get(Int(row))
+  if place.version == removed.version { none } else { place }
+}
 
 inline fn Table.layout(self, version: u32) -> edit Layout {
   age = Int(@current.version - version)

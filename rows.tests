@@ -167,3 +167,30 @@ test "a table can lose all of its fields and keep its rows" {
   total = s.orders.add_field("total", :int16, :int(7))
   expect s.orders.size == 2 and s.orders.get_int(s.first, total) == 7
 }
+
+test "a removed row is gone for good, and no longer keeps its layout" {
+  var s = shop()
+  s.orders.widen_field(s.total, :int32)
+  s.orders.remove(s.first)
+  expect not s.orders.has(s.first) and s.orders.version_of(s.first) is none
+  expect s.orders.get(s.first, s.total) fails :no_such_row
+  expect s.orders.remove(s.first) fails :no_such_row
+  expect s.orders.size == 1 and s.orders.get_int(s.second, s.total) == 75
+  s.orders.remove(s.second)
+  expect s.orders.sweep(9) == Swept { upgraded: 0, retired: 1, is_done: true }
+  expect s.orders.insert([]) == RowId(2)
+}
+
+data TooHigh { row: RowId }
+
+test "a scan sees the rows of every layout, and stops when its visitor fails" {
+  var s = shop()
+  tax = s.orders.add_field("tax", :int8, :int(19))
+  s.orders.set(s.second, tax, :int(25))
+  var seen = List<(Int, Int)>()
+  s.orders.scan(tax, (row, value) => if value is :int(rate) { seen.push((Int(row), rate)) })
+  expect seen.sorted() == [(0, 19), (1, 25)]
+  expect s.orders.scan(tax, (row, value) => if value == :int(25) {
+    fail TooHigh { row }
+  }) fails TooHigh { row: RowId(1) }
+}

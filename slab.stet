@@ -15,6 +15,12 @@ pub inline fn Slab.row(self, position: Size) -> edit [u8] {
   @pages[position >> page_shift][start..start + @row_size]
 }
 
+pub fn Slab.each<E>(self, visit: fn([u8]) fails E) fails E {
+  for page in @pages {
+    for row in page.chunks(@row_size) { visit(row) }
+  }
+}
+
 // Adds a copy of the row at the end, and returns its position.
 pub fn Slab.push(edit self, row: [u8]) -> Size {
   require row.size == @row_size
