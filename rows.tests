@@ -38,7 +38,7 @@ test "adding a field leaves the old rows in their own layout" {
   var s = shop()
   gift = s.orders.add_field("gift", :bool, :bool(true))
   third = s.orders.insert([(gift, :bool(false))])
-  expect s.orders.get(s.first, gift) == :bool(true) and s.orders.get(third, gift) == :bool(false)
+  expect s.orders.get_bool(s.first, gift) and not s.orders.get_bool(third, gift)
   expect s.orders.get(s.first, s.total) == :int(-1200)
   expect s.orders.version_of(s.first) == 3 and s.orders.version_of(third) == 4
   expect s.orders.version() == 4 and row_counts(s.orders) == [(3, 2), (4, 1)]
@@ -61,6 +61,7 @@ test "a field that's dropped and added again has none of its old values" {
   expect s.orders.get_text(s.first, again) == ""
   expect s.orders.get(s.first, s.coupon) fails :no_such_field
   expect s.orders.insert([(s.coupon, :text("X"))]) fails :no_such_field
+  expect s.orders.scan(s.coupon, (_, _) => {}) fails Problem.no_such_field
 }
 
 test "a widened field keeps its narrow values, and takes wide ones" {

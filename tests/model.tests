@@ -1,0 +1,216 @@
+// Runs the same steps on a Table and on the plain table, through the package's public calls.
+
+import random
+import rows { Field, Kind, Problem, RowId, Table }
+import ./plain { Datum, PlainTable }
+
+// With so few names, steps often drop a field and add it again.
+type Name = total | tax | coupon | gift
+
+type Step =
+  | add_field(Name, Kind, Datum)
+  | drop_field(Name)
+  | widen_field(Name, Kind)
+  | set_default(Name, Datum)
+  | insert(List<(Name, Datum)>)
+  | set(u16, Name, Datum)
+  | remove(u16)
+  | sweep(u16)
+
+type Pair {
+  real: Table = Table.new(),
+  plain: PlainTable = PlainTable {},
+  handles: Map<Name, Field> = Map(),  // A dropped field's handle stays until its name is reused.
+  dropped: List<Field> = [],
+}
+
+// Picks any id that has been used, or the first that hasn't.
+fn Pair.id(self, pick: u16) -> Int { Int(pick) % (@plain.next_id + 1) }
+
+fn Pair.handle(self, name: Name) -> Field fails Problem {
+  @handles.get(name) else fail :no_such_field
+}
+
+fn Pair.step_real(edit self, step: Step) fails Problem {
+  match step {
+    :add_field(name, kind, default) =>
+      @handles[name] = @real.add_field(name.name, kind, default.value())
+    :drop_field(name) => {
+      @real.drop_field(@handle(name))
+      @dropped.push(@handle(name))
+    }
+    :widen_field(name, kind) => @real.widen_field(@handle(name), kind)
+    :set_default(name, default) => @real.set_default(@handle(name), default.value())
+    :insert(given) => {
+      row = @real.insert(@known(given).map(((name, datum)) => (@handles[name], datum.value())))
+      expect Int(row) == @plain.next_id
+    }
+    :set(pick, name, datum) => @real.set(RowId(u32(@id(pick))), @handle(name), datum.value())
+    :remove(pick) => @real.remove(RowId(u32(@id(pick))))
+    :sweep(budget) => @sweep(budget)
+  }
+}
+
+// A caller has no way to name a field that was never added.
+fn Pair.known(self, given: [(Name, Datum)]) -> List<(Name, Datum)> {
+  given.filter(((name, _)) => @handles.has(name))
+}
+
+fn Pair.step_plain(edit self, step: Step) fails Problem {
+  match step {
+    :add_field(name, kind, default) => @plain.add_field(name.name, kind, default)
+    :drop_field(name) => @plain.drop_field(name.name)
+    :widen_field(name, kind) => @plain.widen_field(name.name, kind)
+    :set_default(name, default) => @plain.set_default(name.name, default)
+    :insert(given) => @plain.insert(@known(given).map(((name, datum)) => (name.name, datum)))
+    :set(pick, name, datum) => @plain.set(@id(pick), name.name, datum)
+    :remove(pick) => @plain.remove(@id(pick))
+    :sweep(_) => {}
+  }
+}
+
+// The spec doesn't say which rows a sweep takes, so the plain table follows the real one's choice.
+fn Pair.sweep(edit self, budget: u16) {
+  layouts = @real.layouts().size
+  old_rows = @plain.rows.count((_, row) => row.version != @plain.version)
+  work = old_rows + layouts - 1
+  swept = @real.sweep(budget)
+  upgraded = @plain.rows.filter_map((id, row) => {
+    if @real.version_of(RowId(u32(id))) != row.version { id } else { none }
+  })
+
+  for id in upgraded { @plain.restamp(id) }
+  expect swept.upgraded == upgraded.size and swept.retired == layouts - @real.layouts().size
+  expect swept.upgraded + swept.retired == min(Int(budget), work)
+  expect swept.is_done == (budget >= work)
+}
+
+fn outcome(call: fn() fails Problem) -> Problem? {
+  call() catch problem { return problem }
+  none
+}
+
+fn Pair.step(edit self, step: Step) {
+  real = outcome(() => @step_real(step))
+  expect real == outcome(() => @step_plain(step))
+}
+
+fn Pair.compare(self) {
+  expect @real.size == @plain.rows.size and @real.version() == @plain.version
+  fields = @real.fields()
+  expect fields.map(info => (info.name, info.kind, info.default))
+    == @plain.fields.map(field => (field.name[..], field.kind, field.default.value()))
+
+  for info in fields {
+    var scanned = List<Int>()
+    @real.scan(info.field, (row, value) => {
+      expect value == @plain.rows[Int(row)].values[info.name].value()
+      expect @real.get(row, info.field) == value
+      scanned.push(Int(row))
+    })
+
+    expect scanned.sorted() == @plain.rows.keys().sorted()
+  }
+
+  for field in @dropped { expect @real.get(RowId(0), field) fails :no_such_field }
+  for id in 0..=@plain.next_id {
+    expect @real.version_of(RowId(u32(id))) == @plain.rows.get(id)?.version
+  }
+
+  // Each row's layout is still there, and counts it.
+  var counts = Map<Int, Int>()
+  for _, row in @plain.rows { counts.increment(row.version) }
+  used = @real.layouts().filter(layout => layout.rows > 0)
+  expect Map.of(used, layout => (layout.version, Int(layout.rows))) == counts
+}
+
+fn Pair.finish(edit self) {
+  @compare()
+  @sweep(0xffff)
+  @compare()
+  expect @real.layouts().size == 1
+}
+
+test "any steps give the plain table's values, refusals and upgrades" (steps: List<Step>) {
+  var pair = Pair {}
+  for step in steps {
+    pair.step(step)
+    pair.compare()
+  }
+
+  pair.finish()
+}
+
+// Most generated steps are refused, so the next two tests choose ones that usually fit.
+
+const kinds: [Kind] = [
+  :bool,
+  :int8,
+  :int8,
+  :int16,
+  :int32,
+  :int64,
+  :text(0),
+  :text(2),
+  :text(3),
+  :text(300),
+]
+
+const texts: List<Text> = ["", "a", "é", "abc", "€", "x".repeat(300)]
+
+// An integer is at the edge of some kind, or just past it.
+fn likely_datum(edit rng: random.Rng, kind: Kind) -> Datum {
+  match kind {
+    :bool => :bool(rng.below(2) == 0)
+    :text(_) => :text(texts[rng.below(texts.size)])
+    else => {
+      edge = Int.max_value() >> [63, 63, 56, 48, 32, 0][rng.below(6)]
+      number = edge.checked_add(rng.below(2)) else edge
+      :int(if rng.below(2) == 0 { number } else { -number - 1 })
+    }
+  }
+}
+
+fn Pair.likely_value(self, edit rng: random.Rng) -> (Name, Datum) {
+  name = Name.all[rng.below(Name.all.size)]
+  kind = @plain.fields.first_where(field => field.name == name.name)?.kind else :bool
+  (name, likely_datum(edit rng, kind))
+}
+
+fn Pair.likely_step(self, edit rng: random.Rng, max_budget: Int) -> Step {
+  (name, datum) = @likely_value(edit rng)
+  kind = kinds[rng.below(kinds.size)]
+  pick = u16(rng.below(1 << 16))
+  match rng.below(32) {
+    0..=5 => :add_field(name, kind, likely_datum(edit rng, kind))
+    6 => :drop_field(name)
+    7..=10 => :widen_field(name, kind)
+    11..=12 => :set_default(name, datum)
+    13..=18 => :insert([(name, datum), @likely_value(edit rng)][..rng.below(3)])
+    19 => :remove(pick)
+    20 => :sweep(u16(rng.below(max_budget + 1)))
+    else => :set(pick, name, datum)
+  }
+}
+
+test "a long history agrees with the plain table after every step" (seed: u64) {
+  var pair = Pair {}, rng = random.new(seed)
+  for _ in 0..250 {
+    pair.step(pair.likely_step(edit rng, 4))
+    pair.compare()
+  }
+
+  pair.finish()
+}
+
+test "layouts of several pages agree with the plain table" {
+  var pair = Pair {}, rng = random.new(u64(each(0..4)))
+  for _ in 0..3 {
+    for _ in 0..200 { pair.step(pair.likely_step(edit rng, 300)) }
+    goal = pair.real.size + 2100
+    while pair.real.size < goal { pair.step(:insert([pair.likely_value(edit rng)])) }
+    pair.compare()
+  }
+
+  pair.finish()
+}
