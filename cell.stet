@@ -75,7 +75,7 @@ pub inline fn Cell.load(self, row: [u8]) -> Value {
 
 // Negative numbers are stored in two's complement, which is what each `wrap` here is for.
 pub inline fn Cell.store(self, edit row: [u8], value: Value) {
-  require @kind.holds(value)
+  require @kind.holds(value), @end() <= row.size
 
   claim @load(row) == value
   claim every at in 0..row.size { @offset <= at < @end() or row[at] == (old row)[at] }

@@ -33,9 +33,15 @@ pub type Table {
   upgraded_row: List<u8>,  // This has each field's first default, in the current layout.
   pub readonly size: Size,
 }
+  claim every pub method {
+    if (old self).is_valid() { @is_valid() }
+  }
+  claim every pub method { schema.follows(old @schema, @schema) }
 
 // Returns a table with no fields and no rows.
 pub fn Table.new() -> Table {
+  claim result.is_valid()
+
   fields = Schema.new()
   current = Layout.of(fields)
   blank = current.filled_row(fields, field => field.default.value())
@@ -52,6 +58,13 @@ pub fn Table.new() -> Table {
 
 // Adds a field. The rows that are already there show this default until they're given a value.
 pub fn Table.add_field(edit self, name: Str, kind: Kind, default: Value) -> Field fails Problem {
+  claim identical(@places, old @places)
+  claim if succeeds and (old self).is_valid() {
+    @schema.definition(result) is some(added)
+      and added.first_default.value() == default
+      and every place in @places { place.version < result.added_in }
+  }
+
   field = @schema.add(name, kind, default)
   @start_layout()
   field
@@ -59,12 +72,17 @@ pub fn Table.add_field(edit self, name: Str, kind: Kind, default: Value) -> Fiel
 
 // Drops a field. Its bytes stay in each row, unread, until that row is upgraded.
 pub fn Table.drop_field(edit self, field: Field) fails Problem {
+  claim identical(@places, old @places)
+  claim if succeeds { @schema.definition(field) is none }
+
   @schema.drop(field)
   @start_layout()
 }
 
 // Changes a field to a larger integer, or to a text with more capacity.
 pub fn Table.widen_field(edit self, field: Field, kind: Kind) fails Problem {
+  claim identical(@places, old @places)
+
   @schema.widen(field, kind)
   @start_layout()
 }
@@ -120,6 +138,13 @@ inline fn Table.check_fits(self, field: Field, value: Value) fails Problem {
 
 // Reads a value where it lies, in whichever layout the row has.
 pub inline fn Table.get(self, row: RowId, field: Field) -> Value fails Problem {
+  claim fails == (@schema.definition(field) is none or not @has(row))
+  claim if @schema.definition(field) is some(definition) and @version_of(row) is some(stamp) {
+    if @is_valid() and stamp < field.added_in {
+      succeeds and result == definition.first_default.value()
+    }
+  }
+
   definition = @schema.definition(field) else fail :no_such_field
   place = @place(row) else fail :no_such_row
   own = @layout(place.version)
@@ -196,9 +221,16 @@ pub fn Table.sweep(edit self, budget: Size) -> Swept {
   claim result.upgraded + result.retired <= budget
   claim result.is_done or result.upgraded + result.retired == budget
   claim result.is_done == @older.is_empty()
+  claim @older.size == old @older.size - result.retired
+
+  // No row goes down with a retired layout.
+  claim @stored_rows() == (old self).stored_rows()
 
   var upgraded: Size = 0, retired: Size = 0
   while upgraded + retired < budget and not @older.is_empty() {
+    invariant if (old self).is_valid() { @is_valid() }
+    invariant @stored_rows() == (old self).stored_rows()
+
     oldest = @older[0]
     if oldest.rows.size == 0 {
       @older.pop_front()
@@ -216,6 +248,9 @@ pub fn Table.sweep(edit self, budget: Size) -> Swept {
 
 // Moves a row from an older layout to the current one, and returns its position there.
 fn Table.upgrade(edit self, row: RowId, place: Place) -> u32 {
+  claim if (old self).is_valid() { @is_valid() }
+  claim @stored_rows() == (old self).stored_rows() and @older.size == old @older.size
+
   edit own = @older[@older.size - Int(@current.version - place.version)]
   position = own.copy_up(place.position, edit @current, @schema, @upgraded_row)
   @vacate(place)
@@ -259,3 +294,15 @@ pub fn Table.layouts(self) -> List<LayoutUse> {
 }
 
 fn use_of(used: Layout) -> LayoutUse { LayoutUse { version: used.version, rows: used.rows.size } }
+
+// The layouts' versions run without a gap up to the schema's, and no row has a later stamp. So a
+// stamp finds its own layout, and a field that's added is newer than every row.
+pub spec fn Table.is_valid(self) -> Bool {
+  @current.version == @schema.version
+    and (every at, each in @older.items() { each.version + @older.size - at == @current.version })
+    and every place in @places { place.version <= @current.version }
+}
+
+pub spec fn Table.stored_rows(self) -> Int {
+  @current.rows.size + @older.items().sum(each => each.rows.size)
+}
