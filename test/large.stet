@@ -1,0 +1,68 @@
+// Takes a table far in each direction: many rows, many versions, many fields and the widest texts.
+
+import rows { RowId, Table }
+
+data Wrong { check: Text }
+
+fn verify(holds: Bool, check: Str) {
+  if not holds { fail Wrong { check } }
+}
+
+fn sweep_all(edit orders: Table) {
+  while not orders.sweep(1000).is_done {}
+  verify(orders.layouts().size == 1, "one layout is left")
+}
+
+// Each of `versions` layouts has its own rows, and its own field named "batch".
+fn rows_in_many_versions(versions: Int, rows_in_each: Int) {
+  var orders = Table.new()
+  number = orders.add_field("number", :int32, :int(0))
+  var batch = orders.add_field("batch", :int32, :int(0))
+  for version in 0..versions {
+    for _ in 0..rows_in_each {
+      _ = orders.insert([(number, :int(-orders.size)), (batch, :int(version))])
+    }
+
+    orders.drop_field(batch)
+    batch = orders.add_field("batch", :int32, :int(-1))
+  }
+
+  orders.widen_field(number, :int64)
+  orders.set_default(batch, :int(-2))
+  for _ in 0..2 {
+    for id in 0..versions * rows_in_each {
+      row = RowId(u32(id))
+      verify(orders.get_int(row, number) == -id, "a row keeps its number")
+      verify(orders.get_int(row, batch) == -1, "a row shows the last batch's first default")
+    }
+
+    sweep_all(edit orders)
+  }
+}
+
+// Each row is older than one more field than the next row is.
+fn many_fields(count: Int, kind: rows.Kind, filler: Str) {
+  var orders = Table.new()
+  for at in 0..count {
+    field = orders.add_field("note {at}", kind, :text("first"))
+    orders.set_default(field, :text(filler))
+    _ = orders.insert([])
+  }
+
+  for _ in 0..2 {
+    for at, info in orders.fields() {
+      orders.scan(info.field, (row, value) => {
+        verify(value == :text(if Int(row) < at { "first" } else { filler }), "a row's default")
+      })
+    }
+
+    sweep_all(edit orders)
+  }
+}
+
+fn main() {
+  rows_in_many_versions(100, 50_000)
+  rows_in_many_versions(100_000, 1)
+  many_fields(1000, :text(5), "later")
+  many_fields(20, :text(65_535), "x".repeat(65_535))
+}
