@@ -17,3 +17,16 @@
    the new value.
 6. A layout is retired only when no order uses it.
 7. A sweep never does more work than its budget, and sweeping on always finishes the job.
+
+## Other rules
+- The sweep takes the oldest layout first. An unused layout waits its turn, and holds only its plan.
+- Only the sweep retires layouts, except that a change to a table with no rows and no old layouts
+  keeps no layout behind.
+- A new table is at version 1. Each add, drop or widen adds 1, and `set_default` adds nothing.
+- Widening a field to the kind that it has is refused, as narrowing is. Bools don't widen.
+- Names are compared byte for byte, and any text is a name.
+- An insert that gives a field twice stores the last value.
+- Row ids count up from 0 and aren't reused. Each takes 8 bytes for good, even once its row is removed.
+- A table has at most 2^32 row ids and 2^32 - 1 versions, since each is stored in 32 bits. After
+  that, inserts or changes are refused.
+- Dropping a field, or writing a shorter text, hides the old bytes and doesn't wipe them from memory.
