@@ -6,6 +6,16 @@ pub type Kind = bool | int8 | int16 | int32 | int64 | text(u16)
 // A text is borrowed, so reading one from a row doesn't copy it.
 pub type Value = bool(Bool) | int(Int) | text(Str)
 
+Value is Shown {
+  fn text(self) -> Text {
+    match self {
+      :bool(flag) => "{flag}"
+      :int(number) => "{number}"
+      :text(text) => text
+    }
+  }
+}
+
 // A text's bytes come after its length.
 const length_size = 2
 

@@ -51,3 +51,5 @@ test "the extremes of each kind read back, and leave the bytes around them alone
   expect cell.load(row) == value
   expect row.first() == 0xaa and row.last() == 0xaa
 }
+
+expect "{Value.bool(true)} {Value.int(-5)} {Value.text("tea")}" == "true -5 tea"

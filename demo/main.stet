@@ -6,12 +6,7 @@ fn show(orders: Table, heading: Str, shown: [RowId]) {
   layouts = orders.layouts().map(used => "v{used.version}:{used.rows}")
   Console.print("{heading} (rows in each layout: {layouts.join(" ")})")
   for row in shown {
-    cells = orders.fields().map(info => match orders.get(row, info.field) {
-      :bool(flag) => "{info.name}={flag}"
-      :int(number) => "{info.name}={number}"
-      :text(text) => "{info.name}=\"{text}\""
-    })
-
+    cells = orders.fields().map(info => "{info.name}={orders.get(row, info.field)}")
     stamp = orders.version_of(row) else panic("the demo removes no order")
     Console.print("  order {Int(row)}, v{stamp}: {cells.join(" ")}")
   }
