@@ -65,7 +65,9 @@ fn time_sweep(edit orders: Table) {
 }
 
 fn order_count() -> Int {
-  [argument] = Env.args() else return 10_000_000
+  arguments = Env.args()
+  if arguments.is_empty() { return 10_000_000 }
+  [argument] = arguments else fail BadArgument {}
   if argument.to_int() is some(count) and 100 <= count <= 1 << 31 { return count }
   fail BadArgument {}
 }
