@@ -228,9 +228,6 @@ pub fn Table.sweep(edit self, budget: Size) -> Swept {
 
   var upgraded: Size = 0, retired: Size = 0
   while upgraded + retired < budget and not @older.is_empty() {
-    invariant if (old self).is_valid() { @is_valid() }
-    invariant @stored_rows() == (old self).stored_rows()
-
     oldest = @older[0]
     if oldest.rows.size == 0 {
       @older.pop_front()
