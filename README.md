@@ -47,6 +47,8 @@ A field's kind is `:bool`, `:int8`, `:int16`, `:int32`, `:int64` or `:text(capac
 | `field(name)`, `fields()` | Finds a field by name, or lists them all. |
 | `version()`, `version_of(row)`, `layouts()` | Shows the current version, a row's stamp, and how many rows each layout has. |
 
+To write a text that you read from the same table, copy it first, as in `orders.set(to, note, :text(copy orders.get_text(from, note)))`.
+
 A call that's refused fails with a `Problem`, and changes nothing. Use a `Field` or a `RowId` only with the table that it came from, since another table may take it for one of its own.
 
 ## How it works
@@ -69,7 +71,7 @@ bench/main.stet has ten million orders of about 45 bytes, in 100 layouts: `stet 
 ## What's proved
 These hold for every call that returns. It isn't proved that no call panics.
 - A row whose stamp is older than a field reads as the default that the field was added with. A new field is newer than every row's stamp, and nothing changes its first default.
-- A dropped `Field` is refused by `get` for good. A later field of the same name is a different field, so rows that haven't been upgraded since it was added show its default.
+- A dropped `Field` is refused by `get` for good. A later field of the same name is a different field, so the rows from before it show its default for as long as they keep their stamps.
 - Adding, dropping or widening a field leaves every row's stamp and position alone.
 - A field's kind only ever changes to one that holds all the values that it held.
 - A value that's stored in a cell of a row reads back from that cell, and no byte outside the cell changes.
