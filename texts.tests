@@ -1,0 +1,63 @@
+import random
+
+// Texts often repeat, and have characters of every width on both sides of each slot's end.
+fn likely_text(edit rng: random.Rng) -> Text {
+  letters: [Str] = ["a", " ", "é", "€", "🍵"]
+  letters[rng.below(5)].repeat(rng.below(20)) + letters[rng.below(5)].repeat(rng.below(3))
+}
+
+test "a ticket finds its text until it's released, whatever others do" (seed: u64) {
+  var rng = random.new(seed), texts = Texts.new(), held = List<(Ticket, Text)>()
+  for target in [300, 20, 300, 0] {
+    while held.size < target {
+      text = likely_text(edit rng)
+      ticket = texts.add(text)
+      held.push((ticket, text))
+      if rng.below(4) == 0 {
+        texts.share(ticket)
+        held.push((ticket, text))
+      }
+    }
+
+    while held.size > target { texts.release(held.swap_remove(rng.below(held.size)).0) }
+    for (ticket, text) in held { expect texts.text(ticket) == text }
+  }
+
+  // Everything has been given back.
+  free_chunks =
+    List.filled_by(max_chunks, class => (class + 1) * (texts.free.get(class)?.size else 0))
+  expect free_chunks.sum() == texts.holders.size
+  expect texts.long.all(long => long.text.is_empty())
+}
+
+test "a ticket fits in the bits for its text's size" {
+  size: u16 = each(0, 1, 15, 16, 17, 63, 64, 65, 127, 128, 65_535)
+  var texts = Texts.new()
+  ticket = texts.add("x".repeat(size))
+  expect ticket >> ticket_bits(size) == 0 and texts.text(ticket) == "x".repeat(size)
+}
+
+test "rewriting a text again and again takes no more room" {
+  var texts = Texts.new()
+  for at in 0..1000 { texts.release(texts.add("{at}".pad_end(at % 100))) }
+  expect texts.holders.size == 1 + 2 + 3 + 4 and texts.long.size == 1
+}
+
+test "a text with more holders than can be counted outlasts them" {
+  text = "é".repeat(each(1, 40))
+  var texts = Texts.new()
+  ticket = texts.add(text)
+  for _ in 0..70_000 { texts.share(ticket) }
+  for _ in 0..70_000 { texts.release(ticket) }
+  _ = texts.add("x".repeat(text.size))
+  expect texts.text(ticket) == text
+}
+
+test "a pinned text outlasts copies of its ticket that weren't counted" {
+  var texts = Texts.new()
+  ticket = texts.add("none")
+  texts.pin(ticket)
+  for _ in 0..3 { texts.release(ticket) }
+  _ = texts.add("some")
+  expect texts.text(ticket) == "none"
+}
