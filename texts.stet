@@ -1,5 +1,8 @@
 // The texts of one field. A row holds only a ticket for its text, so an empty text takes no room
-// here, an upgrade moves no text, and a read needn't check again that the bytes are UTF-8.
+// here, an upgrade moves no text, and a read needn't check again that the bytes are UTF-8. Rows
+// with the same short text usually share it, which keeps a field such as a city in the cache.
+
+import ./recent { Recent, are_equal, hash_of }
 
 // A short text lies in a slot of one to four chunks. A long one has an allocation of its own.
 const chunk_size = 16
@@ -32,8 +35,10 @@ data Long { text: Text, holders: u16 }
 pub type Texts {
   chunks: Text = "",
   holders: List<u16> = [],  // This is indexed by chunk, and a slot uses its first chunk's.
+  sizes: List<u8> = [],     // So is this. An unused slot's size is 0.
   long: List<Long> = [],
   free: List<List<Size>> = [],  // These are the unused indexes, for each `size_class`.
+  recent: Recent = Recent.new(),
 }
 
 pub fn Texts.new() -> Texts { Texts {} }
@@ -51,7 +56,26 @@ pub inline fn Texts.text(self, ticket: Ticket) -> Str {
 // Stores a text until its ticket is released.
 pub inline fn Texts.add(edit self, text: Str) -> Ticket {
   if text.is_empty() { return empty_ticket }
-  if text.size > max_short { @add_long(text) } else { ticket_for(text.size, @fill_slot(text)) }
+  if text.size > max_short { @add_long(text) } else { ticket_for(text.size, @add_short(text)) }
+}
+
+fn Texts.add_short(edit self, text: Str) -> Size {
+  require 0 < text.size <= max_short
+
+  hash = hash_of(text)
+  if @recent.find(hash, guess => @has_at(guess, text)) is some(found) {
+    if @holders[found] != pinned { @holders[found] += 1 }
+    return found
+  }
+
+  index = @fill_slot(text)
+  if u32.of(index) is some(place) { @recent.add(hash, place) }
+  index
+}
+
+inline fn Texts.has_at(self, index: Size, text: Str) -> Bool {
+  start = index * chunk_size
+  @sizes[index] == text.size and are_equal(@chunks.bytes[start..start + text.size], text)
 }
 
 fn Texts.fill_slot(edit self, text: Str) -> Size {
@@ -65,6 +89,7 @@ fn Texts.fill_slot(edit self, text: Str) -> Size {
     @chunks.replace_range(start, start + slot_size, blanks[..slot_size])
     @chunks.replace_range(start, start + text.size, text)
     @holders[index] = 1
+    @sizes[index] = u8(text.size)
     return index
   }
 
@@ -72,6 +97,7 @@ fn Texts.fill_slot(edit self, text: Str) -> Size {
   @chunks.add(text)
   @chunks.add(blanks[text.size..slot_size])
   @holders.grow_by(count, 1)
+  @sizes.grow_by(count, u8(text.size))
   index
 }
 
@@ -112,7 +138,12 @@ pub inline fn Texts.release(edit self, ticket: Ticket) {
 }
 
 fn Texts.discard(edit self, ticket: Ticket) {
-  if size_in(ticket) > max_short { @long[index_in(ticket)].text = "" }
+  if size_in(ticket) > max_short {
+    @long[index_in(ticket)].text = ""
+  } else {
+    @sizes[index_in(ticket)] = 0
+  }
+
   class = size_class(size_in(ticket))
   @free.grow_to(class + 1, [])
   @free[class].push(index_in(ticket))

@@ -61,3 +61,21 @@ test "a pinned text outlasts copies of its ticket that weren't counted" {
   _ = texts.add("some")
   expect texts.text(ticket) == "none"
 }
+
+test "equal texts share their room" {
+  var texts = Texts.new()
+  for at in 0..1000 {
+    _ = texts.add(if at % 2 == 0 { "Zürich" } else { "Malmö" })
+  }
+
+  expect texts.holders.size < 12
+}
+
+// Releasing either would free a slot that isn't the ticket's to free.
+test "a guess is wrong if its slot is free, or only starts with the text" {
+  var texts = Texts.new()
+  ticket = texts.add("Frankfurt am Main")
+  expect texts.has_at(0, "Frankfurt am Main") and not texts.has_at(0, "Frankfurt")
+  texts.release(ticket)
+  expect not texts.has_at(0, "Frankfurt am Main")
+}
