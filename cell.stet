@@ -1,5 +1,7 @@
 // The kinds of field, their values, and how one value is written in a row's bytes.
 
+import ./texts { Texts, Ticket, ticket_size }
+
 // A text's number is its capacity, in bytes of UTF-8.
 pub type Kind = bool | int8 | int16 | int32 | int64 | text(u16)
 
@@ -16,17 +18,14 @@ Value is Shown {
   }
 }
 
-// A text's bytes come after its length.
-const length_size = 2
-
-// The number of bytes that a field of this kind takes in a row.
+// The number of bytes that it takes to write out any value of this kind, with a text's length.
 pub fn Kind.width(self) -> Size {
   match self {
     :bool | :int8 => 1
     :int16 => 2
     :int32 => 4
     :int64 => 8
-    :text(capacity) => length_size + Int(capacity)
+    :text(capacity) => 2 + Int(capacity)
   }
 }
 
@@ -61,11 +60,54 @@ pub fn Kind.widens_to(self, wider: Kind) -> Bool {
   }
 }
 
-// Where a value lies in a row, and how it's written there.
-pub data Cell { offset: Size, kind: Kind }
+// A text field of up to this capacity lies in the row, after a byte for its length. That's about as
+// small as a ticket and its slot, and saves a cache miss.
+const max_in_row = 16
 
-pub fn Cell.end(self) -> Int { @offset + @kind.width() }
+// This has room for 2^32 columns of the widest cell.
+pub type Offset = Int where 0 <= it < 1 << 40
 
+// Where a column's value lies in a row, and how it's written there.
+pub data Cell { offset: Offset, column: u32, kind: Kind }
+
+pub inline fn Cell.has_ticket(self) -> Bool { @kind is :text(capacity) and capacity > max_in_row }
+
+pub fn Cell.size(self) -> Size {
+  :text(capacity) = @kind else return @kind.width()
+  if @has_ticket() { ticket_size } else { 1 + Int(capacity) }
+}
+
+pub fn Cell.end(self) -> Int { @offset + @size() }
+
+// Reads any cell. `texts` is indexed by column.
+pub inline fn Cell.read(self, row: [u8], texts: [Texts]) -> Value {
+  from row, texts
+
+  if @has_ticket() { :text(texts[@column].text(@load_ticket(row))) } else { @load(row) }
+}
+
+// Writes over any cell's value.
+pub inline fn Cell.write(self, edit row: [u8], edit texts: [Texts], value: Value) {
+  if value is :text(text) and @has_ticket() {
+    edit stored = texts[@column]
+    was = @load_ticket(row)
+    @store_ticket(edit row, stored.add(text))
+    stored.release(was)
+  } else {
+    @store(edit row, value)
+  }
+}
+
+pub inline fn Cell.load_ticket(self, row: [u8]) -> Ticket {
+  Int(row.load_le32(@offset)) + (Int(row.load_le16(@offset + 4)) << 32)
+}
+
+pub inline fn Cell.store_ticket(self, edit row: [u8], ticket: Ticket) {
+  row.store_le32(@offset, u32.wrap(ticket))
+  row.store_le16(@offset + 4, u16(ticket >> 32))
+}
+
+// This and `store` are for a cell that has no ticket.
 pub inline fn Cell.load(self, row: [u8]) -> Value {
   from row
 
@@ -76,8 +118,8 @@ pub inline fn Cell.load(self, row: [u8]) -> Value {
     :int32 => :int(i32.wrap(row.load_le32(@offset)))
     :int64 => :int(Int.wrap(row.load_le64(@offset)))
     :text(_) => {
-      start = @offset + length_size
-      bytes = row[start..start + row.load_le16(@offset)]
+      start = @offset + 1
+      bytes = row[start..start + row[@offset]]
       :text(bytes.utf8() else panic("only whole texts are stored"))
     }
   }
@@ -85,7 +127,7 @@ pub inline fn Cell.load(self, row: [u8]) -> Value {
 
 // Negative numbers are stored in two's complement, which is what each `wrap` here is for.
 pub inline fn Cell.store(self, edit row: [u8], value: Value) {
-  require @kind.holds(value), @end() <= row.size
+  require @kind.holds(value), not @has_ticket(), @end() <= row.size
 
   claim @load(row) == value
   claim every at in 0..row.size { @offset <= at < @end() or row[at] == (old row)[at] }
@@ -99,8 +141,8 @@ pub inline fn Cell.store(self, edit row: [u8], value: Value) {
       else => row.store_le64(@offset, u64.wrap(number))
     }
     :text(text) => {
-      start = @offset + length_size
-      row.store_le16(@offset, u16(text.size))
+      start = @offset + 1
+      row[@offset] = u8(text.size)
       row[start..start + text.size].copy_from(text.bytes)
     }
   }

@@ -42,13 +42,16 @@ test "the extremes of each kind read back, and leave the bytes around them alone
     (Kind.int64, Value.int(Int.max_value())),
     (Kind.text(0), Value.text("")),
     (Kind.text(9), Value.text("crème")),
+    (Kind.text(16), Value.text(longest[..16])),
+    (Kind.text(17), Value.text(longest[..17])),
     (Kind.text(65_535), Value.text(longest)),
   )
 
-  cell = Cell { offset: 1, kind }
-  var row = List.filled(kind.width() + 2, u8(0xaa))
-  cell.store(edit row, value)
-  expect cell.load(row) == value
+  cell = Cell { offset: 1, column: 0, kind }
+  var row = List.filled(cell.size() + 2, u8(0xaa)), stored = [Texts.new()]
+  if cell.has_ticket() { cell.store_ticket(edit row, stored[0].default) }
+  cell.write(edit row, edit stored, value)
+  expect cell.read(row, stored) == value
   expect row.first() == 0xaa and row.last() == 0xaa
 }
 

@@ -1,8 +1,9 @@
 // How the rows of one version are laid out, and those rows.
 
-import ./cell { Cell, Value }
-import ./schema { Definition, Field, Schema }
+import ./cell { Cell }
+import ./schema { Field, Schema }
 import ./slab { Slab }
+import ./texts { Texts }
 import ./upgrade { Upgrade }
 
 // A row begins with its id, so that whatever moves it can record where it went.
@@ -11,22 +12,29 @@ const id_size = 4
 pub type Layout {
   pub readonly version: u32,
   plan: List<Cell?>,  // This is indexed by column, and never changes.
-  row_size: Size,
+  pub readonly row_size: Size,
+  pub readonly ticketed: List<Field>,
   pub rows: Slab,
   upgrade: Upgrade = Upgrade.new(),
   upgrade_target: u32 = 0,  // The version that `upgrade` leads to. No version is 0.
+
+  // The texts of the field that the next version dropped. They're freed along with this layout, so
+  // that the drop doesn't wait for that.
+  pub dropped_texts: Box<Texts>? = none,
 }
 
 // Lays out the schema's fields with no padding, oldest first.
 pub fn Layout.of(schema: Schema) -> Layout {
   var plan = List<Cell?>.filled(schema.columns.size, none), row_size: Size = id_size
+  var ticketed = List<Field>()
   for field in schema.fields() {
-    kind = schema.listed(field).kind
-    plan[field.column] = Cell { offset: row_size, kind }
-    row_size += kind.width()
+    cell = Cell { offset: row_size, column: field.column, kind: schema.listed(field).kind }
+    plan[field.column] = cell
+    if cell.has_ticket() { ticketed.push(field) }
+    row_size = cell.end()
   }
 
-  Layout { version: schema.version, plan, row_size, rows: Slab.new(row_size) }
+  Layout { version: schema.version, plan, row_size, ticketed, rows: Slab.new(row_size) }
 }
 
 // Says where these rows keep a field that the table has now, or returns none if they're older than
@@ -39,18 +47,6 @@ pub inline fn Layout.cell(self, field: Field) -> Cell? {
   @plan[field.column] else panic("a version has every live field that isn't newer than it")
 }
 
-// Returns a row of the current layout in which each field has the value that `choose` gives it.
-pub fn Layout.filled_row(self, schema: Schema, choose: fn(Definition) -> Value) -> List<u8> {
-  require schema.version == @version
-
-  var row = List.filled(@row_size, u8(0))
-  for column, entry in schema.columns {
-    if entry is some(definition) { @cell_at(column).store(edit row, choose(definition)) }
-  }
-
-  row
-}
-
 pub inline fn Layout.cell_at(self, column: Int) -> Cell {
   @plan[column] else panic("the current layout has every live field")
 }
@@ -60,6 +56,15 @@ pub fn Layout.push(edit self, id: u32, template: [u8]) -> u32 {
   position = @rows.push(template)
   @rows.row(position).store_le32(0, id)
   u32(position)
+}
+
+// This skips the tickets of dropped fields, whose columns may have other fields' texts by now.
+pub fn Layout.release_texts(self, position: Size, current: Layout, edit texts: [Texts]) {
+  for field in current.ticketed {
+    if @cell(field) is some(cell) and cell.has_ticket() {
+      texts[cell.column].release(cell.load_ticket(@rows.row(position)))
+    }
+  }
 }
 
 pub fn Layout.id_at(self, position: Size) -> u32 { @rows.row(position).load_le32(0) }
@@ -76,6 +81,7 @@ pub fn Layout.copy_up(
   edit current: Layout,
   schema: Schema,
   template: [u8],
+  edit texts: [Texts],
 ) -> u32 {
   // This is done on first use, so that a change to the fields needn't visit the old layouts.
   if @upgrade_target != current.version {
@@ -84,7 +90,7 @@ pub fn Layout.copy_up(
   }
 
   new_position = current.push(@id_at(position), template)
-  @upgrade.apply(@rows.row(position), edit current.rows.row(new_position))
+  @upgrade.apply(@rows.row(position), edit current.rows.row(new_position), edit texts)
   new_position
 }
 

@@ -9,6 +9,8 @@ import ./cell
 import ./layout { Layout }
 import ./problem
 import ./schema { Schema }
+import ./templates { Templates }
+import ./texts { Texts }
 
 pub type Kind = cell.Kind
 pub type Value = cell.Value
@@ -27,10 +29,10 @@ const removed = Place { version: 0, position: 0 }
 pub type Table {
   schema: Schema,
   current: Layout,
-  older: Deque<Layout>,    // These are the versions just before the current one, oldest first.
-  places: List<Place>,     // This is indexed by row id.
-  new_row: List<u8>,       // This has today's defaults, in the current layout.
-  upgraded_row: List<u8>,  // This has each field's first default, in the current layout.
+  older: Deque<Layout>,  // These are the versions just before the current one, oldest first.
+  places: List<Place>,   // This is indexed by row id.
+  texts: List<Texts>,    // This is indexed by column.
+  templates: Templates,
   pub readonly size: Size,
 }
   claim every pub method {
@@ -44,14 +46,13 @@ pub fn Table.new() -> Table {
 
   fields = Schema.new()
   current = Layout.of(fields)
-  blank = current.filled_row(fields, field => field.default.value())
   Table {
+    templates: Templates.of(fields, current, []),
     schema: fields,
     current,
     older: Deque(),
     places: [],
-    new_row: blank,
-    upgraded_row: blank,
+    texts: [],
     size: 0,
   }
 }
@@ -66,6 +67,8 @@ pub fn Table.add_field(edit self, name: Str, kind: Kind, default: Value) -> Fiel
   }
 
   field = @schema.add(name, kind, default)
+  if field.column == @texts.size { @texts.push(Texts.new()) }
+  if default is :text(text) { @texts[field.column] = Texts.new(text) }
   @start_layout()
   field
 }
@@ -76,6 +79,8 @@ pub fn Table.drop_field(edit self, field: Field) fails Problem {
   claim if succeeds { @schema.definition(field) is none }
 
   @schema.drop(field)
+  dropped = replace(edit @texts[field.column], Texts.new())
+  if @current.cell_at(field.column).has_ticket() { @current.dropped_texts = Box.of(dropped) }
   @start_layout()
 }
 
@@ -90,7 +95,8 @@ pub fn Table.widen_field(edit self, field: Field, kind: Kind) fails Problem {
 // Sets the default for rows that are inserted from now on. No existing row changes.
 pub fn Table.set_default(edit self, field: Field, default: Value) fails Problem {
   @schema.set_default(field, default)
-  @current.cell_at(field.column).store(edit @new_row, default)
+  if default is :text(text) { @texts[field.column].set_default(text) }
+  @templates.set_default(@current.cell_at(field.column), default, @texts[field.column])
 }
 
 fn Table.start_layout(edit self) {
@@ -98,8 +104,7 @@ fn Table.start_layout(edit self) {
 
   // Setting up an empty table's fields leaves no layouts behind.
   if previous.rows.size > 0 or not @older.is_empty() { @older.push_back(previous) }
-  @new_row = @current.filled_row(@schema, field => field.default.value())
-  @upgraded_row = @current.filled_row(@schema, field => field.first_default.value())
+  @templates = Templates.of(@schema, @current, @texts)
 }
 
 // Finds a field by its name. That searches all of them, so keep the result for a loop.
@@ -120,10 +125,11 @@ pub fn Table.fields(self) -> List<FieldInfo> {
 pub fn Table.insert(edit self, values: [(Field, Value)]) -> RowId fails Problem {
   for (field, value) in values { @check_fits(field, value) }
   id = u32.of(@places.size) else fail :out_of_ids
-  position = @current.push(id, @new_row)
+  position = @current.push(id, @templates.inserted)
+  @templates.count_copy(edit @texts)
   for (field, value) in values {
     cell = @current.cell_at(field.column)
-    cell.store(edit @current.rows.row(position), value)
+    cell.write(edit @current.rows.row(position), edit @texts, value)
   }
 
   @places.push(Place { version: @current.version, position })
@@ -149,7 +155,7 @@ pub inline fn Table.get(self, row: RowId, field: Field) -> Value fails Problem {
   place = @place(row) else fail :no_such_row
   own = @layout(place.version)
   match own.cell(field) {
-    some(cell) => cell.load(own.rows.row(place.position))
+    some(cell) => cell.read(own.rows.row(place.position), @texts)
     none => definition.first_default.value()
   }
 }
@@ -177,7 +183,7 @@ pub fn Table.scan<E>(self, field: Field, visit: fn(RowId, Value) fails E) fails 
   for age in reverse 0..=@older.size {
     own = @layout(u32(@current.version - age))
     match own.cell(field) {
-      some(cell) => own.each_row((id, bytes) => visit(RowId(id), cell.load(bytes)))
+      some(cell) => own.each_row((id, bytes) => visit(RowId(id), cell.read(bytes, @texts)))
       none => own.each_row((id, _) => visit(RowId(id), definition.first_default.value()))
     }
   }
@@ -189,10 +195,11 @@ pub fn Table.scan<E>(self, field: Field, visit: fn(RowId, Value) fails E) fails 
 pub fn Table.set(edit self, row: RowId, field: Field, value: Value) fails Problem {
   definition = @schema.definition(field) else fail :no_such_field
   place = @place(row) else fail :no_such_row
-  edit own = @layout(place.version)
+  age = Int(@current.version - place.version)
+  edit own = if age == 0 { @current } else { @older[@older.size - age] }
   match own.cell(field) {
     some(cell) => if cell.kind.holds(value) {
-      cell.store(edit own.rows.row(place.position), value)
+      cell.write(edit own.rows.row(place.position), edit @texts, value)
       return
     }
     none => if value == definition.first_default.value() { return }
@@ -200,12 +207,15 @@ pub fn Table.set(edit self, row: RowId, field: Field, value: Value) fails Proble
 
   if not definition.kind.holds(value) { fail :does_not_fit }
   position = @upgrade(row, place)
-  @current.cell_at(field.column).store(edit @current.rows.row(position), value)
+  @current.cell_at(field.column).write(edit @current.rows.row(position), edit @texts, value)
 }
 
 // Removes a row, from whichever layout it has.
 pub fn Table.remove(edit self, row: RowId) fails Problem {
   place = @place(row) else fail :no_such_row
+  age = Int(@current.version - place.version)
+  own = if age == 0 { @current } else { @older[@older.size - age] }
+  own.release_texts(place.position, @current, edit @texts)
   @vacate(place)
   @places[Int(row)] = removed
   @size -= 1
@@ -249,7 +259,7 @@ fn Table.upgrade(edit self, row: RowId, place: Place) -> u32 {
   claim @stored_rows() == (old self).stored_rows() and @older.size == old @older.size
 
   edit own = @older[@older.size - Int(@current.version - place.version)]
-  position = own.copy_up(place.position, edit @current, @schema, @upgraded_row)
+  position = own.copy_up(place.position, edit @current, @schema, @templates.upgraded, edit @texts)
   @vacate(place)
   @places[Int(row)] = Place { version: @current.version, position }
   position

@@ -1,3 +1,5 @@
+import ./texts { stored_count }
+
 type Shop { orders: Table, total: Field, coupon: Field, first: RowId, second: RowId }
 
 // A table at version 3, with two orders.
@@ -194,4 +196,32 @@ test "a scan sees the rows of every layout, and stops when its visitor fails" {
   expect s.orders.scan(tax, (row, value) => if value == :int(25) {
     fail TooHigh { row }
   }) fails TooHigh { row: RowId(1) }
+}
+
+test "removing a row doesn't take a dropped field's text for its successor's" {
+  var s = shop()
+  note = s.orders.add_field("note", :text(60), :text(""))
+  noted = s.orders.insert([(note, :text("ring twice"))])
+  s.orders.drop_field(note)
+  city = s.orders.add_field("city", :text(24), :text(""))
+  s.orders.set(s.first, city, :text("Düsseldorf"))
+  s.orders.remove(noted)
+  s.orders.set(s.second, city, :text("Göteborg"))
+  expect s.orders.get_text(s.first, city) == "Düsseldorf"
+}
+
+test "a text is stored only while a row or a default has it" {
+  var s = shop()
+  filler = "x".repeat(each(0, 70))
+  s.orders.widen_field(s.coupon, :text(80))
+  _ = s.orders.sweep(9)
+  s.orders.set_default(s.coupon, :text("early{filler}"))
+  early = s.orders.insert([])
+  twice = s.orders.insert([(s.coupon, :text("once{filler}")), (s.coupon, :text("twice{filler}"))])
+  s.orders.set_default(s.coupon, :text("late{filler}"))
+  s.orders.set(s.first, s.coupon, :text("written{filler}"))
+  expect s.orders.get_text(early, s.coupon) == "early{filler}"
+  expect stored_count(s.orders.texts[s.coupon.column]) == 4 + 2  // Rows, and defaults.
+  for row in [s.first, s.second, early, twice] { s.orders.remove(row) }
+  expect stored_count(s.orders.texts[s.coupon.column]) == 2
 }

@@ -16,12 +16,11 @@ const blanks: Text = " ".repeat(max_short)
 const index_bits = 36
 const long_mark = max_short + 1
 
-pub type Ticket = Int
+pub const ticket_size = 6
 
-pub const empty_ticket = 0
+pub type Ticket = Int where 0 <= it < 1 << (8 * ticket_size)
 
-// The number of bits in the tickets for texts of up to this size.
-pub fn ticket_bits(capacity: u16) -> Int { index_bits + min(capacity, long_mark).bit_width() }
+const empty_ticket = 0
 
 fn ticket_for(size: Int, index: Int) -> Ticket { (size << index_bits) | index }
 fn size_in(ticket: Ticket) -> Int { ticket >> index_bits }
@@ -39,9 +38,23 @@ pub type Texts {
   long: List<Long> = [],
   free: List<List<Size>> = [],  // These are the unused indexes, for each `size_class`.
   recent: Recent = Recent.new(),
+  pub readonly first_default: Ticket = empty_ticket,
+  pub readonly default: Ticket = empty_ticket,
 }
 
-pub fn Texts.new() -> Texts { Texts {} }
+// The first default is pinned, so that upgrades can copy its ticket without counting.
+pub fn Texts.new(first_default: Str = "") -> Texts {
+  var texts = Texts {}
+  ticket = texts.add(first_default)
+  if ticket != empty_ticket { texts.holders_of(ticket) = pinned }
+  (texts.first_default, texts.default) = (ticket, ticket)
+  texts
+}
+
+pub fn Texts.set_default(edit self, text: Str) {
+  @release(@default)
+  @default = @add(text)
+}
 
 // Short texts have a class for each size of slot, and long ones come after those.
 fn size_class(size: Int) -> Int { (size - 1) / chunk_size }
@@ -96,8 +109,11 @@ fn Texts.fill_slot(edit self, text: Str) -> Size {
   index = @holders.size
   @chunks.add(text)
   @chunks.add(blanks[text.size..slot_size])
-  @holders.grow_by(count, 1)
-  @sizes.grow_by(count, u8(text.size))
+  for chunk in 0..count {
+    @holders.push(if chunk == 0 { 1 } else { 0 })
+    @sizes.push(if chunk == 0 { u8(text.size) } else { 0 })
+  }
+
   index
 }
 
@@ -123,11 +139,6 @@ pub inline fn Texts.share(edit self, ticket: Ticket) {
   if ticket == empty_ticket { return }
   edit holders = @holders_of(ticket)
   if holders != pinned { holders += 1 }
-}
-
-// Keeps a text for good, so that its ticket can be copied without being counted.
-pub fn Texts.pin(edit self, ticket: Ticket) {
-  if ticket != empty_ticket { @holders_of(ticket) = pinned }
 }
 
 pub inline fn Texts.release(edit self, ticket: Ticket) {

@@ -30,11 +30,11 @@ test "a ticket finds its text until it's released, whatever others do" (seed: u6
   expect texts.long.all(long => long.text.is_empty())
 }
 
-test "a ticket fits in the bits for its text's size" {
+test "a text of any size reads back" {
   size: u16 = each(0, 1, 15, 16, 17, 63, 64, 65, 127, 128, 65_535)
   var texts = Texts.new()
   ticket = texts.add("x".repeat(size))
-  expect ticket >> ticket_bits(size) == 0 and texts.text(ticket) == "x".repeat(size)
+  expect texts.text(ticket) == "x".repeat(size)
 }
 
 test "rewriting a text again and again takes no more room" {
@@ -53,10 +53,10 @@ test "a text with more holders than can be counted outlasts them" {
   expect texts.text(ticket) == text
 }
 
-test "a pinned text outlasts copies of its ticket that weren't counted" {
-  var texts = Texts.new()
-  ticket = texts.add("none")
-  texts.pin(ticket)
+test "the first default outlasts copies of its ticket that weren't counted" {
+  var texts = Texts.new("none")
+  ticket = texts.first_default
+  texts.set_default("later")
   for _ in 0..3 { texts.release(ticket) }
   _ = texts.add("some")
   expect texts.text(ticket) == "none"

@@ -1,10 +1,11 @@
 // All of the changes between an old layout and the current one, composed into one rewrite. A row
 // goes straight to the current layout, however many versions lie between.
 
-import ./cell { Cell }
+import ./cell { Cell, Offset }
+import ./texts { Texts }
 
 // Bytes that mean the same in both layouts.
-data Run { from: Size, to: Size, size: Size }
+data Run { from: Offset, to: Offset, size: Offset }
 
 data Widening { from: Cell, to: Cell }
 
@@ -16,23 +17,29 @@ pub fn Upgrade.new() -> Upgrade { Upgrade {} }
 pub fn Upgrade.carry(edit self, from: Cell, to: Cell) {
   require from.kind == to.kind or from.kind.widens_to(to.kind)
 
-  // A text's bytes are the same at any capacity, but an integer's sign has to be extended.
-  if from.kind != to.kind and from.kind is not :text(_) {
+  if not has_same_bytes(from, to) {
     @widenings.push(Widening { from, to })
   } else if edit @runs.last() is some(run)
       and run.from + run.size == from.offset
       and run.to + run.size == to.offset {
-    run.size += from.kind.width()
+    run.size += from.size()
   } else {
-    @runs.push(Run { from: from.offset, to: to.offset, size: from.kind.width() })
+    @runs.push(Run { from: from.offset, to: to.offset, size: from.size() })
   }
 }
 
+// An integer's sign has to be extended, and a text that outgrows the row needs a ticket.
+fn has_same_bytes(from: Cell, to: Cell) -> Bool {
+  if from.kind is :text(_) { from.has_ticket() == to.has_ticket() } else { from.kind == to.kind }
+}
+
 // Writes the carried fields into the new row, and leaves its other bytes as they are.
-pub inline fn Upgrade.apply(self, old_row: [u8], edit new_row: [u8]) {
+pub inline fn Upgrade.apply(self, old_row: [u8], edit new_row: [u8], edit texts: [Texts]) {
   for run in @runs {
     new_row[run.to..run.to + run.size].copy_from(old_row[run.from..run.from + run.size])
   }
 
-  for widening in @widenings { widening.to.store(edit new_row, widening.from.load(old_row)) }
+  for widening in @widenings {
+    widening.to.write(edit new_row, edit texts, widening.from.load(old_row))
+  }
 }

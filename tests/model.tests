@@ -153,10 +153,24 @@ const kinds: [Kind] = [
   :text(0),
   :text(2),
   :text(3),
+  :text(16),
+  :text(17),
+  :text(65),
   :text(300),
 ]
 
-const texts: List<Text> = ["", "a", "é", "abc", "€", "x".repeat(300)]
+const texts: List<Text> = [
+  "",
+  "a",
+  "é",
+  "abc",
+  "€",
+  "é".repeat(8),
+  "y".repeat(17),
+  "é".repeat(32),
+  "z".repeat(65),
+  "x".repeat(300),
+]
 
 // An integer is at the edge of some kind, or just past it.
 fn likely_datum(edit rng: random.Rng, kind: Kind) -> Datum {

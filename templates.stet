@@ -1,0 +1,47 @@
+// The bytes that a row of the current layout starts as.
+
+import ./cell { Cell, Value }
+import ./layout { Layout }
+import ./schema { Schema }
+import ./texts { Texts }
+
+pub type Templates {
+  pub readonly inserted: List<u8>,  // This has today's defaults.
+  pub readonly upgraded: List<u8>,  // This has each field's first default.
+  counted: List<u32>,               // In these columns, `inserted` has a ticket that isn't pinned.
+}
+
+pub fn Templates.of(schema: Schema, current: Layout, texts: [Texts]) -> Templates {
+  blank = List.filled(current.row_size, u8(0))
+  var made = Templates { inserted: blank, upgraded: blank, counted: [] }
+  for column, entry in schema.columns {
+    definition = entry else continue
+    cell = current.cell_at(column)
+    made.set_default(cell, definition.default.value(), texts[column])
+    if cell.has_ticket() {
+      cell.store_ticket(edit made.upgraded, texts[column].first_default)
+    } else {
+      cell.store(edit made.upgraded, definition.first_default.value())
+    }
+  }
+
+  made
+}
+
+// If the default is a text, `stored` has to have it already.
+pub fn Templates.set_default(edit self, cell: Cell, default: Value, stored: Texts) {
+  if cell.has_ticket() {
+    cell.store_ticket(edit @inserted, stored.default)
+    if stored.default != stored.first_default { @counted.push_unique(cell.column) }
+  } else {
+    cell.store(edit @inserted, default)
+  }
+}
+
+// Counts the tickets in one more copy of `inserted`.
+pub inline fn Templates.count_copy(self, edit texts: [Texts]) {
+  for column in @counted {
+    edit stored = texts[column]
+    stored.share(stored.default)
+  }
+}
