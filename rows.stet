@@ -5,8 +5,12 @@
 
 pub module
 
-import ./cell
+part moves
+
+import ./cell { Cell }
 import ./layout { Layout }
+import ./pages { Pages, page_of, rows_per_page, slot_of }
+import ./plan { Plan }
 import ./problem
 import ./schema { Schema }
 import ./templates { Templates }
@@ -20,18 +24,13 @@ pub type Problem = problem.Problem
 // Rows are numbered from 0 as they're inserted, and a number is never used again.
 pub type RowId = distinct u32
 
-// A row's stamp, and its position among the rows that have that stamp.
-type Place { version: u32, position: u32 }
-
-// Versions start at 1.
-const removed = Place { version: 0, position: 0 }
-
 pub type Table {
   schema: Schema,
   current: Layout,
   older: Deque<Layout>,  // These are the versions just before the current one, oldest first.
-  places: List<Place>,   // This is indexed by row id.
-  texts: List<Texts>,    // This is indexed by column.
+  pages: Pages,
+  address_plan: Frozen<Plan>,
+  texts: List<Texts>,  // This is indexed by column.
   templates: Templates,
   pub readonly size: Size,
 }
@@ -47,11 +46,12 @@ pub fn Table.new() -> Table {
   fields = Schema.new()
   current = Layout.of(fields)
   Table {
-    templates: Templates.of(fields, current, []),
+    templates: Templates.of(fields, current.plan, []),
     schema: fields,
     current,
     older: Deque(),
-    places: [],
+    pages: Pages.new(),
+    address_plan: Frozen.of(Plan.for_addresses()),
     texts: [],
     size: 0,
   }
@@ -59,11 +59,11 @@ pub fn Table.new() -> Table {
 
 // Adds a field. The rows that are already there show this default until they're given a value.
 pub fn Table.add_field(edit self, name: Str, kind: Kind, default: Value) -> Field fails Problem {
-  claim identical(@places, old @places)
+  claim identical(@pages, old @pages)
   claim if succeeds and (old self).is_valid() {
     @schema.definition(result) is some(added)
       and added.first_default.value() == default
-      and every place in @places { place.version < result.added_in }
+      and @pages.has_no_stamp_after(result.added_in - 1)
   }
 
   field = @schema.add(name, kind, default)
@@ -75,18 +75,18 @@ pub fn Table.add_field(edit self, name: Str, kind: Kind, default: Value) -> Fiel
 
 // Drops a field. Its bytes stay in each row, unread, until that row is upgraded.
 pub fn Table.drop_field(edit self, field: Field) fails Problem {
-  claim identical(@places, old @places)
+  claim identical(@pages, old @pages)
   claim if succeeds { @schema.definition(field) is none }
 
   @schema.drop(field)
   dropped = replace(edit @texts[field.column], Texts.new())
-  if @current.cell_at(field.column).has_ticket() { @current.dropped_texts = Box.of(dropped) }
+  if @current.plan.cell_at(field.column).has_ticket() { @current.dropped_texts = Box.of(dropped) }
   @start_layout()
 }
 
 // Changes a field to a larger integer, or to a text with more capacity.
 pub fn Table.widen_field(edit self, field: Field, kind: Kind) fails Problem {
-  claim identical(@places, old @places)
+  claim identical(@pages, old @pages)
 
   @schema.widen(field, kind)
   @start_layout()
@@ -96,15 +96,15 @@ pub fn Table.widen_field(edit self, field: Field, kind: Kind) fails Problem {
 pub fn Table.set_default(edit self, field: Field, default: Value) fails Problem {
   @schema.set_default(field, default)
   if default is :text(text) { @texts[field.column].set_default(text) }
-  @templates.set_default(@current.cell_at(field.column), default, @texts[field.column])
+  @templates.set_default(@current.plan.cell_at(field.column), default, @texts[field.column])
 }
 
 fn Table.start_layout(edit self) {
   previous = replace(edit @current, Layout.of(@schema))
 
   // Setting up an empty table's fields leaves no layouts behind.
-  if previous.rows.size > 0 or not @older.is_empty() { @older.push_back(previous) }
-  @templates = Templates.of(@schema, @current, @texts)
+  if previous.size > 0 or not @older.is_empty() { @older.push_back(previous) }
+  @templates = Templates.of(@schema, @current.plan, @texts)
 }
 
 // Finds a field by its name. That searches all of them, so keep the result for a loop.
@@ -124,17 +124,24 @@ pub fn Table.fields(self) -> List<FieldInfo> {
 // given twice gets its last value.
 pub fn Table.insert(edit self, values: [(Field, Value)]) -> RowId fails Problem {
   for (field, value) in values { @check_fits(field, value) }
-  id = u32.of(@places.size) else fail :out_of_ids
-  position = @current.push(id, @templates.inserted)
-  @templates.count_copy(edit @texts)
-  for (field, value) in values {
-    cell = @current.cell_at(field.column)
-    cell.write(edit @current.rows.row(position), edit @texts, value)
-  }
-
-  @places.push(Place { version: @current.version, position })
+  id = u32.of(@pages.id_count) else fail :out_of_ids
+  @add_row(id)
+  @write_current(id, values)
   @size += 1
   RowId(id)
+}
+
+// Writes values that fit, to a row of the current layout.
+inline fn Table.write_current(edit self, id: u32, values: [(Field, Value)]) {
+  edit bytes = if @pages.is_at_home(id) {
+    @pages.home(id)
+  } else {
+    @current.strays.row(@pages.address(id).position)
+  }
+
+  for (field, value) in values {
+    @current.plan.cell_at(field.column).write(edit bytes, edit @texts, value)
+  }
 }
 
 inline fn Table.check_fits(self, field: Field, value: Value) fails Problem {
@@ -152,10 +159,9 @@ pub inline fn Table.get(self, row: RowId, field: Field) -> Value fails Problem {
   }
 
   definition = @schema.definition(field) else fail :no_such_field
-  place = @place(row) else fail :no_such_row
-  own = @layout(place.version)
-  match own.cell(field) {
-    some(cell) => cell.read(own.rows.row(place.position), @texts)
+  found = @find(row) else fail :no_such_row
+  match found.plan.cell(field) {
+    some(cell) => cell.read(found.bytes, @texts)
     none => definition.first_default.value()
   }
 }
@@ -182,9 +188,9 @@ pub fn Table.scan<E>(self, field: Field, visit: fn(RowId, Value) fails E) fails 
   definition = @schema.definition(field) else fail Problem.no_such_field
   for age in reverse 0..=@older.size {
     own = @layout(u32(@current.version - age))
-    match own.cell(field) {
-      some(cell) => own.each_row((id, bytes) => visit(RowId(id), cell.read(bytes, @texts)))
-      none => own.each_row((id, _) => visit(RowId(id), definition.first_default.value()))
+    match own.plan.cell(field) {
+      some(cell) => own.each_row(@pages, (id, bytes) => visit(RowId(id), cell.read(bytes, @texts)))
+      none => own.each_row(@pages, (id, _) => visit(RowId(id), definition.first_default.value()))
     }
   }
 }
@@ -194,34 +200,62 @@ pub fn Table.scan<E>(self, field: Field, visit: fn(RowId, Value) fails E) fails 
 // default that it shows already.
 pub fn Table.set(edit self, row: RowId, field: Field, value: Value) fails Problem {
   definition = @schema.definition(field) else fail :no_such_field
-  place = @place(row) else fail :no_such_row
-  age = Int(@current.version - place.version)
-  edit own = if age == 0 { @current } else { @older[@older.size - age] }
+  id = u32(row)
+  own = (@find(row) else fail :no_such_row).plan
+  version = own.version
   match own.cell(field) {
     some(cell) => if cell.kind.holds(value) {
-      cell.write(edit own.rows.row(place.position), edit @texts, value)
+      if @pages.is_at_home(id) {
+        cell.write(edit @pages.home(id), edit @texts, value)
+      } else {
+        @write_stray(id, cell, value)
+      }
+
       return
     }
     none => if value == definition.first_default.value() { return }
   }
 
   if not definition.kind.holds(value) { fail :does_not_fit }
-  position = @upgrade(row, place)
-  @current.cell_at(field.column).write(edit @current.rows.row(position), edit @texts, value)
+  @upgrade(id, version)
+  @write_current(id, [(field, value)])
+}
+
+fn Table.write_stray(edit self, id: u32, target: Cell, value: Value) {
+  address = @pages.address(id)
+  age = Int(@current.version - address.version)
+  edit own = if age == 0 { @current } else { @older[@older.size - age] }
+  target.write(edit own.strays.row(address.position), edit @texts, value)
 }
 
 // Removes a row, from whichever layout it has.
 pub fn Table.remove(edit self, row: RowId) fails Problem {
-  place = @place(row) else fail :no_such_row
-  age = Int(@current.version - place.version)
-  own = if age == 0 { @current } else { @older[@older.size - age] }
-  own.release_texts(place.position, @current, edit @texts)
-  @vacate(place)
-  @places[Int(row)] = removed
+  id = u32(row)
+  version = @pages.stamp(id) else fail :no_such_row
+  @release_texts(row)
+  age = Int(@current.version - version)
+  edit own = if age == 0 { @current } else { @older[@older.size - age] }
+  if not @pages.is_at_home(id) { own.remove_stray(@pages.address(id), edit @pages) }
+  own.size -= 1
   @size -= 1
+  @pages.remove(id)
+  @rebuild_if_sparse(page_of(id))
 }
 
-pub fn Table.has(self, row: RowId) -> Bool { @place(row) is not none }
+// This skips the tickets of dropped fields, whose columns may have other fields' texts by now.
+inline fn Table.release_texts(edit self, row: RowId) {
+  for field in @templates.ticketed {
+    found = @find(row) else panic("a row's texts are released before it's removed")
+    if found.plan.cell(field) is some(cell) and cell.has_ticket() {
+      ticket = cell.load_ticket(found.bytes)
+      @texts[field.column].release(ticket)
+    }
+  }
+}
+
+pub fn Table.has(self, row: RowId) -> Bool {
+  @pages.is_at_home(u32(row)) or @pages.is_stray(u32(row))
+}
 
 pub data Swept { upgraded: Size, retired: Size, is_done: Bool }
 
@@ -239,45 +273,40 @@ pub fn Table.sweep(edit self, budget: Size) -> Swept {
   var upgraded: Size = 0, retired: Size = 0
   while upgraded + retired < budget and not @older.is_empty() {
     oldest = @older[0]
-    if oldest.rows.size == 0 {
+    if oldest.page_numbers.last() is some(number) {
+      residents = @pages.page(number).residents
+      if residents <= budget - upgraded - retired {
+        @upgrade_page(number)
+        upgraded += residents
+      } else {
+        @upgrade(@pages.last_resident(number), oldest.version)
+        upgraded += 1
+      }
+    } else if oldest.size > 0 {
+      // Taking the last stray leaves no gap to fill.
+      @upgrade(oldest.stray_ids[oldest.size - 1], oldest.version)
+      upgraded += 1
+    } else {
       @older.pop_front()
       retired += 1
-    } else {
-      // Taking the last row leaves no gap to fill.
-      last = u32(oldest.rows.size - 1)
-      _ = @upgrade(RowId(oldest.id_at(last)), Place { version: oldest.version, position: last })
-      upgraded += 1
     }
   }
 
   Swept { upgraded, retired, is_done: @older.is_empty() }
 }
 
-// Moves a row from an older layout to the current one, and returns its position there.
-fn Table.upgrade(edit self, row: RowId, place: Place) -> u32 {
-  claim if (old self).is_valid() { @is_valid() }
-  claim @stored_rows() == (old self).stored_rows() and @older.size == old @older.size
+type Found { plan: read Plan, bytes: [u8] }
 
-  edit own = @older[@older.size - Int(@current.version - place.version)]
-  position = own.copy_up(place.position, edit @current, @schema, @templates.upgraded, edit @texts)
-  @vacate(place)
-  @places[Int(row)] = Place { version: @current.version, position }
-  position
-}
-
-// Takes a row's bytes out of their layout, whose last row fills the gap.
-fn Table.vacate(edit self, place: Place) {
-  edit own = @layout(place.version)
-  own.rows.swap_remove(place.position)
-  if place.position < own.rows.size {
-    moved = own.id_at(place.position)
-    @places[moved] = place
+inline fn Table.find(self, row: RowId) -> Found? {
+  id = u32(row)
+  if @pages.is_at_home(id) {
+    return Found { plan: @pages.page(page_of(id)).plan.value, bytes: @pages.home(id) }
   }
-}
 
-inline fn Table.place(self, row: RowId) -> Place? {
-  place = try @places.get(Int(row))
-  if place.version == removed.version { none } else { place }
+  if not @pages.is_stray(id) { return none }
+  address = @pages.address(id)
+  own = @layout(address.version)
+  Found { plan: own.plan.value, bytes: own.strays.row(address.position) }
 }
 
 inline fn Table.layout(self, version: u32) -> edit Layout {
@@ -289,7 +318,7 @@ inline fn Table.layout(self, version: u32) -> edit Layout {
 pub fn Table.version(self) -> Int { @current.version }
 
 // The version that a row is stamped with, or none if there's no such row.
-pub fn Table.version_of(self, row: RowId) -> Int? { Int((try @place(row)).version) }
+pub fn Table.version_of(self, row: RowId) -> Int? { Int(try @pages.stamp(u32(row))) }
 
 pub data LayoutUse { version: Int, rows: Size }
 
@@ -300,16 +329,14 @@ pub fn Table.layouts(self) -> List<LayoutUse> {
   layouts
 }
 
-fn use_of(used: Layout) -> LayoutUse { LayoutUse { version: used.version, rows: used.rows.size } }
+fn use_of(used: Layout) -> LayoutUse { LayoutUse { version: used.version, rows: used.size } }
 
 // The layouts' versions run without a gap up to the schema's, and no row has a later stamp. So a
 // stamp finds its own layout, and a field that's added is newer than every row.
 pub spec fn Table.is_valid(self) -> Bool {
   @current.version == @schema.version
     and (every at, each in @older.items() { each.version + @older.size - at == @current.version })
-    and every place in @places { place.version <= @current.version }
+    and @pages.has_no_stamp_after(@current.version)
 }
 
-pub spec fn Table.stored_rows(self) -> Int {
-  @current.rows.size + @older.items().sum(each => each.rows.size)
-}
+pub spec fn Table.stored_rows(self) -> Int { @current.size + @older.items().sum(each => each.size) }

@@ -225,3 +225,41 @@ test "a text is stored only while a row or a default has it" {
   for row in [s.first, s.second, early, twice] { s.orders.remove(row) }
   expect stored_count(s.orders.texts[s.coupon.column]) == 2
 }
+
+// Two full pages of orders, whose totals are their ids.
+fn full_shop() -> Shop {
+  var s = shop()
+  for row in [s.first, s.second] { s.orders.set(row, s.total, :int(Int(row))) }
+  for id in 2..2 * rows_per_page { _ = s.orders.insert([(s.total, :int(id))]) }
+  s
+}
+
+fn check_totals(s: Shop) {
+  var count = 0
+  s.orders.scan(s.total, (row, value) => {
+    expect value == :int(Int(row)) and s.orders.get(row, s.total) == value
+    count += 1
+  })
+
+  expect count == s.orders.size
+}
+
+test "rows are back at home after writes and sweeps of any size have upgraded them" {
+  var s = full_shop()
+  gift = s.orders.add_field("gift", :bool, :bool(false))
+  (step, budget) = each((1, 1), (9, 1), (9, 100), (9, 5000))
+  for id in 0..s.orders.size by step { s.orders.set(RowId(u32(id)), gift, :bool(true)) }
+  while not s.orders.sweep(budget).is_done {}
+  check_totals(s)
+  expect s.orders.current.strays.size == 0
+}
+
+test "a page gives its memory back as its rows are removed" {
+  var s = full_shop()
+  for id in u32(1)..rows_per_page { s.orders.remove(RowId(id)) }
+  check_totals(s)
+  expect s.orders.pages.page(0).plan.version == 0 and s.orders.version_of(s.first) == 3
+  s.orders.remove(s.first)
+  check_totals(s)
+  expect s.orders.pages.page(0).bytes.is_empty() and s.orders.current.strays.size == 0
+}

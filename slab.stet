@@ -15,10 +15,10 @@ pub inline fn Slab.row(self, position: Size) -> edit [u8] {
   @pages[position >> page_shift][start..start + @row_size]
 }
 
-pub fn Slab.each<E>(self, visit: fn([u8]) fails E) fails E {
-  for page in @pages {
-    for row in page.chunks(@row_size) { visit(row) }
-  }
+pub inline fn Slab.prefetch(self, position: Size) {
+  row = @row(position)
+  row.prefetch(0)
+  row.prefetch(row.size - 1)
 }
 
 // Adds a copy of the row at the end, and returns its position.

@@ -1,25 +1,27 @@
 // The bytes that a row of the current layout starts as.
 
 import ./cell { Cell, Value }
-import ./layout { Layout }
-import ./schema { Schema }
+import ./plan { Plan }
+import ./schema { Field, Schema }
 import ./texts { Texts }
 
 pub type Templates {
   pub readonly inserted: List<u8>,  // This has today's defaults.
   pub readonly upgraded: List<u8>,  // This has each field's first default.
-  counted: List<u32>,               // In these columns, `inserted` has a ticket that isn't pinned.
+  pub readonly ticketed: List<Field>,
+  counted: List<u32>,  // In these columns, `inserted` has a ticket that isn't pinned.
 }
 
-pub fn Templates.of(schema: Schema, current: Layout, texts: [Texts]) -> Templates {
+pub fn Templates.of(schema: Schema, current: Plan, texts: [Texts]) -> Templates {
   blank = List.filled(current.row_size, u8(0))
-  var made = Templates { inserted: blank, upgraded: blank, counted: [] }
-  for column, entry in schema.columns {
-    definition = entry else continue
-    cell = current.cell_at(column)
-    made.set_default(cell, definition.default.value(), texts[column])
+  var made = Templates { inserted: blank, upgraded: blank, ticketed: [], counted: [] }
+  for field in schema.fields() {
+    definition = schema.listed(field)
+    cell = current.cell_at(field.column)
+    made.set_default(cell, definition.default.value(), texts[field.column])
     if cell.has_ticket() {
-      cell.store_ticket(edit made.upgraded, texts[column].first_default)
+      cell.store_ticket(edit made.upgraded, texts[field.column].first_default)
+      made.ticketed.push(field)
     } else {
       cell.store(edit made.upgraded, definition.first_default.value())
     }

@@ -228,3 +228,31 @@ test "layouts of several pages agree with the plain table" {
 
   pair.finish()
 }
+
+// Takes one kind of step for a long run of ids, which is what makes a page change its layout, lose
+// its residents, or empty altogether.
+fn Pair.burst(edit self, edit rng: random.Rng) {
+  (first, count) = (rng.below(@plain.next_id + 1), [30, 200, 512, 700][rng.below(4)])
+  (name, datum) = @likely_value(edit rng)
+  (kind, skipped) = (rng.below(7), [0, 1, 4][rng.below(3)])
+  if kind == 0 { return @step(:sweep(u16(count))) }
+  for id in first..first + count {
+    if rng.below(10) < skipped { continue }
+    @step(match kind {
+      1..=2 => :insert([@likely_value(edit rng)][..rng.below(2)])
+      3..=5 => :set(u16(id), name, datum)
+      else => :remove(u16(id))
+    })
+  }
+}
+
+test "runs of inserts, writes and removals agree with the plain table" {
+  var pair = Pair {}, rng = random.new(u64(each(0..16)))
+  for _ in 0..25 {
+    for _ in 0..rng.below(12) { pair.step(pair.likely_step(edit rng, 4)) }
+    pair.burst(edit rng)
+    pair.compare()
+  }
+
+  pair.finish()
+}

@@ -1,0 +1,143 @@
+// How rows move: to the current layout, and between their homes and their layouts' strays.
+
+part of rows
+
+import hint
+
+// A full page is rebuilt when it has fewer residents than this. That limits the memory in empty
+// homes, and the strays that a sweep has to look at for each row that it upgrades.
+const min_residents = rows_per_page / 4
+
+// Moves one row from an older layout to the current one.
+fn Table.upgrade(edit self, id: u32, version: u32) {
+  tested claim if (old self).is_valid() { @is_valid() }
+  tested claim @stored_rows() == (old self).stored_rows() and @older.size == old @older.size
+
+  edit own = @older[@older.size - Int(@current.version - version)]
+  own.prepare_upgrade(@current.plan, @schema)
+  own.size -= 1
+  @current.size += 1
+  if @pages.is_at_home(id) {
+    to = @current.add_stray(id, @templates.upgraded)
+    own.upgrade.apply(@pages.home(id), edit @current.strays.row(to.position), edit @texts)
+    @pages.move_out(id, to)
+    @rebuild_if_sparse(page_of(id))
+    return
+  }
+
+  from = @pages.address(id)
+  if @pages.page(page_of(id)).plan.version == @current.version {
+    @pages.move_in(id, @templates.upgraded)
+    own.upgrade.apply(own.strays.row(from.position), edit @pages.home(id), edit @texts)
+  } else {
+    to = @current.add_stray(id, @templates.upgraded)
+    own.upgrade.apply(
+      own.strays.row(from.position),
+      edit @current.strays.row(to.position),
+      edit @texts,
+    )
+    @pages.set_address(id, to)
+  }
+
+  own.remove_stray(from, edit @pages)
+}
+
+// Upgrades all the residents of one of the oldest layout's pages.
+fn Table.upgrade_page(edit self, number: u32) {
+  tested claim if (old self).is_valid() { @is_valid() }
+  tested claim @stored_rows() == (old self).stored_rows() and @older.size == old @older.size
+
+  edit own = @older[0]
+  own.prepare_upgrade(@current.plan, @schema)
+  own.size -= @pages.page(number).residents
+  @current.size += @pages.page(number).residents
+  own.remove_page(number, edit @pages)
+
+  var bytes = @templates.upgraded.repeat(@pages.used_ids(number))
+  size = @current.plan.row_size
+  @pages.each_resident(number, (id, row) => {
+    own.upgrade.apply(row, edit bytes.chunk(slot_of(id), size), edit @texts)
+  })
+
+  @make_current(number, bytes, @current_strays(number))
+}
+
+// Lists a page's strays that have the current layout, and starts loading their bytes.
+fn Table.current_strays(self, number: u32) -> List<u32> {
+  var ids = List<u32>()
+  @pages.each_stray(number, (id, address) => if address.version == @current.version {
+    @current.strays.prefetch(address.position)
+    ids.push(id)
+  })
+
+  ids
+}
+
+// Gives a page the current layout, and brings home its strays that have that layout already.
+fn Table.make_current(edit self, number: u32, take bytes: List<u8>, returning: [u32]) {
+  @pages.replace_page(number, @current.plan, bytes)
+  @current.add_page(number, edit @pages)
+  for id in returning {
+    from = @pages.address(id)
+    @pages.move_in(id, @current.strays.row(from.position))
+    @current.remove_stray(from, edit @pages)
+  }
+}
+
+inline fn Table.rebuild_if_sparse(edit self, number: u32) {
+  if @pages.page(number).residents < min_residents and @pages.used_ids(number) == rows_per_page {
+    @rebuild(number)
+  }
+}
+
+// Turns a page's residents into strays. The page then takes the current layout if half of its ids
+// have that one, and otherwise keeps only addresses, for as long as it has any.
+fn Table.rebuild(edit self, number: u32) {
+  version = @pages.page(number).plan.version
+  if version == @address_plan.version {
+    if not @pages.has_strays(number) { @pages.replace_page(number, @address_plan, []) }
+    return
+  }
+
+  age = Int(@current.version - version)
+  edit own = if age == 0 { @current } else { @older[@older.size - age] }
+  own.remove_page(number, edit @pages)
+  for _ in 0..@pages.page(number).residents {
+    id = @pages.last_resident(number)
+    to = own.add_stray(id, @pages.home(id))
+    @pages.move_out(id, to)
+  }
+
+  returning = @current_strays(number)
+  if returning.size >= rows_per_page / 2 {
+    @make_current(number, List.filled(rows_per_page * @current.plan.row_size, 0), returning)
+  } else {
+    size = if @pages.has_strays(number) { rows_per_page * @address_plan.row_size } else { 0 }
+    @pages.replace_page(number, @address_plan, List.filled(size, 0))
+  }
+}
+
+// Adds a row of defaults under the next id.
+inline fn Table.add_row(edit self, id: u32) {
+  if slot_of(id) == 0 { @add_page(page_of(id)) }
+  if @pages.page(page_of(id)).plan.version == @current.version {
+    @pages.add_resident(@templates.inserted)
+  } else {
+    @add_stray_row(id)
+  }
+
+  @templates.count_copy(edit @texts)
+  @current.size += 1
+}
+
+fn Table.add_stray_row(edit self, id: u32) {
+  hint.no_inline()
+  @pages.add_stray(@current.add_stray(id, @templates.inserted))
+}
+
+fn Table.add_page(edit self, number: u32) {
+  hint.no_inline()
+  if number > 0 { @rebuild_if_sparse(number - 1) }
+  @pages.add_page(@current.plan)
+  @current.add_page(number, edit @pages)
+}
