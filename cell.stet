@@ -64,20 +64,19 @@ pub fn Kind.widens_to(self, wider: Kind) -> Bool {
 // small as a ticket and its slot, and saves a cache miss.
 const max_in_row = 16
 
-// This has room for 2^32 columns of the widest cell.
-pub type Offset = Int where 0 <= it < 1 << 40
+pub type Offset = u32
 
 // Where a column's value lies in a row, and how it's written there.
 pub data Cell { offset: Offset, column: u32, kind: Kind }
 
 pub inline fn Cell.has_ticket(self) -> Bool { @kind is :text(capacity) and capacity > max_in_row }
 
-pub fn Cell.size(self) -> Size {
-  :text(capacity) = @kind else return @kind.width()
-  if @has_ticket() { ticket_size } else { 1 + Int(capacity) }
+pub fn Cell.size(self) -> Offset {
+  :text(capacity) = @kind else return u32(@kind.width())
+  if @has_ticket() { ticket_size } else { 1 + u32(capacity) }
 }
 
-pub fn Cell.end(self) -> Int { @offset + @size() }
+pub fn Cell.end(self) -> Offset { @offset + @size() }
 
 // Reads any cell. `texts` is indexed by column.
 pub inline fn Cell.read(self, row: [u8], texts: [Texts]) -> Value {
@@ -113,24 +112,33 @@ pub inline fn Cell.load(self, row: [u8]) -> Value {
 
   match @kind {
     :bool => :bool(row[@offset] != 0)
-    :int8 => :int(i8.wrap(row[@offset]))
-    :int16 => :int(i16.wrap(row.load_le16(@offset)))
-    :int32 => :int(i32.wrap(row.load_le32(@offset)))
-    :int64 => :int(Int.wrap(row.load_le64(@offset)))
     :text(_) => {
-      start = @offset + 1
+      start = Int(@offset) + 1
       bytes = row[start..start + row[@offset]]
       :text(bytes.utf8() else panic("only whole texts are stored"))
     }
+    else => :int(@load_int(row))
+  }
+}
+
+// This is for a cell that holds an integer.
+pub inline fn Cell.load_int(self, row: [u8]) -> Int {
+  match @kind {
+    :int8 => i8.wrap(row[@offset])
+    :int16 => i16.wrap(row.load_le16(@offset))
+    :int32 => i32.wrap(row.load_le32(@offset))
+    else => Int.wrap(row.load_le64(@offset))
   }
 }
 
 // Negative numbers are stored in two's complement, which is what each `wrap` here is for.
 pub inline fn Cell.store(self, edit row: [u8], value: Value) {
-  require @kind.holds(value), not @has_ticket(), @end() <= row.size
-
-  claim @load(row) == value
-  claim every at in 0..row.size { @offset <= at < @end() or row[at] == (old row)[at] }
+  claim if @kind.holds(value) { @load(row) == value }
+  claim if @kind.holds(value) and not @has_ticket() {
+    every at in 0..row.size {
+      @offset <= at < @offset + @size() or row[at] == (old row)[at]
+    }
+  }
 
   match value {
     :bool(flag) => row[@offset] = u8(Int(flag))
@@ -141,7 +149,7 @@ pub inline fn Cell.store(self, edit row: [u8], value: Value) {
       else => row.store_le64(@offset, u64.wrap(number))
     }
     :text(text) => {
-      start = @offset + 1
+      start = Int(@offset) + 1
       row[@offset] = u8(text.size)
       row[start..start + text.size].copy_from(text.bytes)
     }

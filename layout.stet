@@ -1,6 +1,6 @@
 // One version's plan, and where its rows are.
 
-import ./pages { Address, Pages }
+import ./pages { Address, Pages, prefetch_row }
 import ./plan { Plan }
 import ./schema { Schema }
 import ./slab { Slab }
@@ -44,10 +44,17 @@ pub inline fn Layout.add_stray(edit self, id: u32, row: [u8]) -> Address {
 }
 
 // The last stray fills the gap.
-pub fn Layout.remove_stray(edit self, address: Address, edit all: Pages) {
+pub inline fn Layout.remove_stray(edit self, address: Address, edit all: Pages) {
   @strays.swap_remove(address.position)
   @stray_ids.swap_remove(address.position)
   if @stray_ids.get(address.position) is some(moved) { all.set_address(moved, address) }
+}
+
+// Starts loading what it takes to read and remove a stray, after `earlier` others are removed.
+pub inline fn Layout.prefetch_removal(self, address: Address, earlier: Size, all: Pages) {
+  prefetch_row(@strays.row(address.position))
+  @stray_ids.prefetch(address.position)
+  all.home(@stray_ids[@stray_ids.size - 1 - earlier]).prefetch(0)
 }
 
 pub inline fn Layout.each_row<E>(self, all: Pages, visit: fn(u32, [u8]) fails E) fails E {

@@ -47,26 +47,27 @@ fn Table.upgrade_page(edit self, number: u32) {
   tested claim if (old self).is_valid() { @is_valid() }
   tested claim @stored_rows() == (old self).stored_rows() and @older.size == old @older.size
 
+  returning = @current_strays(number)
   edit own = @older[0]
   own.prepare_upgrade(@current.plan, @schema)
-  own.size -= @pages.page(number).residents
-  @current.size += @pages.page(number).residents
+  own.size -= @pages.residents(number)
+  @current.size += @pages.residents(number)
   own.remove_page(number, edit @pages)
 
-  var bytes = @templates.upgraded.repeat(@pages.used_ids(number))
-  size = @current.plan.row_size
-  @pages.each_resident(number, (id, row) => {
-    own.upgrade.apply(row, edit bytes.chunk(slot_of(id), size), edit @texts)
+  count = u16(@pages.used_ids(number))
+  var bytes = @templates.upgraded.repeat(count)
+  own.upgrade.apply_to_page(count, @pages.page(number).bytes, edit bytes, edit @texts, slot => {
+    @pages.is_at_home(number * rows_per_page + slot)
   })
 
-  @make_current(number, bytes, @current_strays(number))
+  @make_current(number, bytes, returning)
 }
 
 // Lists a page's strays that have the current layout, and starts loading their bytes.
 fn Table.current_strays(self, number: u32) -> List<u32> {
   var ids = List<u32>()
   @pages.each_stray(number, (id, address) => if address.version == @current.version {
-    @current.strays.prefetch(address.position)
+    @current.prefetch_removal(address, ids.size, @pages)
     ids.push(id)
   })
 
@@ -85,7 +86,7 @@ fn Table.make_current(edit self, number: u32, take bytes: List<u8>, returning: [
 }
 
 inline fn Table.rebuild_if_sparse(edit self, number: u32) {
-  if @pages.page(number).residents < min_residents and @pages.used_ids(number) == rows_per_page {
+  if @pages.residents(number) < min_residents and @pages.used_ids(number) == rows_per_page {
     @rebuild(number)
   }
 }
@@ -102,7 +103,7 @@ fn Table.rebuild(edit self, number: u32) {
   age = Int(@current.version - version)
   edit own = if age == 0 { @current } else { @older[@older.size - age] }
   own.remove_page(number, edit @pages)
-  for _ in 0..@pages.page(number).residents {
+  for _ in 0..@pages.residents(number) {
     id = @pages.last_resident(number)
     to = own.add_stray(id, @pages.home(id))
     @pages.move_out(id, to)
@@ -110,7 +111,7 @@ fn Table.rebuild(edit self, number: u32) {
 
   returning = @current_strays(number)
   if returning.size >= rows_per_page / 2 {
-    @make_current(number, List.filled(rows_per_page * @current.plan.row_size, 0), returning)
+    @make_current(number, List.filled(rows_per_page * Int(@current.plan.row_size), 0), returning)
   } else {
     size = if @pages.has_strays(number) { rows_per_page * @address_plan.row_size } else { 0 }
     @pages.replace_page(number, @address_plan, List.filled(size, 0))

@@ -36,14 +36,19 @@ inline fn Ids.each<E>(self, number: u32, visit: fn(u32) fails E) fails E {
   }
 }
 
+// Starts loading all of a row of ordinary size, so that its cache lines don't arrive one by one.
+pub inline fn prefetch_row(row: [u8]) {
+  for at in [0, row.size >> 1, row.size - 1] { row.prefetch(at) }
+}
+
 // A stray's stamp, and its position among the strays that have that stamp.
 pub data Address { version: u32, position: u32 }
 
 pub type Page {
   pub readonly plan: Frozen<Plan>,
   pub readonly bytes: List<u8>,
-  pub readonly residents: u16,  // This counts the rows that are at home.
-  pub rank: u32 = 0,            // This is the page's position in its layout's list of them.
+  row_size: u32,      // This is the plan's, which would be one more load away.
+  pub rank: u32 = 0,  // This is the page's position in its layout's list of them.
 }
 
 // The bits are kept apart from the pages, so that the pages of millions of rows fit in the cache.
@@ -62,7 +67,7 @@ pub inline fn Pages.is_at_home(self, id: u32) -> Bool { @at_home.has(id) }
 pub inline fn Pages.is_stray(self, id: u32) -> Bool { @strays.has(id) }
 
 pub inline fn Pages.home(self, id: u32) -> edit [u8] {
-  size = @pages[page_of(id)].plan.row_size
+  size = @pages[page_of(id)].row_size
   start = slot_of(id) * size
   @pages[page_of(id)].bytes[start..start + size]
 }
@@ -87,8 +92,8 @@ pub fn Pages.add_page(edit self, take plan: Frozen<Plan>) {
   var bytes = List<u8>()
 
   // The first page grows as it's used, since a table may only ever have a few rows.
-  if @id_count > 0 { bytes.reserve_exact(rows_per_page * plan.row_size) }
-  @pages.push(Page { plan, bytes, residents: 0 })
+  if @id_count > 0 { bytes.reserve_exact(rows_per_page * Int(plan.row_size)) }
+  @pages.push(Page { row_size: plan.row_size, plan, bytes })
   @at_home.words.grow_by(words_per_page, 0)
   @strays.words.grow_by(words_per_page, 0)
 }
@@ -96,9 +101,7 @@ pub fn Pages.add_page(edit self, take plan: Frozen<Plan>) {
 // Gives the next id to a row of the last page's layout.
 pub inline fn Pages.add_resident(edit self, row: [u8]) {
   id = u32(@id_count)
-  edit page = @pages[page_of(id)]
-  page.bytes.extend(row)
-  page.residents += 1
+  @pages[page_of(id)].bytes.extend(row)
   @at_home.add(id)
   @id_count += 1
 }
@@ -107,7 +110,7 @@ pub inline fn Pages.add_resident(edit self, row: [u8]) {
 pub fn Pages.add_stray(edit self, address: Address) {
   id = u32(@id_count)
   edit page = @pages[page_of(id)]
-  page.bytes.grow_by(page.plan.row_size, 0)
+  page.bytes.grow_by(page.row_size, 0)
   @set_address(id, address)
   @strays.add(id)
   @id_count += 1
@@ -115,12 +118,7 @@ pub fn Pages.add_stray(edit self, address: Address) {
 
 // Forgets a row, whether it's at home or a stray.
 pub inline fn Pages.remove(edit self, id: u32) {
-  if @is_at_home(id) {
-    @at_home.remove(id)
-    @pages[page_of(id)].residents -= 1
-  } else {
-    @strays.remove(id)
-  }
+  if @is_at_home(id) { @at_home.remove(id) } else { @strays.remove(id) }
 }
 
 // Records that a row's bytes have been copied to this address.
@@ -134,13 +132,17 @@ pub inline fn Pages.move_out(edit self, id: u32, address: Address) {
 pub inline fn Pages.move_in(edit self, id: u32, row: [u8]) {
   @strays.remove(id)
   @at_home.add(id)
-  @pages[page_of(id)].residents += 1
   @home(id).copy_from(row)
 }
 
 // The number of a page's ids that have been used. Only the last page has any left.
 pub fn Pages.used_ids(self, number: u32) -> Size {
   min(@id_count - Int(number) * rows_per_page, rows_per_page)
+}
+
+// Counts a page's rows that are at home.
+pub fn Pages.residents(self, number: u32) -> Size {
+  @at_home.in_page(number).sum(word => word.count_ones())
 }
 
 pub fn Pages.last_resident(self, number: u32) -> u32 {
@@ -151,9 +153,10 @@ pub fn Pages.last_resident(self, number: u32) -> u32 {
 
 pub inline fn Pages.each_resident<E>(self, number: u32, visit: fn(u32, [u8]) fails E) fails E {
   bytes = @pages[number].bytes[..]
-  size = @pages[number].plan.row_size
+  size = @pages[number].row_size
   @at_home.each(number, id => {
     start = slot_of(id) * size
+    bytes.prefetch(start + 2048)
     visit(id, bytes[start..start + size])
   })
 }
@@ -169,6 +172,7 @@ pub inline fn Pages.each_stray(self, number: u32, visit: fn(u32, Address)) {
 // Gives a page another layout. `bytes` has its residents in that one, and gets its addresses here.
 pub fn Pages.replace_page(edit self, number: u32, take plan: Frozen<Plan>, take bytes: List<u8>) {
   @strays.each(number, id => bytes.store_le64(slot_of(id) * plan.row_size, @home(id).load_le64(0)))
+  @pages[number].row_size = plan.row_size
   @pages[number].plan = plan
   @pages[number].bytes = bytes
 }

@@ -42,7 +42,7 @@ pub fn Recent.add(edit self, hash: u64, place: u32) {
 
   // A field with only a few texts isn't worth any buckets.
   if @added < ways { return }
-  if @added > @tags.size * ways / 2 and @tags.size < max_buckets { @start_larger() }
+  if @added > 3 * @tags.size and @tags.size < max_buckets { @start_larger() }
   bucket = @bucket_of(hash)
   unused = zero_bytes(@tags[bucket])
   way = if unused != 0 { unused.trailing_zeros() / 8 } else { @added % ways }
@@ -52,7 +52,8 @@ pub fn Recent.add(edit self, hash: u64, place: u32) {
 
 // This forgets everything, which only costs one more copy of each text.
 fn Recent.start_larger(edit self) {
-  count = min(max(8 * @tags.size, 8), max_buckets)
+  count = min(max(2 * @tags.size, 8), max_buckets)
+  @added = ways
   @tags = List.filled(count, 0)
   @places = List.filled(count * ways, 0)
 }

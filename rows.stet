@@ -9,7 +9,7 @@ part moves
 
 import ./cell { Cell }
 import ./layout { Layout }
-import ./pages { Pages, page_of, rows_per_page, slot_of }
+import ./pages { Pages, page_of, prefetch_row, rows_per_page, slot_of }
 import ./plan { Plan }
 import ./problem
 import ./schema { Schema }
@@ -123,7 +123,11 @@ pub fn Table.fields(self) -> List<FieldInfo> {
 // Adds a row in the current layout. Fields that are left out get their defaults, and a field that's
 // given twice gets its last value.
 pub fn Table.insert(edit self, values: [(Field, Value)]) -> RowId fails Problem {
-  for (field, value) in values { @check_fits(field, value) }
+  for (field, value) in values {
+    if value is :text(text) { text.bytes.prefetch(0) }
+    @check_fits(field, value)
+  }
+
   id = u32.of(@pages.id_count) else fail :out_of_ids
   @add_row(id)
   @write_current(id, values)
@@ -133,14 +137,17 @@ pub fn Table.insert(edit self, values: [(Field, Value)]) -> RowId fails Problem 
 
 // Writes values that fit, to a row of the current layout.
 inline fn Table.write_current(edit self, id: u32, values: [(Field, Value)]) {
-  edit bytes = if @pages.is_at_home(id) {
-    @pages.home(id)
+  if @pages.is_at_home(id) {
+    write_all(@current.plan, edit @pages.home(id), edit @texts, values)
   } else {
-    @current.strays.row(@pages.address(id).position)
+    edit bytes = @current.strays.row(@pages.address(id).position)
+    write_all(@current.plan, edit bytes, edit @texts, values)
   }
+}
 
+inline fn write_all(own: Plan, edit bytes: [u8], edit stored: [Texts], values: [(Field, Value)]) {
   for (field, value) in values {
-    @current.plan.cell_at(field.column).write(edit bytes, edit @texts, value)
+    own.cell_at(field.column).write(edit bytes, edit stored, value)
   }
 }
 
@@ -201,10 +208,11 @@ pub fn Table.scan<E>(self, field: Field, visit: fn(RowId, Value) fails E) fails 
 pub fn Table.set(edit self, row: RowId, field: Field, value: Value) fails Problem {
   definition = @schema.definition(field) else fail :no_such_field
   id = u32(row)
-  own = (@find(row) else fail :no_such_row).plan
-  version = own.version
-  match own.cell(field) {
+  found = @find(row) else fail :no_such_row
+  version = found.plan.version
+  match found.plan.cell(field) {
     some(cell) => if cell.kind.holds(value) {
+      found.bytes.prefetch(cell.offset)
       if @pages.is_at_home(id) {
         cell.write(edit @pages.home(id), edit @texts, value)
       } else {
@@ -216,6 +224,7 @@ pub fn Table.set(edit self, row: RowId, field: Field, value: Value) fails Proble
     none => if value == definition.first_default.value() { return }
   }
 
+  prefetch_row(found.bytes)
   if not definition.kind.holds(value) { fail :does_not_fit }
   @upgrade(id, version)
   @write_current(id, [(field, value)])
@@ -231,24 +240,30 @@ fn Table.write_stray(edit self, id: u32, target: Cell, value: Value) {
 // Removes a row, from whichever layout it has.
 pub fn Table.remove(edit self, row: RowId) fails Problem {
   id = u32(row)
-  version = @pages.stamp(id) else fail :no_such_row
-  @release_texts(row)
-  age = Int(@current.version - version)
+  found = @find(row) else fail :no_such_row
+  prefetch_row(found.bytes)
+  age = Int(@current.version - found.plan.version)
   edit own = if age == 0 { @current } else { @older[@older.size - age] }
-  if not @pages.is_at_home(id) { own.remove_stray(@pages.address(id), edit @pages) }
   own.size -= 1
   @size -= 1
+  was_at_home = @pages.is_at_home(id)
   @pages.remove(id)
+  if was_at_home {
+    release_texts(own.plan, @pages.home(id), @templates.ticketed, edit @texts)
+  } else {
+    address = @pages.address(id)
+    release_texts(own.plan, own.strays.row(address.position), @templates.ticketed, edit @texts)
+    own.remove_stray(address, edit @pages)
+  }
+
   @rebuild_if_sparse(page_of(id))
 }
 
-// This skips the tickets of dropped fields, whose columns may have other fields' texts by now.
-inline fn Table.release_texts(edit self, row: RowId) {
-  for field in @templates.ticketed {
-    found = @find(row) else panic("a row's texts are released before it's removed")
-    if found.plan.cell(field) is some(cell) and cell.has_ticket() {
-      ticket = cell.load_ticket(found.bytes)
-      @texts[field.column].release(ticket)
+// This goes by the fields of today, since a dropped one's column may have another's texts by now.
+inline fn release_texts(own: Plan, bytes: [u8], ticketed: [Field], edit stored: [Texts]) {
+  for field in ticketed {
+    if own.cell(field) is some(cell) and cell.has_ticket() {
+      stored[field.column].release(cell.load_ticket(bytes))
     }
   }
 }
@@ -274,7 +289,7 @@ pub fn Table.sweep(edit self, budget: Size) -> Swept {
   while upgraded + retired < budget and not @older.is_empty() {
     oldest = @older[0]
     if oldest.page_numbers.last() is some(number) {
-      residents = @pages.page(number).residents
+      residents = @pages.residents(number)
       if residents <= budget - upgraded - retired {
         @upgrade_page(number)
         upgraded += residents

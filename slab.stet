@@ -6,19 +6,13 @@
 const page_shift = 10
 const rows_per_page = 1 << page_shift
 
-pub type Slab { row_size: Size, pages: List<List<u8>>, pub readonly size: Size }
+pub type Slab { row_size: u32, pages: List<List<u8>>, pub readonly size: Size }
 
-pub fn Slab.new(row_size: Size) -> Slab { Slab { row_size, pages: [], size: 0 } }
+pub fn Slab.new(row_size: u32) -> Slab { Slab { row_size, pages: [], size: 0 } }
 
 pub inline fn Slab.row(self, position: Size) -> edit [u8] {
   start = (position & (rows_per_page - 1)) * @row_size
   @pages[position >> page_shift][start..start + @row_size]
-}
-
-pub inline fn Slab.prefetch(self, position: Size) {
-  row = @row(position)
-  row.prefetch(0)
-  row.prefetch(row.size - 1)
 }
 
 // Adds a copy of the row at the end, and returns its position.
@@ -36,7 +30,7 @@ fn Slab.add_page(edit self) {
   var page = List<u8>()
 
   // The first page grows as it's used, since a version may only ever have a few rows.
-  if @size > 0 { page.reserve_exact(rows_per_page * @row_size) }
+  if @size > 0 { page.reserve_exact(rows_per_page * Int(@row_size)) }
   @pages.push(page)
 }
 

@@ -43,3 +43,41 @@ pub inline fn Upgrade.apply(self, old_row: [u8], edit new_row: [u8], edit texts:
     widening.to.write(edit new_row, edit texts, widening.from.load(old_row))
   }
 }
+
+// This is `apply` for a page of rows, a step at a time, which makes each loop short and regular. It
+// saves a test for each row by rewriting the unused ones too, except where that would store a text.
+pub fn Upgrade.apply_to_page(
+  self,
+  count: u16,
+  old_rows: [u8],
+  edit new_rows: [u8],
+  edit texts: [Texts],
+  is_used: fn(u16) -> Bool,
+) {
+  require count > 0
+
+  (old_size, new_size) = (Offset(old_rows.size / count), Offset(new_rows.size / count))
+  for run in @runs {
+    var from: Int = run.from, to: Int = run.to
+    for _ in 0..count {
+      new_rows[to..to + run.size].copy_from(old_rows[from..from + run.size])
+      from += old_size
+      to += new_size
+    }
+  }
+
+  for widening in @widenings {
+    if widening.to.has_ticket() {
+      for at in 0..count {
+        if not is_used(at) { continue }
+        text = widening.from.load(old_rows.chunk(at, old_size))
+        widening.to.write(edit new_rows.chunk(at, new_size), edit texts, text)
+      }
+    } else {
+      for at in 0..count {
+        number = widening.from.load_int(old_rows.chunk(at, old_size))
+        widening.to.store(edit new_rows.chunk(at, new_size), :int(number))
+      }
+    }
+  }
+}

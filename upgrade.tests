@@ -1,6 +1,6 @@
 import ./cell { Kind }
 
-fn carried(pairs: [(Size, Kind, Size, Kind)]) -> Upgrade {
+fn carried(pairs: [(Offset, Kind, Offset, Kind)]) -> Upgrade {
   var upgrade = Upgrade.new()
   for (from, was, to, now) in pairs {
     upgrade.carry(
