@@ -98,12 +98,12 @@ pub inline fn Cell.write(self, edit row: [u8], edit texts: [Texts], value: Value
 }
 
 pub inline fn Cell.load_ticket(self, row: [u8]) -> Ticket {
-  Int(row.load_le32(@offset)) + (Int(row.load_le16(@offset + 4)) << 32)
+  Int(row.load_le32(@offset)) + (Int(row.load_le16(Int(@offset) + 4)) << 32)
 }
 
 pub inline fn Cell.store_ticket(self, edit row: [u8], ticket: Ticket) {
   row.store_le32(@offset, u32.wrap(ticket))
-  row.store_le16(@offset + 4, u16(ticket >> 32))
+  row.store_le16(Int(@offset) + 4, u16(ticket >> 32))
 }
 
 // This and `store` are for a cell that has no ticket.

@@ -57,8 +57,12 @@ pub inline fn Layout.prefetch_removal(self, address: Address, earlier: Size, all
   all.home(@stray_ids[@stray_ids.size - 1 - earlier]).prefetch(0)
 }
 
-pub inline fn Layout.each_row<E>(self, all: Pages, visit: fn(u32, [u8]) fails E) fails E {
-  for number in @page_numbers { all.each_resident(number, visit) }
+pub inline fn Layout.each_row<E>(self, all: Pages, offset: u32, visit: fn(u32, [u8]) fails E)
+    fails E {
+  for rank, number in @page_numbers {
+    all.each_resident(number, @page_numbers.get(rank + 1) else number, offset, visit)
+  }
+
   for position, id in @stray_ids { visit(id, @strays.row(position)) }
 }
 

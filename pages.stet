@@ -151,12 +151,20 @@ pub fn Pages.last_resident(self, number: u32) -> u32 {
   number * rows_per_page + u32(64 * at + words[at].bit_width() - 1)
 }
 
-pub inline fn Pages.each_resident<E>(self, number: u32, visit: fn(u32, [u8]) fails E) fails E {
-  bytes = @pages[number].bytes[..]
-  size = @pages[number].row_size
+// As it goes, this starts loading the byte at `offset` in each row of the page that's to be read
+// next.
+pub inline fn Pages.each_resident<E>(
+  self,
+  number: u32,
+  next: u32,
+  offset: u32,
+  visit: fn(u32, [u8]) fails E,
+) fails E {
+  (bytes, size) = (@pages[number].bytes[..], @pages[number].row_size)
+  ahead = @pages[next].bytes[..]
   @at_home.each(number, id => {
     start = slot_of(id) * size
-    bytes.prefetch(start + 2048)
+    ahead.prefetch(start + offset)
     visit(id, bytes[start..start + size])
   })
 }

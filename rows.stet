@@ -196,8 +196,15 @@ pub fn Table.scan<E>(self, field: Field, visit: fn(RowId, Value) fails E) fails 
   for age in reverse 0..=@older.size {
     own = @layout(u32(@current.version - age))
     match own.plan.cell(field) {
-      some(cell) => own.each_row(@pages, (id, bytes) => visit(RowId(id), cell.read(bytes, @texts)))
-      none => own.each_row(@pages, (id, _) => visit(RowId(id), definition.first_default.value()))
+      some(cell) if cell.has_ticket() => {
+        stored = @texts[field.column]
+        own.each_row(@pages, cell.offset, (id, bytes) => {
+          visit(RowId(id), :text(stored.text(cell.load_ticket(bytes))))
+        })
+      }
+      some(cell) =>
+        own.each_row(@pages, cell.offset, (id, bytes) => visit(RowId(id), cell.load(bytes)))
+      none => own.each_row(@pages, 0, (id, _) => visit(RowId(id), definition.first_default.value()))
     }
   }
 }
