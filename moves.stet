@@ -47,7 +47,6 @@ fn Table.upgrade_page(edit self, number: u32) {
   tested claim if (old self).is_valid() { @is_valid() }
   tested claim @stored_rows() == (old self).stored_rows() and @older.size == old @older.size
 
-  returning = @current_strays(number)
   edit own = @older[0]
   own.prepare_upgrade(@current.plan, @schema)
   own.size -= @pages.residents(number)
@@ -55,12 +54,40 @@ fn Table.upgrade_page(edit self, number: u32) {
   own.remove_page(number, edit @pages)
 
   count = u16(@pages.used_ids(number))
-  var bytes = @templates.upgraded.repeat(count)
+  var bytes = repeated(@templates.upgraded, count)
   own.upgrade.apply_to_page(count, @pages.page(number).bytes, edit bytes, edit @texts, slot => {
     @pages.is_at_home(number * rows_per_page + slot)
   })
 
-  @make_current(number, bytes, returning)
+  @make_current(number, bytes, @current_strays(number))
+}
+
+// This is `row.repeat(count)`, in a few large copies in place of many small ones.
+fn repeated(row: [u8], count: Size) -> List<u8> {
+  block = row.repeat(min(count, 16))
+  var rows = List<u8>()
+  rows.reserve_exact(count * row.size)
+  for done in 0..count by 16 { rows.extend(block.first_items((count - done) * row.size)) }
+  rows
+}
+
+// Upgrades only some of such a page's residents, which are strays until the rest of the page
+// follows.
+fn Table.upgrade_residents(edit self, number: u32, count: Size) {
+  tested claim if (old self).is_valid() { @is_valid() }
+  tested claim @stored_rows() == (old self).stored_rows() and @older.size == old @older.size
+
+  edit own = @older[0]
+  own.prepare_upgrade(@current.plan, @schema)
+  own.size -= count
+  @current.size += count
+  @pages.move_out_last(number, count, (id, row) => {
+    to = @current.add_stray(id, @templates.upgraded)
+    own.upgrade.apply(row, edit @current.strays.row(to.position), edit @texts)
+    to
+  })
+
+  @rebuild_if_sparse(number)
 }
 
 // Lists a page's strays that have the current layout, and starts loading their bytes.
@@ -103,12 +130,7 @@ fn Table.rebuild(edit self, number: u32) {
   age = Int(@current.version - version)
   edit own = if age == 0 { @current } else { @older[@older.size - age] }
   own.remove_page(number, edit @pages)
-  for _ in 0..@pages.residents(number) {
-    id = @pages.last_resident(number)
-    to = own.add_stray(id, @pages.home(id))
-    @pages.move_out(id, to)
-  }
-
+  @pages.move_out_last(number, @pages.residents(number), (id, row) => own.add_stray(id, row))
   returning = @current_strays(number)
   if returning.size >= rows_per_page / 2 {
     @make_current(number, List.filled(rows_per_page * Int(@current.plan.row_size), 0), returning)

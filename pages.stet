@@ -121,9 +121,9 @@ pub inline fn Pages.remove(edit self, id: u32) {
   if @is_at_home(id) { @at_home.remove(id) } else { @strays.remove(id) }
 }
 
-// Records that a row's bytes have been copied to this address.
+// Records that a resident's bytes have been copied to this address.
 pub inline fn Pages.move_out(edit self, id: u32, address: Address) {
-  @remove(id)
+  @at_home.remove(id)
   @strays.add(id)
   @set_address(id, address)
 }
@@ -145,10 +145,20 @@ pub fn Pages.residents(self, number: u32) -> Size {
   @at_home.in_page(number).sum(word => word.count_ones())
 }
 
-pub fn Pages.last_resident(self, number: u32) -> u32 {
-  words = @at_home.in_page(number)
-  at = words.find_last_where(word => word != 0) else panic("the page has a resident")
-  number * rows_per_page + u32(64 * at + words[at].bit_width() - 1)
+// Makes strays of a page's last residents. `place` copies each one, and returns its address.
+pub inline fn Pages.move_out_last(
+  edit self,
+  number: u32,
+  count: Size,
+  place: fn(u32, [u8]) -> Address,
+) {
+  var at = (number + 1) * words_per_page - 1
+  for _ in 0..count {
+    while @at_home.words[at] == 0 { at -= 1 }
+    id = 64 * at + u32(@at_home.words[at].bit_width() - 1)
+    if slot_of(id) >= 16 { prefetch_row(@home(id - 16)) }
+    @move_out(id, place(id, @home(id)))
+  }
 }
 
 // As it goes, this starts loading the byte at `offset` in each row of the page that's to be read

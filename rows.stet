@@ -219,7 +219,6 @@ pub fn Table.set(edit self, row: RowId, field: Field, value: Value) fails Proble
   version = found.plan.version
   match found.plan.cell(field) {
     some(cell) => if cell.kind.holds(value) {
-      found.bytes.prefetch(cell.offset)
       if @pages.is_at_home(id) {
         cell.write(edit @pages.home(id), edit @texts, value)
       } else {
@@ -297,13 +296,9 @@ pub fn Table.sweep(edit self, budget: Size) -> Swept {
     oldest = @older[0]
     if oldest.page_numbers.last() is some(number) {
       residents = @pages.residents(number)
-      if residents <= budget - upgraded - retired {
-        @upgrade_page(number)
-        upgraded += residents
-      } else {
-        @upgrade(@pages.last_resident(number), oldest.version)
-        upgraded += 1
-      }
+      left = budget - upgraded - retired
+      if residents <= left { @upgrade_page(number) } else { @upgrade_residents(number, left) }
+      upgraded += min(residents, left)
     } else if oldest.size > 0 {
       // Taking the last stray leaves no gap to fill.
       @upgrade(oldest.stray_ids[oldest.size - 1], oldest.version)

@@ -16,7 +16,7 @@ pub inline fn Slab.row(self, position: Size) -> edit [u8] {
 }
 
 // Adds a copy of the row at the end, and returns its position.
-pub fn Slab.push(edit self, row: [u8]) -> Size {
+pub inline fn Slab.push(edit self, row: [u8]) -> Size {
   require row.size == @row_size
 
   position = @size
