@@ -29,6 +29,9 @@ fn index_in(ticket: Ticket) -> Size { ticket & ((1 << index_bits) - 1) }
 // A text that reaches this many holders is no longer counted, and stays as long as its field does.
 const pinned: u16 = 0xffff
 
+// After this many new texts in a row, a field is taken to have few repeats.
+const patience = 1000
+
 data Long { text: Text, holders: u16 }
 
 pub type Texts {
@@ -38,6 +41,7 @@ pub type Texts {
   long: List<Long> = [],
   free: List<List<Size>> = [],  // These are the unused indexes, for each `size_class`.
   recent: Recent = Recent.new(),
+  added_since_repeat: Size = 0,
   pub readonly first_default: Ticket = empty_ticket,
   pub readonly default: Ticket = empty_ticket,
 }
@@ -75,9 +79,14 @@ pub inline fn Texts.add(edit self, text: Str) -> Ticket {
 fn Texts.add_short(edit self, text: Str) -> Size {
   require 0 < text.size <= max_short
 
+  // Hashing is wasted on a field whose texts never repeat. One in 16 is still tried, in case they
+  // start.
+  @added_since_repeat += 1
+  if @added_since_repeat > patience and @added_since_repeat % 16 != 0 { return @fill_slot(text) }
   hash = hash_of(text)
   if @recent.find(hash, guess => @has_at(guess, text)) is some(found) {
     if @holders[found] != pinned { @holders[found] += 1 }
+    @added_since_repeat = 0
     return found
   }
 

@@ -79,3 +79,10 @@ test "a guess is wrong if its slot is free, or only starts with the text" {
   texts.release(ticket)
   expect not texts.has_at(0, "Frankfurt am Main")
 }
+
+test "texts are shared again after a long run of different ones" {
+  var texts = Texts.new()
+  for at in 0..3 * patience { _ = texts.add("{at}") }
+  for _ in 0..1000 { _ = texts.add("Zürich") }
+  expect texts.holders.size < 3 * patience + 50
+}

@@ -8,6 +8,7 @@ import rows { Field, RowId, Table }
 type Load =
   | tiny_tables
   | unique_texts
+  | unique_addresses
   | long_texts
   | rewritten_texts
   | queue
@@ -68,6 +69,10 @@ fn run(load: Load) -> Int {
     }
     :unique_texts => {
       var notes = Notes.of(5_000_000, 12, id => id.zero_pad(12))
+      notes.finish()
+    }
+    :unique_addresses => {
+      var notes = Notes.of(5_000_000, 40, id => "shopper{id}@example.com")
       notes.finish()
     }
     :long_texts => {
