@@ -123,7 +123,7 @@ inline fn Table.rebuild_if_sparse(edit self, number: u32) {
 fn Table.rebuild(edit self, number: u32) {
   version = @pages.page(number).plan.version
   if version == @address_plan.version {
-    if not @pages.has_strays(number) { @pages.replace_page(number, @address_plan, []) }
+    if not @pages.has_strays(number) { @keep_only_addresses(number) }
     return
   }
 
@@ -135,9 +135,15 @@ fn Table.rebuild(edit self, number: u32) {
   if returning.size >= rows_per_page / 2 {
     @make_current(number, List.filled(rows_per_page * Int(@current.plan.row_size), 0), returning)
   } else {
-    size = if @pages.has_strays(number) { rows_per_page * @address_plan.row_size } else { 0 }
-    @pages.replace_page(number, @address_plan, List.filled(size, 0))
+    @keep_only_addresses(number)
   }
+}
+
+// This is for a page that has no residents. A full one with no strays needs no bytes at all.
+fn Table.keep_only_addresses(edit self, number: u32) {
+  used = @pages.used_ids(number)
+  count = if used == rows_per_page and not @pages.has_strays(number) { 0 } else { used }
+  @pages.replace_page(number, @address_plan, List.filled(count * @address_plan.row_size, 0))
 }
 
 // Adds a row of defaults under the next id.

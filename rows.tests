@@ -263,3 +263,12 @@ test "a page gives its memory back as its rows are removed" {
   check_totals(s)
   expect s.orders.pages.page(0).bytes.is_empty() and s.orders.current.strays.size == 0
 }
+
+test "a table that's emptied and then changed can fill the rest of its page" {
+  var s = shop()
+  for row in [s.first, s.second] { s.orders.remove(row) }
+  s.orders.drop_field(s.coupon)
+  expect row_counts(s.orders) == [(4, 0)]
+  for id in 2..2 * rows_per_page { _ = s.orders.insert([(s.total, :int(id))]) }
+  check_totals(s)
+}

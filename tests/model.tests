@@ -246,9 +246,15 @@ fn Pair.burst(edit self, edit rng: random.Rng) {
   }
 }
 
+fn Pair.empty(edit self) {
+  for id in @plain.rows.keys() { @step(:remove(u16(id))) }
+  @finish()
+}
+
 test "runs of inserts, writes and removals agree with the plain table" {
   var pair = Pair {}, rng = random.new(u64(each(0..16)))
   for _ in 0..25 {
+    if rng.below(8) == 0 { pair.empty() }
     for _ in 0..rng.below(12) { pair.step(pair.likely_step(edit rng, 4)) }
     pair.burst(edit rng)
     pair.compare()
