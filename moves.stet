@@ -122,12 +122,17 @@ inline fn Table.rebuild_if_sparse(edit self, number: u32) {
 // have that one, and otherwise keeps only addresses, for as long as it has any.
 fn Table.rebuild(edit self, number: u32) {
   version = @pages.page(number).plan.version
-  if version == @address_plan.version {
-    if not @pages.has_strays(number) { @keep_only_addresses(number) }
+  age = Int(@current.version - version)
+
+  // No layout has a page of addresses, or the last page of a table that was changed while empty.
+  if age > @older.size {
+    if version != @address_plan.version or not @pages.has_strays(number) {
+      @keep_only_addresses(number)
+    }
+
     return
   }
 
-  age = Int(@current.version - version)
   edit own = if age == 0 { @current } else { @older[@older.size - age] }
   own.remove_page(number, edit @pages)
   @pages.move_out_last(number, @pages.residents(number), (id, row) => own.add_stray(id, row))
@@ -139,11 +144,10 @@ fn Table.rebuild(edit self, number: u32) {
   }
 }
 
-// This is for a page that has no residents. A full one with no strays needs no bytes at all.
+// This is for a full page that has no residents.
 fn Table.keep_only_addresses(edit self, number: u32) {
-  used = @pages.used_ids(number)
-  count = if used == rows_per_page and not @pages.has_strays(number) { 0 } else { used }
-  @pages.replace_page(number, @address_plan, List.filled(count * @address_plan.row_size, 0))
+  size = if @pages.has_strays(number) { rows_per_page * @address_plan.row_size } else { 0 }
+  @pages.replace_page(number, @address_plan, List.filled(size, 0))
 }
 
 // Adds a row of defaults under the next id.

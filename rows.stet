@@ -103,13 +103,7 @@ fn Table.start_layout(edit self) {
   previous = replace(edit @current, Layout.of(@schema))
 
   // Setting up an empty table's fields leaves no layouts behind.
-  if previous.size > 0 or not @older.is_empty() {
-    @older.push_back(previous)
-  } else if previous.page_numbers.last() is some(number) {
-    // Only the table's last page can outlast its rows, and it mustn't outlast its layout.
-    @keep_only_addresses(number)
-  }
-
+  if previous.size > 0 or not @older.is_empty() { @older.push_back(previous) }
   @templates = Templates.of(@schema, @current.plan, @texts)
 }
 
