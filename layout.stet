@@ -21,6 +21,7 @@ pub type Layout {
   // that the drop doesn't wait for that.
   pub dropped_texts: Box<Texts>? = none,
 }
+  claim @version == @plan.version
 
 pub fn Layout.of(schema: Schema) -> Layout {
   plan = Plan.of(schema)

@@ -2,16 +2,14 @@
 
 part of rows
 
-import hint
-
 // A full page is rebuilt when it has fewer residents than this. That limits the memory in empty
 // homes, and the strays that a sweep has to look at for each row that it upgrades.
 const min_residents = rows_per_page / 4
 
 // Moves one row from an older layout to the current one.
 fn Table.upgrade(edit self, id: u32, version: u32) {
-  tested claim if (old self).is_valid() { @is_valid() }
-  tested claim @stored_rows() == (old self).stored_rows() and @older.size == old @older.size
+  claim if (old self).is_valid() { @is_valid() }
+  claim @stored_rows() == (old self).stored_rows() and @older.size == old @older.size
 
   edit own = @older[@older.size - Int(@current.version - version)]
   own.prepare_upgrade(@current.plan, @schema)
@@ -44,8 +42,8 @@ fn Table.upgrade(edit self, id: u32, version: u32) {
 
 // Upgrades all the residents of one of the oldest layout's pages.
 fn Table.upgrade_page(edit self, number: u32) {
-  tested claim if (old self).is_valid() { @is_valid() }
-  tested claim @stored_rows() == (old self).stored_rows() and @older.size == old @older.size
+  claim if (old self).is_valid() { @is_valid() }
+  claim @stored_rows() == (old self).stored_rows() and @older.size == old @older.size
 
   edit own = @older[0]
   own.prepare_upgrade(@current.plan, @schema)
@@ -62,20 +60,11 @@ fn Table.upgrade_page(edit self, number: u32) {
   @make_current(number, bytes, @current_strays(number))
 }
 
-// This is `row.repeat(count)`, in a few large copies in place of many small ones.
-fn repeated(row: [u8], count: Size) -> List<u8> {
-  block = row.repeat(min(count, 16))
-  var rows = List<u8>()
-  rows.reserve_exact(count * row.size)
-  for done in 0..count by 16 { rows.extend(block.first_items((count - done) * row.size)) }
-  rows
-}
-
 // Upgrades only some of such a page's residents, which are strays until the rest of the page
 // follows.
 fn Table.upgrade_residents(edit self, number: u32, count: Size) {
-  tested claim if (old self).is_valid() { @is_valid() }
-  tested claim @stored_rows() == (old self).stored_rows() and @older.size == old @older.size
+  claim if (old self).is_valid() { @is_valid() }
+  claim @stored_rows() == (old self).stored_rows() and @older.size == old @older.size
 
   edit own = @older[0]
   own.prepare_upgrade(@current.plan, @schema)
@@ -164,13 +153,20 @@ inline fn Table.add_row(edit self, id: u32) {
 }
 
 fn Table.add_stray_row(edit self, id: u32) {
-  hint.no_inline()
   @pages.add_stray(@current.add_stray(id, @templates.inserted))
 }
 
 fn Table.add_page(edit self, number: u32) {
-  hint.no_inline()
   if number > 0 { @rebuild_if_sparse(number - 1) }
   @pages.add_page(@current.plan)
   @current.add_page(number, edit @pages)
+}
+
+// This is `row.repeat(count)`, in a few large copies in place of many small ones.
+fn repeated(row: [u8], count: Size) -> List<u8> {
+  block = row.repeat(min(count, 16))
+  var rows = List<u8>()
+  rows.reserve_exact(count * row.size)
+  for done in 0..count by 16 { rows.extend(block.first_items((count - done) * row.size)) }
+  rows
 }

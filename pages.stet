@@ -194,9 +194,3 @@ pub fn Pages.replace_page(edit self, number: u32, take plan: Frozen<Plan>, take 
   @pages[number].plan = plan
   @pages[number].bytes = bytes
 }
-
-pub spec fn Pages.has_no_stamp_after(self, version: Int) -> Bool {
-  every id: u32 {
-    if @stamp(id) is some(stamp) { stamp <= version }
-  }
-}

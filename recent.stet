@@ -88,7 +88,7 @@ pub inline fn hash_of(bytes: [u8]) -> u64 {
 pub inline fn are_equal(a: [u8], b: [u8]) -> Bool {
   require a.size == b.size
 
-  tested claim result == (a == b)
+  claim result == (a == b)
 
   if a.size <= 16 { head(a) == head(b) } else { a == b }
 }

@@ -63,7 +63,7 @@ pub fn Table.add_field(edit self, name: Str, kind: Kind, default: Value) -> Fiel
   claim if succeeds and (old self).is_valid() {
     @schema.definition(result) is some(added)
       and added.first_default.value() == default
-      and @pages.has_no_stamp_after(result.added_in - 1)
+      and result.added_in > (old self).version()
   }
 
   field = @schema.add(name, kind, default)
@@ -348,12 +348,11 @@ pub fn Table.layouts(self) -> List<LayoutUse> {
 
 fn use_of(used: Layout) -> LayoutUse { LayoutUse { version: used.version, rows: used.size } }
 
-// The layouts' versions run without a gap up to the schema's, and no row has a later stamp. So a
-// stamp finds its own layout, and a field that's added is newer than every row.
+// The layouts' versions run without a gap up to the schema's. So a stamp finds its own layout, and
+// a field that's added is newer than every layout.
 pub spec fn Table.is_valid(self) -> Bool {
   @current.version == @schema.version
-    and (every at, each in @older.items() { each.version + @older.size - at == @current.version })
-    and @pages.has_no_stamp_after(@current.version)
+    and every at, each in @older.items() { each.version + @older.size - at == @current.version }
 }
 
 pub spec fn Table.stored_rows(self) -> Int { @current.size + @older.items().sum(each => each.size) }

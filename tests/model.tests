@@ -115,6 +115,7 @@ fn Pair.compare(self) {
   for field in @dropped { expect @real.get(RowId(0), field) fails :no_such_field }
   for id in 0..=@plain.next_id {
     expect @real.version_of(RowId(u32(id))) == @plain.rows.get(id)?.version
+    expect (@real.version_of(RowId(u32(id))) else 0) <= @real.version()
   }
 
   // Each row's layout is still there, and counts it.
