@@ -272,3 +272,14 @@ test "a table that's emptied and then changed can fill the rest of its page" {
   for id in 2..2 * rows_per_page { _ = s.orders.insert([(s.total, :int(id))]) }
   check_totals(s)
 }
+
+test "a scan stops in the middle of a page when its visitor fails" {
+  s = full_shop()
+  var visits = 0
+  expect s.orders.scan(s.total, (row, _) => {
+    visits += 1
+    if visits == 100 { fail TooHigh { row } }
+  }) fails TooHigh { .. }
+
+  expect visits == 100
+}

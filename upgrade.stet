@@ -9,7 +9,11 @@ data Run { from: Offset, to: Offset, size: Offset }
 
 data Widening { from: Cell, to: Cell }
 
-pub type Upgrade { runs: List<Run> = [], widenings: List<Widening> = [] }
+pub type Upgrade {
+  runs: List<Run> = [],
+  widenings: List<Widening> = [],
+  old_size: Offset = 0,  // This much of an old row is read.
+}
 
 pub fn Upgrade.new() -> Upgrade { Upgrade {} }
 
@@ -17,6 +21,7 @@ pub fn Upgrade.new() -> Upgrade { Upgrade {} }
 pub fn Upgrade.carry(edit self, from: Cell, to: Cell) {
   require from.kind == to.kind or from.kind.widens_to(to.kind)
 
+  @old_size = max(@old_size, from.end())
   if not has_same_bytes(from, to) {
     @widenings.push(Widening { from, to })
   } else if edit @runs.last() is some(run)
@@ -35,6 +40,9 @@ fn has_same_bytes(from: Cell, to: Cell) -> Bool {
 
 // Writes the carried fields into the new row, and leaves its other bytes as they are.
 pub inline fn Upgrade.apply(self, old_row: [u8], edit new_row: [u8], edit texts: [Texts]) {
+  require old_row.size >= @old_size
+  require @widenings.all(widening => widening.from.has_whole_text(old_row))
+
   for run in @runs {
     new_row[run.to..run.to + run.size].copy_from(old_row[run.from..run.from + run.size])
   }
