@@ -19,14 +19,23 @@
 7. A sweep never does more work than its budget, and sweeping on always finishes the job.
 
 ## Other rules
-- The sweep takes the oldest layout first. An unused layout waits its turn, and holds only its plan.
+- The sweep takes the oldest layout first, and its rows in no particular order. An unused layout
+  waits its turn.
+- A sweep's budget counts upgrades and retirements. Tidying a page's 512 rows isn't counted, so a
+  sweep may also move a few rows for each that it upgrades, and one insert, write, removal or small
+  sweep may move a page's worth. That changes no stamp.
+- A dropped field's texts that were stored apart are freed all at once, by the sweep that retires the
+  last layout with that field.
+- The room of a text of up to 64 bytes is reused by its field, and isn't given back before the field
+  is dropped. A text that 65,535 rows have shared at once stays until then too.
 - Only the sweep retires layouts, except that a change to a table with no rows and no old layouts
   keeps no layout behind.
 - A new table is at version 1. Each add, drop or widen adds 1, and `set_default` adds nothing.
 - Widening a field to the kind that it has is refused, as narrowing is. Bools don't widen.
 - Names are compared byte for byte, and any text is a name.
 - An insert that gives a field twice stores the last value.
-- Row ids count up from 0 and aren't reused. Each takes 8 bytes for good, even once its row is removed.
+- Row ids count up from 0 and aren't reused. A removed row keeps its room until under a quarter of
+  its page's rows are at home. It then takes 8 bytes, and under half a byte once the page is empty.
 - A table has at most 2^32 row ids and 2^32 - 1 versions, since each is stored in 32 bits. After
   that, inserts or changes are refused.
 - Dropping a field, or writing a shorter text, hides the old bytes and doesn't wipe them from memory.
