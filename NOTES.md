@@ -21,15 +21,16 @@
 ## Other rules
 - The sweep takes the oldest layout first, and its rows in no particular order. An unused layout
   waits its turn.
-- A sweep's budget counts upgrades and retirements. Tidying a page's 512 rows isn't counted, so a
-  sweep may also move a few rows for each that it upgrades, and one insert, write, removal or small
-  sweep may move a page's worth. That changes no stamp.
-- A dropped field's texts that were stored apart are freed all at once, by the sweep that retires the
-  last layout with that field.
+- A sweep's budget counts upgrades, retirements and freed texts. Tidying a page's 512 rows isn't
+  counted, so a sweep may also move a few rows for each that it upgrades, and one insert, write,
+  removal or small sweep may move a page's worth. That changes no stamp.
+- A dropped field's texts are freed when the sweep comes to the last layout with that field. Each
+  text of over 64 bytes takes a unit of the budget, and so does the unused room of one. The shorter
+  ones lie in a few blocks of memory, which go with the layout.
 - The room of a text of up to 64 bytes is reused by its field, and isn't given back before the field
   is dropped. A text that 65,535 rows have shared at once stays until then too.
 - Only the sweep retires layouts, except that a change to a table with no rows and no old layouts
-  keeps no layout behind.
+  keeps no layout behind, unless it drops a field that has had texts of over 64 bytes.
 - A new table is at version 1. Each add, drop or widen adds 1, and `set_default` adds nothing.
 - Widening a field to the kind that it has is refused, as narrowing is. Bools don't widen.
 - Names are compared byte for byte, and any text is a name.

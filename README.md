@@ -43,7 +43,7 @@ A field's kind is `:bool`, `:int8`, `:int16`, `:int32`, `:int64` or `:text(capac
 | `set(row, field, value)` | Writes a value. It upgrades the row only if the row's own layout can't show that value. |
 | `remove(row)`, `has(row)`, `size` | Removes a row, looks for one, and counts them. |
 | `scan(field, visit)` | Visits one field of every row, in no particular order. |
-| `sweep(budget)` | Upgrades rows and retires layouts, at most `budget` of them in all. Returns `upgraded`, `retired` and `is_done`. |
+| `sweep(budget)` | Upgrades rows, retires layouts and frees dropped fields' long texts, at most `budget` of them in all. Returns `upgraded`, `retired`, `freed` and `is_done`. |
 | `field(name)`, `fields()` | Finds a field by name, or lists them all. |
 | `version()`, `version_of(row)`, `layouts()` | Shows the current version, a row's stamp, and how many rows each layout has. |
 

@@ -17,8 +17,8 @@ pub type Layout {
   pub readonly upgrade: Upgrade = Upgrade.new(),
   upgrade_target: u32 = 0,  // The version that `upgrade` leads to. No version is 0.
 
-  // The texts of the field that the next version dropped. They're freed along with this layout, so
-  // that the drop doesn't wait for that.
+  // The texts of the field that the next version dropped. The sweep frees them before it retires
+  // this layout, so that the drop doesn't wait for that.
   pub dropped_texts: Box<Texts>? = none,
 }
   claim @version == @plan.version
@@ -26,6 +26,14 @@ pub type Layout {
 pub fn Layout.of(schema: Schema) -> Layout {
   plan = Plan.of(schema)
   Layout { version: schema.version, strays: Slab.new(plan.row_size), plan: Frozen.of(plan) }
+}
+
+pub fn Layout.texts_to_free(self) -> Size {
+  if @dropped_texts is some(dropped) { dropped.left_to_free() } else { 0 }
+}
+
+pub fn Layout.free_texts(edit self, count: Size) {
+  if edit @dropped_texts is some(dropped) { dropped.free_last(count) }
 }
 
 pub fn Layout.add_page(edit self, number: u32, edit all: Pages) {

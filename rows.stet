@@ -103,7 +103,10 @@ fn Table.start_layout(edit self) {
   previous = replace(edit @current, Layout.of(@schema))
 
   // Setting up an empty table's fields leaves no layouts behind.
-  if previous.size > 0 or not @older.is_empty() { @older.push_back(previous) }
+  if previous.size > 0 or previous.texts_to_free() > 0 or not @older.is_empty() {
+    @older.push_back(previous)
+  }
+
   @templates = Templates.of(@schema, @current.plan, @texts)
 }
 
@@ -278,38 +281,43 @@ pub fn Table.has(self, row: RowId) -> Bool {
   @pages.is_at_home(u32(row)) or @pages.is_stray(u32(row))
 }
 
-pub data Swept { upgraded: Size, retired: Size, is_done: Bool }
+pub data Swept { upgraded: Size, retired: Size, freed: Size = 0, is_done: Bool }
 
-// Does up to `budget` units of work, where a unit upgrades one row or retires one layout. It takes
-// the oldest layout first, and keeps no position, so any other call may come between two sweeps.
+// Does up to `budget` units of work, where a unit upgrades one row, retires one layout, or frees
+// one long text of a dropped field. It takes the oldest layout first, and keeps no position, so any
+// other call may come between two sweeps.
 pub fn Table.sweep(edit self, budget: Size) -> Swept {
-  claim result.upgraded + result.retired <= budget
-  claim result.is_done or result.upgraded + result.retired == budget
+  claim result.upgraded + result.retired + result.freed <= budget
+  claim result.is_done or result.upgraded + result.retired + result.freed == budget
   claim result.is_done == @older.is_empty()
   claim @older.size == old @older.size - result.retired
 
   // No row goes down with a retired layout.
   claim @stored_rows() == (old self).stored_rows()
 
-  var upgraded: Size = 0, retired: Size = 0
-  while upgraded + retired < budget and not @older.is_empty() {
+  var upgraded: Size = 0, retired: Size = 0, freed: Size = 0
+  while upgraded + retired + freed < budget and not @older.is_empty() {
+    left = budget - upgraded - retired - freed
     oldest = @older[0]
     if oldest.page_numbers.last() is some(number) {
       residents = @pages.residents(number)
-      left = budget - upgraded - retired
       if residents <= left { @upgrade_page(number) } else { @upgrade_residents(number, left) }
       upgraded += min(residents, left)
     } else if oldest.size > 0 {
       // Taking the last stray leaves no gap to fill.
       @upgrade(oldest.stray_ids[oldest.size - 1], oldest.version)
       upgraded += 1
+    } else if oldest.texts_to_free() > 0 {
+      count = min(oldest.texts_to_free(), left)
+      @older[0].free_texts(count)
+      freed += count
     } else {
       @older.pop_front()
       retired += 1
     }
   }
 
-  Swept { upgraded, retired, is_done: @older.is_empty() }
+  Swept { upgraded, retired, freed, is_done: @older.is_empty() }
 }
 
 type Found { plan: read Plan, bytes: [u8] }

@@ -237,6 +237,41 @@ test "removing a stray gives up its texts, in the current layout or an older one
   expect stored_count(s.orders.texts[note.column]) == 0
 }
 
+fn dropped_count(orders: Table) -> Int {
+  orders.older
+    .map(own => if own.dropped_texts is some(texts) { stored_count(texts.value) } else { 0 })
+    .sum()
+}
+
+test "a sweep frees no more of a dropped field's long texts than its budget allows" {
+  var s = shop()
+  note = s.orders.add_field("note", :text(80), :text(""))
+  for id in 0..100 { _ = s.orders.insert([(note, :text(id.zero_pad(80)))]) }
+  s.orders.drop_field(note)
+  expect dropped_count(s.orders) == 100
+  budget: Size = each(1, 7, 500)
+  var is_done = false
+  while not is_done {
+    before = dropped_count(s.orders)
+    swept = s.orders.sweep(budget)
+    expect swept.freed == before - dropped_count(s.orders)
+    expect swept.upgraded + swept.retired + swept.freed <= budget
+    is_done = swept.is_done
+  }
+
+  expect dropped_count(s.orders) == 0
+}
+
+test "a drop leaves the room of long texts to the sweep, even if the table has been emptied" {
+  var orders = Table.new()
+  note = orders.add_field("note", :text(80), :text(""))
+  ids = List.filled_by(5, id => orders.insert([(note, :text(id.zero_pad(80)))]))
+  for row in ids { orders.remove(row) }
+  orders.drop_field(note)
+  expect orders.sweep(3) == Swept { upgraded: 0, retired: 0, freed: 3, is_done: false }
+  expect orders.sweep(3) == Swept { upgraded: 0, retired: 1, freed: 2, is_done: true }
+}
+
 test "a table that has used every id refuses an insert, and stores nothing of it" {
   var s = shop()
   note = s.orders.add_field("note", :text(80), :text(""))

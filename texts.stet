@@ -168,3 +168,14 @@ fn Texts.discard(edit self, ticket: Ticket) {
   @free.grow_to(class + 1, [])
   @free[class].push(index_in(ticket))
 }
+
+// Each long text is freed on its own, so this is the work that it takes to free them all. It counts
+// their unused places too.
+pub fn Texts.left_to_free(self) -> Size { @long.size }
+
+// Frees some of a dropped field's long texts. The rest of its memory is in a few blocks.
+pub fn Texts.free_last(edit self, count: Size) {
+  require count <= @long.size
+
+  @long.truncate(@long.size - count)
+}

@@ -1,4 +1,4 @@
-// Uses up all 2^32 row ids, which takes about two minutes and 2 GB:
+// Uses up all 2^32 row ids, which takes over a minute and 1.4 GB:
 // `stet build slow/ids.stet -o tmp/ids && tmp/ids`.
 
 import rows { RowId, Table }

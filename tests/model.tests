@@ -22,6 +22,11 @@ type Pair {
   plain: PlainTable = PlainTable {},
   handles: Map<Name, Field> = Map(),  // A dropped field's handle stays until its name is reused.
   dropped: List<Field> = [],
+
+  // These count the texts of over 64 bytes that each field was given, and those of dropped fields
+  // that no sweep has freed. A field reuses its room, so there may be fewer to free.
+  long_texts: Map<Name, Int> = Map(),
+  max_to_free: Int = 0,
 }
 
 // Picks any id that has been used, or the first that hasn't.
@@ -81,8 +86,24 @@ fn Pair.sweep(edit self, budget: u16) {
 
   for id in upgraded { @plain.restamp(id) }
   expect swept.upgraded == upgraded.size and swept.retired == layouts - @real.layouts().size
-  expect swept.upgraded + swept.retired == min(Int(budget), work)
-  expect swept.is_done == (budget >= work)
+  expect swept.upgraded + swept.retired == min(Int(budget) - swept.freed, work)
+  expect swept.is_done == (Int(budget) - swept.freed >= work)
+  expect swept.freed <= @max_to_free
+  @max_to_free = if swept.is_done { 0 } else { @max_to_free - swept.freed }
+}
+
+fn Pair.count_if_long(edit self, name: Name, datum: Datum) {
+  if datum is :text(text) and text.size > 64 { @long_texts.increment(name) }
+}
+
+fn Pair.count_long_texts(edit self, step: Step) {
+  match step {
+    :add_field(name, _, datum) | :set_default(name, datum) | :set(_, name, datum) =>
+      @count_if_long(name, datum)
+    :insert(given) => for (name, datum) in @known(given) { @count_if_long(name, datum) }
+    :drop_field(name) => @max_to_free += @long_texts.swap_remove(name) else 0
+    :widen_field(_, _) | :remove(_) | :sweep(_) => {}
+  }
 }
 
 fn outcome(call: fn() fails Problem) -> Problem? {
@@ -93,6 +114,7 @@ fn outcome(call: fn() fails Problem) -> Problem? {
 fn Pair.step(edit self, step: Step) {
   real = outcome(() => @step_real(step))
   expect real == outcome(() => @step_plain(step))
+  if real is none { @count_long_texts(step) }
 }
 
 fn Pair.compare(self) {
