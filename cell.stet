@@ -1,6 +1,7 @@
 // The kinds of field, their values, and how one value is written in a row's bytes.
 
-import ./texts { Texts, Ticket, ticket_size }
+import ./slots { Ticket, ticket_size }
+import ./texts { Texts }
 
 // A text's number is its capacity, in bytes of UTF-8.
 pub type Kind = bool | int8 | int16 | int32 | int64 | text(u16)
@@ -82,7 +83,7 @@ pub fn Cell.end(self) -> Offset { @offset + @size() }
 pub inline fn Cell.read(self, row: [u8], texts: [Texts]) -> Value {
   from row, texts
 
-  if @has_ticket() { :text(texts[@column].text(@load_ticket(row))) } else { @load(row) }
+  if @has_ticket() { :text(texts[@column].slots.text(@load_ticket(row))) } else { @load(row) }
 }
 
 // Writes over any cell's value.
@@ -90,8 +91,8 @@ pub inline fn Cell.write(self, edit row: [u8], edit texts: [Texts], value: Value
   if value is :text(text) and @has_ticket() {
     edit stored = texts[@column]
     was = @load_ticket(row)
-    @store_ticket(edit row, stored.add(text))
-    stored.release(was)
+    @store_ticket(edit row, stored.slots.add(text))
+    stored.slots.release(was)
   } else {
     @store(edit row, value)
   }

@@ -4,7 +4,7 @@ import ./pages { Address, Pages, prefetch_row }
 import ./plan { Plan }
 import ./schema { Schema }
 import ./slab { Slab }
-import ./texts { Texts }
+import ./slots { Dropped }
 import ./upgrade { Upgrade }
 
 pub type Layout {
@@ -19,7 +19,7 @@ pub type Layout {
 
   // The texts of the field that the next version dropped. The sweep frees them before it retires
   // this layout, so that the drop doesn't wait for that.
-  pub dropped_texts: Box<Texts>? = none,
+  pub dropped_texts: Box<Dropped>? = none,
 }
   claim @version == @plan.version
 

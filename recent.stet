@@ -2,6 +2,8 @@
 // place, so the caller checks each guess. No input can make it slow, since a hash has only 8
 // places.
 
+import ./limits { count_one, out_of_room }
+
 const ways = 8
 
 // This many, and their texts, still fit in a core's own cache. Beyond that, looking a text up takes
@@ -15,6 +17,7 @@ pub type Recent {
   places: List<u32> = [],
   added: Size = 0,
 }
+  claim @places.size == @tags.size * ways
 
 pub fn Recent.new() -> Recent { Recent {} }
 
@@ -38,7 +41,9 @@ pub inline fn Recent.find(self, hash: u64, is_right: fn(Size) -> Bool) -> Size? 
 }
 
 pub fn Recent.add(edit self, hash: u64, place: u32) {
-  @added += 1
+  claim never panics except [out_of_room]
+
+  count_one(edit @added)
 
   // A field with only a few texts isn't worth any buckets.
   if @added < ways { return }

@@ -80,7 +80,10 @@ pub fn Table.drop_field(edit self, field: Field) fails Problem {
 
   @schema.drop(field)
   dropped = replace(edit @texts[field.column], Texts.new())
-  if @current.plan.cell_at(field.column).has_ticket() { @current.dropped_texts = Box.of(dropped) }
+  if @current.plan.cell_at(field.column).has_ticket() {
+    @current.dropped_texts = Box.of(dropped.into_dropped())
+  }
+
   @start_layout()
 }
 
@@ -202,7 +205,7 @@ pub fn Table.scan<E>(self, field: Field, visit: fn(RowId, Value) fails E) fails 
       some(cell) if cell.has_ticket() => {
         stored = @texts[field.column]
         own.each_row(@pages, cell.offset, (id, bytes) => {
-          visit(RowId(id), :text(stored.text(cell.load_ticket(bytes))))
+          visit(RowId(id), :text(stored.slots.text(cell.load_ticket(bytes))))
         })
       }
       some(cell) =>
@@ -272,7 +275,7 @@ pub fn Table.remove(edit self, row: RowId) fails Problem {
 inline fn release_texts(own: Plan, bytes: [u8], ticketed: [Field], edit stored: [Texts]) {
   for field in ticketed {
     if own.cell(field) is some(cell) and cell.has_ticket() {
-      stored[field.column].release(cell.load_ticket(bytes))
+      stored[field.column].slots.release(cell.load_ticket(bytes))
     }
   }
 }

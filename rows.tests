@@ -1,5 +1,5 @@
 import ./pages { use_up_ids }
-import ./texts { stored_count }
+import ./slots { long_count, stored_count }
 
 type Shop { orders: Table, total: Field, coupon: Field, first: RowId, second: RowId }
 
@@ -222,9 +222,9 @@ test "a text is stored only while a row or a default has it" {
   s.orders.set_default(s.coupon, :text("late{filler}"))
   s.orders.set(s.first, s.coupon, :text("written{filler}"))
   expect s.orders.get_text(early, s.coupon) == "early{filler}"
-  expect stored_count(s.orders.texts[s.coupon.column]) == 4 + 2  // Rows, and defaults.
+  expect stored_count(s.orders.texts[s.coupon.column].slots) == 4 + 2  // Rows, and defaults.
   for row in [s.first, s.second, early, twice] { s.orders.remove(row) }
-  expect stored_count(s.orders.texts[s.coupon.column]) == 2
+  expect stored_count(s.orders.texts[s.coupon.column].slots) == 2
 }
 
 test "removing a stray gives up its texts, in the current layout or an older one" {
@@ -232,14 +232,15 @@ test "removing a stray gives up its texts, in the current layout or an older one
   note = s.orders.add_field("note", :text(80), :text(""))
   s.orders.set(s.first, note, :text("x".repeat(each(10, 70))))
   if each(false, true) { s.orders.widen_field(s.total, :int32) }
-  expect s.orders.pages.is_stray(u32(s.first)) and stored_count(s.orders.texts[note.column]) == 1
+  expect s.orders.pages.is_stray(u32(s.first))
+    and stored_count(s.orders.texts[note.column].slots) == 1
   s.orders.remove(s.first)
-  expect stored_count(s.orders.texts[note.column]) == 0
+  expect stored_count(s.orders.texts[note.column].slots) == 0
 }
 
 fn dropped_count(orders: Table) -> Int {
   orders.older
-    .map(own => if own.dropped_texts is some(texts) { stored_count(texts.value) } else { 0 })
+    .map(own => if own.dropped_texts is some(texts) { long_count(texts.value) } else { 0 })
     .sum()
 }
 
@@ -278,7 +279,7 @@ test "a table that has used every id refuses an insert, and stores nothing of it
   use_up_ids(edit s.orders.pages)
   expect s.orders.insert([(note, :text("ring twice"))]) fails :out_of_ids
   expect s.orders.size == 2 and row_counts(s.orders) == [(3, 2), (4, 0)]
-  expect stored_count(s.orders.texts[note.column]) == 0
+  expect stored_count(s.orders.texts[note.column].slots) == 0
   expect values(s.orders, s.first) == [:int(-1200), :text("SPRING"), :text("")]
 }
 

@@ -44,6 +44,6 @@ pub fn Templates.set_default(edit self, cell: Cell, default: Value, stored: Text
 pub inline fn Templates.count_copy(self, edit texts: [Texts]) {
   for column in @counted {
     edit stored = texts[column]
-    stored.share(stored.default)
+    stored.slots.share(stored.default)
   }
 }
