@@ -50,8 +50,8 @@ test "the extremes of each kind read back, and leave the bytes around them alone
   cell = Cell { offset: 1, column: 0, kind }
   var row = List.filled(cell.size() + 2, u8(0xaa)), stored = [Texts.new()]
   if cell.has_ticket() { cell.store_ticket(edit row, stored[0].default) }
-  cell.write(edit row, edit stored, value)
-  expect cell.read(row, stored) == value
+  cell.write(0, edit row, edit stored, value)
+  expect cell.read(0, row, stored) == value
   expect row.first() == 0xaa and row.last() == 0xaa
 }
 

@@ -17,7 +17,7 @@ fn Table.upgrade(edit self, id: u32, version: u32) {
   @current.size += 1
   if @pages.is_at_home(id) {
     to = @current.add_stray(id, @templates.upgraded)
-    own.upgrade.apply(@pages.home(id), edit @current.strays.row(to.position), edit @texts)
+    own.upgrade.apply(id, @pages.home(id), edit @current.strays.row(to.position), edit @texts)
     @pages.move_out(id, to)
     @rebuild_if_sparse(page_of(id))
     return
@@ -26,10 +26,11 @@ fn Table.upgrade(edit self, id: u32, version: u32) {
   from = @pages.address(id)
   if @pages.page(page_of(id)).plan.version == @current.version {
     @pages.move_in(id, @templates.upgraded)
-    own.upgrade.apply(own.strays.row(from.position), edit @pages.home(id), edit @texts)
+    own.upgrade.apply(id, own.strays.row(from.position), edit @pages.home(id), edit @texts)
   } else {
     to = @current.add_stray(id, @templates.upgraded)
     own.upgrade.apply(
+      id,
       own.strays.row(from.position),
       edit @current.strays.row(to.position),
       edit @texts,
@@ -53,9 +54,14 @@ fn Table.upgrade_page(edit self, number: u32) {
 
   count = u16(@pages.used_ids(number))
   var bytes = repeated(@templates.upgraded, count)
-  own.upgrade.apply_to_page(count, @pages.page(number).bytes, edit bytes, edit @texts, slot => {
-    @pages.is_at_home(number * rows_per_page + slot)
-  })
+  own.upgrade.apply_to_page(
+    number * rows_per_page,
+    count,
+    @pages.page(number).bytes,
+    edit bytes,
+    edit @texts,
+    slot => { @pages.is_at_home(number * rows_per_page + slot) },
+  )
 
   @make_current(number, bytes, @current_strays(number))
 }
@@ -72,7 +78,7 @@ fn Table.upgrade_residents(edit self, number: u32, count: Size) {
   @current.size += count
   @pages.move_out_last(number, count, (id, row) => {
     to = @current.add_stray(id, @templates.upgraded)
-    own.upgrade.apply(row, edit @current.strays.row(to.position), edit @texts)
+    own.upgrade.apply(id, row, edit @current.strays.row(to.position), edit @texts)
     to
   })
 
@@ -148,7 +154,7 @@ inline fn Table.add_row(edit self, id: u32) {
     @add_stray_row(id)
   }
 
-  @templates.count_copy(edit @texts)
+  @templates.count_copy(id, edit @texts)
   @current.size += 1
 }
 

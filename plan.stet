@@ -18,7 +18,7 @@ pub fn Plan.of(schema: Schema) -> Plan {
   for field in schema.fields() {
     cell = Cell { offset: size, column: field.column, kind: schema.listed(field).kind }
     cells[field.column] = cell
-    size = cell.end()
+    size += cell.size()
   }
 
   Plan { version: schema.version, row_size: max(size, min_row_size), cells }

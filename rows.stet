@@ -16,6 +16,8 @@ import ./schema { Schema }
 import ./templates { Templates }
 import ./texts { Texts }
 
+pub type Datum = cell.Datum
+
 pub type Kind = cell.Kind
 pub type Value = cell.Value
 pub type Field = schema.Field
@@ -144,16 +146,22 @@ pub fn Table.insert(edit self, values: [(Field, Value)]) -> RowId fails Problem 
 // Writes values that fit, to a row of the current layout.
 inline fn Table.write_current(edit self, id: u32, values: [(Field, Value)]) {
   if @pages.is_at_home(id) {
-    write_all(@current.plan, edit @pages.home(id), edit @texts, values)
+    write_all(@current.plan, id, edit @pages.home(id), edit @texts, values)
   } else {
     edit bytes = @current.strays.row(@pages.address(id).position)
-    write_all(@current.plan, edit bytes, edit @texts, values)
+    write_all(@current.plan, id, edit bytes, edit @texts, values)
   }
 }
 
-inline fn write_all(own: Plan, edit bytes: [u8], edit stored: [Texts], values: [(Field, Value)]) {
+inline fn write_all(
+  own: Plan,
+  id: u32,
+  edit bytes: [u8],
+  edit stored: [Texts],
+  values: [(Field, Value)],
+) {
   for (field, value) in values {
-    own.cell_at(field.column).write(edit bytes, edit stored, value)
+    own.cell_at(field.column).write(id, edit bytes, edit stored, value)
   }
 }
 
@@ -174,7 +182,7 @@ pub inline fn Table.get(self, row: RowId, field: Field) -> Value fails Problem {
   definition = @schema.definition(field) else fail :no_such_field
   found = @find(row) else fail :no_such_row
   match found.plan.cell(field) {
-    some(cell) => cell.read(found.bytes, @texts)
+    some(cell) => cell.read(u32(row), found.bytes, @texts)
     none => definition.first_default.value()
   }
 }
@@ -205,7 +213,7 @@ pub fn Table.scan<E>(self, field: Field, visit: fn(RowId, Value) fails E) fails 
       some(cell) if cell.has_ticket() => {
         stored = @texts[field.column]
         own.each_row(@pages, cell.offset, (id, bytes) => {
-          visit(RowId(id), :text(stored.slots.text(cell.load_ticket(bytes))))
+          visit(RowId(id), :text(stored.text(id, cell.load_ticket(bytes))))
         })
       }
       some(cell) =>
@@ -226,7 +234,7 @@ pub fn Table.set(edit self, row: RowId, field: Field, value: Value) fails Proble
   match found.plan.cell(field) {
     some(cell) => if cell.kind.holds(value) {
       if @pages.is_at_home(id) {
-        cell.write(edit @pages.home(id), edit @texts, value)
+        cell.write(id, edit @pages.home(id), edit @texts, value)
       } else {
         @write_stray(id, cell, value)
       }
@@ -246,7 +254,7 @@ fn Table.write_stray(edit self, id: u32, target: Cell, value: Value) {
   address = @pages.address(id)
   age = Int(@current.version - address.version)
   edit own = if age == 0 { @current } else { @older[@older.size - age] }
-  target.write(edit own.strays.row(address.position), edit @texts, value)
+  target.write(id, edit own.strays.row(address.position), edit @texts, value)
 }
 
 // Removes a row, from whichever layout it has.
@@ -261,10 +269,10 @@ pub fn Table.remove(edit self, row: RowId) fails Problem {
   was_at_home = @pages.is_at_home(id)
   @pages.remove(id)
   if was_at_home {
-    release_texts(own.plan, @pages.home(id), @templates.ticketed, edit @texts)
+    release_texts(own.plan, id, @pages.home(id), @templates.ticketed, edit @texts)
   } else {
     address = @pages.address(id)
-    release_texts(own.plan, own.strays.row(address.position), @templates.ticketed, edit @texts)
+    release_texts(own.plan, id, own.strays.row(address.position), @templates.ticketed, edit @texts)
     own.remove_stray(address, edit @pages)
   }
 
@@ -272,10 +280,10 @@ pub fn Table.remove(edit self, row: RowId) fails Problem {
 }
 
 // This goes by the fields of today, since a dropped one's column may have another's texts by now.
-inline fn release_texts(own: Plan, bytes: [u8], ticketed: [Field], edit stored: [Texts]) {
+inline fn release_texts(own: Plan, id: u32, bytes: [u8], ticketed: [Field], edit stored: [Texts]) {
   for field in ticketed {
     if own.cell(field) is some(cell) and cell.has_ticket() {
-      stored[field.column].slots.release(cell.load_ticket(bytes))
+      stored[field.column].release(id, cell.load_ticket(bytes))
     }
   }
 }

@@ -41,9 +41,6 @@ pub fn Templates.set_default(edit self, cell: Cell, default: Value, stored: Text
 }
 
 // Counts the tickets in one more copy of `inserted`.
-pub inline fn Templates.count_copy(self, edit texts: [Texts]) {
-  for column in @counted {
-    edit stored = texts[column]
-    stored.slots.share(stored.default)
-  }
+pub inline fn Templates.count_copy(self, id: u32, edit texts: [Texts]) {
+  for column in @counted { texts[column].give_default(id) }
 }

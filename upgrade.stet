@@ -21,8 +21,8 @@ pub fn Upgrade.new() -> Upgrade { Upgrade {} }
 pub fn Upgrade.carry(edit self, from: Cell, to: Cell) {
   require from.kind == to.kind or from.kind.widens_to(to.kind)
 
-  @old_size = max(@old_size, from.end())
-  if not has_same_bytes(from, to) {
+  @old_size = max(@old_size, from.offset + from.size())
+  if not from.has_same_bytes(to) {
     @widenings.push(Widening { from, to })
   } else if edit @runs.last() is some(run)
       and run.from + run.size == from.offset
@@ -33,13 +33,8 @@ pub fn Upgrade.carry(edit self, from: Cell, to: Cell) {
   }
 }
 
-// An integer's sign has to be extended, and a text that outgrows the row needs a ticket.
-fn has_same_bytes(from: Cell, to: Cell) -> Bool {
-  if from.kind is :text(_) { from.has_ticket() == to.has_ticket() } else { from.kind == to.kind }
-}
-
 // Writes the carried fields into the new row, and leaves its other bytes as they are.
-pub inline fn Upgrade.apply(self, old_row: [u8], edit new_row: [u8], edit texts: [Texts]) {
+pub inline fn Upgrade.apply(self, id: u32, old_row: [u8], edit new_row: [u8], edit texts: [Texts]) {
   require old_row.size >= @old_size
   require @widenings.all(widening => widening.from.has_whole_text(old_row))
 
@@ -48,7 +43,7 @@ pub inline fn Upgrade.apply(self, old_row: [u8], edit new_row: [u8], edit texts:
   }
 
   for widening in @widenings {
-    widening.to.write(edit new_row, edit texts, widening.from.load(old_row))
+    widening.to.write(id, edit new_row, edit texts, widening.from.load(old_row))
   }
 }
 
@@ -56,6 +51,7 @@ pub inline fn Upgrade.apply(self, old_row: [u8], edit new_row: [u8], edit texts:
 // saves a test for each row by rewriting the unused ones too, except where that would store a text.
 pub fn Upgrade.apply_to_page(
   self,
+  first_id: u32,
   count: u16,
   old_rows: [u8],
   edit new_rows: [u8],
@@ -79,7 +75,7 @@ pub fn Upgrade.apply_to_page(
       for at in 0..count {
         if not is_used(at) { continue }
         text = widening.from.load(old_rows.chunk(at, old_size))
-        widening.to.write(edit new_rows.chunk(at, new_size), edit texts, text)
+        widening.to.write(first_id + at, edit new_rows.chunk(at, new_size), edit texts, text)
       }
     } else {
       for at in 0..count {
