@@ -1,31 +1,87 @@
 // Where each field lies in the rows of one version. A plan never changes.
 
-import ./cell { Cell, Offset }
+import ./cell { Cell, Datum, Offset, Value, neighbor_stays }
+import ./limits { out_of_room }
 import ./schema { Field, Schema }
+import ./texts { Texts, keeps_defaults, keeps_others, keeps_row }
 
 // A row that moves away leaves an address of this size in its place.
 const min_row_size = 8
 
+// What never changes about the field in a column.
+pub spec data Origin { added_in: Int, first_default: Datum }
+
 pub type Plan {
   pub readonly version: u32,
   pub readonly row_size: Offset,
-  cells: List<Cell?>,  // This is indexed by column.
+  pub readonly cells: List<Cell?>,  // These two are indexed by column.
+  pub readonly origins: ProofOnly<List<Origin>>,
+}
+  claim @row_size >= min_row_size and @origins.size == @cells.size
+  claim are_laid_out(@cells, @row_size)
+  claim every origin in @origins { origin.added_in <= @version }
+
+spec fn are_laid_out(cells: [Cell?], row_size: Int) -> Bool {
+  (every column, entry in cells {
+    if entry is some(cell) { cell.column == column and cell.end() <= row_size }
+  })
+    and every column, entry in cells {
+      every other in 0..column {
+        if entry is some(cell) and cells[other] is some(neighbor) { cell.is_apart_from(neighbor) }
+      }
+    }
+}
+
+spec fn origin_of(entry: schema.Definition?) -> Origin {
+  found = entry else return Origin { added_in: 0, first_default: :bool(false) }
+  Origin { added_in: found.added_in, first_default: found.first_default.value().datum() }
+}
+
+// This plan has just the schema's fields.
+pub spec fn Plan.is_for(self, fields: Schema) -> Bool {
+  @version == fields.version
+    and @cells.size == fields.columns.size
+    and every column, entry in fields.columns {
+      @cells[column]?.kind == entry?.kind and @origins[column] == origin_of(entry)
+    }
+}
+
+pub spec fn Plan.has(self, field: Field) -> Bool {
+  @cells.get(field.column) is some(some(_)) and @origins[field.column].added_in == field.added_in
 }
 
 // Lays out the schema's fields with no padding, oldest first.
-pub fn Plan.of(schema: Schema) -> Plan {
-  var cells = List<Cell?>.filled(schema.columns.size, none), size: Offset = 0
-  for field in schema.fields() {
-    cell = Cell { offset: size, column: field.column, kind: schema.listed(field).kind }
+pub fn Plan.of(fields: Schema) -> Plan {
+  claim result.is_for(fields)
+  claim never panics except [out_of_room]
+
+  var cells = List<Cell?>.filled(fields.columns.size, none), size: Offset = 0
+  listed = fields.fields()
+  for at, field in listed {
+    invariant cells.size == fields.columns.size and are_laid_out(cells, size)
+    invariant every column, entry in cells {
+      entry is none or entry?.kind == fields.columns[column]?.kind
+    }
+
+    invariant every done in 0..at { cells[listed[done].column] is not none }
+
+    cell = Cell { offset: size, column: field.column, kind: fields.listed(field).kind }
     cells[field.column] = cell
-    size += cell.size()
+    size = size.checked_add(cell.size()) else out_of_room()
   }
 
-  Plan { version: schema.version, row_size: max(size, min_row_size), cells }
+  Plan {
+    version: fields.version,
+    row_size: max(size, min_row_size),
+    cells,
+    origins: proof_only(fields.columns.map(entry => origin_of(entry))),
+  }
 }
 
 // This is for a page that all of its rows have left. No version is 0.
-pub fn Plan.for_addresses() -> Plan { Plan { version: 0, row_size: min_row_size, cells: [] } }
+pub fn Plan.for_addresses() -> Plan {
+  Plan { version: 0, row_size: min_row_size, cells: [], origins: proof_only([]) }
+}
 
 // Says where these rows keep a field that the table has now, or returns none if they're older than
 // it. One comparison stands for the whole history since this version, however long that is.
@@ -38,4 +94,160 @@ pub inline fn Plan.cell(self, field: Field) -> Cell? {
 
 pub inline fn Plan.cell_at(self, column: Int) -> Cell {
   @cells[column] else panic("a version has every live field that isn't newer than it")
+}
+
+// Says that these rows have the field that's in a column now.
+pub spec fn Plan.carries(self, current: Plan, column: Int) -> Bool {
+  current.cells.get(column) is some(some(_)) and current.origins[column].added_in <= @version
+}
+
+pub spec fn Plan.carried(self, current: Plan, column: Int) -> Cell? {
+  if @carries(current, column) and column < @cells.size { @cells[column] } else { none }
+}
+
+// These rows have each of the current fields that's old enough, in the same kind or a narrower one.
+pub spec fn Plan.precedes(self, current: Plan) -> Bool {
+  opaque
+
+  every column, entry in current.cells {
+    if entry is some(to) and @carries(current, column) {
+      @carried(current, column) is some(from) and from.leads_to(to)
+    }
+  }
+}
+
+// A change to the fields leaves every earlier plan usable, though it visits none of them.
+pub proof fn still_precedes(own: Plan, was: Plan, now: Plan, before: Schema, after: Schema) {
+  require was.is_for(before), now.is_for(after), schema.follows(before, after)
+  require own.precedes(was), own.version <= was.version
+
+  claim own.precedes(now)
+
+  schema.columns_follow(before, after)
+}
+
+// What a row of this plan shows in a column of the current one, or none if its bytes are wrong.
+pub spec fn Plan.value(
+  self,
+  current: Plan,
+  id: u32,
+  row: [u8],
+  texts: [Texts],
+  column: Int,
+) -> Datum? {
+  if not (0 <= column < min(texts.size, current.cells.size)) { return none }
+  (held, first) = (texts[column].held[id], texts[column].first)
+  match @carried(current, column) {
+    some(cell) => cell.value(row, held, first)
+    none => if held == first { current.origins[column].first_default } else { none }
+  }
+}
+
+pub spec fn Plan.values(self, current: Plan, id: u32, row: [u8], texts: [Texts]) -> List<Datum?> {
+  opaque
+
+  claim result.size == current.cells.size
+  claim every column, each in result { each == @value(current, id, row, texts, column) }
+
+  range_list(0, current.cells.size).map(column => @value(current, id, row, texts, column))
+}
+
+pub spec fn are_whole(values: [Datum?]) -> Bool {
+  every each in values { each is not none }
+}
+
+// A row's values don't depend on other rows' texts.
+pub proof fn values_stay(
+  own: Plan,
+  current: Plan,
+  id: u32,
+  row: [u8],
+  before: [Texts],
+  after: [Texts],
+) {
+  require keeps_defaults(before, after), keeps_row(before, after, id)
+
+  claim own.values(current, id, row, after) == own.values(current, id, row, before)
+}
+
+// Writes one of a row's cells. The plans are the row's and the table's.
+pub inline fn write_cell(
+  _own: ProofOnly<Plan>,
+  _current: ProofOnly<Plan>,
+  id: u32,
+  edit row: [u8],
+  edit texts: [Texts],
+  target: Cell,
+  value: Value,
+) {
+  spec before = _own.values(_current, id, old row, old texts)
+
+  proved require are_whole(before)
+  proved require _own.carried(_current, target.column) == target and target.kind.holds(value)
+  claim _own.values(_current, id, row, texts) == before.with_item_at(target.column, value.datum())
+  claim keeps_others(old texts, texts, id)
+  claim never panics except [out_of_room]
+
+  prove before[target.column] is not none
+  target.write(id, edit row, edit texts, value)
+  prove every column, entry in _own.cells {
+    if column != target.column and entry is some(other) { other.peek(row) == other.peek(old row) }
+  } by {
+    if entry is some(other) { neighbor_stays(target, other, old row, row) }
+  }
+}
+
+pub spec fn Plan.accepts(self, given: [(Field, Value)]) -> Bool {
+  every pair in given {
+    @has(pair.0) and @carried(self, pair.0.column) is some(cell) and cell.kind.holds(pair.1)
+  }
+}
+
+// The last value for a column, among the first `count` of those that were given.
+pub spec fn last_given(given: [(Field, Value)], count: Int, column: Int) -> Datum? {
+  if count <= 0 or count > given.size { return none }
+  (field, value) = given[count - 1]
+  if field.column == column { value.datum() } else { last_given(given, count - 1, column) }
+}
+
+pub spec fn with_given(values: [Datum?], given: [(Field, Value)], count: Int) -> List<Datum?> {
+  opaque
+
+  claim result.size == values.size
+  claim every column, each in result {
+    each == (last_given(given, count, column) else values[column])
+  }
+
+  range_list(0, values.size).map(column => last_given(given, count, column) else values[column])
+}
+
+// Writes values to a row of the current plan.
+pub inline fn Plan.write_all(
+  self,
+  id: u32,
+  edit row: [u8],
+  edit texts: [Texts],
+  given: [(Field, Value)],
+) {
+  spec before = @values(self, id, old row, old texts)
+
+  proved require are_whole(before) and @accepts(given)
+  claim @values(self, id, row, texts) == with_given(before, given, given.size)
+  claim keeps_others(old texts, texts, id)
+  claim never panics except [out_of_room]
+
+  for at, (field, value) in given {
+    invariant @values(self, id, row, texts) == with_given(before, given, at)
+    invariant keeps_others(old texts, texts, id)
+
+    write_cell(
+      proof_only(self),
+      proof_only(self),
+      id,
+      edit row,
+      edit texts,
+      @cell_at(field.column),
+      value,
+    )
+  }
 }

@@ -146,22 +146,10 @@ pub fn Table.insert(edit self, values: [(Field, Value)]) -> RowId fails Problem 
 // Writes values that fit, to a row of the current layout.
 inline fn Table.write_current(edit self, id: u32, values: [(Field, Value)]) {
   if @pages.is_at_home(id) {
-    write_all(@current.plan, id, edit @pages.home(id), edit @texts, values)
+    @current.plan.write_all(id, edit @pages.home(id), edit @texts, values)
   } else {
     edit bytes = @current.strays.row(@pages.address(id).position)
-    write_all(@current.plan, id, edit bytes, edit @texts, values)
-  }
-}
-
-inline fn write_all(
-  own: Plan,
-  id: u32,
-  edit bytes: [u8],
-  edit stored: [Texts],
-  values: [(Field, Value)],
-) {
-  for (field, value) in values {
-    own.cell_at(field.column).write(id, edit bytes, edit stored, value)
+    @current.plan.write_all(id, edit bytes, edit @texts, values)
   }
 }
 

@@ -39,6 +39,7 @@ pub data Definition {
 // A field keeps its column for life, so every version's plan can be indexed by column. A dropped
 // field's column is reused, so a long history doesn't make the plans longer.
 pub type Schema { pub readonly version: u32, pub readonly columns: List<Definition?> }
+  claim @columns.size < @version
   claim every column in @columns {
     if column is some(now) { now.added_in <= @version }
   }
@@ -84,14 +85,36 @@ pub fn Schema.find(self, name: Str) -> Field? {
 
 // Returns the fields in the order that they were added.
 pub fn Schema.fields(self) -> List<Field> {
+  claim @are_listed(result, @columns.size)
+  claim never panics
+
   var fields = List<Field>()
   for column, entry in @columns {
+    invariant @are_listed(fields, column)
+
     if entry is some(found) {
       fields.push(Field { column: u32(column), added_in: found.added_in })
     }
   }
 
   fields.sorted_by(field => field.added_in)
+}
+
+// These are the fields of the first `count` columns, once each.
+pub spec fn Schema.are_listed(self, fields: [Field], count: Int) -> Bool {
+  (every field in fields { field.column < count and @definition(field) is not none })
+    and have_own_columns(fields)
+    and every column, entry in @columns {
+      if column < count and entry is not none {
+        any field in fields { field.column == column }
+      }
+    }
+}
+
+pub spec fn have_own_columns(fields: [Field]) -> Bool {
+  every later in 0..fields.size {
+    every at in 0..later { fields[at].column != fields[later].column }
+  }
 }
 
 // Returns the definition of a field that `fields` listed.
@@ -182,6 +205,24 @@ pub spec fn Schema.is_spent(self) -> Bool { @version == 0xffff_ffff }
 pub spec fn changes_only(field: Field, before: Schema, after: Schema) -> Bool {
   every other: Field {
     other == field or after.definition(other) == before.definition(other)
+  }
+}
+
+// This is `follows`, by column.
+pub proof fn columns_follow(before: Schema, after: Schema) {
+  require follows(before, after)
+
+  claim every column, entry in after.columns {
+    if entry is some(now) and now.added_in <= before.version {
+      before.columns.get(column) is some(some(was))
+        and now.added_in == was.added_in
+        and now.first_default == was.first_default
+        and (now.kind == was.kind or was.kind.widens_to(now.kind))
+    }
+  } by {
+    if entry is some(now) {
+      prove after.definition(Field { column: u32(column), added_in: now.added_in }) == now
+    }
   }
 }
 
