@@ -79,16 +79,7 @@ pub inline fn Layout.each_row<E>(self, all: Pages, offset: u32, visit: fn(u32, [
 // fields needn't visit the old layouts.
 pub inline fn Layout.prepare_upgrade(edit self, current: Plan, schema: Schema) {
   if @upgrade_target != current.version {
-    @upgrade = compose_upgrade(@plan, current, schema)
+    @upgrade = Upgrade.between(@plan, current, schema)
     @upgrade_target = current.version
   }
-}
-
-fn compose_upgrade(own: Plan, current: Plan, schema: Schema) -> Upgrade {
-  var composed = Upgrade.new()
-  for field in schema.fields() {
-    if own.cell(field) is some(from) { composed.carry(from, current.cell_at(field.column)) }
-  }
-
-  composed
 }

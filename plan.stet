@@ -156,6 +156,26 @@ pub spec fn are_whole(values: [Datum?]) -> Bool {
   every each in values { each is not none }
 }
 
+// These bytes have every field's first default.
+pub spec fn Plan.is_blank(self, row: [u8], texts: [Texts]) -> Bool {
+  opaque
+
+  claim if result { row.size == @row_size and texts.size == @cells.size }
+
+  row.size == @row_size and texts.size == @cells.size and every column, entry in @cells {
+    first = texts[column].first
+    if entry is some(cell) {
+      cell.value(row, first, first) == @origins[column].first_default
+    }
+  }
+}
+
+pub proof fn stays_blank(current: Plan, row: [u8], before: [Texts], after: [Texts]) {
+  require current.is_blank(row, before), keeps_defaults(before, after)
+
+  claim current.is_blank(row, after)
+}
+
 // A row's values don't depend on other rows' texts.
 pub proof fn values_stay(
   own: Plan,
