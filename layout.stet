@@ -37,14 +37,14 @@ pub fn Layout.free_texts(edit self, count: Size) {
 }
 
 pub fn Layout.add_page(edit self, number: u32, edit all: Pages) {
-  all.page(number).rank = u32(@page_numbers.size)
+  all.set_rank(number, u32(@page_numbers.size))
   @page_numbers.push(number)
 }
 
 pub fn Layout.remove_page(edit self, number: u32, edit all: Pages) {
-  rank = all.page(number).rank
+  rank = all.rank(number)
   @page_numbers.swap_remove(rank)
-  if @page_numbers.get(rank) is some(moved) { all.page(moved).rank = rank }
+  if @page_numbers.get(rank) is some(moved) { all.set_rank(moved, rank) }
 }
 
 pub inline fn Layout.add_stray(edit self, id: u32, row: [u8]) -> Address {

@@ -17,24 +17,21 @@ fn Table.upgrade(edit self, id: u32, version: u32) {
   @current.size += 1
   if @pages.is_at_home(id) {
     to = @current.add_stray(id, @templates.upgraded)
-    own.upgrade.apply(id, @pages.home(id), edit @current.strays.row(to.position), edit @texts)
+    change = RowUpgrade { upgrade: own.upgrade, id, old_row: @pages.home(id) }
+    @current.strays.change(to.position, change, edit @texts)
     @pages.move_out(id, to)
     @rebuild_if_sparse(page_of(id))
     return
   }
 
   from = @pages.address(id)
-  if @pages.page(page_of(id)).plan.version == @current.version {
+  change = RowUpgrade { upgrade: own.upgrade, id, old_row: own.strays.row(from.position) }
+  if @pages.plan(page_of(id)).version == @current.version {
     @pages.move_in(id, @templates.upgraded)
-    own.upgrade.apply(id, own.strays.row(from.position), edit @pages.home(id), edit @texts)
+    @pages.change(id, change, edit @texts)
   } else {
     to = @current.add_stray(id, @templates.upgraded)
-    own.upgrade.apply(
-      id,
-      own.strays.row(from.position),
-      edit @current.strays.row(to.position),
-      edit @texts,
-    )
+    @current.strays.change(to.position, change, edit @texts)
     @pages.set_address(id, to)
   }
 
@@ -52,17 +49,7 @@ fn Table.upgrade_page(edit self, number: u32) {
   @current.size += @pages.residents(number)
   own.remove_page(number, edit @pages)
 
-  count = u16(@pages.used_ids(number))
-  var bytes = repeated(@templates.upgraded, count)
-  own.upgrade.apply_to_page(
-    number * rows_per_page,
-    count,
-    @pages.page(number).bytes,
-    edit bytes,
-    edit @texts,
-    slot => { @pages.is_at_home(number * rows_per_page + slot) },
-  )
-
+  bytes = own.upgrade.apply_to_page(@pages, number, @templates.upgraded, edit @texts)
   @make_current(number, bytes, @current_strays(number))
 }
 
@@ -76,28 +63,33 @@ fn Table.upgrade_residents(edit self, number: u32, count: Size) {
   own.prepare_upgrade(@current.plan, @schema)
   own.size -= count
   @current.size += count
-  @pages.move_out_last(number, count, (id, row) => {
+  for _ in 0..count {
+    id = @pages.last_resident(number) else panic("the page has this many residents")
     to = @current.add_stray(id, @templates.upgraded)
-    own.upgrade.apply(id, row, edit @current.strays.row(to.position), edit @texts)
-    to
-  })
+    change = RowUpgrade { upgrade: own.upgrade, id, old_row: @pages.home(id) }
+    @current.strays.change(to.position, change, edit @texts)
+    @pages.move_out(id, to)
+  }
 
   @rebuild_if_sparse(number)
 }
 
 // Lists a page's strays that have the current layout, and starts loading their bytes.
 fn Table.current_strays(self, number: u32) -> List<u32> {
-  var ids = List<u32>()
-  @pages.each_stray(number, (id, address) => if address.version == @current.version {
-    @current.prefetch_removal(address, ids.size, @pages)
-    ids.push(id)
-  })
+  var found = List<u32>()
+  for id in @pages.strays_in(number) {
+    address = @pages.address(id)
+    if address.version == @current.version {
+      @current.prefetch_removal(address, found.size, @pages)
+      found.push(id)
+    }
+  }
 
-  ids
+  found
 }
 
 // Gives a page the current layout, and brings home its strays that have that layout already.
-fn Table.make_current(edit self, number: u32, take bytes: List<u8>, returning: [u32]) {
+fn Table.make_current(edit self, number: u32, take bytes: Packed, returning: [u32]) {
   @pages.replace_page(number, @current.plan, bytes)
   @current.add_page(number, edit @pages)
   for id in returning {
@@ -116,7 +108,7 @@ inline fn Table.rebuild_if_sparse(edit self, number: u32) {
 // Turns a page's residents into strays. The page then takes the current layout if half of its ids
 // have that one, and otherwise keeps only addresses, for as long as it has any.
 fn Table.rebuild(edit self, number: u32) {
-  version = @pages.page(number).plan.version
+  version = @pages.plan(number).version
   age = Int(@current.version - version)
 
   // No layout has a page of addresses, or the last page of a table that was changed while empty.
@@ -130,10 +122,13 @@ fn Table.rebuild(edit self, number: u32) {
 
   edit own = if age == 0 { @current } else { @older[@older.size - age] }
   own.remove_page(number, edit @pages)
-  @pages.move_out_last(number, @pages.residents(number), (id, row) => own.add_stray(id, row))
+  while @pages.last_resident(number) is some(id) {
+    @pages.move_out(id, own.add_stray(id, @pages.home(id)))
+  }
+
   returning = @current_strays(number)
   if returning.size >= rows_per_page / 2 {
-    @make_current(number, List.filled(rows_per_page * Int(@current.plan.row_size), 0), returning)
+    @make_current(number, Packed.zeros(@current.plan.row_size, rows_per_page), returning)
   } else {
     @keep_only_addresses(number)
   }
@@ -141,14 +136,14 @@ fn Table.rebuild(edit self, number: u32) {
 
 // This is for a full page that has no residents.
 fn Table.keep_only_addresses(edit self, number: u32) {
-  size = if @pages.has_strays(number) { rows_per_page * @address_plan.row_size } else { 0 }
-  @pages.replace_page(number, @address_plan, List.filled(size, 0))
+  count: u16 = if @pages.has_strays(number) { rows_per_page } else { 0 }
+  @pages.replace_page(number, @address_plan, Packed.zeros(@address_plan.row_size, count))
 }
 
 // Adds a row of defaults under the next id.
 inline fn Table.add_row(edit self, id: u32) {
   if slot_of(id) == 0 { @add_page(page_of(id)) }
-  if @pages.page(page_of(id)).plan.version == @current.version {
+  if @pages.plan(page_of(id)).version == @current.version {
     @pages.add_resident(@templates.inserted)
   } else {
     @add_stray_row(id)
@@ -166,13 +161,4 @@ fn Table.add_page(edit self, number: u32) {
   if number > 0 { @rebuild_if_sparse(number - 1) }
   @pages.add_page(@current.plan)
   @current.add_page(number, edit @pages)
-}
-
-// This is `row.repeat(count)`, in a few large copies in place of many small ones.
-fn repeated(row: [u8], count: Size) -> List<u8> {
-  block = row.repeat(min(count, 16))
-  var rows = List<u8>()
-  rows.reserve_exact(count * row.size)
-  for done in 0..count by 16 { rows.extend(block.first_items((count - done) * row.size)) }
-  rows
 }

@@ -3,38 +3,14 @@
 // A page has the homes of consecutive ids, all in one layout. A row that isn't at home is a stray.
 // Its own layout keeps its bytes, and its home has their address.
 
+import ./ids { Ids, rows_per_page }
+import ./limits { for_each_id, id_limit, out_of_room }
+import ./packed { Packed, RowChange }
 import ./plan { Plan }
-
-pub const rows_per_page = 512
-const words_per_page = rows_per_page / 64
+import ./texts { Texts }
 
 pub fn page_of(id: u32) -> u32 { id / rows_per_page }
-pub fn slot_of(id: u32) -> Int { id % rows_per_page }
-
-// A bit for each id. Unlike a BitSet, it has all the words of every page, whichever bits are set.
-type Ids { words: List<u64> = [] }
-
-fn bit_of(id: u32) -> u64 { u64(1) << (id % 64) }
-
-inline fn Ids.has(self, id: u32) -> Bool {
-  @words.get(id / 64) is some(word) and (word >> (id % 64)) & 1 != 0
-}
-
-inline fn Ids.add(edit self, id: u32) { @words[id / 64] |= bit_of(id) }
-inline fn Ids.remove(edit self, id: u32) { @words[id / 64] &= ~bit_of(id) }
-
-inline fn Ids.in_page(self, number: u32) -> [u64] { @words.chunk(number, words_per_page) }
-
-inline fn Ids.each<E>(self, number: u32, visit: fn(u32) fails E) fails E {
-  for at, word in @in_page(number) {
-    first = number * rows_per_page + u32(64 * at)
-    var left = word
-    while left != 0 {
-      visit(first | u32(left.trailing_zeros()))
-      left &= left - 1
-    }
-  }
-}
+pub fn slot_of(id: u32) -> Size { id % rows_per_page }
 
 // Starts loading all of a row of ordinary size, so that its cache lines don't arrive one by one.
 pub inline fn prefetch_row(row: [u8]) {
@@ -44,121 +20,300 @@ pub inline fn prefetch_row(row: [u8]) {
 // A stray's stamp, and its position among the strays that have that stamp.
 pub data Address { version: u32, position: u32 }
 
-pub type Page {
-  pub readonly plan: Frozen<Plan>,
-  pub readonly bytes: List<u8>,
-  row_size: u32,      // This is the plan's, which would be one more load away.
-  pub rank: u32 = 0,  // This is the page's position in its layout's list of them.
+spec fn Address.is_in(self, home: [u8]) -> Bool {
+  opaque
+
+  home.size >= 8 and little_endian(home[..4]) == @version and little_endian(home[4..8]) == @position
+}
+
+inline fn Address.store(self, edit homes: Packed, slot: Size) {
+  proved require slot < homes.rows.size and homes.row_size >= 8
+  claim homes.rows.size == old homes.rows.size
+    and homes.rows == (old homes.rows).with_item_at(slot, homes.rows[slot])
+    and @is_in(homes.rows[slot])
+  claim never panics
+
+  homes.write(slot, 0, (u64(@version) + (u64(@position) << 32)).le_bytes())
+}
+
+pub spec type Place = nowhere | home(List<u8>) | stray(Address)
+
+type Page {
+  plan: Frozen<Plan>,
+  homes: Packed,
+  rank: u32 = 0,  // This is the page's position in its layout's list of them.
 }
 
 // The bits are kept apart from the pages, so that the pages of millions of rows fit in the cache.
 pub type Pages {
   pages: List<Page> = [],
-  at_home: Ids = Ids {},
-  strays: Ids = Ids {},
+  at_home: Ids = Ids.new(),
+  strays: Ids = Ids.new(),
   pub readonly id_count: Size = 0,
+
+  // Proofs see the place of each id, and the plan and the rank of each page.
+  pub readonly places: ProofOnly<List<Place>>,
+  pub readonly plans: ProofOnly<List<Plan>> = proof_only([]),
+  pub readonly ranks: ProofOnly<List<u32>> = proof_only([]),
+}
+  claim @places.size == id_limit and @plans.size == @pages.size and @ranks.size == @pages.size
+  claim @at_home.page_count() == @pages.size and @strays.page_count() == @pages.size
+  claim (@pages.size - 1) * rows_per_page <= @id_count <= @pages.size * rows_per_page <= id_limit
+  claim every number, page in @pages {
+    used = min(@id_count - number * rows_per_page, rows_per_page)
+    page.plan.value == @plans[number]
+      and page.rank == @ranks[number]
+      and page.homes.row_size == page.plan.row_size
+      and (page.homes.rows.size == used or (page.plan.version == 0 and used == rows_per_page))
+  }
+  claim every id: u32 {
+    place = @places[id]
+    @at_home.members[id] == (place is :home(_))
+      and @strays.members[id] == (place is :stray(_))
+      and (place is :nowhere
+        or (id < @id_count and place.is_kept_in(@pages[page_of(id)].homes.rows, slot_of(id))))
+  }
+
+spec fn Place.is_kept_in(self, homes: [List<u8>], slot: Int) -> Bool {
+  match self {
+    :nowhere => true
+    :home(row) => homes.get(slot) == row
+    :stray(address) => homes.get(slot) is some(home) and address.is_in(home)
+  }
 }
 
-pub fn Pages.new() -> Pages { Pages {} }
+pub fn Pages.new() -> Pages {
+  claim result.id_count == 0 and result.plans.is_empty()
 
-pub inline fn Pages.page(self, number: u32) -> edit Page { @pages[number] }
+  Pages { places: proof_only(for_each_id(Place.nowhere)) }
+}
 
-pub inline fn Pages.is_at_home(self, id: u32) -> Bool { @at_home.has(id) }
-pub inline fn Pages.is_stray(self, id: u32) -> Bool { @strays.has(id) }
+pub inline fn Pages.count(self) -> Size { @pages.size }
 
-pub inline fn Pages.home(self, id: u32) -> edit [u8] {
-  size = @pages[page_of(id)].row_size
-  start = slot_of(id) * size
-  @pages[page_of(id)].bytes[start..start + size]
+pub inline fn Pages.plan(self, number: u32) -> read Plan {
+  proved require number < @plans.size
+  claim result == @plans[number]
+  claim never panics
+
+  @pages[number].plan.value
+}
+
+pub inline fn Pages.rank(self, number: u32) -> u32 {
+  proved require number < @plans.size
+  claim result == @ranks[number]
+  claim never panics
+
+  @pages[number].rank
+}
+
+pub inline fn Pages.set_rank(edit self, number: u32, rank: u32) {
+  proved require number < @plans.size
+  claim @ranks == (old @ranks).with_item_at(number, rank)
+  claim never panics
+
+  @pages[number].rank = rank
+  @ranks = proof_only(@ranks.with_item_at(number, rank))
+}
+
+pub inline fn Pages.is_at_home(self, id: u32) -> Bool {
+  claim result == (@places[id] is :home(_))
+
+  @at_home.has(id)
+}
+
+pub inline fn Pages.is_stray(self, id: u32) -> Bool {
+  claim result == (@places[id] is :stray(_))
+
+  @strays.has(id)
+}
+
+pub inline fn Pages.home(self, id: u32) -> [u8] {
+  proved require @places[id] is not :nowhere
+  claim if @places[id] is :home(row) { result == row }
+  claim result.size == @plans[page_of(id)].row_size
+  claim never panics
+
+  @pages[page_of(id)].homes.row(slot_of(id))
+}
+
+// Returns all of a page's homes, whether or not their rows are there.
+pub fn Pages.homes(self, number: u32) -> read Packed {
+  proved require number < @plans.size and @plans[number].version > 0
+  claim result.row_size == @plans[number].row_size and result.rows.size == @used_ids(number)
+  claim every id: u32 {
+    if page_of(id) == number and @places[id] is :home(row) { result.rows.get(slot_of(id)) == row }
+  }
+
+  claim never panics
+
+  @pages[number].homes
+}
+
+pub inline fn Pages.change<C: RowChange>(edit self, id: u32, change: C, edit texts: [Texts]) {
+  proved require @places[id] is :home(row) and change.suits(row, texts)
+  claim @places == (old @places).with_item_at(id, @places[id])
+  claim (old @places)[id] is :home(was)
+    and @places[id] is :home(now)
+    and change.makes(was, old texts, now, texts)
+  claim never panics except [out_of_room]
+
+  @pages[page_of(id)].homes.change(slot_of(id), change, edit texts)
+  @places = proof_only(@places.with_item_at(id, :home(@pages[page_of(id)].homes.rows[slot_of(id)])))
 }
 
 pub inline fn Pages.address(self, id: u32) -> Address {
-  home = @home(id)
+  proved require @places[id] is :stray(_)
+  claim @places[id] == :stray(result)
+  claim never panics
+
+  home = @pages[page_of(id)].homes.row(slot_of(id))
   Address { version: home.load_le32(0), position: home.load_le32(4) }
 }
 
 pub inline fn Pages.set_address(edit self, id: u32, address: Address) {
-  @home(id).store_le64(0, u64(address.version) | (u64(address.position) << 32))
+  proved require @places[id] is :stray(_)
+  claim @places == (old @places).with_item_at(id, :stray(address))
+  claim never panics
+
+  address.store(edit @pages[page_of(id)].homes, slot_of(id))
+  @places = proof_only(@places.with_item_at(id, :stray(address)))
 }
 
 pub fn Pages.stamp(self, id: u32) -> u32? {
-  if @is_at_home(id) { return @pages[page_of(id)].plan.version }
+  if @is_at_home(id) { return @plan(page_of(id)).version }
   if @is_stray(id) { @address(id).version } else { none }
 }
 
 pub fn Pages.add_page(edit self, take plan: Frozen<Plan>) {
-  require @id_count == @pages.size * rows_per_page
-
-  var bytes = List<u8>()
+  proved require @id_count == @plans.size * rows_per_page < id_limit
+  claim @plans == old @plans + [plan.value] and @ranks == old @ranks + [0]
+  claim never panics
 
   // The first page grows as it's used, since a table may only ever have a few rows.
-  if @id_count > 0 { bytes.reserve_exact(rows_per_page * Int(plan.row_size)) }
-  @pages.push(Page { row_size: plan.row_size, plan, bytes })
-  @at_home.words.grow_by(words_per_page, 0)
-  @strays.words.grow_by(words_per_page, 0)
+  homes = Packed.new(plan.row_size, u16(min(@id_count, rows_per_page)))
+  (@plans, @ranks) = (proof_only(@plans + [plan.value]), proof_only(@ranks + [0]))
+  @pages.push(Page { plan, homes })
+  @at_home.add_page()
+  @strays.add_page()
 }
 
 // Gives the next id to a row of the last page's layout.
 pub inline fn Pages.add_resident(edit self, row: [u8]) {
+  proved require @id_count < @plans.size * rows_per_page
+    and row.size == @plans[@plans.size - 1].row_size
+  claim @id_count == old @id_count + 1
+  claim @places == (old @places).with_item_at(old @id_count, :home(row))
+  claim never panics
+
   id = u32(@id_count)
-  @pages[page_of(id)].bytes.extend(row)
-  @at_home.add(id)
+  @pages[page_of(id)].homes.push(row)
+  @at_home.put(id, true)
   @id_count += 1
+  @places = proof_only(@places.with_item_at(id, :home(row)))
 }
 
 // Gives the next id to a row of another layout.
 pub fn Pages.add_stray(edit self, address: Address) {
+  proved require @id_count < @plans.size * rows_per_page
+  claim @id_count == old @id_count + 1
+  claim @places == (old @places).with_item_at(old @id_count, :stray(address))
+  claim never panics
+
   id = u32(@id_count)
-  edit page = @pages[page_of(id)]
-  page.bytes.grow_by(page.row_size, 0)
-  @set_address(id, address)
-  @strays.add(id)
+  edit homes = @pages[page_of(id)].homes
+  homes.grow_by(1)
+  address.store(edit homes, slot_of(id))
+  @strays.put(id, true)
   @id_count += 1
+  @places = proof_only(@places.with_item_at(id, :stray(address)))
 }
 
 // Forgets a row, whether it's at home or a stray.
 pub inline fn Pages.remove(edit self, id: u32) {
-  if @is_at_home(id) { @at_home.remove(id) } else { @strays.remove(id) }
+  proved require @places[id] is not :nowhere
+  claim @places == (old @places).with_item_at(id, :nowhere)
+  claim never panics
+
+  if @is_at_home(id) { @at_home.put(id, false) } else { @strays.put(id, false) }
+  @places = proof_only(@places.with_item_at(id, :nowhere))
 }
 
 // Records that a resident's bytes have been copied to this address.
 pub inline fn Pages.move_out(edit self, id: u32, address: Address) {
-  @at_home.remove(id)
-  @strays.add(id)
-  @set_address(id, address)
+  proved require @places[id] is :home(_)
+  claim @places == (old @places).with_item_at(id, :stray(address))
+  claim never panics
+
+  @at_home.put(id, false)
+  @strays.put(id, true)
+  address.store(edit @pages[page_of(id)].homes, slot_of(id))
+  @places = proof_only(@places.with_item_at(id, :stray(address)))
 }
 
 // Puts a stray's bytes in its home.
 pub inline fn Pages.move_in(edit self, id: u32, row: [u8]) {
-  @strays.remove(id)
-  @at_home.add(id)
-  @home(id).copy_from(row)
+  proved require @places[id] is :stray(_)
+  proved require @plans[page_of(id)].version > 0 and row.size == @plans[page_of(id)].row_size
+  claim @places == (old @places).with_item_at(id, :home(row))
+  claim never panics
+
+  @strays.put(id, false)
+  @at_home.put(id, true)
+  @pages[page_of(id)].homes.write(slot_of(id), 0, row)
+  @places = proof_only(@places.with_item_at(id, :home(row)))
 }
 
 // The number of a page's ids that have been used. Only the last page has any left.
-pub fn Pages.used_ids(self, number: u32) -> Size {
+pub fn Pages.used_ids(self, number: u32) -> Int {
   min(@id_count - Int(number) * rows_per_page, rows_per_page)
 }
 
-// Counts a page's rows that are at home.
-pub fn Pages.residents(self, number: u32) -> Size {
-  @at_home.in_page(number).sum(word => word.count_ones())
+// Counts the rows that are at home, among some ids.
+pub spec fn resident_count(places: [Place], from: Int, to: Int) -> Int {
+  decreases max(to - from, 0)
+  claim 0 <= result <= max(to - from, 0)
+
+  if to <= from {
+    0
+  } else {
+    resident_count(places, from, to - 1) + Int(places.get(to - 1) is some(:home(_)))
+  }
 }
 
-// Makes strays of a page's last residents. `place` copies each one, and returns its address.
-pub inline fn Pages.move_out_last(
-  edit self,
-  number: u32,
-  count: Size,
-  place: fn(u32, [u8]) -> Address,
-) {
-  var at = (number + 1) * words_per_page - 1
-  for _ in 0..count {
-    while @at_home.words[at] == 0 { at -= 1 }
-    id = 64 * at + u32(@at_home.words[at].bit_width() - 1)
-    if slot_of(id) >= 16 { prefetch_row(@home(id - 16)) }
-    @move_out(id, place(id, @home(id)))
+pub spec fn residents_of(places: [Place], number: u32) -> Int {
+  resident_count(places, number * rows_per_page, (number + 1) * rows_per_page)
+}
+
+proof fn bits_count_residents(all: Pages, from: Int, to: Int) {
+  require 0 <= from, to <= id_limit
+
+  claim ids.member_count(all.at_home.members, from, to) == resident_count(all.places, from, to)
+
+  if from < to {
+    bits_count_residents(all, from, to - 1)
+    prove all.at_home.members[u32(to - 1)] == (all.places[u32(to - 1)] is :home(_))
   }
+}
+
+pub fn Pages.residents(self, number: u32) -> Size {
+  proved require number < @plans.size
+  claim result == residents_of(@places, number)
+  claim never panics
+
+  proof bits_count_residents(self, number * rows_per_page, (number + 1) * rows_per_page)
+  @at_home.count(number)
+}
+
+pub inline fn Pages.last_resident(self, number: u32) -> u32? {
+  proved require number < @plans.size
+  claim match result {
+    some(id) => page_of(id) == number and @places[id] is :home(_)
+    none => every id: u32 { page_of(id) != number or @places[id] is not :home(_) }
+  }
+
+  claim never panics
+
+  @at_home.last(number)
 }
 
 // As it goes, this starts loading the byte at `offset` in each row of the page that's to be read
@@ -170,27 +325,80 @@ pub inline fn Pages.each_resident<E>(
   offset: u32,
   visit: fn(u32, [u8]) fails E,
 ) fails E {
-  (bytes, size) = (@pages[number].bytes[..], @pages[number].row_size)
-  ahead = @pages[next].bytes[..]
+  (homes, ahead) = (@pages[number].homes, @pages[next].homes.bytes[..])
   @at_home.each(number, id => {
-    start = slot_of(id) * size
-    ahead.prefetch(start + offset)
-    visit(id, bytes[start..start + size])
+    ahead.prefetch(slot_of(id) * homes.row_size + offset)
+    visit(id, homes.row(slot_of(id)))
   })
 }
 
 pub fn Pages.has_strays(self, number: u32) -> Bool {
-  @strays.in_page(number).any(word => word != 0)
+  proved require number < @plans.size
+  claim result or every id: u32 { page_of(id) != number or @places[id] is not :stray(_) }
+  claim never panics
+
+  @strays.last(number) is not none
 }
 
-pub inline fn Pages.each_stray(self, number: u32, visit: fn(u32, Address)) {
-  @strays.each(number, id => visit(id, @address(id)))
+pub fn Pages.strays_in(self, number: u32) -> List<u32> {
+  proved require number < @plans.size
+  claim ids.are_rising(result)
+  claim every id in result { page_of(id) == number and @places[id] is :stray(_) }
+  claim never panics
+
+  @strays.list(number)
 }
 
-// Gives a page another layout. `bytes` has its residents in that one, and gets its addresses here.
-pub fn Pages.replace_page(edit self, number: u32, take plan: Frozen<Plan>, take bytes: List<u8>) {
-  @strays.each(number, id => bytes.store_le64(slot_of(id) * plan.row_size, @home(id).load_le64(0)))
-  @pages[number].row_size = plan.row_size
+// Gives a page another layout. `homes` has its residents in that one, and gets its addresses here.
+pub fn Pages.replace_page(edit self, number: u32, take plan: Frozen<Plan>, take homes: Packed) {
+  proved require number < @plans.size and homes.row_size == plan.row_size
+  proved require homes.rows.size == @used_ids(number)
+    or (plan.version == 0
+      and @used_ids(number) == rows_per_page
+      and every id: u32 { page_of(id) != number or @places[id] is :nowhere })
+  claim @plans == (old @plans).with_item_at(number, plan.value)
+  claim @places == rehoused(old @places, number, homes.rows)
+  claim never panics
+
+  spec given = homes.rows
+  strays = @strays.list(number)
+  for at, id in strays {
+    invariant homes.rows.size == given.size and homes.row_size == plan.row_size
+    invariant every done in 0..at {
+      @places[strays[done]].is_kept_in(homes.rows, slot_of(strays[done]))
+    }
+
+    invariant every other: u32 {
+      if page_of(other) == number and @places[other] is :home(_) {
+        homes.rows.get(slot_of(other)) == given.get(slot_of(other))
+      }
+    }
+
+    @address(id).store(edit homes, slot_of(id))
+  }
+
+  @places = proof_only(rehoused(@places, number, given))
+  @plans = proof_only(@plans.with_item_at(number, plan.value))
   @pages[number].plan = plan
-  @pages[number].bytes = bytes
+  @pages[number].homes = homes
+}
+
+spec fn Place.rehoused(self, id: Int, number: u32, homes: [List<u8>]) -> Place {
+  if id / rows_per_page == number
+      and self is :home(_)
+      and homes.get(id % rows_per_page) is some(row) {
+    :home(row)
+  } else {
+    self
+  }
+}
+
+// One page's residents have new bytes, and no other id's place changes.
+pub spec fn rehoused(places: [Place], number: u32, homes: [List<u8>]) -> List<Place> {
+  opaque
+
+  claim result.size == places.size
+  claim every id, place in result { place == places[id].rehoused(id, number, homes) }
+
+  range_list(0, places.size).map(id => places[id].rehoused(id, number, homes))
 }

@@ -36,7 +36,7 @@ test "a page's residents leave out its strays and its removed rows" {
 test "a page keeps its strays' addresses when its layout changes" {
   var pages = two_pages()
   for id in u32(512)..600 { pages.move_out(id, Address { version: 2, position: id }) }
-  pages.replace_page(1, Frozen.of(Plan.for_addresses()), List.filled(88 * 8, 0))
+  pages.replace_page(1, Frozen.of(Plan.for_addresses()), Packed.zeros(8, 88))
   for id in u32(512)..600 {
     expect pages.address(id) == Address { version: 2, position: id }
   }

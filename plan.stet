@@ -1,9 +1,9 @@
 // Where each field lies in the rows of one version. A plan never changes.
 
-import ./cell { Cell, Datum, Offset, Value, neighbor_stays }
+import ./cell { Cell, Datum, Offset }
 import ./limits { out_of_room }
 import ./schema { Field, Schema }
-import ./texts { Texts, keeps_defaults, keeps_others, keeps_row }
+import ./texts { Texts, keeps_defaults, keeps_row }
 
 // A row that moves away leaves an address of this size in its place.
 const min_row_size = 8
@@ -188,86 +188,4 @@ pub proof fn values_stay(
   require keeps_defaults(before, after), keeps_row(before, after, id)
 
   claim own.values(current, id, row, after) == own.values(current, id, row, before)
-}
-
-// Writes one of a row's cells. The plans are the row's and the table's.
-pub inline fn write_cell(
-  _own: ProofOnly<Plan>,
-  _current: ProofOnly<Plan>,
-  id: u32,
-  edit row: [u8],
-  edit texts: [Texts],
-  target: Cell,
-  value: Value,
-) {
-  spec before = _own.values(_current, id, old row, old texts)
-
-  proved require are_whole(before)
-  proved require _own.carried(_current, target.column) == target and target.kind.holds(value)
-  claim _own.values(_current, id, row, texts) == before.with_item_at(target.column, value.datum())
-  claim keeps_others(old texts, texts, id)
-  claim never panics except [out_of_room]
-
-  prove before[target.column] is not none
-  target.write(id, edit row, edit texts, value)
-  prove every column, entry in _own.cells {
-    if column != target.column and entry is some(other) { other.peek(row) == other.peek(old row) }
-  } by {
-    if entry is some(other) { neighbor_stays(target, other, old row, row) }
-  }
-}
-
-pub spec fn Plan.accepts(self, given: [(Field, Value)]) -> Bool {
-  every pair in given {
-    @has(pair.0) and @carried(self, pair.0.column) is some(cell) and cell.kind.holds(pair.1)
-  }
-}
-
-// The last value for a column, among the first `count` of those that were given.
-pub spec fn last_given(given: [(Field, Value)], count: Int, column: Int) -> Datum? {
-  if count <= 0 or count > given.size { return none }
-  (field, value) = given[count - 1]
-  if field.column == column { value.datum() } else { last_given(given, count - 1, column) }
-}
-
-pub spec fn with_given(values: [Datum?], given: [(Field, Value)], count: Int) -> List<Datum?> {
-  opaque
-
-  claim result.size == values.size
-  claim every column, each in result {
-    each == (last_given(given, count, column) else values[column])
-  }
-
-  range_list(0, values.size).map(column => last_given(given, count, column) else values[column])
-}
-
-// Writes values to a row of the current plan.
-pub inline fn Plan.write_all(
-  self,
-  id: u32,
-  edit row: [u8],
-  edit texts: [Texts],
-  given: [(Field, Value)],
-) {
-  spec before = @values(self, id, old row, old texts)
-
-  proved require are_whole(before) and @accepts(given)
-  claim @values(self, id, row, texts) == with_given(before, given, given.size)
-  claim keeps_others(old texts, texts, id)
-  claim never panics except [out_of_room]
-
-  for at, (field, value) in given {
-    invariant @values(self, id, row, texts) == with_given(before, given, at)
-    invariant keeps_others(old texts, texts, id)
-
-    write_cell(
-      proof_only(self),
-      proof_only(self),
-      id,
-      edit row,
-      edit texts,
-      @cell_at(field.column),
-      value,
-    )
-  }
 }

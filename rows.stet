@@ -7,9 +7,13 @@ pub module
 
 part moves
 
-import ./cell { Cell }
+import ./cell
 import ./layout { Layout }
-import ./pages { Pages, page_of, prefetch_row, rows_per_page, slot_of }
+import ./pages { Pages, page_of, prefetch_row, slot_of }
+import ./ids { rows_per_page }
+import ./packed { Packed, RowChange }
+import ./upgrade { RowUpgrade }
+import ./writes { CellWrite, RowWrite }
 import ./plan { Plan }
 import ./problem
 import ./schema { Schema }
@@ -145,11 +149,11 @@ pub fn Table.insert(edit self, values: [(Field, Value)]) -> RowId fails Problem 
 
 // Writes values that fit, to a row of the current layout.
 inline fn Table.write_current(edit self, id: u32, values: [(Field, Value)]) {
+  write = RowWrite { current: @current.plan.value, id, given: values }
   if @pages.is_at_home(id) {
-    @current.plan.write_all(id, edit @pages.home(id), edit @texts, values)
+    @pages.change(id, write, edit @texts)
   } else {
-    edit bytes = @current.strays.row(@pages.address(id).position)
-    @current.plan.write_all(id, edit bytes, edit @texts, values)
+    @current.strays.change(@pages.address(id).position, write, edit @texts)
   }
 }
 
@@ -221,10 +225,18 @@ pub fn Table.set(edit self, row: RowId, field: Field, value: Value) fails Proble
   version = found.plan.version
   match found.plan.cell(field) {
     some(cell) => if cell.kind.holds(value) {
+      write = CellWrite {
+        own: proof_only(found.plan),
+        current: proof_only(@current.plan.value),
+        id,
+        target: cell,
+        value,
+      }
+
       if @pages.is_at_home(id) {
-        cell.write(id, edit @pages.home(id), edit @texts, value)
+        @pages.change(id, write, edit @texts)
       } else {
-        @write_stray(id, cell, value)
+        @write_stray(id, write)
       }
 
       return
@@ -238,11 +250,11 @@ pub fn Table.set(edit self, row: RowId, field: Field, value: Value) fails Proble
   @write_current(id, [(field, value)])
 }
 
-fn Table.write_stray(edit self, id: u32, target: Cell, value: Value) {
+fn Table.write_stray(edit self, id: u32, write: CellWrite) {
   address = @pages.address(id)
   age = Int(@current.version - address.version)
   edit own = if age == 0 { @current } else { @older[@older.size - age] }
-  target.write(id, edit own.strays.row(address.position), edit @texts, value)
+  own.strays.change(address.position, write, edit @texts)
 }
 
 // Removes a row, from whichever layout it has.
@@ -324,7 +336,7 @@ type Found { plan: read Plan, bytes: [u8] }
 inline fn Table.find(self, row: RowId) -> Found? {
   id = u32(row)
   if @pages.is_at_home(id) {
-    return Found { plan: @pages.page(page_of(id)).plan.value, bytes: @pages.home(id) }
+    return Found { plan: @pages.plan(page_of(id)), bytes: @pages.home(id) }
   }
 
   if not @pages.is_stray(id) { return none }

@@ -315,10 +315,10 @@ test "a page gives its memory back as its rows are removed" {
   var s = full_shop()
   for id in u32(1)..rows_per_page { s.orders.remove(RowId(id)) }
   check_totals(s)
-  expect s.orders.pages.page(0).plan.version == 0 and s.orders.version_of(s.first) == 3
+  expect s.orders.pages.plan(0).version == 0 and s.orders.version_of(s.first) == 3
   s.orders.remove(s.first)
   check_totals(s)
-  expect s.orders.pages.page(0).bytes.is_empty() and s.orders.current.strays.size == 0
+  expect s.orders.pages.homes(0).bytes.is_empty() and s.orders.current.strays.size == 0
 }
 
 test "a table that's emptied and then changed can fill the rest of its page" {

@@ -5,7 +5,11 @@ part proofs/upgrade
 
 import ./cell { Cell, Datum, Offset, copy_reads_the_same }
 import ./limits { out_of_room }
-import ./plan { Plan, are_whole, write_cell }
+import ./plan { Plan, are_whole }
+import ./writes { CellWrite }
+import ./ids { rows_per_page }
+import ./packed { Packed, RowChange }
+import ./pages { Pages }
 import ./schema { Schema }
 import ./texts { Texts, keeps_others }
 
@@ -102,7 +106,7 @@ pub inline fn Upgrade.apply(self, id: u32, old_row: [u8], edit new_row: [u8], ed
     invariant are_whole(@current.values(@current, id, new_row, texts))
     invariant keeps_others(old texts, texts, id)
 
-    widening.apply(@current, id, old_row, edit new_row, edit texts)
+    widening.write(@current, id, old_row).apply(edit new_row, edit texts)
   }
 }
 
@@ -115,60 +119,83 @@ inline fn Run.apply(self, old_row: [u8], edit new_row: [u8]) {
   new_row[to..to + @size].copy_from(old_row[from..from + @size])
 }
 
-inline fn Widening.apply(
-  self,
-  current: ProofOnly<Plan>,
-  id: u32,
-  old_row: [u8],
-  edit new_row: [u8],
-  edit texts: [Texts],
-) {
-  spec before = current.values(current, id, old new_row, old texts)
+inline fn Widening.write(self, current: ProofOnly<Plan>, id: u32, old_row: [u8]) -> CellWrite {
+  from old_row
 
-  proved require @ends_in(current) and are_whole(before) and @from.peek(old_row) is not none
-  claim current.values(current, id, new_row, texts)
-    == before.with_item_at(@to.column, @from.peek(old_row))
-  claim keeps_others(old texts, texts, id)
-  claim never panics except [out_of_room]
+  proved require @ends_in(current) and @from.peek(old_row) is not none
+  claim result.own == current
+    and result.current == current
+    and result.id == id
+    and result.target == @to
+  claim @from.peek(old_row) == result.value.datum() and @to.kind.holds(result.value)
+  claim never panics
 
-  write_cell(current, current, id, edit new_row, edit texts, @to, @from.load(old_row))
+  CellWrite { own: current, current, id, target: @to, value: @from.load(old_row) }
 }
 
-// This is `apply` for a page of rows, a step at a time, which makes each loop short and regular. It
-// saves a test for each row by rewriting the unused ones too, except where that would store a text.
-pub fn Upgrade.apply_to_page(
-  self,
-  first_id: u32,
-  count: u16,
-  old_rows: [u8],
-  edit new_rows: [u8],
-  edit texts: [Texts],
-  is_used: fn(u16) -> Bool,
-) {
-  require count > 0
+// Fills a blank row from the same row in its old layout.
+pub data RowUpgrade { upgrade: read Upgrade, id: u32, old_row: [u8] }
 
-  (old_size, new_size) = (Offset(old_rows.size / count), Offset(new_rows.size / count))
-  for run in @steps.runs {
-    var from: Int = run.from, to: Int = run.to
-    for _ in 0..count {
-      new_rows[to..to + run.size].copy_from(old_rows[from..from + run.size])
-      from += old_size
-      to += new_size
-    }
+pub RowUpgrade is RowChange {
+  spec fn suits(self, row: [u8], texts: [Texts]) -> Bool {
+    @old_row.size == @upgrade.own.row_size
+      and are_whole(@upgrade.own.values(@upgrade.current, @id, @old_row, texts))
+      and @upgrade.current.is_blank(row, texts)
   }
 
+  spec fn makes(self, _old_row: [u8], old_texts: [Texts], row: [u8], texts: [Texts]) -> Bool {
+    (own, current) = (@upgrade.own, @upgrade.current)
+    current.values(current, @id, row, texts) == own.values(current, @id, @old_row, old_texts)
+      and keeps_others(old_texts, texts, @id)
+  }
+
+  inline fn apply(self, edit row: [u8], edit texts: [Texts]) {
+    claim @makes(old row, old texts, row, texts)
+    claim never panics except [out_of_room]
+
+    @upgrade.apply(@id, @old_row, edit row, edit texts)
+  }
+}
+
+// This is `apply` for a page's residents, a step at a time, which makes each loop short and
+// regular.
+pub fn Upgrade.apply_to_page(
+  self,
+  all: Pages,
+  number: u32,
+  blank: [u8],
+  edit texts: [Texts],
+) -> Packed {
+  old_rows = all.homes(number)
+  count = u16(all.used_ids(number))
+  var new_rows = Packed.repeated(blank, count)
+  for run in @steps.runs { run.apply_to_page(count, old_rows, edit new_rows) }
   for widening in @steps.widenings {
-    if widening.to.has_ticket() {
-      for at in 0..count {
-        if not is_used(at) { continue }
-        text = widening.from.load(old_rows.chunk(at, old_size))
-        widening.to.write(first_id + at, edit new_rows.chunk(at, new_size), edit texts, text)
-      }
-    } else {
-      for at in 0..count {
-        number = widening.from.load_int(old_rows.chunk(at, old_size))
-        widening.to.store(edit new_rows.chunk(at, new_size), :int(number))
-      }
+    widening.apply_to_page(@current, all, number, edit new_rows, edit texts)
+  }
+
+  new_rows
+}
+
+// This saves a test for each row by copying the unused homes too.
+fn Run.apply_to_page(self, count: u16, old_rows: Packed, edit new_rows: Packed) {
+  (from, end) = (Int(@from), Int(@from) + @size)
+  for slot in 0..Int(count) { new_rows.write(slot, @to, old_rows.row(slot)[from..end]) }
+}
+
+fn Widening.apply_to_page(
+  self,
+  current: ProofOnly<Plan>,
+  all: Pages,
+  number: u32,
+  edit new_rows: Packed,
+  edit texts: [Texts],
+) {
+  old_rows = all.homes(number)
+  for slot in 0..all.used_ids(number) {
+    id = u32(number * rows_per_page + slot)
+    if all.is_at_home(id) {
+      new_rows.change(slot, @write(current, id, old_rows.row(slot)), edit texts)
     }
   }
 }

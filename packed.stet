@@ -1,0 +1,223 @@
+// Rows of one size, side by side in one allocation. Proofs see them as a list of rows.
+
+import ./limits { out_of_room }
+import ./texts { Texts }
+
+pub type Packed {
+  pub readonly bytes: List<u8>,
+  pub readonly row_size: u32,
+  pub readonly rows: ProofOnly<List<List<u8>>>,
+}
+  claim are_packed(@rows, @row_size, @bytes)
+  claim every row in @rows { row.size == @row_size }
+
+spec fn lies_at(row: [u8], start: Int, bytes: [u8]) -> Bool {
+  0 <= start and start + row.size <= bytes.size and bytes[start..start + row.size] == row
+}
+
+spec fn are_packed(rows: [List<u8>], size: Int, bytes: [u8]) -> Bool {
+  opaque
+
+  bytes.size == rows.size * size and every at, row in rows { lies_at(row, at * size, bytes) }
+}
+
+proof fn other_rows_stay(before: Packed, at: Int, row: [u8], bytes: [u8]) {
+  spec start = at * before.row_size
+
+  require 0 <= at < before.rows.size, row.size == before.row_size, bytes.size == before.bytes.size
+  require lies_at(row, start, bytes)
+  require every each in 0..bytes.size {
+    start <= each < start + row.size or bytes[each] == before.bytes[each]
+  }
+
+  claim are_packed(before.rows.with_item_at(at, row), before.row_size, bytes)
+
+  prove every other, kept in before.rows {
+    if other != at { lies_at(kept, other * before.row_size, bytes) }
+  } by {
+    scaling_keeps_order(other, at, before.row_size)
+  }
+}
+
+// A change that's made to a row where it lies. Unlike a closure, it can say what it does.
+pub trait RowChange {
+  spec suits(self, row: [u8], texts: [Texts]) -> Bool
+  spec makes(self, old_row: [u8], old_texts: [Texts], row: [u8], texts: [Texts]) -> Bool
+  apply(self, edit row: [u8], edit texts: [Texts])
+    proved require @suits(row, texts)
+    claim @makes(old row, old texts, row, texts)
+}
+
+pub fn Packed.new(row_size: u32, room: u16) -> Packed {
+  claim result.row_size == row_size and result.rows.is_empty()
+  claim never panics
+
+  var bytes = List<u8>()
+  if room > 0 { bytes.reserve_exact(Int(room) * row_size) }
+  Packed { bytes, row_size, rows: proof_only([]) }
+}
+
+pub inline fn Packed.row(self, at: Size) -> [u8] {
+  proved require at < @rows.size
+  claim result == @rows[at]
+  claim never panics
+
+  start = at * @row_size
+  @bytes[start..start + @row_size]
+}
+
+pub inline fn Packed.change<C: RowChange>(edit self, at: Size, change: C, edit texts: [Texts]) {
+  proved require at < @rows.size and change.suits(@rows[at], texts)
+  claim @rows.size == old @rows.size and @rows == (old @rows).with_item_at(at, @rows[at])
+  claim change.makes((old @rows)[at], old texts, @rows[at], texts)
+  claim never panics except [out_of_room]
+
+  prove lies_at(@rows[at], at * @row_size, @bytes)
+  start = at * @row_size
+  change.apply(edit @bytes[start..start + @row_size], edit texts)
+  spec row = @bytes[start..start + @row_size]
+  proof other_rows_stay(old self, at, row, @bytes)
+  @rows = proof_only(@rows.with_item_at(at, row))
+}
+
+// Writes over part of a row.
+pub inline fn Packed.write(edit self, at: Size, offset: u32, part: [u8]) {
+  proved require at < @rows.size and offset + part.size <= @row_size
+  claim @rows == (old @rows).with_item_at(at, spliced((old @rows)[at], offset, part))
+  claim never panics
+
+  prove lies_at(@rows[at], at * @row_size, @bytes)
+  start = at * @row_size + offset
+  @bytes[start..start + part.size].copy_from(part)
+  spec row = spliced(@rows[at], offset, part)
+  proof other_rows_stay(old self, at, row, @bytes)
+  @rows = proof_only(@rows.with_item_at(at, row))
+}
+
+pub spec fn spliced(row: [u8], offset: u32, part: [u8]) -> [u8] {
+  if offset + part.size > row.size { row } else { row[..offset] + part + row[offset + part.size..] }
+}
+
+pub inline fn Packed.copy_row(edit self, from: Size, to: Size) {
+  proved require from < @rows.size and to < @rows.size
+  claim @rows == (old @rows).with_item_at(to, (old @rows)[from])
+  claim never panics
+
+  prove lies_at(@rows[from], from * @row_size, @bytes)
+    and lies_at(@rows[to], to * @row_size, @bytes)
+  @bytes.copy_items(from * @row_size, to * @row_size, @row_size)
+  proof other_rows_stay(old self, to, @rows[from], @bytes)
+  @rows = proof_only(@rows.with_item_at(to, @rows[from]))
+}
+
+proof fn packed_rows_join(
+  first: [List<u8>],
+  second: [List<u8>],
+  size: Int,
+  head: [u8],
+  tail: [u8],
+) {
+  require are_packed(first, size, head), are_packed(second, size, tail)
+
+  claim are_packed(first + second, size, head + tail)
+}
+
+proof fn first_rows_are_packed(all: Packed, count: Int) {
+  require 0 <= count <= all.rows.size
+
+  claim 0 <= count * all.row_size <= all.bytes.size
+    and are_packed(all.rows[..count], all.row_size, all.bytes[..count * all.row_size])
+
+  scaling_keeps_order(count, all.rows.size, all.row_size)
+  prove every at in 0..count { at * all.row_size + all.row_size <= count * all.row_size } by {
+    scaling_keeps_order(at, count, all.row_size)
+  }
+}
+
+pub inline fn Packed.push(edit self, row: [u8]) {
+  proved require row.size == @row_size
+  claim @rows == old @rows + [row]
+  claim never panics
+
+  proof packed_rows_join(@rows, [row], @row_size, @bytes, row)
+  @bytes.extend(row)
+  @rows = proof_only(@rows + [row])
+}
+
+pub inline fn Packed.truncate(edit self, count: Size) {
+  proved require count <= @rows.size
+  claim @rows == (old @rows)[..count]
+  claim never panics
+
+  proof first_rows_are_packed(self, count)
+  @bytes.truncate(count * @row_size)
+  @rows = proof_only(@rows[..count])
+}
+
+// Adds rows of zeros.
+pub fn Packed.grow_by(edit self, count: u16) {
+  claim @rows.size == old @rows.size + count and @rows[..old @rows.size] == old @rows
+  claim never panics
+
+  @bytes.grow_by(Int(count) * @row_size, 0)
+  spec zeros = @bytes[old @bytes.size..]
+  spec added = range_list(0, count).map(_ => repeated_byte(0, @row_size))
+  prove every at in 0..Int(count) { lies_at(added[at], at * @row_size, zeros) } by {
+    scaling_keeps_order(at, count, @row_size)
+  }
+
+  proof packed_rows_join(@rows, added, @row_size, old @bytes, zeros)
+  prove @bytes == old @bytes + zeros
+  @rows = proof_only(@rows + added)
+}
+
+pub fn Packed.zeros(row_size: u32, count: u16) -> Packed {
+  claim result.row_size == row_size and result.rows.size == count
+  claim never panics
+
+  var all = Packed.new(row_size, count)
+  all.grow_by(count)
+  all
+}
+
+// Makes copies of a row, in a few large copies in place of many small ones.
+pub fn Packed.repeated(row: [u8], count: u16) -> Packed {
+  proved require row.size < 1 << 32
+  claim result.row_size == row.size and result.rows.size == count
+  claim every each in result.rows { each == row }
+  claim never panics
+
+  var block = Packed.new(u32(row.size), min(count, 16))
+  for done in 0..min(count, 16) {
+    invariant block.row_size == row.size
+      and block.rows.size == done
+      and every each in block.rows { each == row }
+
+    block.push(row)
+  }
+
+  var all = Packed.new(block.row_size, count), done = 0
+  while done < count {
+    invariant all.row_size == row.size
+      and all.rows.size == done <= count
+      and every each in all.rows { each == row }
+
+    more = min(count - done, 16)
+    all.push_first(block, more)
+    done += more
+  }
+
+  all
+}
+
+inline fn Packed.push_first(edit self, other: Packed, count: Size) {
+  proved require other.row_size == @row_size and count <= other.rows.size
+  claim @rows == old @rows + other.rows[..count]
+  claim never panics
+
+  proof first_rows_are_packed(other, count)
+  added = other.bytes[..count * other.row_size]
+  proof packed_rows_join(@rows, other.rows[..count], @row_size, @bytes, added)
+  @bytes.extend(added)
+  @rows = proof_only(@rows + other.rows[..count])
+}
