@@ -82,6 +82,11 @@ spec fn Place.is_kept_in(self, homes: [List<u8>], slot: Int) -> Bool {
   }
 }
 
+// A row's bytes, if it's at home in this page.
+pub spec fn Pages.resident(self, number: u32, id: u32) -> List<u8>? {
+  if page_of(id) == number and @places[id] is :home(row) { row } else { none }
+}
+
 pub fn Pages.new() -> Pages {
   claim result.id_count == 0 and result.plans.is_empty()
 

@@ -5,13 +5,13 @@ part proofs/upgrade
 
 import ./cell { Cell, Datum, Offset, copy_reads_the_same }
 import ./limits { out_of_room }
-import ./plan { Plan, are_whole }
+import ./plan { Plan, are_whole, values_stay }
 import ./writes { CellWrite }
 import ./ids { rows_per_page }
 import ./packed { Packed, RowChange }
-import ./pages { Pages }
+import ./pages { Pages, page_of, slot_of }
 import ./schema { Schema }
-import ./texts { Texts, keeps_others }
+import ./texts { Texts, keeps_defaults, keeps_others, keeps_row }
 
 // Bytes that mean the same in both layouts.
 data Run { from: Offset, to: Offset, size: Offset }
@@ -166,21 +166,113 @@ pub fn Upgrade.apply_to_page(
   blank: [u8],
   edit texts: [Texts],
 ) -> Packed {
-  old_rows = all.homes(number)
-  count = u16(all.used_ids(number))
-  var new_rows = Packed.repeated(blank, count)
-  for run in @steps.runs { run.apply_to_page(count, old_rows, edit new_rows) }
-  for widening in @steps.widenings {
+  proved require all.plans.get(number) == @own
+    and @own.version > 0
+    and @current.is_blank(blank, texts)
+  proved require every id: u32 {
+    if all.resident(number, id) is some(row) { are_whole(@own.values(@current, id, row, texts)) }
+  }
+
+  // No value changes.
+  claim every id: u32 {
+    match all.resident(number, id) {
+      some(row) =>
+        values_in(result.rows, @current, id, texts) == @own.values(@current, id, row, old texts)
+      none => keeps_row(old texts, texts, id)
+    }
+  }
+
+  claim result.row_size == @current.row_size and result.rows.size == all.used_ids(number)
+  claim keeps_defaults(old texts, texts)
+  claim never panics except [out_of_room]
+
+  var new_rows = @copy_page(all, number, blank)
+  spec copies = new_rows.rows
+  prove every id: u32 {
+    if all.resident(number, id) is some(row) {
+      @steps.finish(
+        row,
+        values_in(copies, @current, id, texts),
+        @own.values(@current, id, row, texts),
+      )
+    }
+  } by {
+    if all.resident(number, id) is some(row) { widening_finishes(self, id, row, blank, texts) }
+  }
+
+  for at, widening in @steps.widenings {
+    invariant new_rows.rows.size == copies.size and new_rows.row_size == @current.row_size
+    invariant keeps_defaults(old texts, texts)
+    invariant every id: u32 {
+      now = values_in(new_rows.rows, @current, id, texts)
+      match all.resident(number, id) {
+        some(row) => are_whole(now)
+          and now == widened(@steps.widenings, at, row, values_in(copies, @current, id, old texts))
+        none => keeps_row(old texts, texts, id)
+      }
+    }
+
     widening.apply_to_page(@current, all, number, edit new_rows, edit texts)
   }
 
   new_rows
 }
 
+// The values of a row that's in a page of the current layout.
+pub spec fn values_in(homes: [List<u8>], current: Plan, id: u32, texts: [Texts]) -> List<Datum?> {
+  current.values(current, id, homes.get(slot_of(id)) else [], texts)
+}
+
 // This saves a test for each row by copying the unused homes too.
+fn Upgrade.copy_page(self, all: Pages, number: u32, blank: [u8]) -> Packed {
+  proved require all.plans.get(number) == @own
+    and @own.version > 0
+    and blank.size == @current.row_size
+  claim result.row_size == blank.size and result.rows.size == all.used_ids(number)
+  claim every id: u32 {
+    if all.resident(number, id) is some(row) {
+      row.size == @own.row_size
+        and result.rows.get(slot_of(id)) == copied(@steps.runs, @steps.runs.size, row, blank)
+    }
+  }
+
+  claim never panics
+
+  old_rows = all.homes(number)
+  count = u16(all.used_ids(number))
+  var new_rows = Packed.repeated(blank, count)
+  for at, run in @steps.runs {
+    invariant new_rows.row_size == blank.size and new_rows.rows.size == count
+    invariant every slot, row in new_rows.rows {
+      row == copied(@steps.runs, at, old_rows.rows[slot], blank)
+    }
+
+    run.apply_to_page(count, old_rows, edit new_rows)
+  }
+
+  new_rows
+}
+
 fn Run.apply_to_page(self, count: u16, old_rows: Packed, edit new_rows: Packed) {
+  proved require old_rows.rows.size == count and new_rows.rows.size == count
+  proved require @from + @size <= old_rows.row_size and @to + @size <= new_rows.row_size
+  claim new_rows.rows.size == count
+  claim every slot, row in new_rows.rows {
+    row == @applied(old_rows.rows[slot], (old new_rows.rows)[slot])
+  }
+
+  claim never panics
+
   (from, end) = (Int(@from), Int(@from) + @size)
-  for slot in 0..Int(count) { new_rows.write(slot, @to, old_rows.row(slot)[from..end]) }
+  for slot in 0..Int(count) {
+    invariant new_rows.rows.size == count and new_rows.row_size == old new_rows.row_size
+    invariant every each, row in new_rows.rows {
+      was = (old new_rows.rows)[each]
+      row == if each < slot { @applied(old_rows.rows[each], was) } else { was }
+    }
+
+    new_rows.write(slot, @to, old_rows.row(slot)[from..end])
+  }
 }
 
 fn Widening.apply_to_page(
@@ -191,11 +283,77 @@ fn Widening.apply_to_page(
   edit new_rows: Packed,
   edit texts: [Texts],
 ) {
-  old_rows = all.homes(number)
-  for slot in 0..all.used_ids(number) {
-    id = u32(number * rows_per_page + slot)
-    if all.is_at_home(id) {
-      new_rows.change(slot, @write(current, id, old_rows.row(slot)), edit texts)
+  spec rows_before = old new_rows.rows
+  spec texts_before = old texts
+
+  proved require number < all.plans.size and all.plans[number].version > 0
+  proved require @ends_in(current) and new_rows.rows.size == all.used_ids(number)
+  proved require every id: u32 {
+    if all.resident(number, id) is some(row) {
+      @from.peek(row) is not none and are_whole(values_in(new_rows.rows, current, id, texts))
     }
   }
+
+  claim new_rows.rows.size == rows_before.size and keeps_defaults(texts_before, texts)
+  claim every id: u32 {
+    match all.resident(number, id) {
+      some(row) => values_in(new_rows.rows, current, id, texts)
+        == values_in(rows_before, current, id, texts_before)
+          .with_item_at(@to.column, @from.peek(row))
+      none => keeps_row(texts_before, texts, id)
+    }
+  }
+
+  claim never panics except [out_of_room]
+
+  old_rows = all.homes(number)
+  for slot in 0..all.used_ids(number) {
+    invariant new_rows.rows.size == rows_before.size and keeps_defaults(texts_before, texts)
+    invariant every each: u32 {
+      was = values_in(rows_before, current, each, texts_before)
+      match all.resident(number, each) {
+        some(row) => values_in(new_rows.rows, current, each, texts)
+          == if slot_of(each) < slot { was.with_item_at(@to.column, @from.peek(row)) } else { was }
+        none => keeps_row(texts_before, texts, each)
+      }
+    }
+
+    id = u32(number * rows_per_page + slot)
+    if all.is_at_home(id) {
+      prove all.resident(number, id) == old_rows.rows[slot]
+      write_in_page(@write(current, id, old_rows.row(slot)), edit new_rows, edit texts)
+    }
+  }
+}
+
+inline fn write_in_page(write: CellWrite, edit homes: Packed, edit texts: [Texts]) {
+  proved require slot_of(write.id) < homes.rows.size and write.own == write.current
+  proved require write.suits(homes.rows[slot_of(write.id)], texts)
+  claim homes.rows.size == old homes.rows.size and keeps_others(old texts, texts, write.id)
+  claim every id: u32 {
+    was = values_in(old homes.rows, write.current, id, old texts)
+    if page_of(id) == page_of(write.id) {
+      values_in(homes.rows, write.current, id, texts)
+        == if id == write.id {
+          was.with_item_at(write.target.column, write.value.datum())
+        } else {
+          was
+        }
+    }
+  } by {
+    if id != write.id {
+      values_stay(
+        write.current,
+        write.current,
+        id,
+        homes.rows.get(slot_of(id)) else [],
+        old texts,
+        texts,
+      )
+    }
+  }
+
+  claim never panics except [out_of_room]
+
+  homes.change(slot_of(write.id), write, edit texts)
 }

@@ -242,6 +242,13 @@ proof fn column_after_runs(
   }
 }
 
+// The widenings can run on a row with these values, and leave it with the wanted ones.
+spec fn Steps.finish(self, old_row: [u8], start: [Datum?], wanted: [Datum?]) -> Bool {
+  are_whole(start)
+    and (every each in @widenings { each.from.peek(old_row) is not none })
+    and widened(@widenings, @widenings.size, old_row, start) == wanted
+}
+
 proof fn widening_finishes(whole: Upgrade, id: u32, old_row: [u8], blank: [u8], texts: [Texts]) {
   spec (own, current, steps) = (whole.own, whole.current, whole.steps)
   spec wanted = own.values(current, id, old_row, texts)
@@ -250,8 +257,7 @@ proof fn widening_finishes(whole: Upgrade, id: u32, old_row: [u8], blank: [u8], 
 
   require old_row.size == own.row_size, are_whole(wanted), current.is_blank(blank, texts)
 
-  claim are_whole(start) and every each in steps.widenings { each.from.peek(old_row) is not none }
-  claim widened(steps.widenings, steps.widenings.size, old_row, start) == wanted
+  claim steps.finish(old_row, start, wanted)
 
   prove every column in 0..start.size {
     start[column] is not none
