@@ -51,8 +51,9 @@ pub type Pages {
   strays: Ids = Ids.new(),
   pub readonly id_count: Size = 0,
 
-  // Proofs see the place of each id, and the plan and the rank of each page.
+  // Proofs see the place and the stamp of each id, and the plan and the rank of each page.
   pub readonly places: ProofOnly<List<Place>>,
+  pub readonly stamps: ProofOnly<List<u32?>>,
   pub readonly plans: ProofOnly<List<Plan>> = proof_only([]),
   pub readonly ranks: ProofOnly<List<u32>> = proof_only([]),
 }
@@ -73,6 +74,58 @@ pub type Pages {
       and (place is :nowhere
         or (id < @id_count and place.is_kept_in(@pages[page_of(id)].homes.rows, slot_of(id))))
   }
+  claim @stamps.size == id_limit and every id: u32 {
+    @stamps[id] == match @places[id] {
+      :nowhere => no_stamp()
+      :home(_) => @plans.get(page_of(id))?.version
+      :stray(address) => some(address.version)
+    }
+  }
+
+spec fn no_stamp() -> u32? { none }
+
+// Counts the ids that have a stamp, or that have none.
+pub spec fn stamp_count(stamps: [u32?], stamp: u32?) -> Int {
+  opaque
+
+  claim 0 <= result <= stamps.size
+
+  stamps.count(each => each == stamp)
+}
+
+pub proof fn stamps_are_counted(stamps: [u32?]) {
+  claim every stamp in stamps { stamp_count(stamps, stamp) > 0 }
+}
+
+pub proof fn unused_stamp(stamps: [u32?], stamp: u32?) {
+  require stamps.size == id_limit, every id: u32 { stamps[id] != stamp }
+
+  claim stamp_count(stamps, stamp) == 0
+
+  prove every id in 0..id_limit { stamps[u32(id)] != stamp }
+}
+
+pub proof fn counts_are_apart(stamps: [u32?], first: u32?, second: u32?) {
+  claim first == second or stamp_count(stamps, first) + stamp_count(stamps, second) <= stamps.size
+
+  counts_overlap(stamps, each => each == first, each => each == second)
+}
+
+// This many ids went from one stamp to another.
+pub spec fn restamps(before: [u32?], after: [u32?], count: Int, from: u32?, to: u32?) -> Bool {
+  every stamp: u32? {
+    stamp_count(after, stamp)
+      == stamp_count(before, stamp)
+        + (if stamp == to { count } else { 0 })
+        - (if stamp == from { count } else { 0 })
+  }
+}
+
+pub proof fn one_is_restamped(stamps: [u32?], id: u32, to: u32?) {
+  require id < stamps.size
+
+  claim restamps(stamps, stamps.with_item_at(id, to), 1, stamps[id], to)
+}
 
 spec fn Place.is_kept_in(self, homes: [List<u8>], slot: Int) -> Bool {
   match self {
@@ -89,8 +142,14 @@ pub spec fn Pages.resident(self, number: u32, id: u32) -> List<u8>? {
 
 pub fn Pages.new() -> Pages {
   claim result.id_count == 0 and result.plans.is_empty()
+  claim every stamp: u32? {
+    stamp_count(result.stamps, stamp) == if stamp is none { id_limit } else { 0 }
+  }
 
-  Pages { places: proof_only(for_each_id(Place.nowhere)) }
+  Pages {
+    places: proof_only(for_each_id(Place.nowhere)),
+    stamps: proof_only(for_each_id(no_stamp())),
+  }
 }
 
 pub inline fn Pages.count(self) -> Size { @pages.size }
@@ -178,13 +237,18 @@ pub inline fn Pages.address(self, id: u32) -> Address {
 pub inline fn Pages.set_address(edit self, id: u32, address: Address) {
   proved require @places[id] is :stray(_)
   claim @places == (old @places).with_item_at(id, :stray(address))
+  claim @stamps == (old @stamps).with_item_at(id, some(address.version))
   claim never panics
 
   address.store(edit @pages[page_of(id)].homes, slot_of(id))
   @places = proof_only(@places.with_item_at(id, :stray(address)))
+  @stamps = proof_only(@stamps.with_item_at(id, some(address.version)))
 }
 
 pub fn Pages.stamp(self, id: u32) -> u32? {
+  claim result == @stamps[id]
+  claim never panics
+
   if @is_at_home(id) { return @plan(page_of(id)).version }
   if @is_stray(id) { @address(id).version } else { none }
 }
@@ -208,6 +272,7 @@ pub inline fn Pages.add_resident(edit self, row: [u8]) {
     and row.size == @plans[@plans.size - 1].row_size
   claim @id_count == old @id_count + 1
   claim @places == (old @places).with_item_at(old @id_count, :home(row))
+  claim @stamps == (old @stamps).with_item_at(old @id_count, some(@plans[@plans.size - 1].version))
   claim never panics
 
   id = u32(@id_count)
@@ -215,6 +280,7 @@ pub inline fn Pages.add_resident(edit self, row: [u8]) {
   @at_home.put(id, true)
   @id_count += 1
   @places = proof_only(@places.with_item_at(id, :home(row)))
+  @stamps = proof_only(@stamps.with_item_at(id, some(@plans[@plans.size - 1].version)))
 }
 
 // Gives the next id to a row of another layout.
@@ -222,6 +288,7 @@ pub fn Pages.add_stray(edit self, address: Address) {
   proved require @id_count < @plans.size * rows_per_page
   claim @id_count == old @id_count + 1
   claim @places == (old @places).with_item_at(old @id_count, :stray(address))
+  claim @stamps == (old @stamps).with_item_at(old @id_count, some(address.version))
   claim never panics
 
   id = u32(@id_count)
@@ -231,28 +298,33 @@ pub fn Pages.add_stray(edit self, address: Address) {
   @strays.put(id, true)
   @id_count += 1
   @places = proof_only(@places.with_item_at(id, :stray(address)))
+  @stamps = proof_only(@stamps.with_item_at(id, some(address.version)))
 }
 
 // Forgets a row, whether it's at home or a stray.
 pub inline fn Pages.remove(edit self, id: u32) {
   proved require @places[id] is not :nowhere
   claim @places == (old @places).with_item_at(id, :nowhere)
+  claim @stamps == (old @stamps).with_item_at(id, none)
   claim never panics
 
   if @is_at_home(id) { @at_home.put(id, false) } else { @strays.put(id, false) }
   @places = proof_only(@places.with_item_at(id, :nowhere))
+  @stamps = proof_only(@stamps.with_item_at(id, none))
 }
 
 // Records that a resident's bytes have been copied to this address.
 pub inline fn Pages.move_out(edit self, id: u32, address: Address) {
   proved require @places[id] is :home(_)
   claim @places == (old @places).with_item_at(id, :stray(address))
+  claim @stamps == (old @stamps).with_item_at(id, some(address.version))
   claim never panics
 
   @at_home.put(id, false)
   @strays.put(id, true)
   address.store(edit @pages[page_of(id)].homes, slot_of(id))
   @places = proof_only(@places.with_item_at(id, :stray(address)))
+  @stamps = proof_only(@stamps.with_item_at(id, some(address.version)))
 }
 
 // Puts a stray's bytes in its home.
@@ -260,12 +332,14 @@ pub inline fn Pages.move_in(edit self, id: u32, row: [u8]) {
   proved require @places[id] is :stray(_)
   proved require @plans[page_of(id)].version > 0 and row.size == @plans[page_of(id)].row_size
   claim @places == (old @places).with_item_at(id, :home(row))
+  claim @stamps == (old @stamps).with_item_at(id, some(@plans[page_of(id)].version))
   claim never panics
 
   @strays.put(id, false)
   @at_home.put(id, true)
   @pages[page_of(id)].homes.write(slot_of(id), 0, row)
   @places = proof_only(@places.with_item_at(id, :home(row)))
+  @stamps = proof_only(@stamps.with_item_at(id, some(@plans[page_of(id)].version)))
 }
 
 // The number of a page's ids that have been used. Only the last page has any left.
@@ -363,6 +437,7 @@ pub fn Pages.replace_page(edit self, number: u32, take plan: Frozen<Plan>, take 
       and every id: u32 { page_of(id) != number or @places[id] is :nowhere })
   claim @plans == (old @plans).with_item_at(number, plan.value)
   claim @places == rehoused(old @places, number, homes.rows)
+  claim @stamps == restamped(old @stamps, old @places, number, plan.version)
   claim never panics
 
   spec given = homes.rows
@@ -382,6 +457,7 @@ pub fn Pages.replace_page(edit self, number: u32, take plan: Frozen<Plan>, take 
     @address(id).store(edit homes, slot_of(id))
   }
 
+  @stamps = proof_only(restamped(@stamps, @places, number, plan.version))
   @places = proof_only(rehoused(@places, number, given))
   @plans = proof_only(@plans.with_item_at(number, plan.value))
   @pages[number].plan = plan
@@ -406,4 +482,92 @@ pub spec fn rehoused(places: [Place], number: u32, homes: [List<u8>]) -> List<Pl
   claim every id, place in result { place == places[id].rehoused(id, number, homes) }
 
   range_list(0, places.size).map(id => places[id].rehoused(id, number, homes))
+}
+
+spec fn is_resident(places: [Place], number: u32, id: Int) -> Bool {
+  id / rows_per_page == number and places.get(id) is some(:home(_))
+}
+
+// They have a new stamp too.
+pub spec fn restamped(stamps: [u32?], places: [Place], number: u32, to: u32) -> List<u32?> {
+  opaque
+
+  claim result.size == stamps.size
+  claim every id, stamp in result {
+    stamp == if is_resident(places, number, id) { some(to) } else { stamps[id] }
+  }
+
+  range_list(0, stamps.size)
+    .map(id => if is_resident(places, number, id) { some(to) } else { stamps[id] })
+}
+
+proof fn first_ids_are_restamped(all: Pages, number: u32, to: u32, end: Int) {
+  spec after = restamped(all.stamps, all.places, number, to)
+  spec count =
+    resident_count(all.places, number * rows_per_page, min(end, (number + 1) * rows_per_page))
+
+  require number < all.plans.size, 0 <= end <= id_limit
+
+  claim restamps(all.stamps[..end], after[..end], count, all.plans[number].version, to)
+
+  if end > 0 {
+    first_ids_are_restamped(all, number, to, end - 1)
+    last_stamp_is_counted(all.stamps, end)
+    last_stamp_is_counted(after, end)
+    prove if is_resident(all.places, number, end - 1) {
+      all.stamps[u32(end - 1)] == all.plans[number].version
+    }
+  }
+}
+
+proof fn last_stamp_is_counted(stamps: [u32?], end: Int) {
+  require 0 < end <= stamps.size
+
+  claim every stamp: u32? {
+    stamp_count(stamps[..end], stamp)
+      == stamp_count(stamps[..end - 1], stamp) + Int(stamps[end - 1] == stamp)
+  }
+}
+
+pub proof fn page_is_restamped(all: Pages, number: u32, to: u32) {
+  spec after = restamped(all.stamps, all.places, number, to)
+
+  require number < all.plans.size
+
+  claim restamps(all.stamps, after, residents_of(all.places, number), all.plans[number].version, to)
+
+  first_ids_are_restamped(all, number, to, id_limit)
+  prove all.stamps[..id_limit] == all.stamps and after[..id_limit] == after
+}
+
+pub proof fn one_resident_leaves(places: [Place], id: u32, to: Address, from: Int, end: Int) {
+  require places.get(id) is some(:home(_))
+  decreases max(end - from, 0)
+
+  claim resident_count(places.with_item_at(id, :stray(to)), from, end)
+    == resident_count(places, from, end) - Int(from <= id < end)
+
+  if from < end { one_resident_leaves(places, id, to, from, end - 1) }
+}
+
+proof fn none_are_resident(places: [Place], from: Int, end: Int) {
+  require 0 <= from, end <= id_limit, places.size == id_limit
+  decreases max(end - from, 0)
+
+  claim (resident_count(places, from, end) == 0)
+    == every id: u32 { not (from <= id < end) or places[id] is not :home(_) }
+
+  if from < end {
+    none_are_resident(places, from, end - 1)
+    prove places.get(end - 1) == places[u32(end - 1)]
+  }
+}
+
+pub proof fn page_is_vacant(places: [Place], number: u32) {
+  require number < id_limit / rows_per_page, places.size == id_limit
+
+  claim (residents_of(places, number) == 0)
+    == every id: u32 { page_of(id) != number or places[id] is not :home(_) }
+
+  none_are_resident(places, number * rows_per_page, (number + 1) * rows_per_page)
 }
