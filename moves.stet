@@ -1,86 +1,288 @@
 // How rows move: to the current layout, and between their homes and their layouts' strays.
 
-part of rows
+part of layout
 
-// A full page is rebuilt when it has fewer residents than this. That limits the memory in empty
-// homes, and the strays that a sweep has to look at for each row that it upgrades.
-const min_residents = rows_per_page / 4
+// All that an upgrade works on.
+pub spec data Scene { own: Layout, current: Layout, all: Pages, texts: List<Texts> }
 
-// Moves one row from an older layout to the current one.
-fn Table.upgrade(edit self, id: u32, version: u32) {
-  claim if (old self).is_valid() { @is_valid() }
-  claim @stored_rows() == (old self).stored_rows() and @older.size == old @older.size
-
-  edit own = @older[@older.size - Int(@current.version - version)]
-  own.prepare_upgrade(@current.plan, @schema)
-  own.size -= 1
-  @current.size += 1
-  if @pages.is_at_home(id) {
-    to = @current.add_stray(id, @templates.upgraded)
-    change = RowUpgrade { upgrade: own.upgrade, id, old_row: @pages.home(id) }
-    @current.strays.change(to.position, change, edit @texts)
-    @pages.move_out(id, to)
-    @rebuild_if_sparse(page_of(id))
-    return
-  }
-
-  from = @pages.address(id)
-  change = RowUpgrade { upgrade: own.upgrade, id, old_row: own.strays.row(from.position) }
-  if @pages.plan(page_of(id)).version == @current.version {
-    @pages.move_in(id, @templates.upgraded)
-    @pages.change(id, change, edit @texts)
-  } else {
-    to = @current.add_stray(id, @templates.upgraded)
-    @current.strays.change(to.position, change, edit @texts)
-    @pages.set_address(id, to)
-  }
-
-  own.remove_stray(from, edit @pages)
+pub spec fn Scene.old_values(self, id: u32) -> List<Datum?> {
+  @own.plan.values(@current.plan.value, id, @own.bytes(@all, id), @texts)
 }
 
-// Upgrades all the residents of one of the oldest layout's pages.
-fn Table.upgrade_page(edit self, number: u32) {
-  claim if (old self).is_valid() { @is_valid() }
-  claim @stored_rows() == (old self).stored_rows() and @older.size == old @older.size
-
-  edit own = @older[0]
-  own.prepare_upgrade(@current.plan, @schema)
-  own.size -= @pages.residents(number)
-  @current.size += @pages.residents(number)
-  own.remove_page(number, edit @pages)
-
-  bytes = own.upgrade.apply_to_page(@pages, number, @templates.upgraded, edit @texts)
-  @make_current(number, bytes, @current_strays(number))
+pub spec fn Scene.can_upgrade(self, fields: Schema, blank: [u8]) -> Bool {
+  @own.agrees_with(@all)
+    and @current.agrees_with(@all)
+    and @own.version < @current.version
+    and @own.is_ready_for(@current.plan.value)
+    and @current.plan.is_for(fields)
+    and @current.plan.is_blank(blank, @texts)
+    and every id: u32 {
+      if @all.stamps[id] == @own.version { are_whole(@old_values(id)) }
+    }
 }
 
-// Upgrades only some of such a page's residents, which are strays until the rest of the page
-// follows.
-fn Table.upgrade_residents(edit self, number: u32, count: Size) {
-  claim if (old self).is_valid() { @is_valid() }
-  claim @stored_rows() == (old self).stored_rows() and @older.size == old @older.size
+// This many rows went to the current layout with the values that they had, and no other row
+// changed.
+pub spec fn Scene.upgrades_to(self, after: Scene, count: Int) -> Bool {
+  @own.becomes(@all, after.own, after.all)
+    and @current.becomes(@all, after.current, after.all)
+    and after.own.is_ready_for(@current.plan.value)
+    and touches_only(@all, after.all, @own.version, @current.version)
+    and restamps(@all.stamps, after.all.stamps, count, @own.version, @current.version)
+    and keeps_defaults(@texts, after.texts)
+    and every id: u32 {
+      if after.all.stamps[id] == @all.stamps[id] {
+        keeps_row(@texts, after.texts, id)
+      } else {
+        @all.stamps[id] == @own.version
+          and after.all.stamps[id] == @current.version
+          and after.current.values(after.all, id, after.texts) == @old_values(id)
+      }
+    }
+}
 
-  edit own = @older[0]
-  own.prepare_upgrade(@current.plan, @schema)
-  own.size -= count
-  @current.size += count
-  for _ in 0..count {
-    id = @pages.last_resident(number) else panic("the page has this many residents")
-    to = @current.add_stray(id, @templates.upgraded)
-    change = RowUpgrade { upgrade: own.upgrade, id, old_row: @pages.home(id) }
-    @current.strays.change(to.position, change, edit @texts)
-    @pages.move_out(id, to)
+// Upgrades a row that's at home, which makes it a stray. `blank` has every field's first default.
+pub inline fn Layout.upgrade_resident(
+  edit self,
+  id: u32,
+  fields: Schema,
+  blank: [u8],
+  edit current: Layout,
+  edit all: Pages,
+  edit texts: [Texts],
+) {
+  spec before = Scene { own: old self, current: old current, all: old all, texts: old texts }
+
+  proved require before.can_upgrade(fields, blank)
+  proved require all.stamps[id] == @version and all.places[id] is :home(_)
+  claim before.upgrades_to(Scene { own: self, current, all, texts }, 1)
+  claim residents_of(all.places, page_of(id)) == residents_of(old all.places, page_of(id)) - 1
+  claim never panics except [out_of_room]
+
+  proof {
+    page_has_its_plan(self, all, page_of(id))
+    pages.one_is_restamped(all.stamps, id, current.version)
   }
 
-  @rebuild_if_sparse(number)
+  @prepare_upgrade(current.plan, fields)
+  to = current.add_stray(id, blank, all.places)
+  current.strays.change(
+    to.position,
+    RowUpgrade { upgrade: @upgrade, id, old_row: all.home(id) },
+    edit texts,
+  )
+  proof {
+    stray_list_stays(@version, @stray_ids, all.places, id, :stray(to))
+    pages.one_resident_leaves(
+      all.places,
+      id,
+      to,
+      page_of(id) * rows_per_page,
+      (page_of(id) + 1) * rows_per_page,
+    )
+  }
+
+  all.move_out(id, to)
+  @size -= 1
+  current.size += 1
 }
 
-// Lists a page's strays that have the current layout, and starts loading their bytes.
-fn Table.current_strays(self, number: u32) -> List<u32> {
+// Upgrades a stray whose page has the current layout, which brings it home.
+pub inline fn Layout.upgrade_to_home(
+  edit self,
+  id: u32,
+  fields: Schema,
+  blank: [u8],
+  edit current: Layout,
+  edit all: Pages,
+  edit texts: [Texts],
+) {
+  spec before = Scene { own: old self, current: old current, all: old all, texts: old texts }
+
+  proved require before.can_upgrade(fields, blank)
+  proved require is_stray_of(all.places[id], @version)
+    and all.plans[page_of(id)].version == current.version
+  claim before.upgrades_to(Scene { own: self, current, all, texts }, 1)
+  claim never panics except [out_of_room]
+
+  proof {
+    page_has_its_plan(current, all, page_of(id))
+    pages.one_is_restamped(all.stamps, id, current.version)
+  }
+
+  @prepare_upgrade(current.plan, fields)
+  from = all.address(id)
+  change = RowUpgrade { upgrade: @upgrade, id, old_row: @stray(id, from, all) }
+  all.move_in(id, blank)
+  all.change(id, change, edit texts)
+  @remove_stray(id, from, edit all, proof_only(old all.places))
+  proof strays_stay_listed(current.version, current.stray_ids, old all.places, all.places)
+  @size -= 1
+  current.size += 1
+}
+
+// Upgrades a stray that stays one.
+pub inline fn Layout.upgrade_stray(
+  edit self,
+  id: u32,
+  fields: Schema,
+  blank: [u8],
+  edit current: Layout,
+  edit all: Pages,
+  edit texts: [Texts],
+) {
+  spec before = Scene { own: old self, current: old current, all: old all, texts: old texts }
+
+  proved require before.can_upgrade(fields, blank) and is_stray_of(all.places[id], @version)
+  claim before.upgrades_to(Scene { own: self, current, all, texts }, 1)
+  claim never panics except [out_of_room]
+
+  proof pages.one_is_restamped(all.stamps, id, current.version)
+  @prepare_upgrade(current.plan, fields)
+  from = all.address(id)
+  to = current.add_stray(id, blank, all.places)
+  change = RowUpgrade { upgrade: @upgrade, id, old_row: @stray(id, from, all) }
+  current.strays.change(to.position, change, edit texts)
+  all.set_address(id, to)
+  spec moved = all.places
+  @remove_stray(id, from, edit all, proof_only(old all.places))
+  proof strays_stay_listed(current.version, current.stray_ids, moved, all.places)
+  @size -= 1
+  current.size += 1
+}
+
+// Upgrades all the residents of one of its pages.
+pub fn Layout.upgrade_page(
+  edit self,
+  number: u32,
+  fields: Schema,
+  blank: [u8],
+  edit current: Layout,
+  edit all: Pages,
+  edit texts: [Texts],
+) {
+  spec before = Scene { own: old self, current: old current, all: old all, texts: old texts }
+
+  proved require before.can_upgrade(fields, blank) and all.plans.get(number) == @plan.value
+  claim before.upgrades_to(
+    Scene { own: self, current, all, texts },
+    residents_of(old all.places, number),
+  )
+  claim all.plans.get(number) == current.plan.value
+  claim never panics except [out_of_room]
+
+  @prepare_upgrade(current.plan, fields)
+  homes = @upgrade.apply_to_page(all, number, blank, edit texts)
+  @hand_over(number, homes, edit current, edit all)
+}
+
+// Gives one of its pages to the current layout. `homes` has the page's residents in that one.
+pub fn Layout.hand_over(
+  edit self,
+  number: u32,
+  take homes: Packed,
+  edit current: Layout,
+  edit all: Pages,
+) {
+  spec count = residents_of(old all.places, number)
+
+  proved require @agrees_with(all) and current.agrees_with(all) and @version < current.version
+  proved require all.plans.get(number)?.version == @version
+  proved require homes.row_size == current.plan.row_size and homes.rows.size == all.used_ids(number)
+  claim (old self).becomes(old all, self, all) and (old current).becomes(old all, current, all)
+  claim touches_only(old all, all, @version, current.version)
+  claim restamps(old all.stamps, all.stamps, count, @version, current.version)
+  claim all.stamps == restamped(old all.stamps, old all.places, number, current.version)
+  claim all.places == pages.rehoused(old all.places, number, homes.rows)
+  claim all.plans.get(number) == current.plan.value
+  claim never panics
+
+  proof pages.page_is_restamped(all, number, current.version)
+  residents = all.residents(number)
+  @remove_page(number, edit all)
+  all.replace_page(number, current.plan, homes)
+  current.add_page(number, edit all)
+  proof {
+    strays_stay_listed(@version, @stray_ids, old all.places, all.places)
+    strays_stay_listed(current.version, current.stray_ids, old all.places, all.places)
+  }
+
+  @size -= residents
+  current.size += residents
+}
+
+// Its rows have at most moved, and nothing else has changed.
+pub spec fn Layout.only_moves(self, before: Pages, now: Layout, after: Pages) -> Bool {
+  @becomes(before, now, after)
+    and touches_only(before, after, @version, @version)
+    and after.stamps == before.stamps
+}
+
+// Makes strays of all the residents of one of its pages.
+pub fn Layout.vacate(edit self, number: u32, edit all: Pages) {
+  proved require @agrees_with(all) and all.plans.get(number)?.version == @version
+  claim (old self).only_moves(old all, self, all) and residents_of(all.places, number) == 0
+  claim never panics
+
+  count = all.residents(number)
+  for done in 0..count {
+    invariant (old self).only_moves(old all, self, all)
+      and residents_of(all.places, number) == count - done
+
+    @move_out(all.last_resident(number), edit all)
+  }
+}
+
+inline fn Layout.move_out(edit self, id: u32, edit all: Pages) {
+  proved require @agrees_with(all) and all.stamps[id] == @version and all.places[id] is :home(_)
+  claim (old self).only_moves(old all, self, all)
+  claim residents_of(all.places, page_of(id)) == residents_of(old all.places, page_of(id)) - 1
+  claim never panics
+
+  proof page_has_its_plan(self, all, page_of(id))
+  to = @add_stray(id, all.home(id), all.places)
+  proof pages.one_resident_leaves(
+    all.places,
+    id,
+    to,
+    page_of(id) * rows_per_page,
+    (page_of(id) + 1) * rows_per_page,
+  )
+  all.move_out(id, to)
+}
+
+// Gives up one of its pages that's full and has no residents.
+pub fn Layout.give_up(edit self, number: u32, address_plan: Frozen<Plan>, edit all: Pages) {
+  proved require @agrees_with(all) and all.plans.get(number)?.version == @version
+  proved require all.is_vacant(number) and address_plan.version == 0
+  claim (old self).only_moves(old all, self, all)
+  claim never panics
+
+  @remove_page(number, edit all)
+  all.keep_only_addresses(number, address_plan)
+}
+
+pub spec fn Layout.are_strays_in(self, listed: [u32], number: u32, all: Pages) -> Bool {
+  are_rising(listed) and every id in listed {
+    page_of(id) == number and is_stray_of(all.places[id], @version)
+  }
+}
+
+// Lists its strays whose homes are in a page, and starts loading what it takes to bring them home.
+pub fn Layout.strays_in(self, number: u32, all: Pages) -> List<u32> {
+  proved require @agrees_with(all) and number < all.plans.size
+  claim @are_strays_in(result, number, all)
+  claim never panics
+
   var found = List<u32>()
-  for id in @pages.strays_in(number) {
-    address = @pages.address(id)
-    if address.version == @current.version {
-      @current.prefetch_removal(address, found.size, @pages)
+  listed = all.strays_in(number)
+  for at, id in listed {
+    invariant @are_strays_in(found, number, all)
+    invariant every each in found { at > 0 and each <= listed[at - 1] }
+
+    address = all.address(id)
+    if address.version == @version {
+      @prefetch_removal(id, address, found.size, all)
       found.push(id)
     }
   }
@@ -88,77 +290,48 @@ fn Table.current_strays(self, number: u32) -> List<u32> {
   found
 }
 
-// Gives a page the current layout, and brings home its strays that have that layout already.
-fn Table.make_current(edit self, number: u32, take bytes: Packed, returning: [u32]) {
-  @pages.replace_page(number, @current.plan, bytes)
-  @current.add_page(number, edit @pages)
-  for id in returning {
-    from = @pages.address(id)
-    @pages.move_in(id, @current.strays.row(from.position))
-    @current.remove_stray(from, edit @pages)
-  }
+// Starts loading what it takes to read and remove a stray, after `earlier` others are removed.
+inline fn Layout.prefetch_removal(self, id: u32, address: Address, earlier: Size, all: Pages) {
+  proved require @agrees_with(all)
+    and all.places[id] == :stray(address)
+    and address.version == @version
+  claim never panics
+
+  prefetch_row(@stray(id, address, all))
+  @stray_ids.prefetch(address.position)
+  if @stray_ids.get(@stray_ids.size - 1 - earlier) is some(moved) { all.home(moved).prefetch(0) }
 }
 
-inline fn Table.rebuild_if_sparse(edit self, number: u32) {
-  if @pages.residents(number) < min_residents and @pages.used_ids(number) == rows_per_page {
-    @rebuild(number)
-  }
-}
+// Brings strays home to one of its pages.
+pub fn Layout.bring_home(edit self, returning: [u32], _number: u32, edit all: Pages) {
+  proved require @agrees_with(all) and all.plans.get(_number) == @plan.value
+  proved require @are_strays_in(returning, _number, all)
+  claim (old self).only_moves(old all, self, all)
+  claim never panics
 
-// Turns a page's residents into strays. The page then takes the current layout if half of its ids
-// have that one, and otherwise keeps only addresses, for as long as it has any.
-fn Table.rebuild(edit self, number: u32) {
-  version = @pages.plan(number).version
-  age = Int(@current.version - version)
-
-  // No layout has a page of addresses, or the last page of a table that was changed while empty.
-  if age > @older.size {
-    if version != @address_plan.version or not @pages.has_strays(number) {
-      @keep_only_addresses(number)
+  for at, id in returning {
+    invariant (old self).only_moves(old all, self, all)
+    invariant every later in at..returning.size {
+      is_stray_of(all.places[returning[later]], @version)
     }
 
-    return
-  }
-
-  edit own = if age == 0 { @current } else { @older[@older.size - age] }
-  own.remove_page(number, edit @pages)
-  while @pages.last_resident(number) is some(id) {
-    @pages.move_out(id, own.add_stray(id, @pages.home(id)))
-  }
-
-  returning = @current_strays(number)
-  if returning.size >= rows_per_page / 2 {
-    @make_current(number, Packed.zeros(@current.plan.row_size, rows_per_page), returning)
-  } else {
-    @keep_only_addresses(number)
+    @move_in(id, edit all)
   }
 }
 
-// This is for a full page that has no residents.
-fn Table.keep_only_addresses(edit self, number: u32) {
-  count: u16 = if @pages.has_strays(number) { rows_per_page } else { 0 }
-  @pages.replace_page(number, @address_plan, Packed.zeros(@address_plan.row_size, count))
-}
-
-// Adds a row of defaults under the next id.
-inline fn Table.add_row(edit self, id: u32) {
-  if slot_of(id) == 0 { @add_page(page_of(id)) }
-  if @pages.plan(page_of(id)).version == @current.version {
-    @pages.add_resident(@templates.inserted)
-  } else {
-    @add_stray_row(id)
+inline fn Layout.move_in(edit self, id: u32, edit all: Pages) {
+  proved require @agrees_with(all) and is_stray_of(all.places[id], @version)
+  proved require all.plans.get(page_of(id)) == @plan.value
+  claim (old self).only_moves(old all, self, all)
+  claim every other: u32 {
+    if other != id and is_stray_of((old all.places)[other], @version) {
+      is_stray_of(all.places[other], @version)
+    }
   }
 
-  @templates.count_copy(id, edit @texts)
-  @current.size += 1
-}
+  claim never panics
 
-fn Table.add_stray_row(edit self, id: u32) {
-  @pages.add_stray(@current.add_stray(id, @templates.inserted))
-}
-
-fn Table.add_page(edit self, number: u32) {
-  if number > 0 { @rebuild_if_sparse(number - 1) }
-  @pages.add_page(@current.plan)
-  @current.add_page(number, edit @pages)
+  from = all.address(id)
+  all.move_in(id, @stray(id, from, all))
+  @remove_stray(id, from, edit all, proof_only(old all.places))
 }

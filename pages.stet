@@ -383,16 +383,16 @@ pub fn Pages.residents(self, number: u32) -> Size {
   @at_home.count(number)
 }
 
-pub inline fn Pages.last_resident(self, number: u32) -> u32? {
-  proved require number < @plans.size
-  claim match result {
-    some(id) => page_of(id) == number and @places[id] is :home(_)
-    none => every id: u32 { page_of(id) != number or @places[id] is not :home(_) }
-  }
-
+// It also starts loading a row that's further down, since a caller takes them in turn.
+pub inline fn Pages.last_resident(self, number: u32) -> u32 {
+  proved require number < @plans.size and residents_of(@places, number) > 0
+  claim page_of(result) == number and @places[result] is :home(_)
   claim never panics
 
-  @at_home.last(number)
+  proof page_is_vacant(@places, number)
+  id = @at_home.last(number) else panic("the page has a resident")
+  if slot_of(id) >= 16 { prefetch_row(@pages[number].homes.row(slot_of(id) - 16)) }
+  id
 }
 
 // As it goes, this starts loading the byte at `offset` in each row of the page that's to be read
@@ -462,6 +462,26 @@ pub fn Pages.replace_page(edit self, number: u32, take plan: Frozen<Plan>, take 
   @plans = proof_only(@plans.with_item_at(number, plan.value))
   @pages[number].plan = plan
   @pages[number].homes = homes
+}
+
+pub spec fn Pages.is_vacant(self, number: u32) -> Bool {
+  number < @plans.size and @used_ids(number) == rows_per_page and residents_of(@places, number) == 0
+}
+
+// Shrinks a page to its addresses, or to nothing if it has none.
+pub fn Pages.keep_only_addresses(edit self, number: u32, address_plan: Frozen<Plan>) {
+  proved require @is_vacant(number) and address_plan.version == 0
+  claim @plans == (old @plans).with_item_at(number, address_plan.value)
+  claim @places == old @places and @stamps == old @stamps
+  claim never panics
+
+  proof page_is_vacant(@places, number)
+  prove every id in 0..id_limit {
+    page_of(u32(id)) != number or @places[u32(id)] is not :home(_)
+  }
+
+  count: u16 = if @has_strays(number) { rows_per_page } else { 0 }
+  @replace_page(number, address_plan, Packed.zeros(address_plan.row_size, count))
 }
 
 spec fn Place.rehoused(self, id: Int, number: u32, homes: [List<u8>]) -> Place {

@@ -5,26 +5,24 @@
 
 pub module
 
-part moves
-
 import ./cell
 import ./layout { Layout }
-import ./pages { Pages, page_of, prefetch_row, slot_of }
-import ./ids { rows_per_page }
-import ./packed { Packed, RowChange }
-import ./upgrade { RowUpgrade }
-import ./writes { CellWrite, RowWrite }
+import ./pages { prefetch_row }
 import ./plan { Plan }
 import ./problem
 import ./schema { Schema }
+import ./slots { Dropped }
+import ./store { Store }
 import ./templates { Templates }
 import ./texts { Texts }
+import ./writes { CellWrite }
 
 pub type Datum = cell.Datum
 
 pub type Kind = cell.Kind
 pub type Value = cell.Value
 pub type Field = schema.Field
+pub type Swept = store.Swept
 pub type Problem = problem.Problem
 
 // Rows are numbered from 0 as they're inserted, and a number is never used again.
@@ -32,10 +30,7 @@ pub type RowId = distinct u32
 
 pub type Table {
   schema: Schema,
-  current: Layout,
-  older: Deque<Layout>,  // These are the versions just before the current one, oldest first.
-  pages: Pages,
-  address_plan: Frozen<Plan>,
+  store: Store,
   texts: List<Texts>,  // This is indexed by column.
   templates: Templates,
   pub readonly size: Size,
@@ -50,14 +45,11 @@ pub fn Table.new() -> Table {
   claim result.is_valid()
 
   fields = Schema.new()
-  current = Layout.of(fields)
+  stored = Store.new(fields)
   Table {
-    templates: Templates.of(fields, current.plan, []),
+    templates: Templates.of(fields, stored.current.plan, []),
     schema: fields,
-    current,
-    older: Deque(),
-    pages: Pages.new(),
-    address_plan: Frozen.of(Plan.for_addresses()),
+    store: stored,
     texts: [],
     size: 0,
   }
@@ -65,7 +57,7 @@ pub fn Table.new() -> Table {
 
 // Adds a field. The rows that are already there show this default until they're given a value.
 pub fn Table.add_field(edit self, name: Str, kind: Kind, default: Value) -> Field fails Problem {
-  claim identical(@pages, old @pages)
+  claim identical(@store.pages, old @store.pages)
   claim if succeeds and (old self).is_valid() {
     @schema.definition(result) is some(added)
       and added.first_default.value() == default
@@ -81,21 +73,18 @@ pub fn Table.add_field(edit self, name: Str, kind: Kind, default: Value) -> Fiel
 
 // Drops a field. Its bytes stay in each row, unread, until that row is upgraded.
 pub fn Table.drop_field(edit self, field: Field) fails Problem {
-  claim identical(@pages, old @pages)
+  claim identical(@store.pages, old @store.pages)
   claim if succeeds { @schema.definition(field) is none }
 
   @schema.drop(field)
   dropped = replace(edit @texts[field.column], Texts.new())
-  if @current.plan.cell_at(field.column).has_ticket() {
-    @current.dropped_texts = Box.of(dropped.into_dropped())
-  }
-
-  @start_layout()
+  has_texts = @store.current.plan.cell_at(field.column).has_ticket()
+  @start_layout(if has_texts { Box.of(dropped.into_dropped()) } else { none })
 }
 
 // Changes a field to a larger integer, or to a text with more capacity.
 pub fn Table.widen_field(edit self, field: Field, kind: Kind) fails Problem {
-  claim identical(@pages, old @pages)
+  claim identical(@store.pages, old @store.pages)
 
   @schema.widen(field, kind)
   @start_layout()
@@ -105,18 +94,12 @@ pub fn Table.widen_field(edit self, field: Field, kind: Kind) fails Problem {
 pub fn Table.set_default(edit self, field: Field, default: Value) fails Problem {
   @schema.set_default(field, default)
   if default is :text(text) { @texts[field.column].set_default(text) }
-  @templates.set_default(@current.plan.cell_at(field.column), default, @texts[field.column])
+  @templates.set_default(@store.current.plan.cell_at(field.column), default, @texts[field.column])
 }
 
-fn Table.start_layout(edit self) {
-  previous = replace(edit @current, Layout.of(@schema))
-
-  // Setting up an empty table's fields leaves no layouts behind.
-  if previous.size > 0 or previous.texts_to_free() > 0 or not @older.is_empty() {
-    @older.push_back(previous)
-  }
-
-  @templates = Templates.of(@schema, @current.plan, @texts)
+fn Table.start_layout(edit self, take dropped: Box<Dropped>? = none) {
+  @store.start_layout(@schema, dropped)
+  @templates = Templates.of(@schema, @store.current.plan, @texts)
 }
 
 // Finds a field by its name. That searches all of them, so keep the result for a loop.
@@ -140,8 +123,9 @@ pub fn Table.insert(edit self, values: [(Field, Value)]) -> RowId fails Problem 
     @check_fits(field, value)
   }
 
-  id = u32.of(@pages.id_count) else fail :out_of_ids
-  @add_row(id)
+  id = u32.of(@store.pages.id_count) else fail :out_of_ids
+  @store.add_row(@templates.inserted)
+  @templates.count_copy(id, edit @texts)
   @write_current(id, values)
   @size += 1
   RowId(id)
@@ -149,12 +133,7 @@ pub fn Table.insert(edit self, values: [(Field, Value)]) -> RowId fails Problem 
 
 // Writes values that fit, to a row of the current layout.
 inline fn Table.write_current(edit self, id: u32, values: [(Field, Value)]) {
-  write = RowWrite { current: @current.plan.value, id, given: values }
-  if @pages.is_at_home(id) {
-    @pages.change(id, write, edit @texts)
-  } else {
-    @current.strays.change(@pages.address(id).position, write, edit @texts)
-  }
+  @store.write_all(id, values, edit @texts)
 }
 
 inline fn Table.check_fits(self, field: Field, value: Value) fails Problem {
@@ -172,7 +151,7 @@ pub inline fn Table.get(self, row: RowId, field: Field) -> Value fails Problem {
   }
 
   definition = @schema.definition(field) else fail :no_such_field
-  found = @find(row) else fail :no_such_row
+  found = @store.find(u32(row)) else fail :no_such_row
   match found.plan.cell(field) {
     some(cell) => cell.read(u32(row), found.bytes, @texts)
     none => definition.first_default.value()
@@ -199,18 +178,19 @@ pub inline fn Table.get_text(self, row: RowId, field: Field) -> Str fails Proble
 // since it consults each layout's plan once. It stops at the first visit that fails.
 pub fn Table.scan<E>(self, field: Field, visit: fn(RowId, Value) fails E) fails Problem | E {
   definition = @schema.definition(field) else fail Problem.no_such_field
-  for age in reverse 0..=@older.size {
-    own = @layout(u32(@current.version - age))
+  for age in reverse 0..=@store.older.size {
+    own = @store.layout(u32(@store.current.version - age))
     match own.plan.cell(field) {
       some(cell) if cell.has_ticket() => {
         stored = @texts[field.column]
-        own.each_row(@pages, cell.offset, (id, bytes) => {
+        own.each_row(@store.pages, cell.offset, (id, bytes) => {
           visit(RowId(id), :text(stored.text(id, cell.load_ticket(bytes))))
         })
       }
       some(cell) =>
-        own.each_row(@pages, cell.offset, (id, bytes) => visit(RowId(id), cell.load(bytes)))
-      none => own.each_row(@pages, 0, (id, _) => visit(RowId(id), definition.first_default.value()))
+        own.each_row(@store.pages, cell.offset, (id, bytes) => visit(RowId(id), cell.load(bytes)))
+      none =>
+        own.each_row(@store.pages, 0, (id, _) => visit(RowId(id), definition.first_default.value()))
     }
   }
 }
@@ -221,24 +201,19 @@ pub fn Table.scan<E>(self, field: Field, visit: fn(RowId, Value) fails E) fails 
 pub fn Table.set(edit self, row: RowId, field: Field, value: Value) fails Problem {
   definition = @schema.definition(field) else fail :no_such_field
   id = u32(row)
-  found = @find(row) else fail :no_such_row
+  found = @store.find(u32(row)) else fail :no_such_row
   version = found.plan.version
   match found.plan.cell(field) {
     some(cell) => if cell.kind.holds(value) {
       write = CellWrite {
         own: proof_only(found.plan),
-        current: proof_only(@current.plan.value),
+        current: proof_only(@store.current.plan.value),
         id,
         target: cell,
         value,
       }
 
-      if @pages.is_at_home(id) {
-        @pages.change(id, write, edit @texts)
-      } else {
-        @write_stray(id, write)
-      }
-
+      @store.change(id, write, edit @texts)
       return
     }
     none => if value == definition.first_default.value() { return }
@@ -246,37 +221,18 @@ pub fn Table.set(edit self, row: RowId, field: Field, value: Value) fails Proble
 
   prefetch_row(found.bytes)
   if not definition.kind.holds(value) { fail :does_not_fit }
-  @upgrade(id, version)
+  @store.upgrade(id, version, @schema, @templates.upgraded, edit @texts)
   @write_current(id, [(field, value)])
-}
-
-fn Table.write_stray(edit self, id: u32, write: CellWrite) {
-  address = @pages.address(id)
-  age = Int(@current.version - address.version)
-  edit own = if age == 0 { @current } else { @older[@older.size - age] }
-  own.strays.change(address.position, write, edit @texts)
 }
 
 // Removes a row, from whichever layout it has.
 pub fn Table.remove(edit self, row: RowId) fails Problem {
   id = u32(row)
-  found = @find(row) else fail :no_such_row
+  found = @store.find(u32(row)) else fail :no_such_row
   prefetch_row(found.bytes)
-  age = Int(@current.version - found.plan.version)
-  edit own = if age == 0 { @current } else { @older[@older.size - age] }
-  own.size -= 1
+  release_texts(found.plan, id, found.bytes, @templates.ticketed, edit @texts)
+  @store.remove(id, found.plan.version)
   @size -= 1
-  was_at_home = @pages.is_at_home(id)
-  @pages.remove(id)
-  if was_at_home {
-    release_texts(own.plan, id, @pages.home(id), @templates.ticketed, edit @texts)
-  } else {
-    address = @pages.address(id)
-    release_texts(own.plan, id, own.strays.row(address.position), @templates.ticketed, edit @texts)
-    own.remove_stray(address, edit @pages)
-  }
-
-  @rebuild_if_sparse(page_of(id))
 }
 
 // This goes by the fields of today, since a dropped one's column may have another's texts by now.
@@ -289,10 +245,8 @@ inline fn release_texts(own: Plan, id: u32, bytes: [u8], ticketed: [Field], edit
 }
 
 pub fn Table.has(self, row: RowId) -> Bool {
-  @pages.is_at_home(u32(row)) or @pages.is_stray(u32(row))
+  @store.pages.is_at_home(u32(row)) or @store.pages.is_stray(u32(row))
 }
-
-pub data Swept { upgraded: Size, retired: Size, freed: Size = 0, is_done: Bool }
 
 // Does up to `budget` units of work, where a unit upgrades one row, retires one layout, or frees
 // one long text of a dropped field. It takes the oldest layout first, and keeps no position, so any
@@ -300,68 +254,27 @@ pub data Swept { upgraded: Size, retired: Size, freed: Size = 0, is_done: Bool }
 pub fn Table.sweep(edit self, budget: Size) -> Swept {
   claim result.upgraded + result.retired + result.freed <= budget
   claim result.is_done or result.upgraded + result.retired + result.freed == budget
-  claim result.is_done == @older.is_empty()
-  claim @older.size == old @older.size - result.retired
+  claim result.is_done == @store.older.is_empty()
+  claim @store.older.size == old @store.older.size - result.retired
 
   // No row goes down with a retired layout.
   claim @stored_rows() == (old self).stored_rows()
 
-  var upgraded: Size = 0, retired: Size = 0, freed: Size = 0
-  while upgraded + retired + freed < budget and not @older.is_empty() {
-    left = budget - upgraded - retired - freed
-    oldest = @older[0]
-    if oldest.page_numbers.last() is some(number) {
-      residents = @pages.residents(number)
-      if residents <= left { @upgrade_page(number) } else { @upgrade_residents(number, left) }
-      upgraded += min(residents, left)
-    } else if oldest.size > 0 {
-      // Taking the last stray leaves no gap to fill.
-      @upgrade(oldest.stray_ids[oldest.size - 1], oldest.version)
-      upgraded += 1
-    } else if oldest.texts_to_free() > 0 {
-      count = min(oldest.texts_to_free(), left)
-      @older[0].free_texts(count)
-      freed += count
-    } else {
-      @older.pop_front()
-      retired += 1
-    }
-  }
-
-  Swept { upgraded, retired, freed, is_done: @older.is_empty() }
-}
-
-type Found { plan: read Plan, bytes: [u8] }
-
-inline fn Table.find(self, row: RowId) -> Found? {
-  id = u32(row)
-  if @pages.is_at_home(id) {
-    return Found { plan: @pages.plan(page_of(id)), bytes: @pages.home(id) }
-  }
-
-  if not @pages.is_stray(id) { return none }
-  address = @pages.address(id)
-  own = @layout(address.version)
-  Found { plan: own.plan.value, bytes: own.strays.row(address.position) }
-}
-
-inline fn Table.layout(self, version: u32) -> edit Layout {
-  age = Int(@current.version - version)
-  if age == 0 { @current } else { @older[@older.size - age] }
+  @store.sweep(budget, @schema, @templates.upgraded, edit @texts)
 }
 
 // The version that new rows are stamped with. Each change to the fields adds 1 to it.
-pub fn Table.version(self) -> Int { @current.version }
+pub fn Table.version(self) -> Int { @store.current.version }
 
 // The version that a row is stamped with, or none if there's no such row.
-pub fn Table.version_of(self, row: RowId) -> Int? { Int(try @pages.stamp(u32(row))) }
+pub fn Table.version_of(self, row: RowId) -> Int? { Int(try @store.pages.stamp(u32(row))) }
 
 pub data LayoutUse { version: Int, rows: Size }
 
 // Lists the layouts that haven't been retired, oldest first.
 pub fn Table.layouts(self) -> List<LayoutUse> {
-  var layouts = @older.map(use_of)
-  layouts.push(use_of(@current))
+  var layouts = @store.older.map(use_of)
+  layouts.push(use_of(@store.current))
   layouts
 }
 
@@ -370,8 +283,11 @@ fn use_of(used: Layout) -> LayoutUse { LayoutUse { version: used.version, rows: 
 // The layouts' versions run without a gap up to the schema's. So a stamp finds its own layout, and
 // a field that's added is newer than every layout.
 pub spec fn Table.is_valid(self) -> Bool {
-  @current.version == @schema.version
-    and every at, each in @older.items() { each.version + @older.size - at == @current.version }
+  @store.current.version == @schema.version and every at, each in @store.older.items() {
+    each.version + @store.older.size - at == @store.current.version
+  }
 }
 
-pub spec fn Table.stored_rows(self) -> Int { @current.size + @older.items().sum(each => each.size) }
+pub spec fn Table.stored_rows(self) -> Int {
+  @store.current.size + @store.older.items().sum(each => each.size)
+}

@@ -1,4 +1,5 @@
-import ./pages { use_up_ids }
+import ./ids { rows_per_page }
+import ./store { use_up_ids }
 import ./slots { long_count, stored_count }
 
 type Shop { orders: Table, total: Field, coupon: Field, first: RowId, second: RowId }
@@ -232,14 +233,14 @@ test "removing a stray gives up its texts, in the current layout or an older one
   note = s.orders.add_field("note", :text(80), :text(""))
   s.orders.set(s.first, note, :text("x".repeat(each(10, 70))))
   if each(false, true) { s.orders.widen_field(s.total, :int32) }
-  expect s.orders.pages.is_stray(u32(s.first))
+  expect s.orders.store.pages.is_stray(u32(s.first))
     and stored_count(s.orders.texts[note.column].slots) == 1
   s.orders.remove(s.first)
   expect stored_count(s.orders.texts[note.column].slots) == 0
 }
 
 fn dropped_count(orders: Table) -> Int {
-  orders.older
+  orders.store.older
     .map(own => if own.dropped_texts is some(texts) { long_count(texts.value) } else { 0 })
     .sum()
 }
@@ -276,7 +277,7 @@ test "a drop leaves the room of long texts to the sweep, even if the table has b
 test "a table that has used every id refuses an insert, and stores nothing of it" {
   var s = shop()
   note = s.orders.add_field("note", :text(80), :text(""))
-  use_up_ids(edit s.orders.pages)
+  use_up_ids(edit s.orders.store)
   expect s.orders.insert([(note, :text("ring twice"))]) fails :out_of_ids
   expect s.orders.size == 2 and row_counts(s.orders) == [(3, 2), (4, 0)]
   expect stored_count(s.orders.texts[note.column].slots) == 0
@@ -308,17 +309,17 @@ test "rows are back at home after writes and sweeps of any size have upgraded th
   for id in 0..s.orders.size by step { s.orders.set(RowId(u32(id)), gift, :bool(true)) }
   while not s.orders.sweep(budget).is_done {}
   check_totals(s)
-  expect s.orders.current.strays.size == 0
+  expect s.orders.store.current.strays.size == 0
 }
 
 test "a page gives its memory back as its rows are removed" {
   var s = full_shop()
   for id in u32(1)..rows_per_page { s.orders.remove(RowId(id)) }
   check_totals(s)
-  expect s.orders.pages.plan(0).version == 0 and s.orders.version_of(s.first) == 3
+  expect s.orders.store.pages.plan(0).version == 0 and s.orders.version_of(s.first) == 3
   s.orders.remove(s.first)
   check_totals(s)
-  expect s.orders.pages.homes(0).bytes.is_empty() and s.orders.current.strays.size == 0
+  expect s.orders.store.pages.homes(0).bytes.is_empty() and s.orders.store.current.strays.size == 0
 }
 
 test "a table that's emptied and then changed can fill the rest of its page" {
