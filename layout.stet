@@ -72,9 +72,7 @@ pub spec fn touches_only(before: Pages, after: Pages, first: u32, second: u32) -
 }
 
 pub fn Layout.of(fields: Schema) -> Layout {
-  claim result.plan.is_for(fields) and result.upgrade.current.version == 0
-  claim result.size == 0 and result.stray_ids.is_empty() and result.page_numbers.is_empty()
-  claim result.texts_to_free() == 0
+  claim result.plan.is_for(fields) and result.is_unused() and result.texts_to_free() == 0
   claim never panics except [out_of_room]
 
   laid_out = Plan.of(fields)
@@ -212,6 +210,7 @@ fn Layout.remove_page(edit self, number: u32, edit all: Pages) {
   proved require all.plans.get(number)?.version == @version
   proved require lists_pages(@plan.value, @page_numbers, all.plans, all.ranks, none)
   claim lists_pages(@plan.value, @page_numbers, all.plans, all.ranks, number)
+  claim @page_numbers.size < old @page_numbers.size
   claim every other, each in all.plans {
     each.version == @version or all.ranks[other] == (old all.ranks)[other]
   }

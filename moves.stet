@@ -27,6 +27,7 @@ pub spec fn Scene.upgrades_to(self, after: Scene, count: Int) -> Bool {
   @own.becomes(@all, after.own, after.all)
     and @current.becomes(@all, after.current, after.all)
     and after.own.is_ready_for(@current.plan.value)
+    and after.current.upgrade.current == @current.upgrade.current
     and touches_only(@all, after.all, @own.version, @current.version)
     and restamps(@all.stamps, after.all.stamps, count, @own.version, @current.version)
     and keeps_defaults(@texts, after.texts)
@@ -56,6 +57,7 @@ pub inline fn Layout.upgrade_resident(
   proved require before.can_upgrade(fields, blank)
   proved require all.stamps[id] == @version and all.places[id] is :home(_)
   claim before.upgrades_to(Scene { own: self, current, all, texts }, 1)
+  claim all.stamps == (old all.stamps).with_item_at(id, some(current.version))
   claim residents_of(all.places, page_of(id)) == residents_of(old all.places, page_of(id)) - 1
   claim never panics except [out_of_room]
 
@@ -103,6 +105,7 @@ pub inline fn Layout.upgrade_to_home(
   proved require is_stray_of(all.places[id], @version)
     and all.plans[page_of(id)].version == current.version
   claim before.upgrades_to(Scene { own: self, current, all, texts }, 1)
+  claim all.stamps == (old all.stamps).with_item_at(id, some(current.version))
   claim never panics except [out_of_room]
 
   proof {
@@ -135,6 +138,7 @@ pub inline fn Layout.upgrade_stray(
 
   proved require before.can_upgrade(fields, blank) and is_stray_of(all.places[id], @version)
   claim before.upgrades_to(Scene { own: self, current, all, texts }, 1)
+  claim all.stamps == (old all.stamps).with_item_at(id, some(current.version))
   claim never panics except [out_of_room]
 
   proof pages.one_is_restamped(all.stamps, id, current.version)
@@ -168,7 +172,7 @@ pub fn Layout.upgrade_page(
     Scene { own: self, current, all, texts },
     residents_of(old all.places, number),
   )
-  claim all.plans.get(number) == current.plan.value
+  claim all.plans.get(number) == current.plan.value and @page_numbers.size < old @page_numbers.size
   claim never panics except [out_of_room]
 
   @prepare_upgrade(current.plan, fields)
@@ -194,7 +198,7 @@ pub fn Layout.hand_over(
   claim restamps(old all.stamps, all.stamps, count, @version, current.version)
   claim all.stamps == restamped(old all.stamps, old all.places, number, current.version)
   claim all.places == pages.rehoused(old all.places, number, homes.rows)
-  claim all.plans.get(number) == current.plan.value
+  claim all.plans.get(number) == current.plan.value and @page_numbers.size < old @page_numbers.size
   claim never panics
 
   proof pages.page_is_restamped(all, number, current.version)

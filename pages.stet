@@ -58,22 +58,10 @@ pub type Pages {
   pub readonly ranks: ProofOnly<List<u32>> = proof_only([]),
 }
   claim @places.size == id_limit and @plans.size == @pages.size and @ranks.size == @pages.size
-  claim @at_home.page_count() == @pages.size and @strays.page_count() == @pages.size
   claim (@pages.size - 1) * rows_per_page <= @id_count <= @pages.size * rows_per_page <= id_limit
-  claim every number, page in @pages {
-    used = min(@id_count - number * rows_per_page, rows_per_page)
-    page.plan.value == @plans[number]
-      and page.rank == @ranks[number]
-      and page.homes.row_size == page.plan.row_size
-      and (page.homes.rows.size == used or (page.plan.version == 0 and used == rows_per_page))
-  }
-  claim every id: u32 {
-    place = @places[id]
-    @at_home.members[id] == (place is :home(_))
-      and @strays.members[id] == (place is :stray(_))
-      and (place is :nowhere
-        or (id < @id_count and place.is_kept_in(@pages[page_of(id)].homes.rows, slot_of(id))))
-  }
+  claim have_heads(@pages, @id_count, @plans, @ranks)
+  claim keep_places(@pages, @at_home, @strays, @places)
+  claim every id: u32 { id < @id_count or @places[id] is :nowhere }
   claim @stamps.size == id_limit and every id: u32 {
     @stamps[id] == match @places[id] {
       :nowhere => no_stamp()
@@ -81,6 +69,34 @@ pub type Pages {
       :stray(address) => some(address.version)
     }
   }
+
+spec fn have_heads(all: [Page], id_count: Int, plans: [Plan], ranks: [u32]) -> Bool {
+  opaque
+
+  every number, page in all {
+    used = min(id_count - number * rows_per_page, rows_per_page)
+    plans.get(number) == page.plan.value
+      and ranks.get(number) == page.rank
+      and page.homes.row_size == page.plan.row_size
+      and (page.homes.rows.size == used or (page.plan.version == 0 and used == rows_per_page))
+  }
+}
+
+spec fn keep_places(all: [Page], at_home: Ids, strays: Ids, places: [Place]) -> Bool {
+  opaque
+
+  at_home.page_count() == all.size
+    and strays.page_count() == all.size
+    and places.size == id_limit
+    and every id: u32 {
+      place = places[id]
+      at_home.members[id] == (place is :home(_))
+        and strays.members[id] == (place is :stray(_))
+        and (place is :nowhere
+          or (page_of(id) < all.size
+            and place.is_kept_in(all[page_of(id)].homes.rows, slot_of(id))))
+    }
+}
 
 spec fn no_stamp() -> u32? { none }
 
@@ -109,6 +125,23 @@ pub proof fn counts_are_apart(stamps: [u32?], first: u32?, second: u32?) {
   claim first == second or stamp_count(stamps, first) + stamp_count(stamps, second) <= stamps.size
 
   counts_overlap(stamps, each => each == first, each => each == second)
+}
+
+pub proof fn counts_add_up(stamps: [u32?], only: u32) {
+  require stamps.size == id_limit, every id: u32 { stamps[id] is none or stamps[id] == only }
+
+  claim stamp_count(stamps, none) + stamp_count(stamps, only) == id_limit
+
+  prove every id in 0..id_limit { stamps[u32(id)] is none or stamps[u32(id)] == only }
+}
+
+pub proof fn count_stays(before: [u32?], after: [u32?], stamp: u32?) {
+  require before.size == id_limit, after.size == id_limit
+  require every id: u32 { (before[id] == stamp) == (after[id] == stamp) }
+
+  claim stamp_count(after, stamp) == stamp_count(before, stamp)
+
+  prove every id in 0..id_limit { (before[u32(id)] == stamp) == (after[u32(id)] == stamp) }
 }
 
 // This many ids went from one stamp to another.
@@ -471,17 +504,15 @@ pub spec fn Pages.is_vacant(self, number: u32) -> Bool {
 // Shrinks a page to its addresses, or to nothing if it has none.
 pub fn Pages.keep_only_addresses(edit self, number: u32, address_plan: Frozen<Plan>) {
   proved require @is_vacant(number) and address_plan.version == 0
-  claim @plans == (old @plans).with_item_at(number, address_plan.value)
-  claim @places == old @places and @stamps == old @stamps
-  claim never panics
 
-  proof page_is_vacant(@places, number)
   prove every id in 0..id_limit {
     page_of(u32(id)) != number or @places[u32(id)] is not :home(_)
   }
 
   count: u16 = if @has_strays(number) { rows_per_page } else { 0 }
-  @replace_page(number, address_plan, Packed.zeros(address_plan.row_size, count))
+  homes = Packed.zeros(address_plan.row_size, count)
+  proof vacant_page_has_no_rows(self, number, 0, homes.rows)
+  @replace_page(number, address_plan, homes)
 }
 
 spec fn Place.rehoused(self, id: Int, number: u32, homes: [List<u8>]) -> Place {
@@ -590,4 +621,17 @@ pub proof fn page_is_vacant(places: [Place], number: u32) {
     == every id: u32 { page_of(id) != number or places[id] is not :home(_) }
 
   none_are_resident(places, number * rows_per_page, (number + 1) * rows_per_page)
+}
+
+pub proof fn vacant_page_has_no_rows(all: Pages, number: u32, to: u32, homes: [List<u8>]) {
+  require all.is_vacant(number)
+
+  claim every id in 0..id_limit {
+    page_of(u32(id)) != number or all.places[u32(id)] is not :home(_)
+  }
+
+  claim restamped(all.stamps, all.places, number, to) == all.stamps
+  claim rehoused(all.places, number, homes) == all.places
+
+  page_is_vacant(all.places, number)
 }

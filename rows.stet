@@ -67,7 +67,7 @@ pub fn Table.add_field(edit self, name: Str, kind: Kind, default: Value) -> Fiel
   field = @schema.add(name, kind, default)
   if field.column == @texts.size { @texts.push(Texts.new()) }
   if default is :text(text) { @texts[field.column] = Texts.new(text) }
-  @start_layout()
+  @start_layout(proof_only(old @schema))
   field
 }
 
@@ -79,7 +79,10 @@ pub fn Table.drop_field(edit self, field: Field) fails Problem {
   @schema.drop(field)
   dropped = replace(edit @texts[field.column], Texts.new())
   has_texts = @store.current.plan.cell_at(field.column).has_ticket()
-  @start_layout(if has_texts { Box.of(dropped.into_dropped()) } else { none })
+  @start_layout(
+    proof_only(old @schema),
+    if has_texts { Box.of(dropped.into_dropped()) } else { none },
+  )
 }
 
 // Changes a field to a larger integer, or to a text with more capacity.
@@ -87,7 +90,7 @@ pub fn Table.widen_field(edit self, field: Field, kind: Kind) fails Problem {
   claim identical(@store.pages, old @store.pages)
 
   @schema.widen(field, kind)
-  @start_layout()
+  @start_layout(proof_only(old @schema))
 }
 
 // Sets the default for rows that are inserted from now on. No existing row changes.
@@ -97,8 +100,8 @@ pub fn Table.set_default(edit self, field: Field, default: Value) fails Problem 
   @templates.set_default(@store.current.plan.cell_at(field.column), default, @texts[field.column])
 }
 
-fn Table.start_layout(edit self, take dropped: Box<Dropped>? = none) {
-  @store.start_layout(@schema, dropped)
+fn Table.start_layout(edit self, earlier: ProofOnly<Schema>, take dropped: Box<Dropped>? = none) {
+  @store.start_layout(@schema, earlier, dropped)
   @templates = Templates.of(@schema, @store.current.plan, @texts)
 }
 
@@ -213,7 +216,7 @@ pub fn Table.set(edit self, row: RowId, field: Field, value: Value) fails Proble
         value,
       }
 
-      @store.change(id, write, edit @texts)
+      @store.write(write, edit @texts)
       return
     }
     none => if value == definition.first_default.value() { return }

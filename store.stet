@@ -1,15 +1,18 @@
 // All of a table's rows, in the layouts that haven't been retired.
 
+part sweep, proofs/store
+
+import ./cell { Datum, Value }
 import ./ids { rows_per_page }
-import ./layout { Layout }
-import ./packed { Packed, RowChange }
-import ./pages { Pages, page_of, slot_of }
-import ./plan { Plan }
+import ./layout { Layout, Scene, touches_only }
+import ./limits { id_limit, out_of_room }
+import ./packed { Packed }
+import ./pages { Pages, page_of, residents_of, slot_of, stamp_count }
+import ./plan { Plan, are_whole }
 import ./schema { Field, Schema }
-import ./cell { Value }
-import ./writes { RowWrite }
 import ./slots { Dropped }
-import ./texts { Texts }
+import ./texts { Texts, has_no_texts, keeps_defaults, keeps_others, keeps_row }
+import ./writes { CellWrite, RowWrite, all_fit, with_given }
 
 // A full page is rebuilt when it has fewer residents than this. That limits the memory in empty
 // homes, and the strays that a sweep has to look at for each row that it upgrades.
@@ -21,8 +24,84 @@ pub type Store {
   pub readonly pages: Pages,
   address_plan: Frozen<Plan>,
 }
+  claim @address_plan.version == 0
+  claim View { current: @current, older: @older.items(), all: @pages }.is_sound()
+
+// A Store as proofs see it, which may be partway through a change.
+pub spec data View { current: Layout, older: List<Layout>, all: Pages }
+
+pub spec fn Store.view(self) -> View {
+  View { current: @current, older: @older.items(), all: @pages }
+}
+
+pub spec fn View.has(self, version: u32) -> Bool { 0 <= @current.version - version <= @older.size }
+
+pub spec fn View.at(self, version: u32) -> Layout {
+  age = @current.version - version
+  if 0 < age <= @older.size { @older[@older.size - age] } else { @current }
+}
+
+// The layouts' versions run without a gap, and every row's stamp is among them.
+pub spec fn View.is_sound(self) -> Bool {
+  opaque
+
+  @older.size < @current.version
+    and (every version: u32 {
+      if @has(version) { @is_sound_at(version) }
+    })
+    and (every id: u32 {
+      if @all.stamps[id] is some(version) { @has(version) }
+    })
+    and every each in @all.plans { each.version <= @current.version }
+}
+
+pub spec fn View.is_sound_at(self, version: u32) -> Bool {
+  own = @at(version)
+  own.version == version and own.agrees_with(@all) and own.is_ready_for(@current.plan.value)
+}
+
+pub spec data Row { plan: Plan, bytes: List<u8> }
+
+pub spec fn View.row(self, id: u32) -> Row? {
+  opaque
+
+  own = @at(try @all.stamps[id])
+  Row { plan: own.plan.value, bytes: own.bytes(@all, id) }
+}
+
+// What a row shows in each column. An id with no row has no values, and mustn't hold a text.
+pub spec fn View.values(self, id: u32, texts: [Texts]) -> List<Datum?> {
+  opaque
+
+  row = @row(id) else return if has_no_texts(texts, id) { [] } else { [none] }
+  row.plan.values(@current.plan.value, id, row.bytes, texts)
+}
+
+pub spec fn View.is_whole(self, texts: [Texts]) -> Bool {
+  every id: u32 { are_whole(@values(id, texts)) }
+}
+
+pub spec fn View.row_count(self) -> Int { id_limit - stamp_count(@all.stamps, none) }
+
+// Each id that has the stamp that it had, or still has none, is unchanged.
+pub spec fn View.keeps_rows(self, after: View) -> Bool {
+  after.current.plan.value == @current.plan.value and every id: u32 {
+    if after.all.stamps[id] == @all.stamps[id] { after.row(id) == @row(id) }
+  }
+}
+
+pub spec fn View.keeps_others(self, after: View, id: u32) -> Bool {
+  after.current.plan.value == @current.plan.value
+    and every other: u32 { other == id or after.row(other) == @row(other) }
+}
 
 pub fn Store.new(fields: Schema) -> Store {
+  claim result.current.plan.is_for(fields)
+    and result.view().row_count() == 0
+    and result.pages.id_count == 0
+  claim every id: u32 { result.view().row(id) is none }
+  claim never panics except [out_of_room]
+
   Store {
     current: Layout.of(fields),
     older: Deque(),
@@ -31,17 +110,40 @@ pub fn Store.new(fields: Schema) -> Store {
   }
 }
 
-pub fn Store.start_layout(edit self, fields: Schema, take dropped: Box<Dropped>?) {
+// Starts a layout for the fields after a change. `dropped` has the texts of a field that it
+// dropped.
+pub fn Store.start_layout(
+  edit self,
+  fields: Schema,
+  _earlier: ProofOnly<Schema>,
+  take dropped: Box<Dropped>?,
+) {
+  proved require @current.plan.is_for(_earlier) and schema.follows(_earlier, fields)
+  proved require fields.version == _earlier.version + 1
+  claim @current.plan.is_for(fields) and identical(@pages, old @pages)
+  claim every id: u32 { @view().row(id) == (old self).view().row(id) }
+  claim never panics except [out_of_room]
+
+  spec before = @view()
+  proof layout_is_sound(before, @current.version)
   var previous = replace(edit @current, Layout.of(fields))
   previous.dropped_texts = dropped
+  spec kept = previous
 
   // Setting up an empty table's fields leaves no layouts behind.
   if previous.size > 0 or previous.texts_to_free() > 0 or not @older.is_empty() {
     @older.push_back(previous)
   }
+
+  proof new_layout_is_sound(before, @view(), kept, _earlier, fields)
 }
 
 pub inline fn Store.layout(self, version: u32) -> read Layout {
+  proved require @view().has(version)
+  claim identical(result, @view().at(version)) and @view().is_sound_at(version)
+  claim never panics
+
+  proof layout_is_sound(@view(), version)
   age = Int(@current.version - version)
   if age == 0 { @current } else { @older[@older.size - age] }
 }
@@ -49,7 +151,20 @@ pub inline fn Store.layout(self, version: u32) -> read Layout {
 pub data Found { plan: read Plan, bytes: [u8] }
 
 pub inline fn Store.find(self, id: u32) -> Found? {
+  claim match result {
+    some(found) => @view().row(id) == Row { plan: found.plan, bytes: found.bytes }
+    none => @view().row(id) is none
+  }
+
+  claim never panics
+
+  proof stamp_is_sound(@view(), id)
   if @pages.is_at_home(id) {
+    proof layout.page_has_its_plan(
+      @view().at(@pages.plans[page_of(id)].version),
+      @pages,
+      page_of(id),
+    )
     return Found { plan: @pages.plan(page_of(id)), bytes: @pages.home(id) }
   }
 
@@ -59,107 +174,122 @@ pub inline fn Store.find(self, id: u32) -> Found? {
   Found { plan: own.plan.value, bytes: own.stray(id, address, @pages) }
 }
 
-pub inline fn Store.change<C: RowChange>(edit self, id: u32, change: C, edit texts: [Texts]) {
-  if @pages.is_at_home(id) {
-    @pages.change(id, change, edit texts)
-  } else {
-    @change_stray(id, change, edit texts)
-  }
+// Writes a cell where it lies.
+pub inline fn Store.write(edit self, write: CellWrite, edit texts: [Texts]) {
+  proved require @view().allows(write, texts)
+  claim (old self).view().writes(@view(), write, old texts, texts)
+  claim never panics except [out_of_room]
+
+  if not @pages.is_at_home(write.id) { return @write_stray(write, edit texts) }
+  spec before = @view()
+  @pages.change(write.id, write, edit texts)
+  proof home_was_written(before, @view(), write.id)
 }
 
-fn Store.change_stray<C: RowChange>(edit self, id: u32, change: C, edit texts: [Texts]) {
-  age = Int(@current.version - @pages.address(id).version)
+fn Store.write_stray(edit self, write: CellWrite, edit texts: [Texts]) {
+  proved require @view().allows(write, texts) and @pages.places[write.id] is :stray(_)
+  claim (old self).view().writes(@view(), write, old texts, texts)
+  claim never panics except [out_of_room]
+
+  spec before = @view()
+  proof stamp_is_sound(before, write.id)
+  version = @pages.address(write.id).version
+  age = Int(@current.version - version)
   edit own = if age == 0 { @current } else { @older[@older.size - age] }
-  own.change_stray(id, change, @pages, edit texts)
+  own.change_stray(write.id, write, @pages, edit texts)
+  spec after = before.edited(own, @current, @pages)
+  prove identical(@view(), after)
+  proof stray_was_written(before, after, write.id, version)
+}
+
+pub spec fn View.allows(self, write: CellWrite, texts: [Texts]) -> Bool {
+  @row(write.id) is some(row) and write.suits(row.bytes, texts)
+}
+
+pub spec fn View.writes(
+  self,
+  after: View,
+  write: CellWrite,
+  old_texts: [Texts],
+  texts: [Texts],
+) -> Bool {
+  @keeps_others(after, write.id)
+    and after.all.stamps == @all.stamps
+    and @row(write.id) is some(was)
+    and after.row(write.id) is some(now)
+    and now.plan == was.plan
+    and write.makes(was.bytes, old_texts, now.bytes, texts)
 }
 
 // Writes values that fit, to a row of the current layout.
 pub inline fn Store.write_all(edit self, id: u32, given: [(Field, Value)], edit texts: [Texts]) {
+  spec before = (old self).view()
+
+  proved require @pages.stamps[id] == @current.version and all_fit(@current.plan.value, given)
+  proved require are_whole(@view().values(id, texts))
+  claim @view().values(id, texts) == with_given(before.values(id, old texts), given, given.size)
+  claim before.keeps_others(@view(), id) and keeps_others(old texts, texts, id)
+  claim @pages.stamps == old @pages.stamps
+  claim never panics except [out_of_room]
+
+  proof stamp_is_sound(before, id)
+  prove before.values(id, texts) == @current.values(@pages, id, texts)
   if @pages.is_at_home(id) {
     @pages.change(id, RowWrite { current: @current.plan.value, id, given }, edit texts)
+    proof home_was_written(before, @view(), id)
   } else {
     @current.write_stray(id, given, @pages, edit texts)
+    proof stray_was_written(before, @view(), id, @current.version)
   }
+
+  prove @view().values(id, texts) == @current.values(@pages, id, texts)
 }
 
+// Adds a row of the current layout, under the next id.
 pub inline fn Store.add_row(edit self, row: [u8]) {
+  spec next = old @pages.id_count
+
+  proved require row.size == @current.plan.row_size and next < id_limit
+  claim @view().row(u32(next)) == Row { plan: @current.plan.value, bytes: row }
+  claim (old self).view().keeps_others(@view(), u32(next)) and @pages.id_count == next + 1
+  claim @pages.stamps == (old @pages.stamps).with_item_at(next, some(@current.version))
+  claim never panics
+
   id = u32(@pages.id_count)
   if slot_of(id) == 0 and id > 0 { @rebuild_if_sparse(page_of(id) - 1) }
+  spec before = @view()
+  proof layout_is_sound(before, @current.version)
   @current.add_row(row, edit @pages)
+  proof stays_sound(before, @view(), @current.version, @current.version)
 }
 
 pub inline fn Store.remove(edit self, id: u32, version: u32) {
+  proved require @pages.stamps[id] == version
+  claim (old self).view().keeps_others(@view(), id)
+  claim @pages.stamps == (old @pages.stamps).with_item_at(id, none)
+  claim never panics
+
+  spec before = @view()
+  proof stamp_is_sound(before, id)
   age = Int(@current.version - version)
   edit own = if age == 0 { @current } else { @older[@older.size - age] }
   own.remove_row(id, edit @pages)
+  spec after = before.edited(own, @current, @pages)
+  prove identical(@view(), after)
+  proof stays_sound(before, after, version, version)
   @rebuild_if_sparse(page_of(id))
 }
 
-pub fn Store.upgrade(
-  edit self,
-  id: u32,
-  version: u32,
-  fields: Schema,
-  blank: [u8],
-  edit texts: [Texts],
-) {
-  edit own = @older[@older.size - Int(@current.version - version)]
-  if @pages.is_at_home(id) {
-    own.upgrade_resident(id, fields, blank, edit @current, edit @pages, edit texts)
-    @rebuild_if_sparse(page_of(id))
-  } else if @pages.plan(page_of(id)).version == @current.version {
-    own.upgrade_to_home(id, fields, blank, edit @current, edit @pages, edit texts)
-  } else {
-    own.upgrade_stray(id, fields, blank, edit @current, edit @pages, edit texts)
-  }
-}
-
-pub data Swept { upgraded: Size, retired: Size, freed: Size = 0, is_done: Bool }
-
-pub fn Store.sweep(
-  edit self,
-  budget: Size,
-  fields: Schema,
-  blank: [u8],
-  edit texts: [Texts],
-) -> Swept {
-  var upgraded: Size = 0, retired: Size = 0, freed: Size = 0
-  while upgraded + retired + freed < budget and not @older.is_empty() {
-    left = budget - upgraded - retired - freed
-    oldest = @older[0]
-    if oldest.page_numbers.last() is some(number) {
-      residents = @pages.residents(number)
-      if residents <= left {
-        @older[0].upgrade_page(number, fields, blank, edit @current, edit @pages, edit texts)
-        @current.bring_home(@current.strays_in(number, @pages), number, edit @pages)
-      } else {
-        for _ in 0..left {
-          id = @pages.last_resident(number)
-          @older[0].upgrade_resident(id, fields, blank, edit @current, edit @pages, edit texts)
-        }
-
-        @rebuild_if_sparse(number)
-      }
-
-      upgraded += min(residents, left)
-    } else if oldest.stray_ids.last() is some(id) {
-      // Taking the last stray leaves no gap to fill.
-      @upgrade(id, oldest.version, fields, blank, edit texts)
-      upgraded += 1
-    } else if oldest.texts_to_free() > 0 {
-      count = min(oldest.texts_to_free(), left)
-      @older[0].free_texts(count)
-      freed += count
-    } else {
-      @older.pop_front()
-      retired += 1
-    }
-  }
-
-  Swept { upgraded, retired, freed, is_done: @older.is_empty() }
+// Rows have at most moved between their homes and the strays.
+spec fn View.tidies_to(self, after: View) -> Bool {
+  @keeps_rows(after) and after.all.stamps == @all.stamps and @has_same_layouts(after)
 }
 
 inline fn Store.rebuild_if_sparse(edit self, number: u32) {
+  proved require number < @pages.plans.size
+  claim (old self).view().tidies_to(@view())
+  claim never panics
+
   if @pages.residents(number) < min_residents and @pages.used_ids(number) == rows_per_page {
     @rebuild(number)
   }
@@ -168,32 +298,107 @@ inline fn Store.rebuild_if_sparse(edit self, number: u32) {
 // Turns a page's residents into strays. The page then takes the current layout if half of its ids
 // have that one, and otherwise keeps only addresses, for as long as it has any.
 fn Store.rebuild(edit self, number: u32) {
+  proved require number < @pages.plans.size and @pages.used_ids(number) == rows_per_page
+  claim (old self).view().tidies_to(@view())
+  claim never panics
+
   version = @pages.plan(number).version
   age = Int(@current.version - version)
 
   // No layout has a page of addresses, or the last page of a table that was changed while empty.
   if age > @older.size {
-    if version != @address_plan.version or not @pages.has_strays(number) {
-      @pages.keep_only_addresses(number, @address_plan)
-    }
-
+    if version != @address_plan.version or not @pages.has_strays(number) { @shrink_unowned(number) }
     return
   }
 
+  @vacate(number, version)
+  proof layout_is_sound(@view(), version)
   returning = @current.strays_in(number, @pages)
   if age > 0 and returning.size >= rows_per_page / 2 {
-    edit own = @older[@older.size - age]
-    own.vacate(number, edit @pages)
-    own.hand_over(
-      number,
-      Packed.zeros(@current.plan.row_size, rows_per_page),
-      edit @current,
-      edit @pages,
-    )
-    @current.bring_home(returning, number, edit @pages)
+    @hand_over(number, version)
+    @bring_home(returning, number)
   } else {
-    edit own = if age == 0 { @current } else { @older[@older.size - age] }
-    own.vacate(number, edit @pages)
-    own.give_up(number, @address_plan, edit @pages)
+    @give_up(number, version)
   }
+}
+
+spec fn Store.has_page(self, number: u32, version: u32) -> Bool {
+  @pages.plans.get(number)?.version == version and @view().has(version)
+}
+
+fn Store.shrink_unowned(edit self, number: u32) {
+  proved require number < @pages.plans.size and @pages.used_ids(number) == rows_per_page
+  proved require @pages.plans[number].version < @current.version - @older.size
+  claim (old self).view().tidies_to(@view())
+  claim never panics
+
+  spec (before, version) = (@view(), @pages.plans[number].version)
+  proof pages.page_is_vacant(@pages.places, number)
+  prove every id: u32 { page_of(id) != number or @pages.places[id] is not :home(_) } by {
+    stamp_is_sound(before, id)
+  }
+
+  @pages.keep_only_addresses(number, @address_plan)
+  proof stays_sound(before, @view(), version, version)
+}
+
+fn Store.vacate(edit self, number: u32, version: u32) {
+  proved require @has_page(number, version)
+  claim (old self).view().tidies_to(@view()) and residents_of(@pages.places, number) == 0
+  claim never panics
+
+  spec before = @view()
+  proof layout_is_sound(before, version)
+  age = Int(@current.version - version)
+  edit own = if age == 0 { @current } else { @older[@older.size - age] }
+  own.vacate(number, edit @pages)
+  spec after = before.edited(own, @current, @pages)
+  prove identical(@view(), after)
+  proof stays_sound(before, after, version, version)
+}
+
+fn Store.give_up(edit self, number: u32, version: u32) {
+  proved require @has_page(number, version) and @pages.is_vacant(number)
+  claim (old self).view().tidies_to(@view())
+  claim never panics
+
+  spec before = @view()
+  proof layout_is_sound(before, version)
+  age = Int(@current.version - version)
+  edit own = if age == 0 { @current } else { @older[@older.size - age] }
+  own.give_up(number, @address_plan, edit @pages)
+  spec after = before.edited(own, @current, @pages)
+  prove identical(@view(), after)
+  proof stays_sound(before, after, version, version)
+}
+
+fn Store.hand_over(edit self, number: u32, version: u32) {
+  proved require @has_page(number, version)
+    and version < @current.version
+    and @pages.is_vacant(number)
+  claim (old self).view().tidies_to(@view()) and @pages.places == old @pages.places
+  claim @pages.plans.get(number) == @current.plan.value
+  claim never panics
+
+  spec before = @view()
+  proof layout_is_sound(before, version)
+  homes = Packed.zeros(@current.plan.row_size, rows_per_page)
+  proof pages.vacant_page_has_no_rows(@pages, number, @current.version, homes.rows)
+  edit own = @older[@older.size - Int(@current.version - version)]
+  own.hand_over(number, homes, edit @current, edit @pages)
+  spec after = before.edited(own, @current, @pages)
+  prove identical(@view(), after)
+  proof stays_sound(before, after, version, @current.version)
+}
+
+fn Store.bring_home(edit self, returning: [u32], number: u32) {
+  proved require @pages.plans.get(number) == @current.plan.value
+  proved require @current.are_strays_in(returning, number, @pages)
+  claim (old self).view().tidies_to(@view())
+  claim never panics
+
+  spec before = @view()
+  proof layout_is_sound(before, @current.version)
+  @current.bring_home(returning, number, edit @pages)
+  proof stays_sound(before, @view(), @current.version, @current.version)
 }

@@ -23,13 +23,22 @@ pub type Texts {
   claim @held.size == id_limit
   claim @first.ticket == @first_default and @slots.count(@first_default) == pinned
   claim @latest.ticket == @default
-  claim @first.is_in(@slots) and @latest.is_in(@slots)
-  claim every each in @held { each.is_in(@slots) }
-  // A text's count is exact, so it's given up when its last holder lets go, and no sooner.
-  claim every ticket: Ticket {
-    @slots.count(ticket) == pinned
-      or @slots.count(ticket) == holder_count(@held, ticket) + Int(@default == ticket)
-  }
+  claim @default != @first_default or @latest == @first
+  claim are_counted(@slots, @first, @latest, @held)
+
+// Each ticket finds its text. A text's count is exact, so it's given up when its last holder lets
+// go, and no sooner.
+spec fn are_counted(stored: Slots, first: Held, latest: Held, held: [Held]) -> Bool {
+  opaque
+
+  first.is_in(stored)
+    and latest.is_in(stored)
+    and (every each in held { each.is_in(stored) })
+    and every ticket: Ticket {
+      stored.count(ticket) == pinned
+        or stored.count(ticket) == holder_count(held, ticket) + Int(latest.ticket == ticket)
+    }
+}
 
 spec fn Held.is_in(self, stored: Slots) -> Bool { stored.content(@ticket) == @bytes }
 
@@ -162,4 +171,8 @@ pub spec fn keeps_row(before: [Texts], after: [Texts], id: u32) -> Bool {
 pub spec fn keeps_others(before: [Texts], after: [Texts], id: u32) -> Bool {
   keeps_defaults(before, after)
     and every other: u32 { other == id or keeps_row(before, after, other) }
+}
+
+pub spec fn has_no_texts(texts: [Texts], id: u32) -> Bool {
+  every each in texts { each.held[id] == each.first }
 }

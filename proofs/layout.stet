@@ -137,10 +137,10 @@ pub proof fn lists_are_right(own: Layout, all: Pages) {
 pub proof fn bystander_stays(own: Layout, before: Pages, after: Pages, first: u32, second: u32) {
   require own.agrees_with(before), touches_only(before, after, first, second)
   require own.version != first, own.version != second
-  require stamp_count(after.stamps, own.version) == stamp_count(before.stamps, own.version)
 
   claim own.agrees_with(after)
 
+  pages.count_stays(before.stamps, after.stamps, own.version)
   strays_stay_listed(own.version, own.stray_ids, before.places, after.places)
 }
 
@@ -152,4 +152,22 @@ pub proof fn home_can_change(own: Layout, before: Pages, after: Pages, id: u32) 
   claim own.agrees_with(after)
 
   stray_list_stays(own.version, own.stray_ids, before.places, id, after.places[id])
+}
+
+pub spec fn Layout.is_unused(self) -> Bool {
+  @size == 0 and @stray_ids.is_empty() and @page_numbers.is_empty() and @upgrade_target == 0
+}
+
+pub spec fn Layout.has_all_but_texts(self, other: Layout) -> Bool {
+  identical(self, Layout { ..other, dropped_texts: @dropped_texts })
+}
+
+pub proof fn unused_layout_agrees(own: Layout, all: Pages) {
+  require own.is_unused(), every each in all.plans { each.version < own.version }
+  require every id: u32 { all.stamps[id] != own.version }
+
+  claim own.agrees_with(all) and own.is_ready_for(own.plan.value)
+
+  pages.unused_stamp(all.stamps, own.version)
+  prove every id in 0..id_limit { not is_stray_of(all.places[u32(id)], own.version) }
 }

@@ -1,0 +1,260 @@
+// Why a Store stays sound. Each of its steps changes at most two layouts, and leaves the rows and
+// pages of the others alone.
+
+part of store
+
+proof fn layout_is_sound(view: View, version: u32) {
+  require view.is_sound()
+
+  claim view.older.size < view.current.version and view.is_sound_at(view.current.version)
+  claim if view.has(version) { view.is_sound_at(version) }
+}
+
+proof fn stamp_is_sound(view: View, id: u32) {
+  require view.is_sound()
+
+  claim view.older.size < view.current.version and view.is_sound_at(view.current.version)
+  claim match view.all.stamps[id] {
+    some(version) => view.has(version) and view.is_sound_at(version)
+    none => true
+  }
+}
+
+// A row's stamp names a layout that's still there, and its plan can be read as today's fields.
+pub proof fn row_is_sound(stored: Store, id: u32) {
+  claim match stored.view().row(id) {
+    some(row) => stored.pages.stamps[id] == row.plan.version
+      and stored.view().has(row.plan.version)
+      and row.plan.precedes(stored.current.plan.value)
+      and (row.plan.version < stored.current.version or row.plan == stored.current.plan.value)
+    none => stored.pages.stamps[id] is none
+  }
+
+  stamp_is_sound(stored.view(), id)
+}
+
+// Only these two layouts differ, and only in where their rows are.
+spec fn View.differs_in(self, after: View, first: u32, second: u32) -> Bool {
+  after.older.size == @older.size
+    and after.current.plan.value == @current.plan.value
+    and (@current.version == first
+      or @current.version == second
+      or identical(after.current, @current))
+    and every at, was in @older {
+      version = @current.version - @older.size + at
+      after.older[at].plan.value == was.plan.value
+        and (version == first or version == second or identical(after.older[at], was))
+    }
+}
+
+proof fn others_stay(before: View, after: View, first: u32, second: u32) {
+  require before.is_sound(), before.differs_in(after, first, second)
+  require touches_only(before.all, after.all, first, second)
+  require first <= second <= before.current.version,
+    before.has(first) or after.all.stamps == before.all.stamps
+  require if before.has(first) { after.is_sound_at(first) }
+  require if before.has(second) { after.is_sound_at(second) }
+
+  claim after.is_sound()
+
+  prove every version: u32 {
+    if after.has(version) { after.is_sound_at(version) }
+  } by {
+    layout_is_sound(before, version)
+    if version != first and version != second {
+      layout.bystander_stays(before.at(version), before.all, after.all, first, second)
+    }
+  }
+}
+
+spec fn View.leads_to(self, after: View, version: u32) -> Bool {
+  not @has(version)
+    or (@at(version).becomes(@all, after.at(version), after.all)
+      and after.at(version).is_ready_for(@current.plan.value))
+}
+
+proof fn stays_sound(before: View, after: View, first: u32, second: u32) {
+  require before.is_sound(), before.differs_in(after, first, second)
+  require touches_only(before.all, after.all, first, second)
+  require first <= second <= before.current.version,
+    before.has(first) or after.all.stamps == before.all.stamps
+  require before.leads_to(after, first), before.leads_to(after, second)
+
+  claim after.is_sound() and before.keeps_rows(after)
+
+  layout_is_sound(before, first)
+  layout_is_sound(before, second)
+  others_stay(before, after, first, second)
+  prove every id: u32 {
+    if after.all.stamps[id] == before.all.stamps[id] { after.row(id) == before.row(id) }
+  } by {
+    stamp_is_sound(before, id)
+  }
+}
+
+// A row's values go by its own bytes and texts.
+pub proof fn values_stay(before: View, after: View, old_texts: [Texts], texts: [Texts]) {
+  require after.current.plan.value == before.current.plan.value, keeps_defaults(old_texts, texts)
+
+  claim every id: u32 {
+    if after.row(id) == before.row(id) and keeps_row(old_texts, texts, id) {
+      after.values(id, texts) == before.values(id, old_texts)
+    }
+  } by {
+    if before.row(id) is some(row) {
+      plan.values_stay(row.plan, before.current.plan.value, id, row.bytes, old_texts, texts)
+    }
+  }
+}
+
+spec fn View.scene(self, version: u32, texts: [Texts]) -> Scene {
+  Scene { own: @at(version), current: @current, all: @all, texts }
+}
+
+proof fn upgrade_can_start(view: View, version: u32, fields: Schema, blank: [u8], texts: [Texts]) {
+  require view.is_sound(),
+    view.can_upgrade(fields, blank, texts),
+    view.has(version),
+    version < view.current.version
+
+  claim view.scene(version, texts).can_upgrade(fields, blank)
+    and view.at(version).version == version
+
+  layout_is_sound(view, version)
+  prove every id: u32 {
+    if view.all.stamps[id] == version {
+      view.scene(version, texts).old_values(id) == view.values(id, texts)
+    }
+  }
+}
+
+proof fn upgrade_keeps_values(
+  before: View,
+  after: View,
+  version: u32,
+  old_texts: [Texts],
+  texts: [Texts],
+  count: Int,
+) {
+  require before.is_sound(), before.has(version), version < before.current.version
+  require before.differs_in(after, version, before.current.version)
+  require before.scene(version, old_texts).upgrades_to(after.scene(version, texts), count)
+
+  claim after.is_sound() and before.upgrades_to(after, old_texts, texts, count)
+
+  layout_is_sound(before, version)
+  stays_sound(before, after, version, before.current.version)
+  values_stay(before, after, old_texts, texts)
+  prove every id: u32 { after.values(id, texts) == before.values(id, old_texts) }
+}
+
+pub proof fn work_is_left(view: View) {
+  require view.is_sound()
+
+  claim view.old_rows() >= 0 and view.texts_to_free() >= 0
+  claim if view.older.is_empty() { view.old_rows() == 0 and view.texts_to_free() == 0 }
+
+  layout_is_sound(view, view.current.version)
+  pages.counts_are_apart(view.all.stamps, none, view.current.version)
+  if view.older.is_empty() { pages.counts_add_up(view.all.stamps, view.current.version) }
+}
+
+proof fn oldest_is_sound(view: View) {
+  require view.is_sound(), view.older.size > 0
+
+  claim view.older[0].version == view.current.version - view.older.size
+    and view.is_sound_at(view.older[0].version)
+
+  layout_is_sound(view, u32(view.current.version - view.older.size))
+}
+
+proof fn unused_layout_can_go(before: View, after: View) {
+  require before.is_sound(), before.older.size > 0, before.older[0].size == 0
+  require identical(after, View { ..before, older: before.older[1..] })
+
+  claim after.is_sound() and before.keeps_rows(after)
+
+  oldest_is_sound(before)
+  pages.stamps_are_counted(before.all.stamps)
+  prove every version: u32 {
+    if after.has(version) { after.is_sound_at(version) }
+  } by {
+    layout_is_sound(before, version)
+  }
+}
+
+proof fn new_layout_is_sound(
+  before: View,
+  after: View,
+  kept: Layout,
+  earlier: Schema,
+  fields: Schema,
+) {
+  require before.is_sound(), identical(after.all, before.all)
+  require before.current.plan.is_for(earlier), after.current.plan.is_for(fields)
+  require schema.follows(earlier, fields), fields.version == earlier.version + 1
+  require after.current.is_unused(), kept.has_all_but_texts(before.current)
+  require identical(after.older, before.older + [kept])
+    or (after.older.is_empty() and before.older.is_empty() and kept.size == 0)
+
+  claim after.is_sound() and every id: u32 { after.row(id) == before.row(id) }
+
+  layout_is_sound(before, before.current.version)
+  pages.stamps_are_counted(before.all.stamps)
+  layout.unused_layout_agrees(after.current, after.all)
+  prove every version: u32 {
+    if after.has(version) { after.is_sound_at(version) }
+  } by {
+    layout_is_sound(before, version)
+    if version < fields.version {
+      plan.still_precedes(
+        before.at(version).plan.value,
+        before.current.plan.value,
+        after.current.plan.value,
+        earlier,
+        fields,
+      )
+    }
+  }
+}
+
+proof fn home_was_written(before: View, after: View, id: u32) {
+  require before.is_sound(), identical(after, View { ..before, all: after.all })
+  require before.all.places[id] is :home(_), after.all.places[id] is :home(_)
+  require after.all.places == before.all.places.with_item_at(id, after.all.places[id])
+  require after.all.stamps == before.all.stamps
+  require after.all.plans == before.all.plans, after.all.ranks == before.all.ranks
+
+  claim after.is_sound() and before.keeps_others(after, id)
+
+  prove every version: u32 {
+    if after.has(version) { after.is_sound_at(version) }
+  } by {
+    layout_is_sound(before, version)
+    layout.home_can_change(before.at(version), before.all, after.all, id)
+  }
+}
+
+proof fn stray_was_written(before: View, after: View, id: u32, version: u32) {
+  require before.is_sound(), before.all.stamps[id] == version, identical(after.all, before.all)
+  require before.differs_in(after, version, version), after.is_sound_at(version)
+  require before.at(version).keeps_other_rows(after.at(version), before.all, id)
+
+  claim after.is_sound() and before.keeps_others(after, id)
+
+  stamp_is_sound(before, id)
+  others_stay(before, after, version, version)
+  prove every other: u32 { other == id or after.row(other) == before.row(other) } by {
+    stamp_is_sound(before, other)
+  }
+}
+
+// The view after an edit to `own`, which may be the current layout.
+spec fn View.edited(self, own: Layout, current: Layout, all: Pages) -> View {
+  at = @older.size - (@current.version - own.version)
+  View {
+    current,
+    older: if 0 <= at < @older.size { @older.with_item_at(at, own) } else { @older },
+    all,
+  }
+}
