@@ -96,8 +96,14 @@ pub fn Table.widen_field(edit self, field: Field, kind: Kind) fails Problem {
 // Sets the default for rows that are inserted from now on. No existing row changes.
 pub fn Table.set_default(edit self, field: Field, default: Value) fails Problem {
   @schema.set_default(field, default)
-  if default is :text(text) { @texts[field.column].set_default(text) }
-  @templates.set_default(@store.current.plan.cell_at(field.column), default, @texts[field.column])
+  @templates.set_default(
+    @store.current.plan,
+    field.column,
+    default,
+    edit @texts,
+    proof_only(old @schema),
+    @schema,
+  )
 }
 
 fn Table.start_layout(edit self, earlier: ProofOnly<Schema>, take dropped: Box<Dropped>? = none) {
@@ -128,7 +134,7 @@ pub fn Table.insert(edit self, values: [(Field, Value)]) -> RowId fails Problem 
 
   id = u32.of(@store.pages.id_count) else fail :out_of_ids
   @store.add_row(@templates.inserted)
-  @templates.count_copy(id, edit @texts)
+  @templates.count_copy(id, edit @texts, @schema, @store.current.plan)
   @write_current(id, values)
   @size += 1
   RowId(id)
@@ -233,18 +239,9 @@ pub fn Table.remove(edit self, row: RowId) fails Problem {
   id = u32(row)
   found = @store.find(u32(row)) else fail :no_such_row
   prefetch_row(found.bytes)
-  release_texts(found.plan, id, found.bytes, @templates.ticketed, edit @texts)
+  @templates.release_texts(found.plan, id, found.bytes, edit @texts, @schema, @store.current.plan)
   @store.remove(id, found.plan.version)
   @size -= 1
-}
-
-// This goes by the fields of today, since a dropped one's column may have another's texts by now.
-inline fn release_texts(own: Plan, id: u32, bytes: [u8], ticketed: [Field], edit stored: [Texts]) {
-  for field in ticketed {
-    if own.cell(field) is some(cell) and cell.has_ticket() {
-      stored[field.column].release(id, cell.load_ticket(bytes))
-    }
-  }
 }
 
 pub fn Table.has(self, row: RowId) -> Bool {

@@ -137,6 +137,10 @@ pub fn Schema.add(edit self, name: Str, kind: Kind, default: Value) -> Field fai
   }
 
   claim if succeeds { changes_only(result, old self, self) }
+  claim if succeeds {
+    changes_only_column(result.column, old self, self)
+      and (old @columns).get(result.column) is not some(some(_))
+  }
 
   if @find(name) is not none { fail :name_in_use }
   if not kind.holds(default) { fail :does_not_fit }
@@ -154,6 +158,7 @@ pub fn Schema.drop(edit self, field: Field) fails Problem {
   claim fails == ((old self).definition(field) is none or (old self).is_spent())
   claim if succeeds { @version == old @version + 1 and @definition(field) is none }
   claim changes_only(field, old self, self)
+  claim if succeeds { changes_only_column(field.column, old self, self) }
 
   if @definition(field) is none { fail :no_such_field }
   @version = @next_version()
@@ -172,6 +177,7 @@ pub fn Schema.widen(edit self, field: Field, kind: Kind) fails Problem {
   }
 
   claim changes_only(field, old self, self)
+  claim if succeeds { changes_only_column(field.column, old self, self) }
 
   was = @definition(field) else fail :no_such_field
   if not was.kind.widens_to(kind) { fail :not_wider }
@@ -189,6 +195,7 @@ pub fn Schema.set_default(edit self, field: Field, default: Value) fails Problem
   }
 
   claim @version == old @version and changes_only(field, old self, self)
+  claim if succeeds { sets_default(field.column, default, old self, self) }
 
   was = @definition(field) else fail :no_such_field
   if not was.kind.holds(default) { fail :does_not_fit }
@@ -206,6 +213,22 @@ pub spec fn changes_only(field: Field, before: Schema, after: Schema) -> Bool {
   every other: Field {
     other == field or after.definition(other) == before.definition(other)
   }
+}
+
+// Only this column differs, and it may be one more than there were.
+pub spec fn changes_only_column(column: u32, before: Schema, after: Schema) -> Bool {
+  column <= before.columns.size
+    and after.columns.size == max(before.columns.size, column + 1)
+    and every other, entry in before.columns { other == column or after.columns[other] == entry }
+}
+
+pub spec fn sets_default(column: u32, default: Value, before: Schema, after: Schema) -> Bool {
+  after.version == before.version
+    and changes_only_column(column, before, after)
+    and before.columns.get(column) is some(some(was))
+    and after.columns[column] is some(now)
+    and now == Definition { ..was, default: now.default }
+    and now.default.value() == default
 }
 
 // This is `follows`, by column.
