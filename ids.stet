@@ -4,7 +4,7 @@
 import ./limits { for_each_id, id_limit }
 
 pub const rows_per_page = 512
-const words_per_page = rows_per_page / 64
+pub const words_per_page = rows_per_page / 64
 
 pub type Ids { words: List<u64>, pub readonly members: ProofOnly<List<Bool>> }
   claim @members.size == id_limit
@@ -204,17 +204,32 @@ pub fn Ids.list(self, number: u32) -> List<u32> {
   found
 }
 
-pub inline fn Ids.each<E>(self, number: u32, visit: fn(u32) fails E) fails E {
-  first = Int(number) * words_per_page
-  for at in first..first + words_per_page {
-    var left = @words[at]
-    loop {
-      invariant every bit in 0..64 {
-        if has_bit(left, bit) { has_bit(@words[at], bit) }
-      }
+// Some of 64 consecutive ids.
+pub type Batch { first: u32, word: u64 }
+  claim @first % 64 == 0
 
-      lowest = take_lowest_bit(edit left) else break
-      visit(u32(64 * at + lowest))
-    }
+pub spec fn Batch.has(self, id: u32) -> Bool {
+  opaque
+
+  @first <= id < @first + 64 and has_bit(@word, id - @first)
+}
+
+pub inline fn Batch.pop(edit self) -> u32? {
+  claim if result is some(id) { (old self).has(id) }
+  claim every id: u32 { @has(id) == ((old self).has(id) and id != result) }
+  claim never panics
+
+  @first + u32(try take_lowest_bit(edit @word))
+}
+
+pub inline fn Ids.batch(self, number: u32, at: Size) -> Batch {
+  proved require number < @page_count() and at < words_per_page
+  claim every id: u32 {
+    if result.has(id) { id / rows_per_page == number and @members[id] }
   }
+
+  claim never panics
+
+  index = Int(number) * words_per_page + at
+  Batch { first: u32(64 * index), word: @words[index] }
 }

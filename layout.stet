@@ -276,15 +276,6 @@ inline fn Layout.remove_stray(
   if @stray_ids.get(address.position) is some(moved) { all.set_address(moved, address) }
 }
 
-pub inline fn Layout.each_row<E>(self, all: Pages, offset: u32, visit: fn(u32, [u8]) fails E)
-    fails E {
-  for rank, number in @page_numbers {
-    all.each_resident(number, @page_numbers.get(rank + 1) else number, offset, visit)
-  }
-
-  for position, id in @stray_ids { visit(id, @strays.row(position)) }
-}
-
 // Its rows can be read through this plan, and an upgrade that names that version does lead there.
 pub spec fn Layout.is_ready_for(self, current: Plan) -> Bool {
   @plan.precedes(current)

@@ -27,7 +27,13 @@ test "a page's residents leave out its strays and its removed rows" {
   var pages = two_pages(), seen = List<u32>()
   pages.add_stray(Address { version: 3, position: 0 })
   for id in u32(514)..599 { pages.remove(id) }
-  pages.each_resident(1, 0, 0, (id, row) => if row[0] == u8.wrap(id) { seen.push(id) })
+  for at in 0..ids.words_per_page {
+    var batch = pages.resident_batch(1, at)
+    while batch.pop() is some(id) {
+      if pages.home(id)[0] == u8.wrap(id) { seen.push(id) }
+    }
+  }
+
   expect seen == [512, 513, 599] and pages.residents(1) == 3
   expect pages.stamp(600) == 3 and pages.used_ids(1) == 89
   expect pages.stamp(each(514, 601, 0xffff_ffff)) is none

@@ -3,7 +3,7 @@
 import ./cell { Cell, Datum, Offset }
 import ./limits { out_of_room }
 import ./schema { Field, Schema }
-import ./texts { Texts, keeps_defaults, keeps_row }
+import ./texts { Texts, keeps_defaults, keeps_first_defaults, keeps_row }
 
 // A row that moves away leaves an address of this size in its place.
 const min_row_size = 8
@@ -185,7 +185,7 @@ pub proof fn values_stay(
   before: [Texts],
   after: [Texts],
 ) {
-  require keeps_defaults(before, after), keeps_row(before, after, id)
+  require keeps_first_defaults(before, after), keeps_row(before, after, id)
 
   claim own.values(current, id, row, after) == own.values(current, id, row, before)
 }

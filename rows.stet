@@ -5,20 +5,22 @@
 
 pub module
 
-import ./cell
+part scan, proofs/rows
+
+import ./cell { Cell }
+import ./ids { words_per_page }
 import ./layout { Layout }
-import ./pages { prefetch_row }
-import ./plan { Plan }
+import ./limits { id_limit, out_of_room }
+import ./pages { prefetch_row, slot_of }
+import ./plan { Plan, are_whole }
 import ./problem
 import ./schema { Schema }
-import ./slots { Dropped }
-import ./store { Store }
-import ./templates { Templates }
+import ./store { Store, View, row_is_sound, values_stay }
+import ./templates { Templates, they_suit }
 import ./texts { Texts }
-import ./writes { CellWrite }
+import ./writes { CellWrite, all_fit, last_given }
 
 pub type Datum = cell.Datum
-
 pub type Kind = cell.Kind
 pub type Value = cell.Value
 pub type Field = schema.Field
@@ -35,14 +37,50 @@ pub type Table {
   templates: Templates,
   pub readonly size: Size,
 }
-  claim every pub method {
-    if (old self).is_valid() { @is_valid() }
-  }
+  claim @store.current.plan.is_for(@schema) and @size == @store.view().row_count()
+  claim @templates.suit(@schema, @store.current.plan.value, @texts)
+  // Every row has a value for every field, and no text is held for a row that's gone.
+  claim @store.view().is_whole(@texts)
   claim every pub method { schema.follows(old @schema, @schema) }
+  // A call that's refused changes nothing.
+  claim every pub method except [sweep] {
+    if fails { identical(self, old self) }
+  }
+
+// What `get` returns, or none if it's refused. The calls' claims are stated in terms of this.
+pub spec fn Table.value(self, row: RowId, field: Field) -> Datum? {
+  values = @store.view().values(u32(row), @texts)
+  if @schema.definition(field) is not none and field.column < values.size {
+    values[field.column]
+  } else {
+    none
+  }
+}
+
+// Every value is the same in both tables, unless it's in the row or the field that's left out.
+pub spec fn keeps_values(before: Table, after: Table, but_row: RowId?, but_field: Field?) -> Bool {
+  every row: RowId {
+    every field: Field {
+      row == but_row or field == but_field or after.value(row, field) == before.value(row, field)
+    }
+  }
+}
+
+// Every row has the stamp, the place and the bytes that it had.
+pub spec fn rewrites_no_row(before: Table, after: Table) -> Bool {
+  identical(after.store.pages, before.store.pages)
+    and every id: u32 { after.store.view().row(id) == before.store.view().row(id) }
+}
+
+// One row now has this stamp, or is gone, and every other row has the stamp that it had.
+pub spec fn stamps_only(before: Table, after: Table, row: RowId, stamp: u32?) -> Bool {
+  after.store.pages.stamps == before.store.pages.stamps.with_item_at(u32(row), stamp)
+}
 
 // Returns a table with no fields and no rows.
 pub fn Table.new() -> Table {
-  claim result.is_valid()
+  claim result.size == 0 and result.version() == 1
+  claim never panics except [out_of_room]
 
   fields = Schema.new()
   stored = Store.new(fields)
@@ -57,44 +95,91 @@ pub fn Table.new() -> Table {
 
 // Adds a field. The rows that are already there show this default until they're given a value.
 pub fn Table.add_field(edit self, name: Str, kind: Kind, default: Value) -> Field fails Problem {
-  claim identical(@store.pages, old @store.pages)
-  claim if succeeds and (old self).is_valid() {
+  claim fails
+    == ((old self).field(name) is not none or not kind.holds(default) or (old @schema).is_spent())
+  claim rewrites_no_row(old self, self)
+  claim if succeeds {
+    keeps_values(old self, self, none, result) and (old @schema).definition(result) is none
+  }
+
+  claim if succeeds {
     @schema.definition(result) is some(added)
       and added.first_default.value() == default
       and result.added_in > (old self).version()
   }
 
+  // It's newer than every row, and they all show its default, whatever fields there were before.
+  claim if succeeds {
+    every row: RowId {
+      if @version_of(row) is some(stamp) {
+        stamp < result.added_in and @value(row, result) == default.datum()
+      }
+    }
+  }
+
+  claim never panics except [out_of_room]
+
+  proof {
+    they_suit(@templates, @schema, @store.current.plan.value, @texts, @texts)
+    stamps_are_sound(@store)
+  }
+
   field = @schema.add(name, kind, default)
-  if field.column == @texts.size { @texts.push(Texts.new()) }
-  if default is :text(text) { @texts[field.column] = Texts.new(text) }
-  @start_layout(proof_only(old @schema))
+  stored = Texts.new(if default is :text(text) { text } else { "" })
+  if field.column == @texts.size { @texts.push(stored) } else { @texts[field.column] = stored }
+  @store.start_layout(@schema, proof_only(old @schema), none)
+  @templates = Templates.of(@schema, @store.current.plan, @texts)
+  proof rows_survive_change(old @store, @store.view(), old @texts, @texts, field.column)
   field
 }
 
 // Drops a field. Its bytes stay in each row, unread, until that row is upgraded.
 pub fn Table.drop_field(edit self, field: Field) fails Problem {
-  claim identical(@store.pages, old @store.pages)
+  claim fails == ((old @schema).definition(field) is none or (old @schema).is_spent())
+  claim rewrites_no_row(old self, self) and keeps_values(old self, self, none, field)
   claim if succeeds { @schema.definition(field) is none }
+  claim never panics except [out_of_room]
 
+  proof they_suit(@templates, @schema, @store.current.plan.value, @texts, @texts)
   @schema.drop(field)
   dropped = replace(edit @texts[field.column], Texts.new())
   has_texts = @store.current.plan.cell_at(field.column).has_ticket()
-  @start_layout(
+  @store.start_layout(
+    @schema,
     proof_only(old @schema),
     if has_texts { Box.of(dropped.into_dropped()) } else { none },
   )
+  @templates = Templates.of(@schema, @store.current.plan, @texts)
+  proof rows_survive_change(old @store, @store.view(), old @texts, @texts, field.column)
 }
 
 // Changes a field to a larger integer, or to a text with more capacity.
 pub fn Table.widen_field(edit self, field: Field, kind: Kind) fails Problem {
-  claim identical(@store.pages, old @store.pages)
+  claim succeeds
+    == ((old @schema).definition(field) is some(was)
+      and was.kind.widens_to(kind)
+      and not (old @schema).is_spent())
+  claim rewrites_no_row(old self, self) and keeps_values(old self, self, none, none)
+  claim if succeeds { @schema.definition(field)?.kind == kind }
+  claim never panics except [out_of_room]
 
+  proof they_suit(@templates, @schema, @store.current.plan.value, @texts, @texts)
   @schema.widen(field, kind)
-  @start_layout(proof_only(old @schema))
+  @store.start_layout(@schema, proof_only(old @schema), none)
+  @templates = Templates.of(@schema, @store.current.plan, @texts)
+  proof rows_survive_change(old @store, @store.view(), @texts, @texts, field.column)
 }
 
 // Sets the default for rows that are inserted from now on. No existing row changes.
 pub fn Table.set_default(edit self, field: Field, default: Value) fails Problem {
+  claim succeeds == (old self).takes(field, default)
+  claim rewrites_no_row(old self, self) and keeps_values(old self, self, none, none)
+  claim if succeeds {
+    schema.sets_default(field.column, default, old @schema, @schema)
+  }
+
+  claim never panics except [out_of_room]
+
   @schema.set_default(field, default)
   @templates.set_default(
     @store.current.plan,
@@ -104,20 +189,22 @@ pub fn Table.set_default(edit self, field: Field, default: Value) fails Problem 
     proof_only(old @schema),
     @schema,
   )
-}
-
-fn Table.start_layout(edit self, earlier: ProofOnly<Schema>, take dropped: Box<Dropped>? = none) {
-  @store.start_layout(@schema, earlier, dropped)
-  @templates = Templates.of(@schema, @store.current.plan, @texts)
+  proof values_stay(@store.view(), @store.view(), old @texts, @texts)
 }
 
 // Finds a field by its name. That searches all of them, so keep the result for a loop.
-pub fn Table.field(self, name: Str) -> Field? { @schema.find(name) }
+pub fn Table.field(self, name: Str) -> Field? {
+  claim never panics
+
+  @schema.find(name)
+}
 
 pub data FieldInfo { field: Field, name: Str, kind: Kind, default: Value }
 
 // Lists the fields in the order that they were added.
 pub fn Table.fields(self) -> List<FieldInfo> {
+  claim never panics
+
   @schema.fields().map(field => {
     found = @schema.listed(field)
     FieldInfo { field, name: found.name, kind: found.kind, default: found.default.value() }
@@ -127,39 +214,111 @@ pub fn Table.fields(self) -> List<FieldInfo> {
 // Adds a row in the current layout. Fields that are left out get their defaults, and a field that's
 // given twice gets its last value.
 pub fn Table.insert(edit self, values: [(Field, Value)]) -> RowId fails Problem {
-  for (field, value) in values {
-    if value is :text(text) { text.bytes.prefetch(0) }
-    @check_fits(field, value)
+  claim succeeds
+    == (old @store.pages.id_count < id_limit
+      and every pair in values { (old self).takes(pair.0, pair.1) })
+  claim if succeeds {
+    Int(result) == old @store.pages.id_count
+      and @store.pages.id_count == Int(result) + 1
+      and not (old self).has(result)
   }
 
+  claim if succeeds {
+    keeps_values(old self, self, result, none)
+      and stamps_only(old self, self, result, @schema.version)
+  }
+
+  claim if succeeds {
+    every field: Field {
+      if @schema.definition(field) is some(found) {
+        @value(result, field)
+          == (last_given(values, values.size, field.column) else found.default.value().datum())
+      }
+    }
+  }
+
+  claim never panics except [out_of_room]
+
+  @check_fit(values)
   id = u32.of(@store.pages.id_count) else fail :out_of_ids
+  @add_row(id)
+  @write_current(id, values)
+  RowId(id)
+}
+
+// The table has this field, and the value fits it.
+pub spec fn Table.takes(self, field: Field, value: Value) -> Bool {
+  @schema.definition(field) is some(found) and found.kind.holds(value)
+}
+
+inline fn Table.check_fit(self, values: [(Field, Value)]) fails Problem {
+  claim succeeds == every pair in values { @takes(pair.0, pair.1) }
+  claim if succeeds { all_fit(@store.current.plan.value, values) }
+
+  for (field, value) in values {
+    if value is :text(text) { text.bytes.prefetch(0) }
+    definition = @schema.definition(field) else fail :no_such_field
+    if not definition.kind.holds(value) { fail :does_not_fit }
+  }
+}
+
+// Adds a row of defaults under the next id.
+inline fn Table.add_row(edit self, id: u32) {
+  proved require id == @store.pages.id_count
+  claim @store.view().values(id, @texts) == templates.defaults_of(@schema)
+  claim keeps_values(old self, self, RowId(id), none)
+    and stamps_only(old self, self, RowId(id), @schema.version)
+  claim @store.pages.id_count == id + 1
+  claim never panics
+
+  spec before = @store.view()
+  proof {
+    they_suit(@templates, @schema, @store.current.plan.value, @texts, @texts)
+    row_is_sound(@store, id)
+    pages.one_is_restamped(@store.pages.stamps, id, @schema.version)
+    prove are_whole(before.values(id, @texts))
+  }
+
   @store.add_row(@templates.inserted)
   @templates.count_copy(id, edit @texts, @schema, @store.current.plan)
-  @write_current(id, values)
   @size += 1
-  RowId(id)
+  proof {
+    they_suit(@templates, @schema, @store.current.plan.value, old @texts, @texts)
+    values_stay(before, @store.view(), old @texts, @texts)
+  }
 }
 
 // Writes values that fit, to a row of the current layout.
 inline fn Table.write_current(edit self, id: u32, values: [(Field, Value)]) {
-  @store.write_all(id, values, edit @texts)
-}
+  spec before = (old @store).view()
 
-inline fn Table.check_fits(self, field: Field, value: Value) fails Problem {
-  definition = @schema.definition(field) else fail :no_such_field
-  if not definition.kind.holds(value) { fail :does_not_fit }
+  proved require @store.pages.stamps[id] == @schema.version
+    and all_fit(@store.current.plan.value, values)
+  claim @store.view().values(id, @texts)
+    == writes.with_given(before.values(id, old @texts), values, values.size)
+  claim keeps_values(old self, self, RowId(id), none)
+    and @store.pages.stamps == old @store.pages.stamps
+  claim never panics except [out_of_room]
+
+  @store.write_all(id, values, edit @texts)
+  proof {
+    they_suit(@templates, @schema, @store.current.plan.value, old @texts, @texts)
+    values_stay(before, @store.view(), old @texts, @texts)
+  }
 }
 
 // Reads a value where it lies, in whichever layout the row has.
 pub inline fn Table.get(self, row: RowId, field: Field) -> Value fails Problem {
   claim fails == (@schema.definition(field) is none or not @has(row))
   claim if @schema.definition(field) is some(definition) and @version_of(row) is some(stamp) {
-    if @is_valid() and stamp < field.added_in {
-      succeeds and result == definition.first_default.value()
-    }
+    if stamp < field.added_in { succeeds and result == definition.first_default.value() }
   }
 
+  claim if succeeds { @value(row, field) == result.datum() } else { @value(row, field) is none }
+  claim never panics
+
   definition = @schema.definition(field) else fail :no_such_field
+  proof value_is_stored(self, row, field)
   found = @store.find(u32(row)) else fail :no_such_row
   match found.plan.cell(field) {
     some(cell) => cell.read(u32(row), found.bytes, @texts)
@@ -169,82 +328,140 @@ pub inline fn Table.get(self, row: RowId, field: Field) -> Value fails Problem {
 
 // These three are `get` for a caller who knows the field's kind.
 pub inline fn Table.get_int(self, row: RowId, field: Field) -> Int fails Problem {
+  claim never panics
+
   :int(number) = @get(row, field) else fail :wrong_kind
   number
 }
 
 pub inline fn Table.get_bool(self, row: RowId, field: Field) -> Bool fails Problem {
+  claim never panics
+
   :bool(flag) = @get(row, field) else fail :wrong_kind
   flag
 }
 
 pub inline fn Table.get_text(self, row: RowId, field: Field) -> Str fails Problem {
+  claim never panics
+
   :text(text) = @get(row, field) else fail :wrong_kind
   text
-}
-
-// Visits one field of every row, in no particular order. This is faster than a `get` for each row,
-// since it consults each layout's plan once. It stops at the first visit that fails.
-pub fn Table.scan<E>(self, field: Field, visit: fn(RowId, Value) fails E) fails Problem | E {
-  definition = @schema.definition(field) else fail Problem.no_such_field
-  for age in reverse 0..=@store.older.size {
-    own = @store.layout(u32(@store.current.version - age))
-    match own.plan.cell(field) {
-      some(cell) if cell.has_ticket() => {
-        stored = @texts[field.column]
-        own.each_row(@store.pages, cell.offset, (id, bytes) => {
-          visit(RowId(id), :text(stored.text(id, cell.load_ticket(bytes))))
-        })
-      }
-      some(cell) =>
-        own.each_row(@store.pages, cell.offset, (id, bytes) => visit(RowId(id), cell.load(bytes)))
-      none =>
-        own.each_row(@store.pages, 0, (id, _) => visit(RowId(id), definition.first_default.value()))
-    }
-  }
 }
 
 // Writes a value. The row is upgraded only if its own layout can't show that value: either the
 // value needs the field's wider kind, or the row is older than the field and the value isn't the
 // default that it shows already.
 pub fn Table.set(edit self, row: RowId, field: Field, value: Value) fails Problem {
+  claim succeeds == ((old self).has(row) and (old self).takes(field, value))
+  claim if succeeds { @value(row, field) == value.datum() }
+  claim keeps_values(old self, self, row, none) and keeps_values(old self, self, none, field)
+  claim if succeeds and not (old self).can_show(row, field, value) {
+    stamps_only(old self, self, row, @schema.version)
+  } else {
+    @store.pages.stamps == old @store.pages.stamps
+  }
+
+  claim never panics except [out_of_room]
+
   definition = @schema.definition(field) else fail :no_such_field
   id = u32(row)
-  found = @store.find(u32(row)) else fail :no_such_row
+  proof {
+    value_is_stored(self, row, field)
+    row_is_sound(@store, id)
+  }
+
+  found = @store.find(id) else fail :no_such_row
   version = found.plan.version
   match found.plan.cell(field) {
     some(cell) => if cell.kind.holds(value) {
-      write = CellWrite {
-        own: proof_only(found.plan),
-        current: proof_only(@store.current.plan.value),
-        id,
-        target: cell,
-        value,
-      }
-
-      @store.write(write, edit @texts)
-      return
+      return @write_in_place(id, cell, value, proof_only(found.plan))
     }
     none => if value == definition.first_default.value() { return }
   }
 
   prefetch_row(found.bytes)
   if not definition.kind.holds(value) { fail :does_not_fit }
+  @upgrade_and_write(id, version, field, value)
+}
+
+// Says that a row's own layout has room for a value, or shows it as the field's first default.
+pub spec fn Table.can_show(self, row: RowId, field: Field, value: Value) -> Bool {
+  own = @store.view().row(u32(row)) else return false
+  match own.plan.carried(@store.current.plan.value, field.column) {
+    some(cell) => cell.kind.holds(value)
+    none => @value(row, field) == value.datum()
+  }
+}
+
+inline fn Table.write_in_place(
+  edit self,
+  id: u32,
+  target: Cell,
+  value: Value,
+  own: ProofOnly<Plan>,
+) {
+  spec before = (old @store).view()
+
+  proved require before.row(id)?.plan == own and target.kind.holds(value)
+  proved require own.carried(@store.current.plan.value, target.column) == target
+  claim @store.view().values(id, @texts)
+    == before.values(id, old @texts).with_item_at(target.column, value.datum())
+  claim keeps_values(old self, self, RowId(id), none)
+    and @store.pages.stamps == old @store.pages.stamps
+  claim never panics except [out_of_room]
+
+  prove are_whole(before.values(id, @texts))
+  write = CellWrite { own, current: proof_only(@store.current.plan.value), id, target, value }
+  @store.write(write, edit @texts)
+  proof {
+    they_suit(@templates, @schema, @store.current.plan.value, old @texts, @texts)
+    values_stay(before, @store.view(), old @texts, @texts)
+  }
+}
+
+inline fn Table.upgrade_and_write(edit self, id: u32, version: u32, field: Field, value: Value) {
+  proved require @store.pages.stamps[id] == version
+    and version < @schema.version
+    and @takes(field, value)
+  claim @value(RowId(id), field) == value.datum()
+    and stamps_only(old self, self, RowId(id), @schema.version)
+  claim keeps_values(old self, self, RowId(id), none) and keeps_values(old self, self, none, field)
+  claim never panics except [out_of_room]
+
+  proof they_suit(@templates, @schema, @store.current.plan.value, @texts, @texts)
   @store.upgrade(id, version, @schema, @templates.upgraded, edit @texts)
+  proof they_suit(@templates, @schema, @store.current.plan.value, old @texts, @texts)
   @write_current(id, [(field, value)])
 }
 
 // Removes a row, from whichever layout it has.
 pub fn Table.remove(edit self, row: RowId) fails Problem {
+  claim succeeds == (old self).has(row)
+  claim keeps_values(old self, self, row, none) and stamps_only(old self, self, row, none)
+  claim never panics
+
   id = u32(row)
-  found = @store.find(u32(row)) else fail :no_such_row
+  spec before = @store.view()
+  proof row_is_sound(@store, id)
+  found = @store.find(id) else fail :no_such_row
   prefetch_row(found.bytes)
+  prove are_whole(before.values(id, @texts))
   @templates.release_texts(found.plan, id, found.bytes, edit @texts, @schema, @store.current.plan)
   @store.remove(id, found.plan.version)
+  proof {
+    pages.one_is_restamped(before.all.stamps, id, none)
+    row_is_sound(@store, id)
+    they_suit(@templates, @schema, @store.current.plan.value, old @texts, @texts)
+    values_stay(before, @store.view(), old @texts, @texts)
+  }
+
   @size -= 1
 }
 
 pub fn Table.has(self, row: RowId) -> Bool {
+  claim result == (@store.pages.stamps[u32(row)] is not none)
+  claim never panics
+
   @store.pages.is_at_home(u32(row)) or @store.pages.is_stray(u32(row))
 }
 
@@ -254,25 +471,61 @@ pub fn Table.has(self, row: RowId) -> Bool {
 pub fn Table.sweep(edit self, budget: Size) -> Swept {
   claim result.upgraded + result.retired + result.freed <= budget
   claim result.is_done or result.upgraded + result.retired + result.freed == budget
-  claim result.is_done == @store.older.is_empty()
+  claim result.is_done == @store.older.is_empty() and result.is_done == (@work_left() == 0)
+
+  // It reports just what it did. So each unit brings the end one nearer.
   claim @store.older.size == old @store.older.size - result.retired
+  claim @store.view().old_rows() == (old @store).view().old_rows() - result.upgraded
+  claim 0
+    <= @work_left()
+    == (old self).work_left() - result.upgraded - result.retired - result.freed
 
-  // No row goes down with a retired layout.
-  claim @stored_rows() == (old self).stored_rows()
+  // No value changes, and no row goes down with a retired layout.
+  claim keeps_values(old self, self, none, none) and @size == old @size
+  claim every row: RowId { @has(row) == (old self).has(row) }
+  claim never panics except [out_of_room]
+  claim terminates
 
-  @store.sweep(budget, @schema, @templates.upgraded, edit @texts)
+  proof they_suit(@templates, @schema, @store.current.plan.value, @texts, @texts)
+  swept = @store.sweep(budget, @schema, @templates.upgraded, edit @texts)
+  proof {
+    they_suit(@templates, @schema, @store.current.plan.value, old @texts, @texts)
+    store.work_is_left(@store.view())
+  }
+
+  swept
+}
+
+// The rows to upgrade, the layouts to retire and the long texts to free.
+pub spec fn Table.work_left(self) -> Int {
+  @store.view().old_rows() + @store.older.size + @store.view().texts_to_free()
 }
 
 // The version that new rows are stamped with. Each change to the fields adds 1 to it.
 pub fn Table.version(self) -> Int { @store.current.version }
 
 // The version that a row is stamped with, or none if there's no such row.
-pub fn Table.version_of(self, row: RowId) -> Int? { Int(try @store.pages.stamp(u32(row))) }
+pub fn Table.version_of(self, row: RowId) -> Int? {
+  claim never panics
+
+  Int(try @store.pages.stamp(u32(row)))
+}
 
 pub data LayoutUse { version: Int, rows: Size }
 
 // Lists the layouts that haven't been retired, oldest first.
 pub fn Table.layouts(self) -> List<LayoutUse> {
+  // They run without a gap up to the table's version, and each counts the rows with its stamp.
+  claim result.size == @store.older.size + 1
+  claim every at, used in result {
+    used.version == @version() - @store.older.size + at
+      and u32.of(used.version) is some(stamp)
+      and used.rows == pages.stamp_count(@store.pages.stamps, stamp)
+  }
+
+  claim never panics
+
+  proof store.layouts_are_counted(@store.view())
   var layouts = @store.older.map(use_of)
   layouts.push(use_of(@store.current))
   layouts
@@ -280,14 +533,21 @@ pub fn Table.layouts(self) -> List<LayoutUse> {
 
 fn use_of(used: Layout) -> LayoutUse { LayoutUse { version: used.version, rows: used.size } }
 
-// The layouts' versions run without a gap up to the schema's. So a stamp finds its own layout, and
-// a field that's added is newer than every layout.
+// The layouts' versions run without a gap up to the schema's, and each row's stamp is one of them.
+// So no stamp names a retired layout, or is later than the table's version.
 pub spec fn Table.is_valid(self) -> Bool {
-  @store.current.version == @schema.version and every at, each in @store.older.items() {
-    each.version + @store.older.size - at == @store.current.version
-  }
+  oldest = @version() - @store.older.size
+  oldest > 0
+    and @version() == @schema.version
+    and (every at, each in @store.older.items() { each.version == oldest + at })
+    and every row: RowId {
+      if @version_of(row) is some(stamp) { oldest <= stamp <= @version() }
+    }
 }
 
-pub spec fn Table.stored_rows(self) -> Int {
-  @store.current.size + @store.older.items().sum(each => each.size)
+pub proof fn every_table_is_valid(table: Table) {
+  claim table.is_valid()
+
+  stamps_are_sound(table.store)
+  store.layouts_are_counted(table.store.view())
 }

@@ -11,7 +11,9 @@ import ./pages { Pages, page_of, residents_of, slot_of, stamp_count }
 import ./plan { Plan, are_whole }
 import ./schema { Field, Schema }
 import ./slots { Dropped }
-import ./texts { Texts, has_no_texts, keeps_defaults, keeps_others, keeps_row }
+import ./texts {
+  Texts, has_no_texts, keeps_defaults, keeps_first_defaults, keeps_others, keeps_row,
+}
 import ./writes { CellWrite, RowWrite, all_fit, with_given }
 
 // A full page is rebuilt when it has fewer residents than this. That limits the memory in empty

@@ -154,6 +154,11 @@ pub inline fn Texts.release(edit self, id: u32, was: Ticket) {
 
 pub fn Texts.into_dropped(take self) -> Dropped { @slots.into_dropped() }
 
+pub spec fn keeps_first_defaults(before: [Texts], after: [Texts]) -> Bool {
+  after.size == before.size
+    and every column in 0..before.size { after[column].first == before[column].first }
+}
+
 // In every field, the defaults are as they were.
 pub spec fn keeps_defaults(before: [Texts], after: [Texts]) -> Bool {
   after.size == before.size and every column in 0..before.size {

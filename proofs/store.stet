@@ -94,7 +94,8 @@ proof fn stays_sound(before: View, after: View, first: u32, second: u32) {
 
 // A row's values go by its own bytes and texts.
 pub proof fn values_stay(before: View, after: View, old_texts: [Texts], texts: [Texts]) {
-  require after.current.plan.value == before.current.plan.value, keeps_defaults(old_texts, texts)
+  require after.current.plan.value == before.current.plan.value,
+    keeps_first_defaults(old_texts, texts)
 
   claim every id: u32 {
     if after.row(id) == before.row(id) and keeps_row(old_texts, texts, id) {
@@ -257,4 +258,19 @@ spec fn View.edited(self, own: Layout, current: Layout, all: Pages) -> View {
     older: if 0 <= at < @older.size { @older.with_item_at(at, own) } else { @older },
     all,
   }
+}
+
+pub proof fn layouts_are_counted(view: View) {
+  require view.is_sound()
+
+  claim view.older.size < view.current.version
+  claim view.current.size == stamp_count(view.all.stamps, view.current.version)
+  claim every at, own in view.older {
+    own.version == view.current.version - view.older.size + at
+      and own.size == stamp_count(view.all.stamps, own.version)
+  } by {
+    layout_is_sound(view, u32(view.current.version - view.older.size + at))
+  }
+
+  layout_is_sound(view, view.current.version)
 }

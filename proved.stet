@@ -1,0 +1,80 @@
+// What a caller must never see, stated with the public calls alone.
+
+import ./limits { out_of_room }
+import ./rows { Field, Kind, Problem, RowId, Table, Value }
+
+// A field that takes a dropped one's name shows none of its values, and shows the default that it
+// was added with and not a later one, however far the sweep has got.
+pub fn replace_field(
+  edit orders: Table,
+  dropped: Field,
+  name: Str,
+  kind: Kind,
+  first: Value,
+  later: Value,
+  budget: Size,
+) -> Field fails Problem {
+  claim if succeeds {
+    every row: RowId {
+      if (old orders).has(row) {
+        orders.get(row, result) == first and orders.get(row, dropped) fails _
+      }
+    }
+  }
+
+  orders.drop_field(dropped)
+  added = orders.add_field(name, kind, first)
+  orders.set_default(added, later)
+  _ = orders.sweep(budget)
+  added
+}
+
+// A value that's written is still there after its field is widened, another row is removed, and the
+// sweep has run.
+pub fn write_and_move_on(
+  edit orders: Table,
+  row: RowId,
+  field: Field,
+  value: Value,
+  wider: Kind,
+  other: RowId,
+  budget: Size,
+) fails Problem {
+  claim if succeeds and other != row { orders.get(row, field) == value }
+
+  orders.set(row, field, value)
+  orders.widen_field(field, wider)
+  orders.remove(other)
+  _ = orders.sweep(budget)
+}
+
+// Sweeping on always finishes the job, and every read then gives what it did before.
+pub fn sweep_to_the_end(edit orders: Table, budget: Size) {
+  require budget > 0
+
+  claim terminates
+  claim never panics except [out_of_room]
+  claim orders.layouts().size == 1
+  claim every row: RowId {
+    every field: Field {
+      if (old orders).get(row, field) returns value { orders.get(row, field) == value }
+    }
+  }
+
+  _ = orders.sweep(0)
+  loop {
+    invariant rows.keeps_values(old orders, orders, none, none) and orders.work_left() >= 0
+    decreases orders.work_left()
+
+    if orders.sweep(budget).is_done { return }
+  }
+}
+
+// A scan doesn't panic unless its visitor does.
+pub fn last_scanned(orders: Table, field: Field) -> RowId? fails Problem {
+  claim never panics
+
+  var last: RowId? = none
+  orders.scan(field, (row, _) => { last = row })
+  last
+}
