@@ -172,6 +172,7 @@ pub fn Ids.list(self, number: u32) -> List<u32> {
   claim never panics
 
   var found = List<u32>()
+  found.reserve_exact(@count(number))
   first = Int(number) * words_per_page
   for at in first..first + words_per_page {
     invariant are_rising(found)

@@ -280,6 +280,7 @@ pub fn Layout.strays_in(self, number: u32, all: Pages) -> List<u32> {
 
   var found = List<u32>()
   listed = all.strays_in(number)
+  found.reserve_exact(listed.size)
   for at, id in listed {
     invariant @are_strays_in(found, number, all)
     invariant every each in found { at > 0 and each <= listed[at - 1] }

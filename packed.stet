@@ -80,16 +80,67 @@ pub inline fn Packed.change<C: RowChange>(edit self, at: Size, change: C, edit t
   @rows = proof_only(@rows.with_item_at(at, row))
 }
 
-// Writes over part of a row.
-pub inline fn Packed.write(edit self, at: Size, offset: u32, part: [u8]) {
-  proved require at < @rows.size and offset + part.size <= @row_size
-  claim @rows == (old @rows).with_item_at(at, spliced((old @rows)[at], offset, part))
+pub inline fn Packed.write(edit self, at: Size, row: [u8]) {
+  proved require at < @rows.size and row.size == @row_size
+  claim @rows == (old @rows).with_item_at(at, row)
+  claim never panics
+
+  @write_part(at * @row_size, row, at, 0)
+}
+
+// Writes over part of a row. `start` counts from the first row's first byte.
+inline fn Packed.write_part(edit self, start: Int, part: [u8], _at: Size, _offset: u32) {
+  proved require _at < @rows.size and _offset + part.size <= @row_size
+  proved require start == _at * @row_size + _offset
+  claim @rows == (old @rows).with_item_at(_at, spliced((old @rows)[_at], _offset, part))
+  claim never panics
+
+  prove lies_at(@rows[_at], _at * @row_size, @bytes)
+  @bytes[start..start + part.size].copy_from(part)
+  spec row = spliced(@rows[_at], _offset, part)
+  proof other_rows_stay(old self, _at, row, @bytes)
+  @rows = proof_only(@rows.with_item_at(_at, row))
+}
+
+// Copies the same part of each of the source's rows to the row that has its position here.
+pub fn Packed.copy_parts(edit self, source: Packed, count: u16, from: u32, to: u32, size: u32) {
+  proved require source.rows.size == count and @rows.size == count
+  proved require from + size <= source.row_size and to + size <= @row_size
+  claim @rows.size == count
+  claim every at, row in @rows {
+    row == spliced((old @rows)[at], to, source.rows[at][from..from + size])
+  }
+
+  claim never panics
+
+  // Adding up the offsets is much faster here than multiplying for each row.
+  var read_at: Int = from, write_at: Int = to
+  for at in 0..Int(count) {
+    invariant @rows.size == count and @row_size == old @row_size
+    invariant read_at == at * source.row_size + from and write_at == at * @row_size + to
+    invariant every each, row in @rows {
+      was = (old @rows)[each]
+      row == if each < at { spliced(was, to, source.rows[each][from..from + size]) } else { was }
+    }
+
+    prove lies_at(source.rows[at], at * source.row_size, source.bytes)
+    @write_part(write_at, source.bytes[read_at..read_at + size], at, to)
+    read_at += source.row_size
+    write_at += @row_size
+  }
+}
+
+// Writes over a row's first 8 bytes, in one store.
+pub inline fn Packed.write_word(edit self, at: Size, word: u64) {
+  proved require at < @rows.size and @row_size >= 8
+  claim @rows.size == old @rows.size and @rows == (old @rows).with_item_at(at, @rows[at])
+  claim little_endian(@rows[at][..8]) == word
   claim never panics
 
   prove lies_at(@rows[at], at * @row_size, @bytes)
-  start = at * @row_size + offset
-  @bytes[start..start + part.size].copy_from(part)
-  spec row = spliced(@rows[at], offset, part)
+  start = at * @row_size
+  @bytes.store_le64(start, word)
+  spec row = @bytes[start..start + @row_size]
   proof other_rows_stay(old self, at, row, @bytes)
   @rows = proof_only(@rows.with_item_at(at, row))
 }

@@ -33,7 +33,7 @@ inline fn Address.store(self, edit homes: Packed, slot: Size) {
     and @is_in(homes.rows[slot])
   claim never panics
 
-  homes.write(slot, 0, (u64(@version) + (u64(@position) << 32)).le_bytes())
+  homes.write_word(slot, u64(@version) + (u64(@position) << 32))
 }
 
 pub spec type Place = nowhere | home(List<u8>) | stray(Address)
@@ -370,7 +370,7 @@ pub inline fn Pages.move_in(edit self, id: u32, row: [u8]) {
 
   @strays.put(id, false)
   @at_home.put(id, true)
-  @pages[page_of(id)].homes.write(slot_of(id), 0, row)
+  @pages[page_of(id)].homes.write(slot_of(id), row)
   @places = proof_only(@places.with_item_at(id, :home(row)))
   @stamps = proof_only(@stamps.with_item_at(id, some(@plans[page_of(id)].version)))
 }

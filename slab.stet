@@ -80,7 +80,7 @@ pub fn Slab.swap_remove(edit self, position: Size) {
     @pages.edit_two(
       from_page,
       to_page,
-      (edit source, edit target) => target.write(to, 0, source.row(from)),
+      (edit source, edit target) => target.write(to, source.row(from)),
     )
   } else if to < from {
     @pages[to_page].copy_row(from, to)

@@ -3,7 +3,7 @@
 
 part proofs/upgrade
 
-import ./cell { Cell, Datum, Offset, copy_reads_the_same }
+import ./cell { Cell, Datum, Offset, Value, copy_reads_the_same }
 import ./limits { out_of_room }
 import ./plan { Plan, are_whole, values_stay }
 import ./writes { CellWrite }
@@ -106,7 +106,7 @@ pub inline fn Upgrade.apply(self, id: u32, old_row: [u8], edit new_row: [u8], ed
     invariant are_whole(@current.values(@current, id, new_row, texts))
     invariant keeps_others(old texts, texts, id)
 
-    widening.write(@current, id, old_row).apply(edit new_row, edit texts)
+    widening.write(@current, id, old_row, widening.to.has_ticket()).apply(edit new_row, edit texts)
   }
 }
 
@@ -119,10 +119,18 @@ inline fn Run.apply(self, old_row: [u8], edit new_row: [u8]) {
   new_row[to..to + @size].copy_from(old_row[from..from + @size])
 }
 
-inline fn Widening.write(self, current: ProofOnly<Plan>, id: u32, old_row: [u8]) -> CellWrite {
+inline fn Widening.write(
+  self,
+  current: ProofOnly<Plan>,
+  id: u32,
+  old_row: [u8],
+  is_text: Bool,
+) -> CellWrite {
   from old_row
 
-  proved require @ends_in(current) and @from.peek(old_row) is not none
+  proved require @ends_in(current)
+    and is_text == @to.has_ticket()
+    and @from.peek(old_row) is not none
   claim result.own == current
     and result.current == current
     and result.id == id
@@ -130,7 +138,8 @@ inline fn Widening.write(self, current: ProofOnly<Plan>, id: u32, old_row: [u8])
   claim @from.peek(old_row) == result.value.datum() and @to.kind.holds(result.value)
   claim never panics
 
-  CellWrite { own: current, current, id, target: @to, value: @from.load(old_row) }
+  value: Value = if is_text { @from.load(old_row) } else { :int(@from.load_int(old_row)) }
+  CellWrite { own: current, current, id, target: @to, value }
 }
 
 // Fills a blank row from the same row in its old layout.
@@ -212,7 +221,12 @@ pub fn Upgrade.apply_to_page(
       }
     }
 
-    widening.apply_to_page(@current, all, number, edit new_rows, edit texts)
+    // Integers get a loop of their own, which is much shorter.
+    if widening.to.has_ticket() {
+      widening.apply_to_page(true, @current, all, number, edit new_rows, edit texts)
+    } else {
+      widening.apply_to_page(false, @current, all, number, edit new_rows, edit texts)
+    }
   }
 
   new_rows
@@ -247,36 +261,15 @@ fn Upgrade.copy_page(self, all: Pages, number: u32, blank: [u8]) -> Packed {
       row == copied(@steps.runs, at, old_rows.rows[slot], blank)
     }
 
-    run.apply_to_page(count, old_rows, edit new_rows)
+    new_rows.copy_parts(old_rows, count, run.from, run.to, run.size)
   }
 
   new_rows
 }
 
-fn Run.apply_to_page(self, count: u16, old_rows: Packed, edit new_rows: Packed) {
-  proved require old_rows.rows.size == count and new_rows.rows.size == count
-  proved require @from + @size <= old_rows.row_size and @to + @size <= new_rows.row_size
-  claim new_rows.rows.size == count
-  claim every slot, row in new_rows.rows {
-    row == @applied(old_rows.rows[slot], (old new_rows.rows)[slot])
-  }
-
-  claim never panics
-
-  (from, end) = (Int(@from), Int(@from) + @size)
-  for slot in 0..Int(count) {
-    invariant new_rows.rows.size == count and new_rows.row_size == old new_rows.row_size
-    invariant every each, row in new_rows.rows {
-      was = (old new_rows.rows)[each]
-      row == if each < slot { @applied(old_rows.rows[each], was) } else { was }
-    }
-
-    new_rows.write(slot, @to, old_rows.row(slot)[from..end])
-  }
-}
-
-fn Widening.apply_to_page(
+inline fn Widening.apply_to_page(
   self,
+  is_text: Bool,
   current: ProofOnly<Plan>,
   all: Pages,
   number: u32,
@@ -287,7 +280,8 @@ fn Widening.apply_to_page(
   spec texts_before = old texts
 
   proved require number < all.plans.size and all.plans[number].version > 0
-  proved require @ends_in(current) and new_rows.rows.size == all.used_ids(number)
+  proved require @ends_in(current) and is_text == @to.has_ticket()
+  proved require new_rows.rows.size == all.used_ids(number)
   proved require every id: u32 {
     if all.resident(number, id) is some(row) {
       @from.peek(row) is not none and are_whole(values_in(new_rows.rows, current, id, texts))
@@ -321,7 +315,7 @@ fn Widening.apply_to_page(
     id = u32(number * rows_per_page + slot)
     if all.is_at_home(id) {
       prove all.resident(number, id) == old_rows.rows[slot]
-      write_in_page(@write(current, id, old_rows.row(slot)), edit new_rows, edit texts)
+      write_in_page(@write(current, id, old_rows.row(slot), is_text), edit new_rows, edit texts)
     }
   }
 }
