@@ -120,10 +120,16 @@ pub spec fn Cell.peek(self, row: [u8]) -> Datum? {
 }
 
 // A cell's value, given the text that its field lists for this row, and the field's first default.
-// It's none if the bytes don't agree with that list.
+// It's none if the bytes don't agree with that list, or the text is too long for the cell.
 pub spec fn Cell.value(self, row: [u8], held: Held, first: Held) -> Datum? {
   if @has_ticket() {
-    if @peek(row) == :int(held.ticket) { :text(held.bytes) } else { none }
+    if @peek(row) == :int(held.ticket)
+        and @kind is :text(capacity)
+        and held.bytes.size <= capacity {
+      :text(held.bytes)
+    } else {
+      none
+    }
   } else {
     if held == first { @peek(row) } else { none }
   }

@@ -48,6 +48,16 @@ pub fn write_and_move_on(
   _ = orders.sweep(budget)
 }
 
+// Saving a value that a row shows already is never refused, and never upgrades the row.
+pub fn write_back(edit orders: Table, row: RowId, field: Field, value: Value) fails Problem {
+  claim if (old orders).get(row, field) returns shown and shown == value {
+    succeeds and orders.version_of(row) == (old orders).version_of(row)
+  }
+
+  proof rows.row_can_show_its_value(orders, row, field, value)
+  orders.set(row, field, value)
+}
+
 // Sweeping on always finishes the job, and every read then gives what it did before.
 pub fn sweep_to_the_end(edit orders: Table, budget: Size) {
   require budget > 0

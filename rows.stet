@@ -42,6 +42,10 @@ pub type Table {
   // Every row has a value for every field, and no text is held for a row that's gone.
   claim @store.view().is_whole(@texts)
   claim every pub method { schema.follows(old @schema, @schema) }
+  claim every pub method except [add_field, drop_field, widen_field, set_default] {
+    identical(@schema, old @schema)
+  }
+  claim every pub method except [insert] { @store.pages.id_count == old @store.pages.id_count }
   // A call that's refused changes nothing.
   claim every pub method except [sweep] {
     if fails { identical(self, old self) }
@@ -104,7 +108,10 @@ pub fn Table.add_field(edit self, name: Str, kind: Kind, default: Value) -> Fiel
 
   claim if succeeds {
     @schema.definition(result) is some(added)
+      and added.kind == kind
       and added.first_default.value() == default
+      and added.default.value() == default
+      and schema.changes_only(result, old @schema, @schema)
       and result.added_in > (old self).version()
   }
 
@@ -138,6 +145,7 @@ pub fn Table.drop_field(edit self, field: Field) fails Problem {
   claim fails == ((old @schema).definition(field) is none or (old @schema).is_spent())
   claim rewrites_no_row(old self, self) and keeps_values(old self, self, none, field)
   claim if succeeds { @schema.definition(field) is none }
+  claim schema.changes_only(field, old @schema, @schema)
   claim never panics except [out_of_room]
 
   proof they_suit(@templates, @schema, @store.current.plan.value, @texts, @texts)
@@ -161,6 +169,7 @@ pub fn Table.widen_field(edit self, field: Field, kind: Kind) fails Problem {
       and not (old @schema).is_spent())
   claim rewrites_no_row(old self, self) and keeps_values(old self, self, none, none)
   claim if succeeds { @schema.definition(field)?.kind == kind }
+  claim schema.changes_only(field, old @schema, @schema)
   claim never panics except [out_of_room]
 
   proof they_suit(@templates, @schema, @store.current.plan.value, @texts, @texts)
@@ -328,6 +337,12 @@ pub inline fn Table.get(self, row: RowId, field: Field) -> Value fails Problem {
 
 // These three are `get` for a caller who knows the field's kind.
 pub inline fn Table.get_int(self, row: RowId, field: Field) -> Int fails Problem {
+  claim if succeeds {
+    @value(row, field) == :int(result)
+  } else {
+    @value(row, field) is not some(:int(_))
+  }
+
   claim never panics
 
   :int(number) = @get(row, field) else fail :wrong_kind
@@ -335,6 +350,12 @@ pub inline fn Table.get_int(self, row: RowId, field: Field) -> Int fails Problem
 }
 
 pub inline fn Table.get_bool(self, row: RowId, field: Field) -> Bool fails Problem {
+  claim if succeeds {
+    @value(row, field) == :bool(result)
+  } else {
+    @value(row, field) is not some(:bool(_))
+  }
+
   claim never panics
 
   :bool(flag) = @get(row, field) else fail :wrong_kind
@@ -342,6 +363,12 @@ pub inline fn Table.get_bool(self, row: RowId, field: Field) -> Bool fails Probl
 }
 
 pub inline fn Table.get_text(self, row: RowId, field: Field) -> Str fails Problem {
+  claim if succeeds {
+    @value(row, field) == :text(result.bytes)
+  } else {
+    @value(row, field) is not some(:text(_))
+  }
+
   claim never panics
 
   :text(text) = @get(row, field) else fail :wrong_kind

@@ -147,3 +147,11 @@ proof fn scanned_row_is_stored(table: Table, own: Layout, id: u32, field: Field,
 
   value_is_stored(table, RowId(id), field)
 }
+
+internal proof fn row_can_show_its_value(table: Table, row: RowId, field: Field, value: Value) {
+  claim if table.value(row, field) == value.datum() {
+    table.can_show(row, field, value) and table.takes(field, value)
+  }
+
+  if table.schema.definition(field) is not none { value_is_stored(table, row, field) }
+}
