@@ -3,7 +3,6 @@
 part moves, proofs/layout
 
 import ./cell { Datum, Value }
-import ./writes { RowWrite, all_fit, with_given }
 import ./ids { are_rising, rows_per_page }
 import ./limits { id_limit, out_of_room }
 import ./packed { Packed, RowChange }
@@ -16,6 +15,7 @@ import ./slab { Slab }
 import ./slots { Dropped }
 import ./texts { Texts, keeps_defaults, keeps_others, keeps_row }
 import ./upgrade { RowUpgrade, Upgrade }
+import ./writes { RowWrite, all_fit, with_given }
 
 pub type Layout {
   pub readonly version: u32,

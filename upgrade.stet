@@ -4,14 +4,14 @@
 part proofs/upgrade
 
 import ./cell { Cell, Datum, Offset, Value, copy_reads_the_same }
-import ./limits { out_of_room }
-import ./plan { Plan, are_whole, values_stay }
-import ./writes { CellWrite }
 import ./ids { rows_per_page }
+import ./limits { out_of_room }
 import ./packed { Packed, RowChange }
 import ./pages { Pages, page_of, slot_of }
+import ./plan { Plan, are_whole, values_stay }
 import ./schema { Schema }
 import ./texts { Texts, keeps_defaults, keeps_others, keeps_row }
+import ./writes { CellWrite }
 
 // Bytes that mean the same in both layouts.
 data Run { from: Offset, to: Offset, size: Offset }
