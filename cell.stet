@@ -154,8 +154,6 @@ pub proof fn copy_reads_the_same(from: Cell, to: Cell, old_row: [u8], new_row: [
 
   claim if from.kind == to.kind or from.peek(old_row) is not none {
     to.peek(new_row) == from.peek(old_row)
-  } by {
-    cases from.kind
   }
 }
 
@@ -173,8 +171,6 @@ pub proof fn neighbor_stays(written: Cell, other: Cell, before: [u8], after: [u8
   require written.is_only_change(before, after), written.is_apart_from(other)
 
   claim other.peek(after) == other.peek(before)
-
-  if other.end() <= before.size { copy_reads_the_same(other, other, before, after) }
 }
 
 // Reads any cell of the row with this id. `texts` is indexed by column.

@@ -36,16 +36,6 @@ spec fn Slot.lies_at(self, bytes: [u8], start: Int) -> Bool {
       and starts_char(bytes, end))
 }
 
-// A slot isn't affected by writing whole characters from `from` to `to`, outside it.
-proof fn slot_stays(slot: Slot, before: [u8], after: [u8], start: Int, from: Int, to: Int) {
-  require slot.lies_at(before, start), before.size <= after.size, starts_char(after, from)
-  require slot.span == 0 or start + chunk_size * slot.span <= from or to <= start
-  require from < to, after.size == before.size or from == before.size
-  require every at in 0..before.size { from <= at < to or after[at] == before[at] }
-
-  claim slot.lies_at(after, start)
-}
-
 pub fn span_for(size: Size) -> Size { (size + chunk_size - 1) / chunk_size }
 
 pub fn Chunks.new() -> Chunks { Chunks {} }
@@ -81,15 +71,10 @@ pub inline fn Chunks.push(edit self, text: Str) {
   claim @slots[old @slots.size] == Slot { span: span_for(text.size), bytes: text.bytes }
   claim never panics
 
-  spec (before, earlier) = (@text.bytes, @slots)
   span = span_for(text.size)
   @text.add(text)
   @text.add(blanks[text.size..span * chunk_size])
   spec (added, rest) = (Slot { span, bytes: text.bytes }, Slot { span: 0, bytes: [] })
-  prove added.lies_at(@text.bytes, before.size)
-  prove every index, slot in earlier { slot.lies_at(@text.bytes, chunk_size * index) } by {
-    slot_stays(slot, before, @text.bytes, chunk_size * index, before.size, @text.size)
-  }
 
   @slots = proof_only(@slots + [added, rest, rest, rest][..span])
 }
@@ -102,19 +87,12 @@ pub inline fn Chunks.rewrite(edit self, index: Size, text: Str) {
     == (old @slots).with_item_at(index, Slot { span: span_for(text.size), bytes: text.bytes })
   claim never panics
 
-  spec before = @text.bytes
   (start, size) = (index * chunk_size, span_for(text.size) * chunk_size)
 
   // The old text is blanked first, or the new one might end inside one of its characters.
   @text.replace_range(start, start + size, blanks[..size])
   @text.replace_range(start, start + text.size, text)
   spec written = Slot { span: span_for(text.size), bytes: text.bytes }
-  prove written.lies_at(@text.bytes, start)
-  prove every other, slot in @slots {
-    if other != index { slot.lies_at(@text.bytes, chunk_size * other) }
-  } by {
-    slot_stays(slot, before, @text.bytes, chunk_size * other, start, start + size)
-  }
 
   @slots = proof_only(@slots.with_item_at(index, written))
 }

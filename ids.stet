@@ -148,8 +148,6 @@ pub inline fn Ids.last(self, number: u32) -> u32? {
 
   end = (Int(number) + 1) * words_per_page
   for at in reverse end - words_per_page..end {
-    invariant every id in 64 * at..64 * end { not @members[id] }
-
     if highest_bit(@words[at]) is some(bit) { return u32(64 * at + bit) }
   }
 
@@ -175,12 +173,6 @@ pub fn Ids.list(self, number: u32) -> List<u32> {
   found.reserve_exact(@count(number))
   first = Int(number) * words_per_page
   for at in first..first + words_per_page {
-    invariant are_rising(found)
-      and every id in found { 64 * first <= id < 64 * at and @members[id] }
-    invariant every id: u32 {
-      if 64 * first <= id < 64 * at and @members[id] { found.has(id) }
-    }
-
     var left = @words[at]
     loop {
       invariant are_rising(found)

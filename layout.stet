@@ -135,7 +135,6 @@ pub inline fn Layout.remove_row(edit self, id: u32, edit all: Pages) {
 
   proof pages.one_is_restamped(all.stamps, id, none)
   if all.is_at_home(id) {
-    proof stray_list_stays(@version, @stray_ids, all.places, id, :nowhere)
     all.remove(id)
   } else {
     address = all.address(id)

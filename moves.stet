@@ -61,11 +61,7 @@ pub inline fn Layout.upgrade_resident(
   claim residents_of(all.places, page_of(id)) == residents_of(old all.places, page_of(id)) - 1
   claim never panics except [out_of_room]
 
-  proof {
-    page_has_its_plan(self, all, page_of(id))
-    pages.one_is_restamped(all.stamps, id, current.version)
-  }
-
+  proof pages.one_is_restamped(all.stamps, id, current.version)
   @prepare_upgrade(current.plan, fields)
   to = current.add_stray(id, blank, all.places)
   current.strays.change(
@@ -108,11 +104,7 @@ pub inline fn Layout.upgrade_to_home(
   claim all.stamps == (old all.stamps).with_item_at(id, some(current.version))
   claim never panics except [out_of_room]
 
-  proof {
-    page_has_its_plan(current, all, page_of(id))
-    pages.one_is_restamped(all.stamps, id, current.version)
-  }
-
+  proof pages.one_is_restamped(all.stamps, id, current.version)
   @prepare_upgrade(current.plan, fields)
   from = all.address(id)
   change = RowUpgrade { upgrade: @upgrade, id, old_row: @stray(id, from, all) }
@@ -243,7 +235,6 @@ inline fn Layout.move_out(edit self, id: u32, edit all: Pages) {
   claim residents_of(all.places, page_of(id)) == residents_of(old all.places, page_of(id)) - 1
   claim never panics
 
-  proof page_has_its_plan(self, all, page_of(id))
   to = @add_stray(id, all.home(id), all.places)
   proof pages.one_resident_leaves(
     all.places,
@@ -282,7 +273,6 @@ pub fn Layout.strays_in(self, number: u32, all: Pages) -> List<u32> {
   listed = all.strays_in(number)
   found.reserve_exact(listed.size)
   for at, id in listed {
-    invariant @are_strays_in(found, number, all)
     invariant every each in found { at > 0 and each <= listed[at - 1] }
 
     address = all.address(id)
@@ -314,14 +304,7 @@ pub fn Layout.bring_home(edit self, returning: [u32], _number: u32, edit all: Pa
   claim (old self).only_moves(old all, self, all)
   claim never panics
 
-  for at, id in returning {
-    invariant (old self).only_moves(old all, self, all)
-    invariant every later in at..returning.size {
-      is_stray_of(all.places[returning[later]], @version)
-    }
-
-    @move_in(id, edit all)
-  }
+  for id in returning { @move_in(id, edit all) }
 }
 
 inline fn Layout.move_in(edit self, id: u32, edit all: Pages) {

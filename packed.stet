@@ -21,24 +21,6 @@ spec fn are_packed(rows: [List<u8>], size: Int, bytes: [u8]) -> Bool {
   bytes.size == rows.size * size and every at, row in rows { lies_at(row, at * size, bytes) }
 }
 
-proof fn other_rows_stay(before: Packed, at: Int, row: [u8], bytes: [u8]) {
-  spec start = at * before.row_size
-
-  require 0 <= at < before.rows.size, row.size == before.row_size, bytes.size == before.bytes.size
-  require lies_at(row, start, bytes)
-  require every each in 0..bytes.size {
-    start <= each < start + row.size or bytes[each] == before.bytes[each]
-  }
-
-  claim are_packed(before.rows.with_item_at(at, row), before.row_size, bytes)
-
-  prove every other, kept in before.rows {
-    if other != at { lies_at(kept, other * before.row_size, bytes) }
-  } by {
-    scaling_keeps_order(other, at, before.row_size)
-  }
-}
-
 // A change that's made to a row where it lies. Unlike a closure, it can say what it does.
 pub trait RowChange {
   spec suits(self, row: [u8], texts: [Texts]) -> Bool
@@ -72,11 +54,9 @@ pub inline fn Packed.change<C: RowChange>(edit self, at: Size, change: C, edit t
   claim change.makes((old @rows)[at], old texts, @rows[at], texts)
   claim never panics except [out_of_room]
 
-  prove lies_at(@rows[at], at * @row_size, @bytes)
   start = at * @row_size
   change.apply(edit @bytes[start..start + @row_size], edit texts)
   spec row = @bytes[start..start + @row_size]
-  proof other_rows_stay(old self, at, row, @bytes)
   @rows = proof_only(@rows.with_item_at(at, row))
 }
 
@@ -95,10 +75,8 @@ inline fn Packed.write_part(edit self, start: Int, part: [u8], _at: Size, _offse
   claim @rows == (old @rows).with_item_at(_at, spliced((old @rows)[_at], _offset, part))
   claim never panics
 
-  prove lies_at(@rows[_at], _at * @row_size, @bytes)
   @bytes[start..start + part.size].copy_from(part)
   spec row = spliced(@rows[_at], _offset, part)
-  proof other_rows_stay(old self, _at, row, @bytes)
   @rows = proof_only(@rows.with_item_at(_at, row))
 }
 
@@ -116,14 +94,12 @@ pub fn Packed.copy_parts(edit self, source: Packed, count: u16, from: u32, to: u
   // Adding up the offsets is much faster here than multiplying for each row.
   var read_at: Int = from, write_at: Int = to
   for at in 0..Int(count) {
-    invariant @rows.size == count and @row_size == old @row_size
     invariant read_at == at * source.row_size + from and write_at == at * @row_size + to
     invariant every each, row in @rows {
       was = (old @rows)[each]
       row == if each < at { spliced(was, to, source.rows[each][from..from + size]) } else { was }
     }
 
-    prove lies_at(source.rows[at], at * source.row_size, source.bytes)
     @write_part(write_at, source.bytes[read_at..read_at + size], at, to)
     read_at += source.row_size
     write_at += @row_size
@@ -137,11 +113,9 @@ pub inline fn Packed.write_word(edit self, at: Size, word: u64) {
   claim little_endian(@rows[at][..8]) == word
   claim never panics
 
-  prove lies_at(@rows[at], at * @row_size, @bytes)
   start = at * @row_size
   @bytes.store_le64(start, word)
   spec row = @bytes[start..start + @row_size]
-  proof other_rows_stay(old self, at, row, @bytes)
   @rows = proof_only(@rows.with_item_at(at, row))
 }
 
@@ -154,35 +128,8 @@ pub inline fn Packed.copy_row(edit self, from: Size, to: Size) {
   claim @rows == (old @rows).with_item_at(to, (old @rows)[from])
   claim never panics
 
-  prove lies_at(@rows[from], from * @row_size, @bytes)
-    and lies_at(@rows[to], to * @row_size, @bytes)
   @bytes.copy_items(from * @row_size, to * @row_size, @row_size)
-  proof other_rows_stay(old self, to, @rows[from], @bytes)
   @rows = proof_only(@rows.with_item_at(to, @rows[from]))
-}
-
-proof fn packed_rows_join(
-  first: [List<u8>],
-  second: [List<u8>],
-  size: Int,
-  head: [u8],
-  tail: [u8],
-) {
-  require are_packed(first, size, head), are_packed(second, size, tail)
-
-  claim are_packed(first + second, size, head + tail)
-}
-
-proof fn first_rows_are_packed(all: Packed, count: Int) {
-  require 0 <= count <= all.rows.size
-
-  claim 0 <= count * all.row_size <= all.bytes.size
-    and are_packed(all.rows[..count], all.row_size, all.bytes[..count * all.row_size])
-
-  scaling_keeps_order(count, all.rows.size, all.row_size)
-  prove every at in 0..count { at * all.row_size + all.row_size <= count * all.row_size } by {
-    scaling_keeps_order(at, count, all.row_size)
-  }
 }
 
 pub inline fn Packed.push(edit self, row: [u8]) {
@@ -190,7 +137,6 @@ pub inline fn Packed.push(edit self, row: [u8]) {
   claim @rows == old @rows + [row]
   claim never panics
 
-  proof packed_rows_join(@rows, [row], @row_size, @bytes, row)
   @bytes.extend(row)
   @rows = proof_only(@rows + [row])
 }
@@ -200,7 +146,6 @@ pub inline fn Packed.truncate(edit self, count: Size) {
   claim @rows == (old @rows)[..count]
   claim never panics
 
-  proof first_rows_are_packed(self, count)
   @bytes.truncate(count * @row_size)
   @rows = proof_only(@rows[..count])
 }
@@ -211,14 +156,8 @@ pub fn Packed.grow_by(edit self, count: u16) {
   claim never panics
 
   @bytes.grow_by(Int(count) * @row_size, 0)
-  spec zeros = @bytes[old @bytes.size..]
   spec added = range_list(0, count).map(_ => repeated_byte(0, @row_size))
-  prove every at in 0..Int(count) { lies_at(added[at], at * @row_size, zeros) } by {
-    scaling_keeps_order(at, count, @row_size)
-  }
 
-  proof packed_rows_join(@rows, added, @row_size, old @bytes, zeros)
-  prove @bytes == old @bytes + zeros
   @rows = proof_only(@rows + added)
 }
 
@@ -249,10 +188,6 @@ pub fn Packed.repeated(row: [u8], count: u16) -> Packed {
 
   var all = Packed.new(block.row_size, count), done = 0
   while done < count {
-    invariant all.row_size == row.size
-      and all.rows.size == done <= count
-      and every each in all.rows { each == row }
-
     more = min(count - done, 16)
     all.push_first(block, more)
     done += more
@@ -266,9 +201,7 @@ inline fn Packed.push_first(edit self, other: Packed, count: Size) {
   claim @rows == old @rows + other.rows[..count]
   claim never panics
 
-  proof first_rows_are_packed(other, count)
   added = other.bytes[..count * other.row_size]
-  proof packed_rows_join(@rows, other.rows[..count], @row_size, @bytes, added)
   @bytes.extend(added)
   @rows = proof_only(@rows + other.rows[..count])
 }

@@ -362,7 +362,6 @@ pub fn Pages.residents(self, number: u32) -> Size {
   claim result == residents_of(@places, number)
   claim never panics
 
-  proof bits_count_residents(self, number * rows_per_page, (number + 1) * rows_per_page)
   @at_home.count(number)
 }
 

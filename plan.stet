@@ -57,13 +57,11 @@ pub fn Plan.of(fields: Schema) -> Plan {
 
   var cells = List<Cell?>.filled(fields.columns.size, none), size: Offset = 0
   listed = fields.fields()
-  for at, field in listed {
+  for field in listed {
     invariant cells.size == fields.columns.size and are_laid_out(cells, size)
     invariant every column, entry in cells {
       entry is none or entry?.kind == fields.columns[column]?.kind
     }
-
-    invariant every done in 0..at { cells[listed[done].column] is not none }
 
     cell = Cell { offset: size, column: field.column, kind: fields.listed(field).kind }
     cells[field.column] = cell

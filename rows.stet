@@ -455,7 +455,6 @@ inline fn Table.upgrade_and_write(edit self, id: u32, version: u32, field: Field
   claim keeps_values(old self, self, RowId(id), none) and keeps_values(old self, self, none, field)
   claim never panics except [out_of_room]
 
-  proof they_suit(@templates, @schema, @store.current.plan.value, @texts, @texts)
   @store.upgrade(id, version, @schema, @templates.upgraded, edit @texts)
   proof they_suit(@templates, @schema, @store.current.plan.value, old @texts, @texts)
   @write_current(id, [(field, value)])
@@ -513,13 +512,8 @@ pub fn Table.sweep(edit self, budget: Size) -> Swept {
   claim never panics except [out_of_room]
   claim terminates
 
-  proof they_suit(@templates, @schema, @store.current.plan.value, @texts, @texts)
   swept = @store.sweep(budget, @schema, @templates.upgraded, edit @texts)
-  proof {
-    they_suit(@templates, @schema, @store.current.plan.value, old @texts, @texts)
-    store.work_is_left(@store.view())
-  }
-
+  proof store.work_is_left(@store.view())
   swept
 }
 
@@ -572,9 +566,4 @@ pub spec fn Table.is_valid(self) -> Bool {
     }
 }
 
-pub proof fn every_table_is_valid(table: Table) {
-  claim table.is_valid()
-
-  stamps_are_sound(table.store)
-  store.layouts_are_counted(table.store.view())
-}
+pub proof fn every_table_is_valid(table: Table) { claim table.is_valid() }

@@ -6,7 +6,6 @@ part of rows
 // since it consults each layout's plan once. It stops at the first visit that fails.
 pub fn Table.scan<E>(self, field: Field, visit: fn(RowId, Value) fails E) fails Problem | E {
   definition = @schema.definition(field) else fail Problem.no_such_field
-  proof store.layouts_are_counted(@store.view())
   for age in reverse 0..=@store.older.size {
     own = @store.layout(u32(@store.current.version - age))
     proof cell_is_sound(self, own.plan.value, field)

@@ -243,8 +243,6 @@ pub inline fn Store.write_all(edit self, id: u32, given: [(Field, Value)], edit 
     @current.write_stray(id, given, @pages, edit texts)
     proof stray_was_written(before, @view(), id, @current.version)
   }
-
-  prove @view().values(id, texts) == @current.values(@pages, id, texts)
 }
 
 // Adds a row of the current layout, under the next id.

@@ -277,7 +277,6 @@ fn Store.retire(edit self) {
 
   @older.pop_front()
   spec after = View { ..before, older: before.older[1..] }
-  prove identical(@view(), after)
   proof unused_layout_can_go(before, after)
 }
 
@@ -305,7 +304,6 @@ pub fn Store.sweep(
 
   var upgraded: Size = 0, retired: Size = 0, freed: Size = 0
   while upgraded + retired + freed < budget and not @older.is_empty() {
-    invariant upgraded + retired + freed <= budget and @older.size == old @older.size - retired
     invariant before.upgrades_to(@view(), old texts, texts, upgraded)
     invariant @view().texts_to_free() == before.texts_to_free() - freed
     decreases (budget - upgraded - retired - freed, @view().oldest_pages())

@@ -92,7 +92,6 @@ pub fn Templates.of(fields: Schema, current: Plan, texts: [Texts]) -> Templates 
   var made = Templates { inserted: blank, upgraded: blank, ticketed: [], counted: [] }
   listed = fields.fields()
   for at, field in listed {
-    invariant made.fit(current)
     invariant every each in made.ticketed {
       every later in at..listed.size { each.column != listed[later].column }
     }
@@ -147,8 +146,6 @@ fn put(_current: Plan, cell: Cell, edit row: [u8], value: Value, ticket: Ticket)
   if cell.has_ticket() { cell.store_ticket(edit row, ticket) } else { cell.store(edit row, value) }
   prove every column, entry in _current.cells {
     if column != cell.column and entry is some(other) { other.peek(row) == other.peek(old row) }
-  } by {
-    if entry is some(other) { neighbor_stays(cell, other, old row, row) }
   }
 }
 
@@ -241,7 +238,6 @@ pub inline fn Templates.release_texts(
 
   proof tickets_are_listed(self, own, id, row, texts, _fields, _current)
   for at, field in @ticketed {
-    invariant keeps_others(old texts, texts, id)
     invariant every each, stored in texts {
       stored.held[id]
         == if any done in 0..at { @ticketed[done].column == each } {
@@ -282,7 +278,5 @@ proof fn tickets_are_listed(
     } else {
       stored.held[id] == stored.first
     }
-  } by {
-    prove own.values(current, id, row, texts)[column] is not none
   }
 }

@@ -73,10 +73,8 @@ fn Steps.carry(edit self, from: Cell, to: Cell, _own: ProofOnly<Plan>, _current:
       and run.from + run.size == from.offset
       and run.to + run.size == to.offset {
     run.size += from.size()
-    prove @runs[..@runs.size - 1] == (old @runs)[..@runs.size - 1]
   } else {
     @runs.push(Run { from: from.offset, to: to.offset, size: from.size() })
-    prove @runs[..@runs.size - 1] == old @runs
   }
 }
 
@@ -103,8 +101,6 @@ pub inline fn Upgrade.apply(self, id: u32, old_row: [u8], edit new_row: [u8], ed
   for at, widening in @steps.widenings {
     invariant @current.values(@current, id, new_row, texts)
       == widened(@steps.widenings, at, old_row, start)
-    invariant are_whole(@current.values(@current, id, new_row, texts))
-    invariant keeps_others(old texts, texts, id)
 
     widening.write(@current, id, old_row, widening.to.has_ticket()).apply(edit new_row, edit texts)
   }
@@ -256,7 +252,6 @@ fn Upgrade.copy_page(self, all: Pages, number: u32, blank: [u8]) -> Packed {
   count = u16(all.used_ids(number))
   var new_rows = Packed.repeated(blank, count)
   for at, run in @steps.runs {
-    invariant new_rows.row_size == blank.size and new_rows.rows.size == count
     invariant every slot, row in new_rows.rows {
       row == copied(@steps.runs, at, old_rows.rows[slot], blank)
     }
@@ -314,7 +309,6 @@ inline fn Widening.apply_to_page(
 
     id = u32(number * rows_per_page + slot)
     if all.is_at_home(id) {
-      prove all.resident(number, id) == old_rows.rows[slot]
       write_in_page(@write(current, id, old_rows.row(slot), is_text), edit new_rows, edit texts)
     }
   }
@@ -333,17 +327,6 @@ inline fn write_in_page(write: CellWrite, edit homes: Packed, edit texts: [Texts
         } else {
           was
         }
-    }
-  } by {
-    if id != write.id {
-      values_stay(
-        write.current,
-        write.current,
-        id,
-        homes.rows.get(slot_of(id)) else [],
-        old texts,
-        texts,
-      )
     }
   }
 

@@ -36,7 +36,6 @@ pub CellWrite is RowChange {
     claim @makes(old row, old texts, row, texts)
     claim never panics except [out_of_room]
 
-    prove @own.values(@current, @id, row, texts)[@target.column] is not none
     @target.write(@id, edit row, edit texts, @value)
     prove every column, entry in @own.cells {
       if column != @target.column and entry is some(other) {

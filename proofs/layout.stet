@@ -109,10 +109,6 @@ proof fn strays_stay_listed(version: u32, stray_ids: [u32], before: [Place], aft
   }
 
   claim lists_strays(version, stray_ids, after)
-
-  prove every id in 0..id_limit {
-    if is_stray_of(after[u32(id)], version) { after[id] == before[id] }
-  }
 }
 
 pub proof fn page_has_its_plan(own: Layout, all: Pages, number: u32) {
@@ -129,9 +125,7 @@ pub proof fn lists_are_right(own: Layout, all: Pages) {
     all.stamps[id] == own.version and own.bytes(all, id) == own.strays.rows[position]
   }
 
-  claim if own.page_numbers.is_empty() and own.stray_ids.is_empty() { own.size == 0 } by {
-    pages.unused_stamp(all.stamps, own.version)
-  }
+  claim if own.page_numbers.is_empty() and own.stray_ids.is_empty() { own.size == 0 }
 }
 
 pub proof fn bystander_stays(own: Layout, before: Pages, after: Pages, first: u32, second: u32) {
@@ -141,17 +135,6 @@ pub proof fn bystander_stays(own: Layout, before: Pages, after: Pages, first: u3
   claim own.agrees_with(after)
 
   pages.count_stays(before.stamps, after.stamps, own.version)
-  strays_stay_listed(own.version, own.stray_ids, before.places, after.places)
-}
-
-pub proof fn home_can_change(own: Layout, before: Pages, after: Pages, id: u32) {
-  require own.agrees_with(before), before.places[id] is :home(_), after.places[id] is :home(_)
-  require after.places == before.places.with_item_at(id, after.places[id])
-  require after.stamps == before.stamps, after.plans == before.plans, after.ranks == before.ranks
-
-  claim own.agrees_with(after)
-
-  stray_list_stays(own.version, own.stray_ids, before.places, id, after.places[id])
 }
 
 pub spec fn Layout.is_unused(self) -> Bool {
@@ -160,14 +143,4 @@ pub spec fn Layout.is_unused(self) -> Bool {
 
 pub spec fn Layout.has_all_but_texts(self, other: Layout) -> Bool {
   identical(self, Layout { ..other, dropped_texts: @dropped_texts })
-}
-
-pub proof fn unused_layout_agrees(own: Layout, all: Pages) {
-  require own.is_unused(), every each in all.plans { each.version < own.version }
-  require every id: u32 { all.stamps[id] != own.version }
-
-  claim own.agrees_with(all) and own.is_ready_for(own.plan.value)
-
-  pages.unused_stamp(all.stamps, own.version)
-  prove every id in 0..id_limit { not is_stray_of(all.places[u32(id)], own.version) }
 }

@@ -93,8 +93,6 @@ proof fn rows_survive_change(
 proof fn stamps_are_sound(stored: Store) {
   claim every id: u32 {
     if stored.pages.stamps[id] is some(stamp) { stored.view().has(stamp) }
-  } by {
-    row_is_sound(stored, id)
   }
 }
 
@@ -109,8 +107,6 @@ proof fn cell_is_sound(table: Table, own: Plan, field: Field) {
       and (cell.kind == found.kind or cell.kind.widens_to(found.kind))
     none => field.added_in > own.version
   }
-
-  they_suit(table.templates, table.schema, table.store.current.plan.value, table.texts, table.texts)
 }
 
 // What `value` is, in terms of the row's own plan and bytes.
@@ -134,9 +130,7 @@ proof fn value_is_stored(table: Table, row: RowId, field: Field) {
   }
 
   row_is_sound(table.store, u32(row))
-  they_suit(table.templates, table.schema, table.store.current.plan.value, table.texts, table.texts)
   prove are_whole(table.store.view().values(u32(row), table.texts))
-  if table.store.view().row(u32(row)) is some(own) { cell_is_sound(table, own.plan, field) }
 }
 
 proof fn scanned_row_is_stored(table: Table, own: Layout, id: u32, field: Field, source: Source) {

@@ -29,8 +29,6 @@ pub proof fn row_is_sound(stored: Store, id: u32) {
       and (row.plan.version < stored.current.version or row.plan == stored.current.plan.value)
     none => stored.pages.stamps[id] is none
   }
-
-  stamp_is_sound(stored.view(), id)
 }
 
 // Only these two layouts differ, and only in where their rows are.
@@ -154,10 +152,6 @@ pub proof fn work_is_left(view: View) {
 
   claim view.old_rows() >= 0 and view.texts_to_free() >= 0
   claim if view.older.is_empty() { view.old_rows() == 0 and view.texts_to_free() == 0 }
-
-  layout_is_sound(view, view.current.version)
-  pages.counts_are_apart(view.all.stamps, none, view.current.version)
-  if view.older.is_empty() { pages.counts_add_up(view.all.stamps, view.current.version) }
 }
 
 proof fn oldest_is_sound(view: View) {
@@ -165,8 +159,6 @@ proof fn oldest_is_sound(view: View) {
 
   claim view.older[0].version == view.current.version - view.older.size
     and view.is_sound_at(view.older[0].version)
-
-  layout_is_sound(view, u32(view.current.version - view.older.size))
 }
 
 proof fn unused_layout_can_go(before: View, after: View) {
@@ -176,12 +168,6 @@ proof fn unused_layout_can_go(before: View, after: View) {
   claim after.is_sound() and before.keeps_rows(after)
 
   oldest_is_sound(before)
-  pages.stamps_are_counted(before.all.stamps)
-  prove every version: u32 {
-    if after.has(version) { after.is_sound_at(version) }
-  } by {
-    layout_is_sound(before, version)
-  }
 }
 
 proof fn new_layout_is_sound(
@@ -202,7 +188,6 @@ proof fn new_layout_is_sound(
 
   layout_is_sound(before, before.current.version)
   pages.stamps_are_counted(before.all.stamps)
-  layout.unused_layout_agrees(after.current, after.all)
   prove every version: u32 {
     if after.has(version) { after.is_sound_at(version) }
   } by {
@@ -230,9 +215,6 @@ proof fn home_was_written(before: View, after: View, id: u32) {
 
   prove every version: u32 {
     if after.has(version) { after.is_sound_at(version) }
-  } by {
-    layout_is_sound(before, version)
-    layout.home_can_change(before.at(version), before.all, after.all, id)
   }
 }
 
@@ -242,12 +224,6 @@ proof fn stray_was_written(before: View, after: View, id: u32, version: u32) {
   require before.at(version).keeps_other_rows(after.at(version), before.all, id)
 
   claim after.is_sound() and before.keeps_others(after, id)
-
-  stamp_is_sound(before, id)
-  others_stay(before, after, version, version)
-  prove every other: u32 { other == id or after.row(other) == before.row(other) } by {
-    stamp_is_sound(before, other)
-  }
 }
 
 // The view after an edit to `own`, which may be the current layout.
@@ -268,8 +244,6 @@ pub proof fn layouts_are_counted(view: View) {
   claim every at, own in view.older {
     own.version == view.current.version - view.older.size + at
       and own.size == stamp_count(view.all.stamps, own.version)
-  } by {
-    layout_is_sound(view, u32(view.current.version - view.older.size + at))
   }
 
   layout_is_sound(view, view.current.version)

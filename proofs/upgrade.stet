@@ -81,15 +81,6 @@ spec fn Steps.gain(self, after: Steps, from: Cell, to: Cell) -> Bool {
   }
 }
 
-proof fn stays_handled(before: Steps, after: Steps, from: Cell, to: Cell, was: Cell?, other: Cell) {
-  require before.gain(after, from, to),
-    from.leads_to(to),
-    to.is_apart_from(other),
-    before.handle(was, other)
-
-  claim after.handle(was, other)
-}
-
 proof fn one_more_is_handled(
   before: Steps,
   after: Steps,
@@ -104,17 +95,6 @@ proof fn one_more_is_handled(
     and before.gain(after, from, to)
 
   claim after.handle_all(carried.with_item_at(from.column, some(from)), current)
-
-  if current.cells[from.column] is some(to) {
-    prove after.handle(from, to)
-    prove every column, entry in current.cells {
-      if column != from.column and entry is some(other) { after.handle(carried[column], other) }
-    } by {
-      if entry is some(other) {
-        stays_handled(before, after, from, to, carried[column], other)
-      }
-    }
-  }
 }
 
 spec fn Run.applied(self, old_row: [u8], new_row: [u8]) -> [u8] {
@@ -148,10 +128,7 @@ proof fn bytes_come_from_sources(runs: [Run], count: Int, old_row: [u8], blank: 
     }
   }
 
-  if count > 0 {
-    bytes_come_from_sources(runs, count - 1, old_row, blank)
-    prove runs[..count][..count - 1] == runs[..count - 1]
-  }
+  if count > 0 { bytes_come_from_sources(runs, count - 1, old_row, blank) }
 }
 
 // The new row's values after the first `count` widenings.
@@ -211,11 +188,10 @@ proof fn cell_after_runs(steps: Steps, was: Cell?, to: Cell, old_row: [u8], blan
   }
 
   bytes_come_from_sources(steps.runs, steps.runs.size, old_row, blank)
-  prove steps.runs[..steps.runs.size] == steps.runs
+
+  // A text's cell may have grown, but its length still counts only the bytes that were copied.
   if was is some(from) and from.has_same_bytes(to) {
     copy_reads_the_same(from, to, old_row, new_row)
-  } else {
-    copy_reads_the_same(to, to, blank, new_row)
   }
 }
 
@@ -264,12 +240,7 @@ proof fn widening_finishes(whole: Upgrade, id: u32, old_row: [u8], blank: [u8], 
       and (start[column] == wanted[column]
         or any each in steps.widenings { each.to.column == column })
   } by {
-    prove wanted[column] is not none
     column_after_runs(whole, id, old_row, blank, texts, column)
-  }
-
-  prove every each in steps.widenings {
-    each.to.column < wanted.size and wanted[each.to.column] == each.from.peek(old_row)
   }
 
   widenings_give(steps.widenings, steps.widenings.size, old_row, start, wanted)
