@@ -54,9 +54,9 @@ A call that's refused fails with a `Problem`, and changes nothing. Use a `Field`
 ## How it works
 Every change to the fields starts a new layout, with a plan that gives each field's offset and kind. A field remembers the version that added it. So one comparison with a row's stamp tells a read whether to follow the plan or return the field's first default, and no change has to visit an old row or an old plan. The first time that one of a layout's rows is upgraded, all of the changes since are composed into a few copies and widenings that lead straight to the current layout.
 
-A row's id gives its *home*, in a page of 512 rows of one layout, so most calls wait for memory only once. A row that a write upgrades, or that's inserted in a page of an older layout, is a *stray*: its own layout keeps it, and its home holds the address. The sweep upgrades a page at a time where its budget allows, and brings that page's strays home. A page with under a quarter of its rows at home is rebuilt, which gives the memory back (pages.stet, moves.stet).
+A row's id gives its *home*, in a page of 512 rows of one layout, so most calls wait for memory only once. A row that a write upgrades, or that's inserted in a page of an older layout, is a *stray*: its own layout keeps it, and its home holds the address. The sweep upgrades a page at a time where its budget allows, and brings that page's strays home. A page with under a quarter of its rows at home is rebuilt, which gives the memory back (pages.stet, moves.stet, store.stet).
 
-A text that's stored apart is found by a *ticket* in its row. It's read without checking its UTF-8 again, it takes no room if it's empty, and rows with the same short text usually share one copy (texts.stet).
+A text that's stored apart is found by a *ticket* in its row. It's read without checking its UTF-8 again, it takes no room if it's empty, and rows with the same short text usually share one copy (texts.stet, slots.stet).
 
 ## Speed
 bench/retail.stet has ten million orders of 20 fields, in 100 layouts: `stet build bench/retail.stet -o tmp/retail && tmp/retail`. One core gave these times, which include making up the values, on a machine where a cache miss takes about 200 ns.
@@ -78,20 +78,31 @@ bench/main.stet times single calls on narrower rows. There, adding or dropping a
 
 bench/unusual.stet has other loads, and the tuning made some of them slower, by up to a half: tiny tables, a version for every row (which also takes 40% more memory), texts of up to 64 bytes that are stored apart and never repeat, removing most rows soon after they're inserted, and sweeps with a budget of 1.
 
+After a field with five million 80-byte texts is dropped, the longest sweep with a budget of 1,000 takes 3 or 4 ms. That's the one that hands the field's last few blocks of memory back to the system, which a budget can't split.
+
 ## What's proved
-These hold for every call that returns. It isn't proved that no call panics.
-- A row whose stamp is older than a field reads as the default that the field was added with. A new field is newer than every earlier version of the table, and nothing changes its first default.
-- A dropped `Field` is refused by `get` for good. A later field of the same name is a different field, so the rows with older stamps show its default for as long as they keep those stamps.
-- Adding, dropping or widening a field leaves every row's stamp and position alone.
-- A field's kind only ever changes to one that holds all the values that it held.
-- A Bool, an integer or a text of capacity up to 16 that's stored in a cell of a row reads back from that cell, and no byte outside the cell changes.
-- A sweep reports at most its budget of work, and all of it unless no old layout is left. The row counts of the layouts that remain add up to what they did before.
+These hold for any table and any arguments. The claims are on the calls in rows.stet, and proved.stet has some about several calls in a row.
+- **Changing the fields.** Adding, dropping or widening a field, or setting a default, leaves every row's stamp, place and bytes alone, and changes no other value. A widened field keeps its values.
+- **Defaults.** A new field is newer than every row, and they all show the default that it was added with. Only writing that value or removing the row changes it.
+- **Dropped fields.** A dropped `Field` is refused for good, and a later field of the same name shows none of its values, before or after an upgrade.
+- **Upgrades.** Upgrading a row or a page changes no value.
+- **Writes.** After `insert` or `set`, `get` returns the values that were given, and today's defaults for the rest of a new row. They and `remove` change no other value, and no other row's stamp. That includes texts that are stored apart or shared.
+- **When a write upgrades.** `set` upgrades its row exactly when the row's own layout can't show the value, so never for the value that it shows already. A read can't change the table.
+- **Refusals.** A call is refused only for a missing row or field, a name in use, a kind that isn't wider, a value that doesn't fit, a read of the wrong kind, or having no versions or ids left. It then changes nothing.
+- **Layouts.** Every row's stamp names a layout that hasn't been retired, so none is later than the table's version. `layouts()` counts the rows that have each stamp, and `size` counts them all.
+- **The sweep.** It reports just the rows that it upgraded, the layouts that it retired and the long texts that it freed. Those add up to its budget, or less if it's done. It always returns, and sweeping on with a budget above 0 finishes the job.
+- **Stored texts.** Each one's count is the number of rows and defaults that have it, unless it's kept for good. A removed row holds none.
+- **Scans.** Each value that `scan` shows is the one that `get` would return.
+- **Panics.** No call panics, unless a scan's visitor does, or a table passes one of the limits in limits.stet: a row of 4 GB, or in one field a terabyte of short texts, 2^36 long ones or 2^56 writes. Those limits are checked at run time. Running out of memory isn't covered.
+
+The proofs of `scan` cover visitors that have no effects, and the ones in this project. The claims use the code's own `Kind.holds` and `Kind.widens_to`, of which it's only proved that a wider kind holds all that the narrower one did, and that a value which fits reads back.
 
 ## What's only tested
-- Upgrading changes no visible value, so first defaults and dropped values stay right after an upgrade too.
-- A write upgrades a row exactly when it must, and changes no other value.
-- Every row is found in the layout that it's stamped with, which counts it. So no row is stamped with a retired layout, or with a version later than the table's.
-- A text that's stored apart reads back, and its room is reused once nothing holds it.
-- A sweep's report matches the rows that it upgraded, and a refused call changes nothing.
+- A scan visits every row, once.
+- The exact range of each kind, which `Problem` a refusal gives, finding a field by its name, and what `fields()` lists.
+- Time and memory. That covers the tidying of pages that a sweep's budget doesn't count, a drop leaving its texts to the sweep, equal texts sharing their room, and unused room being reused or given back.
 
-tests/model.tests checks what a caller can see of these, by running generated histories against a plain table that rewrites every row at each change. test/large.stet tries 5 million rows, 100,000 live layouts, 1,000 fields and the widest texts. test/retail.sh checks that the retailer's full load gives the answer that it did before tuning.
+tests/model.tests checks what a caller can see, by running generated histories against a plain table that rewrites every row at each change. test/large.stet tries 5 million rows, 100,000 live layouts, 1,000 fields and the widest texts. test/budget.stet times each sweep after a field with five million texts is dropped. test/retail.sh checks that the retailer's full load gives the answer that it did before tuning. slow/ids.stet uses up all 2^32 row ids, and is run by hand, since it takes over a minute.
+
+## Changing the proofs
+Each type keeps its own rules as claims, and shows the next one up a simpler picture, in `ProofOnly` fields and spec functions. `Packed` and `Slab` are lists of rows, `Pages` is a place and a stamp for each id, and `Texts` is a text for each id. `Store` gives each id a plan and bytes, and `Table.value` is what `get` returns. A parameter whose name starts with `_` is only there for the proofs. The longer lemmas are in proofs/.

@@ -501,6 +501,7 @@ pub fn Table.sweep(edit self, budget: Size) -> Swept {
 
   // It reports just what it did. So each unit brings the end one nearer.
   claim @store.older.size == old @store.older.size - result.retired
+  claim @store.view().texts_to_free() == (old @store).view().texts_to_free() - result.freed
   claim @store.view().old_rows() == (old @store).view().old_rows() - result.upgraded
   claim 0
     <= @work_left()
@@ -523,10 +524,15 @@ pub spec fn Table.work_left(self) -> Int {
 }
 
 // The version that new rows are stamped with. Each change to the fields adds 1 to it.
-pub fn Table.version(self) -> Int { @store.current.version }
+pub fn Table.version(self) -> Int {
+  claim never panics
+
+  @store.current.version
+}
 
 // The version that a row is stamped with, or none if there's no such row.
 pub fn Table.version_of(self, row: RowId) -> Int? {
+  claim result == @store.pages.stamps[u32(row)].map(stamp => Int(stamp))
   claim never panics
 
   Int(try @store.pages.stamp(u32(row)))
