@@ -240,6 +240,16 @@ pub inline fn Cell.load(self, row: [u8]) -> Value {
   }
 }
 
+// Says that a text in the row is one that `store` could have written. Other cells always pass.
+pub inline fn Cell.has_whole_text(self, row: [u8]) -> Bool {
+  claim result or @peek(row) is none
+
+  if @kind is not :text(_) or @has_ticket() { return true }
+  size = row.get(@offset) else return false
+  start = Int(@offset) + 1
+  row.slice(start, start + size) is some(bytes) and bytes.utf8() is not none
+}
+
 // This is for a cell that holds an integer.
 pub inline fn Cell.load_int(self, row: [u8]) -> Int {
   proved require @kind.holds(:int(0)) and @end() <= row.size

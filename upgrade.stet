@@ -22,9 +22,11 @@ data Steps { runs: List<Run> = [], widenings: List<Widening> = [] }
 
 pub type Upgrade {
   steps: Steps,
+  old_size: Offset,
   pub readonly own: ProofOnly<Plan>,
   pub readonly current: ProofOnly<Plan>,
 }
+  claim @old_size <= @own.row_size
   claim @steps.fit(@own, @current) and @steps.are_complete(@own, @current)
 
 // This stands in for an upgrade until one is needed.
@@ -32,7 +34,7 @@ pub fn Upgrade.new() -> Upgrade {
   claim result.current.version == 0
 
   spec empty = Plan.for_addresses()
-  Upgrade { steps: Steps {}, own: proof_only(empty), current: proof_only(empty) }
+  Upgrade { steps: Steps {}, old_size: 0, own: proof_only(empty), current: proof_only(empty) }
 }
 
 pub fn Upgrade.between(own: Plan, current: Plan, schema: Schema) -> Upgrade {
@@ -58,7 +60,7 @@ pub fn Upgrade.between(own: Plan, current: Plan, schema: Schema) -> Upgrade {
     }
   }
 
-  Upgrade { steps, own: proof_only(own), current: proof_only(current) }
+  Upgrade { steps, old_size: own.row_size, own: proof_only(own), current: proof_only(current) }
 }
 
 // Adds a field that both layouts have. Neighbors that are added in order share one copy.
@@ -80,6 +82,9 @@ fn Steps.carry(edit self, from: Cell, to: Cell, _own: ProofOnly<Plan>, _current:
 
 // Writes the carried fields into the new row, which starts with every field's first default.
 pub inline fn Upgrade.apply(self, id: u32, old_row: [u8], edit new_row: [u8], edit texts: [Texts]) {
+  require old_row.size >= @old_size
+  require @steps.widenings.all(widening => widening.from.has_whole_text(old_row))
+
   spec before = @own.values(@current, id, old_row, old texts)
 
   proved require old_row.size == @own.row_size and are_whole(before)
