@@ -1,6 +1,7 @@
 // Checks by the clock that a sweep's budget bounds its work, when a field that has five million
 // different texts is dropped. Freeing them all at once takes some 50 ms.
 
+import random
 import rows { RowId, Table }
 
 const order_count = 5_000_000
@@ -9,16 +10,24 @@ const budget = 1000
 // A sweep averages 0.02 ms, and the one that frees the largest block of memory takes 2 or 3 ms.
 const limit = 10ms
 
-data TooSlow { note_size: Int, is_emptied: Bool, longest: Duration }
+type History = untouched | emptied | rewritten
+
+data TooSlow { note_size: Int, history: History, longest: Duration }
 
 // Returns the time of the slowest call, from the drop to the last sweep.
-fn longest_call(note_size: Int, is_emptied: Bool) -> Duration {
+fn longest_call(note_size: Int, history: History) -> Duration {
   var orders = Table.new()
   _ = orders.add_field("total", :int32, :int(0))
-  note = orders.add_field("note", :text(200), :text(""))
+  note = orders.add_field("note", :text(500), :text(""))
   for id in 0..order_count { _ = orders.insert([(note, :text(id.zero_pad(note_size)))]) }
-  if is_emptied {
-    for id in 0..order_count { orders.remove(RowId(u32(id))) }
+  var rng = random.new(1)
+  match history {
+    :untouched => {}
+    :emptied => for id in 0..order_count { orders.remove(RowId(u32(id))) }
+    :rewritten => for at in 0..order_count {
+      row = RowId(u32(rng.below(order_count)))
+      orders.set(row, note, :text(at.zero_pad(note_size + rng.below(400))))
+    }
   }
 
   var start = Clock.monotonic()
@@ -35,14 +44,15 @@ fn longest_call(note_size: Int, is_emptied: Bool) -> Duration {
 
 fn main() {
   // Texts of up to 64 bytes are stored in another way than longer ones.
-  for (note_size, is_emptied) in [(80, false), (64, false), (80, true)] {
+  loads: [(Int, History)] = [(80, :untouched), (64, :untouched), (80, :emptied), (80, :rewritten)]
+  for (note_size, history) in loads {
     // A busy machine can hold up any one call, but not a call in each of this many runs.
-    var longest = longest_call(note_size, is_emptied)
+    var longest = longest_call(note_size, history)
     for _ in 0..20 {
-      if longest > limit { longest = min(longest, longest_call(note_size, is_emptied)) }
+      if longest > limit { longest = min(longest, longest_call(note_size, history)) }
     }
 
-    Console.print("notes of {note_size} bytes: the longest call took {longest}")
-    if longest > limit { fail TooSlow { note_size, is_emptied, longest } }
+    Console.print("{history} notes of {note_size} bytes: the longest call took {longest}")
+    if longest > limit { fail TooSlow { note_size, history, longest } }
   }
 }
