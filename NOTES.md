@@ -29,6 +29,7 @@
   ones lie in a few blocks of memory, which go with the layout.
 - The room of a text of up to 64 bytes is reused by its field, and isn't given back before the field
   is dropped. A text that 65,535 rows have shared at once stays until then too.
+- The room of a longer text goes to others of about its size, and is given back 4 MB at a time.
 - Only the sweep retires layouts, except that a change to a table with no rows and no old layouts
   keeps no layout behind, unless it drops a field that has had texts of over 64 bytes.
 - A new table is at version 1. Each add, drop or widen adds 1, and `set_default` adds nothing.

@@ -56,7 +56,7 @@ Every change to the fields starts a new layout, with a plan that gives each fiel
 
 A row's id gives its *home*, in a page of 512 rows of one layout, so most calls wait for memory only once. A row that a write upgrades, or that's inserted in a page of an older layout, is a *stray*: its own layout keeps it, and its home holds the address. The sweep upgrades a page at a time where its budget allows, and brings that page's strays home. A page with under a quarter of its rows at home is rebuilt, which gives the memory back (pages.stet, moves.stet, store.stet).
 
-A text that's stored apart is found by a *ticket* in its row. It's read without checking its UTF-8 again, it takes no room if it's empty, and rows with the same short text usually share one copy (texts.stet, slots.stet).
+A text that's stored apart is found by a *ticket* in its row. It's read without checking its UTF-8 again, it takes no room if it's empty, and rows with the same short text usually share one copy (texts.stet, slots.stet). Texts of over 64 bytes are packed by size in blocks of 4 MB, where the last one fills any gap (shelves.stet, block.stet).
 
 ## Speed
 bench/retail.stet has ten million orders of 20 fields, in 100 layouts: `stet build bench/retail.stet -o tmp/retail && tmp/retail`. One core gave these times, which include making up the values, on a machine where a cache miss takes about 200 ns.
@@ -78,7 +78,7 @@ bench/main.stet times single calls on narrower rows. There, adding or dropping a
 
 bench/unusual.stet has other loads, and the tuning made some of them slower, by up to a half: tiny tables, a version for every row (which also takes 40% more memory), texts of up to 64 bytes that are stored apart and never repeat, removing most rows soon after they're inserted, and sweeps with a budget of 1.
 
-After a field with five million 80-byte texts is dropped, the longest sweep with a budget of 1,000 takes 3 or 4 ms. That's the one that hands the field's last few blocks of memory back to the system, which a budget can't split.
+After a field with five million texts of 80 to 480 bytes is dropped, the longest sweep takes 2 to 5 ms, in whatever order they were written. That's one that hands large blocks of memory back to the system, which a budget can't split.
 
 ## What's proved
 These hold for any table and any arguments. The claims are on the calls in rows.stet, and proved.stet has some about several calls in a row.
@@ -102,7 +102,7 @@ The proofs of `scan` cover visitors that have no effects, and the ones in this p
 - The exact range of each kind, which `Problem` a refusal gives, finding a field by its name, and what `fields()` lists.
 - Time and memory. That covers the tidying of pages that a sweep's budget doesn't count, a drop leaving its texts to the sweep, equal texts sharing their room, and unused room being reused or given back.
 
-tests/model.tests checks what a caller can see, by running generated histories against a plain table that rewrites every row at each change. test/large.stet tries 5 million rows, 100,000 live layouts, 1,000 fields and the widest texts. test/budget.stet times each sweep after a field with five million texts is dropped. test/retail.sh checks that the retailer's full load gives the answer that it did before tuning. slow/ids.stet uses up all 2^32 row ids, and is run by hand, since it takes over a minute.
+tests/model.tests checks what a caller can see, by running generated histories against a plain table that rewrites every row at each change. test/large.stet tries 5 million rows, 100,000 live layouts, 1,000 fields and the widest texts. test/budget.stet times each sweep after a field with five million texts is dropped, and test/histories.stet does so after drawn histories of writes and removals. test/retail.sh checks that the retailer's full load gives the answer that it did before tuning. slow/ids.stet uses up all 2^32 row ids, and is run by hand, since it takes over a minute.
 
 ## Changing the proofs
-Each type keeps its own rules as claims, and shows the next one up a simpler picture, in `ProofOnly` fields and spec functions. `Packed` and `Slab` are lists of rows, `Pages` is a place and a stamp for each id, and `Texts` is a text for each id. `Store` gives each id a plan and bytes, and `Table.value` is what `get` returns. A parameter whose name starts with `_` is only there for the proofs. The longer lemmas are in proofs/.
+Each type keeps its own rules as claims, and shows the next one up a simpler picture, in `ProofOnly` fields and spec functions. `Packed` and `Slab` are lists of rows, `Block` and `Shelves` are lists of texts, `Pages` is a place and a stamp for each id, and `Texts` is a text for each id. `Store` gives each id a plan and bytes, and `Table.value` is what `get` returns. A parameter whose name starts with `_` is only there for the proofs. The longer lemmas are in proofs/.

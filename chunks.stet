@@ -20,7 +20,7 @@ spec fn are_apart(slots: [Slot]) -> Bool {
   }
 }
 
-spec fn starts_char(bytes: [u8], at: Int) -> Bool {
+pub spec fn starts_char(bytes: [u8], at: Int) -> Bool {
   0 <= at <= bytes.size and (at == bytes.size or bytes[at] < 0x80 or bytes[at] >= 0xc0)
 }
 

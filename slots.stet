@@ -4,6 +4,7 @@
 import ./chunks { Chunks, max_chunks, max_short, span_for }
 import ./limits { count_one, out_of_room }
 import ./recent { Recent, are_equal, hash_of }
+import ./shelves { Abandoned, Shelves, max_long }
 
 // A ticket has a text's size, or `long_mark`, above the number of its first chunk or its index
 // among the long texts. This many bits would number the chunks even if each of 2^32 rows had left
@@ -27,20 +28,20 @@ pub const pinned: u16 = 0xffff
 // After this many new texts in a row, a field is taken to have few repeats.
 const patience = 1000
 
-// A long text has an allocation of its own.
-data Long { text: Text, holders: u16 }
-
 pub type Slots {
   chunks: Chunks = Chunks.new(),
   holders: List<u16> = [],  // This is indexed by chunk, and a slot uses its first chunk's.
   sizes: List<u8> = [],     // So is this. An unused slot's size is 0.
-  long: List<Long> = [],
+  long: Shelves = Shelves.new(),
+  long_holders: List<u16> = [],
   free: Free = Free {},
   recent: Recent = Recent.new(),
   added_since_repeat: Size = 0,
 }
   claim @holders.size == @chunks.slots.size and @sizes.size == @holders.size
-  claim @holders.size <= index_limit and @long.size <= index_limit
+  claim @holders.size <= index_limit and @long_holders.size <= index_limit
+  claim @long_holders.size == @long.texts.size
+  claim every index, text in @long.texts { (text.size > 0) == (@long_holders[index] > 0) }
   claim every index, size in @sizes {
     slot = @chunks.slots[index]
     (size > 0) == (@holders[index] > 0)
@@ -51,7 +52,9 @@ pub type Slots {
       index < @sizes.size and @sizes[index] == 0 and @chunks.slots[index].span == class + 1
     }
   }
-  claim every index in @free.list(max_chunks) { index < @long.size and @long[index].holders == 0 }
+  claim every index in @free.list(max_chunks) {
+    index < @long_holders.size and @long_holders[index] == 0
+  }
 
 // The unused indexes. Short texts have a class for each size of slot, and long ones come after.
 type Free { classes: List<List<Size>> = [] }
@@ -98,8 +101,8 @@ pub spec fn Slots.count(self, ticket: Ticket) -> Int {
   (size, index) = (size_in(ticket), index_in(ticket))
   if ticket == empty_ticket {
     pinned
-  } else if size == long_mark and index < @long.size {
-    @long[index].holders
+  } else if size == long_mark and index < @long_holders.size {
+    @long_holders[index]
   } else if 0 < size <= max_short and index < @sizes.size and @sizes[index] == size {
     @holders[index]
   } else {
@@ -112,9 +115,7 @@ pub spec fn Slots.content(self, ticket: Ticket) -> List<u8>? {
   if @count(ticket) == 0 { return none }
   if ticket == empty_ticket { return some([]) }
   index = index_in(ticket)
-  some(
-    if size_in(ticket) == long_mark { @long[index].text.bytes } else { @chunks.slots[index].bytes }
-  )
+  some(if size_in(ticket) == long_mark { @long.texts[index] } else { @chunks.slots[index].bytes })
 }
 
 // One ticket's count changed by this much, and no text changed that's held before and after.
@@ -141,11 +142,12 @@ pub inline fn Slots.text(self, ticket: Ticket) -> Str {
   claim never panics
 
   size = size_in(ticket)
-  if size > max_short { @long[index_in(ticket)].text } else { @chunks.read(index_in(ticket), size) }
+  if size > max_short { @long.read(index_in(ticket)) } else { @chunks.read(index_in(ticket), size) }
 }
 
 // Stores a text until its ticket is released.
 pub inline fn Slots.add(edit self, text: Str) -> Ticket {
+  proved require text.size <= max_long
   claim @content(result) == text.bytes and recounts(old self, self, result, 1)
   claim never panics except [out_of_room]
 
@@ -212,19 +214,20 @@ fn Slots.fill_slot(edit self, text: Str) -> Ticket {
 }
 
 fn Slots.add_long(edit self, text: Str) -> Ticket {
+  proved require 0 < text.size <= max_long
   claim @content(result) == text.bytes and recounts(old self, self, result, 1)
   claim never panics except [out_of_room]
 
-  added = Long { text, holders: 1 }
-  index = @free.pop(max_chunks) else @long.size
+  index = @free.pop(max_chunks) else @long_holders.size
   if index == index_limit { out_of_room() }
-  if index == @long.size { @long.push(added) } else { @long[index] = added }
+  @long.put(index, text)
+  if index == @long_holders.size { @long_holders.push(1) } else { @long_holders[index] = 1 }
   ticket_for(long_mark, index)
 }
 
 inline fn Slots.holders_of(self, ticket: Ticket) -> edit u16 {
   index = index_in(ticket)
-  if size_in(ticket) > max_short { @long[index].holders } else { @holders[index] }
+  if size_in(ticket) > max_short { @long_holders[index] } else { @holders[index] }
 }
 
 // Keeps a text for good, so that copies of its ticket needn't be counted.
@@ -265,28 +268,28 @@ fn Slots.discard(edit self, ticket: Ticket) {
   index = index_in(ticket)
   @free.push(span_for(size_in(ticket)) - 1, index)
   if size_in(ticket) > max_short {
-    @long[index] = Long { text: "", holders: 0 }
+    @long.remove(index)
+    @long_holders[index] = 0
   } else {
     (@sizes[index], @holders[index]) = (0, 0)
   }
 }
 
 // The texts of a field that was dropped, which can only be freed.
-pub type Dropped { long: List<Long>, _short: (Chunks, List<u16>, List<u8>, Free) }
+pub type Dropped { long: Abandoned, _rest: (Chunks, List<u16>, List<u8>, List<u16>, Free) }
 
 pub fn Slots.into_dropped(take self) -> Dropped {
-  Slots { chunks: short, holders, sizes, long, free, .. } = take self
-  Dropped { long, _short: (short, holders, sizes, free) }
+  Slots { chunks: short, holders, sizes, long, long_holders, free, .. } = take self
+  Dropped { long: long.abandon(), _rest: (short, holders, sizes, long_holders, free) }
 }
 
-// Each long text is freed on its own, so this is the work that it takes to free them all. It counts
-// their unused places too. The rest of the memory is in a few blocks.
-pub fn Dropped.left_to_free(self) -> Size { @long.size }
+// This counts the long texts, and their unused places. The rest of the memory is in a few blocks.
+pub fn Dropped.left_to_free(self) -> Size { @long.left_to_free() }
 
 pub fn Dropped.free_last(edit self, count: Size) {
   require count <= @left_to_free()
 
   claim @left_to_free() == (old self).left_to_free() - count
 
-  @long.truncate(@long.size - count)
+  @long.free(count)
 }

@@ -28,7 +28,7 @@ test "a ticket finds its text until it's released, whatever others do" (seed: u6
   free_chunks =
     List.filled_by(max_chunks, class => (class + 1) * (stored.free.classes.get(class)?.size else 0))
   expect free_chunks.sum() == stored.holders.size
-  expect stored.long.all(long => long.text.is_empty())
+  expect shelves.shelved_count(stored.long) == 0
 }
 
 test "a text of any size reads back" {
@@ -41,7 +41,7 @@ test "a text of any size reads back" {
 test "rewriting a text again and again takes no more room" {
   var stored = Slots.new()
   for at in 0..1000 { stored.release(stored.add("{at}".pad_end(at % 100))) }
-  expect stored.holders.size == 1 + 2 + 3 + 4 and stored.long.size == 1
+  expect stored.holders.size == 1 + 2 + 3 + 4 and stored.long_holders.size == 1
 }
 
 test "a text with more holders than can be counted outlasts them" {

@@ -4,6 +4,7 @@
 // Proofs also know which ticket each row has, which is what the rows' ids are passed in for.
 
 import ./limits { id_limit, out_of_room }
+import ./shelves { max_long }
 import ./slots { Dropped, Slots, Ticket, pinned }
 
 // A ticket, and the text that it stands for.
@@ -72,6 +73,7 @@ pub spec fn gives(before: Texts, after: Texts, id: u32, now: Held) -> Bool {
 
 // The first default is pinned, so that upgrades can copy its ticket without counting.
 pub fn Texts.new(first_default: Str = "") -> Texts {
+  proved require first_default.size <= max_long
   claim result.first.bytes == first_default.bytes and result.latest == result.first
   claim every each in result.held { each == result.first }
   claim never panics except [out_of_room]
@@ -91,6 +93,7 @@ pub fn Texts.new(first_default: Str = "") -> Texts {
 }
 
 pub fn Texts.set_default(edit self, text: Str) {
+  proved require text.size <= max_long
   claim @latest.bytes == text.bytes and @first == old @first and @held == old @held
   claim never panics except [out_of_room]
 
@@ -110,7 +113,7 @@ pub inline fn Texts.text(self, _id: u32, ticket: Ticket) -> Str {
 
 // Gives a row a text in place of the one that it had, and returns its new ticket.
 pub inline fn Texts.put(edit self, id: u32, was: Ticket, text: Str) -> Ticket {
-  proved require @held[id].ticket == was
+  proved require @held[id].ticket == was and text.size <= max_long
   claim gives(old self, self, id, Held { ticket: result, bytes: text.bytes })
   claim never panics except [out_of_room]
 
