@@ -341,3 +341,38 @@ test "a scan stops in the middle of a page when its visitor fails" {
 
   expect visits == 100
 }
+
+fn page_versions(orders: Table) -> List<u32> {
+  List.filled_by(orders.store.pages.count(), number => orders.store.pages.plan(u32(number)).version)
+}
+
+type Leaving = removed_at_once | removed_later | upgraded
+
+// A sweep pays for a page by its residents, so it could rewrite any number of empty ones for free.
+test "a sweep's budget bounds the pages that it rewrites, however their rows have left" {
+  (leaving, staying) = (each(Leaving.all), each(0, 1, 127, 128))
+  budget: Size = each(1, 300)
+  var orders = Table.new()
+  for id in 0..12 * rows_per_page {
+    row = orders.insert([])
+    if leaving is :removed_at_once and id % rows_per_page < rows_per_page - staying {
+      orders.remove(row)
+    }
+  }
+
+  gift = orders.add_field("gift", :bool, :bool(false))
+  for id in u32(0)..12 * rows_per_page {
+    if id % rows_per_page >= rows_per_page - staying { continue }
+    if leaving is :removed_later { orders.remove(RowId(id)) }
+    if leaving is :upgraded { orders.set(RowId(id), gift, :bool(true)) }
+  }
+
+  var is_done = false
+  while not is_done {
+    before = page_versions(orders)
+    is_done = orders.sweep(budget).is_done
+    after = page_versions(orders)
+    rewritten = List.filled_by(after.size, at => after[at] != before[at]).count(is_new => is_new)
+    expect rewritten <= 2 + budget / 128
+  }
+}
