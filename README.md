@@ -92,13 +92,12 @@ These hold for any table and any arguments. The claims are on the calls in rows.
 - **Layouts.** Every row's stamp names a layout that hasn't been retired, so none is later than the table's version. `layouts()` counts the rows that have each stamp, and `size` counts them all.
 - **The sweep.** It reports just the rows that it upgraded, the layouts that it retired and the long texts that it freed. Those add up to its budget, or less if it's done. It always returns, and sweeping on with a budget above 0 finishes the job.
 - **Stored texts.** Each one's count is the number of rows and defaults that have it, unless it's kept for good. A removed row holds none.
-- **Scans.** Each value that `scan` shows is the one that `get` would return.
+- **Scans.** `scan` visits every row once, unless its visitor fails, and shows the value that `get` would return.
 - **Panics.** No call panics, unless a scan's visitor does, or a table passes one of the limits in limits.stet: a row of 4 GB, or in one field a terabyte of short texts, 2^36 long ones or 2^56 writes. Those limits are checked at run time. Running out of memory isn't covered.
 
 The proofs of `scan` cover visitors that have no effects, and the ones in this project. The claims use the code's own `Kind.holds` and `Kind.widens_to`, of which it's only proved that a wider kind holds all that the narrower one did, and that a value which fits reads back.
 
 ## What's only tested
-- A scan visits every row, once.
 - The exact range of each kind, which `Problem` a refusal gives, finding a field by its name, and what `fields()` lists.
 - Time and memory. That covers the tidying of pages that a sweep's budget doesn't count, a drop leaving its texts to the sweep, equal texts sharing their room, and unused room being reused or given back.
 

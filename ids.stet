@@ -208,7 +208,12 @@ pub spec fn Batch.has(self, id: u32) -> Bool {
 }
 
 pub inline fn Batch.pop(edit self) -> u32? {
-  claim if result is some(id) { (old self).has(id) }
+  claim if result is some(id) {
+    (old self).has(id)
+  } else {
+    every id: u32 { not @has(id) }
+  }
+
   claim every id: u32 { @has(id) == ((old self).has(id) and id != result) }
   claim never panics
 
@@ -218,7 +223,7 @@ pub inline fn Batch.pop(edit self) -> u32? {
 pub inline fn Ids.batch(self, number: u32, at: Size) -> Batch {
   proved require number < @page_count() and at < words_per_page
   claim every id: u32 {
-    if result.has(id) { id / rows_per_page == number and @members[id] }
+    result.has(id) == (id / 64 == number * words_per_page + at and @members[id])
   }
 
   claim never panics

@@ -381,7 +381,7 @@ pub inline fn Pages.last_resident(self, number: u32) -> u32 {
 pub inline fn Pages.resident_batch(self, number: u32, at: Size) -> ids.Batch {
   proved require number < @plans.size and at < ids.words_per_page
   claim every id: u32 {
-    if result.has(id) { page_of(id) == number and @places[id] is :home(_) }
+    result.has(id) == (id / 64 == number * ids.words_per_page + at and @places[id] is :home(_))
   }
 
   claim never panics

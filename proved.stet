@@ -80,8 +80,10 @@ pub fn sweep_to_the_end(edit orders: Table, budget: Size) {
   }
 }
 
-// A scan doesn't panic unless its visitor does.
+// A scan is refused only for a field that the table lacks, and doesn't panic unless its visitor
+// does.
 pub fn last_scanned(orders: Table, field: Field) -> RowId? fails Problem {
+  claim succeeds == orders.has_field(field)
   claim never panics
 
   var last: RowId? = none

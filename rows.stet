@@ -11,7 +11,7 @@ import ./cell { Cell }
 import ./ids { words_per_page }
 import ./layout { Layout }
 import ./limits { id_limit, out_of_room }
-import ./pages { prefetch_row, slot_of }
+import ./pages { Pages, page_of, prefetch_row, slot_of }
 import ./plan { Plan, are_whole }
 import ./problem
 import ./schema { Schema }
@@ -254,6 +254,8 @@ pub fn Table.insert(edit self, values: [(Field, Value)]) -> RowId fails Problem 
   @write_current(id, values)
   RowId(id)
 }
+
+pub spec fn Table.has_field(self, field: Field) -> Bool { @schema.definition(field) is not none }
 
 // The table has this field, and the value fits it.
 pub spec fn Table.takes(self, field: Field, value: Value) -> Bool {

@@ -128,6 +128,26 @@ pub proof fn lists_are_right(own: Layout, all: Pages) {
   claim if own.page_numbers.is_empty() and own.stray_ids.is_empty() { own.size == 0 }
 }
 
+// Its lists have each of its rows, in just one place.
+pub proof fn lists_are_exact(own: Layout, all: Pages) {
+  require own.agrees_with(all)
+
+  claim every rank, number in own.page_numbers { all.ranks.get(number) is some(at) and at == rank }
+  claim every position, id in own.stray_ids {
+    all.places[id] is :stray(address) and address.position == position
+  }
+
+  claim every id: u32 {
+    if all.stamps[id] == own.version {
+      if all.places[id] is :stray(address) {
+        own.stray_ids.get(address.position) == id
+      } else {
+        all.ranks.get(page_of(id)) is some(rank) and own.page_numbers.get(rank) == page_of(id)
+      }
+    }
+  }
+}
+
 pub proof fn bystander_stays(own: Layout, before: Pages, after: Pages, first: u32, second: u32) {
   require own.agrees_with(before), touches_only(before, after, first, second)
   require own.version != first, own.version != second
