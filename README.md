@@ -82,9 +82,10 @@ After a field with five million texts of 80 to 480 bytes is dropped, the longest
 
 ## What's proved
 These hold for any table and any arguments. The claims are on the calls in rows.stet, and proved.stet has some about several calls in a row.
-- **Changing the fields.** Adding, dropping or widening a field, or setting a default, leaves every row's stamp, place and bytes alone, and changes no other value. A widened field keeps its values.
+- **Changing the fields.** Adding, dropping or widening a field, or setting a default, leaves every row's stamp, place and bytes alone, and changes no other value. A widened field keeps its values, name and defaults.
 - **Defaults.** A new field is newer than every row, and they all show the default that it was added with. Only writing that value or removing the row changes it.
 - **Dropped fields.** A dropped `Field` is refused for good, and a later field of the same name shows none of its values, before or after an upgrade.
+- **Names.** `field(name)` finds the one field that has that name now, if there is one.
 - **Upgrades.** Upgrading a row or a page changes no value.
 - **Writes.** After `insert` or `set`, `get` returns the values that were given, and today's defaults for the rest of a new row. They and `remove` change no other value, and no other row's stamp. That includes texts that are stored apart or shared.
 - **When a write upgrades.** `set` upgrades its row exactly when the row's own layout can't show the value, so never for the value that it shows already. A read can't change the table.
@@ -98,7 +99,7 @@ These hold for any table and any arguments. The claims are on the calls in rows.
 The proofs of `scan` cover visitors that have no effects, and the ones in this project. The claims use the code's own `Kind.holds` and `Kind.widens_to`, of which it's only proved that a wider kind holds all that the narrower one did, and that a value which fits reads back.
 
 ## What's only tested
-- The exact range of each kind, which `Problem` a refusal gives, finding a field by its name, and what `fields()` lists.
+- The exact range of each kind, which `Problem` a refusal gives, and what `fields()` lists.
 - Time and memory. That covers the tidying of pages that a sweep's budget doesn't count, a drop leaving its texts to the sweep, equal texts sharing their room, and unused room being reused or given back.
 
 tests/model.tests checks what a caller can see, by running generated histories against a plain table that rewrites every row at each change. test/large.stet tries 5 million rows, 100,000 live layouts, 1,000 fields and the widest texts. test/budget.stet times each sweep after a field with five million texts is dropped, and test/histories.stet does so after drawn histories of writes and removals. test/retail.sh checks that the retailer's full load gives the answer that it did before tuning. slow/ids.stet uses up all 2^32 row ids, and is run by hand, since it takes over a minute.

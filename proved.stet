@@ -14,6 +14,7 @@ pub fn replace_field(
   later: Value,
   budget: Size,
 ) -> Field fails Problem {
+  claim if succeeds { orders.field(name) == result }
   claim if succeeds {
     every row: RowId {
       if (old orders).has(row) {

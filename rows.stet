@@ -108,6 +108,7 @@ pub fn Table.add_field(edit self, name: Str, kind: Kind, default: Value) -> Fiel
 
   claim if succeeds {
     @schema.definition(result) is some(added)
+      and added.name == name
       and added.kind == kind
       and added.first_default.value() == default
       and added.default.value() == default
@@ -168,7 +169,10 @@ pub fn Table.widen_field(edit self, field: Field, kind: Kind) fails Problem {
       and was.kind.widens_to(kind)
       and not (old @schema).is_spent())
   claim rewrites_no_row(old self, self) and keeps_values(old self, self, none, none)
-  claim if succeeds { @schema.definition(field)?.kind == kind }
+  claim if succeeds and (old @schema).definition(field) is some(was) {
+    @schema.definition(field) == schema.Definition { ..was, kind }
+  }
+
   claim schema.changes_only(field, old @schema, @schema)
   claim never panics except [out_of_room]
 
@@ -203,6 +207,7 @@ pub fn Table.set_default(edit self, field: Field, default: Value) fails Problem 
 
 // Finds a field by its name. That searches all of them, so keep the result for a loop.
 pub fn Table.field(self, name: Str) -> Field? {
+  claim every field: Field { (result == field) == @schema.is_named(field, name) }
   claim never panics
 
   @schema.find(name)

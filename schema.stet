@@ -48,6 +48,12 @@ pub type Schema { pub readonly version: u32, pub readonly columns: List<Definiti
       now.kind.holds(now.first_default.value()) and now.kind.holds(now.default.value())
     }
   }
+  // No two fields have the same name.
+  claim every later, column in @columns {
+    every at in 0..later {
+      if column is some(now) and @columns[at] is some(other) { now.name != other.name }
+    }
+  }
   claim every pub method { follows(old self, self) }
 
 // What any change, or any series of changes, may do to the fields.
@@ -74,6 +80,8 @@ pub inline fn Schema.definition(self, field: Field) -> read Definition? {
 }
 
 pub fn Schema.find(self, name: Str) -> Field? {
+  claim every field: Field { (result == field) == @is_named(field, name) }
+
   for column, entry in @columns {
     if entry is some(found) and found.name == name {
       return Field { column: u32(column), added_in: found.added_in }
@@ -81,6 +89,10 @@ pub fn Schema.find(self, name: Str) -> Field? {
   }
 
   none
+}
+
+pub spec fn Schema.is_named(self, field: Field, name: Str) -> Bool {
+  @definition(field) is some(found) and found.name == name
 }
 
 // Returns the fields in the order that they were added.
