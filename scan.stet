@@ -25,7 +25,6 @@ pub fn Table.scan<E>(self, field: Field, visit: fn(RowId, Value) fails E) fails 
     }
   }
 
-  proof stamps_are_sound(@store)
   seen.finish(self)
 }
 

@@ -212,10 +212,6 @@ proof fn home_was_written(before: View, after: View, id: u32) {
   require after.all.plans == before.all.plans, after.all.ranks == before.all.ranks
 
   claim after.is_sound() and before.keeps_others(after, id)
-
-  prove every version: u32 {
-    if after.has(version) { after.is_sound_at(version) }
-  }
 }
 
 proof fn stray_was_written(before: View, after: View, id: u32, version: u32) {
