@@ -6,6 +6,16 @@
   text of a capacity that the caller chooses. There are no nulls or floats.
 - "The default that applied when the field was added" suggests that a default can change later, so
   it can. A new default reaches only the rows that are inserted after it.
+- Should a table refuse another table's `Field` or `RowId`? Today it may take one for its own, and
+  read or drop the wrong field. So may a copy of a table, once the two have changed apart. Refusing
+  would need an identity for each table, from the caller or from `Random`, and larger handles.
+- How short must a sweep's longest pause be? The budget counts work and not time. A field's short
+  texts lie in a few lists, which are grown or freed whole, and README.md's Speed has the pauses.
+  Splitting those lists would add a step to every read of such a text.
+- Should a change merge away a layout that has no rows? Today each keeps its plan until it's swept,
+  so adding 4,000 fields to a table that has a row takes 95 MB. Merging would leave gaps in
+  `layouts()`.
+- Must removed or dropped values be wiped from memory? Today they're only hidden.
 
 ## What must always hold
 1. Adding, dropping or widening a field rewrites no order, and changes no other value.
@@ -40,4 +50,3 @@
   its page's rows are at home. It then takes 8 bytes, and under half a byte once the page is empty.
 - A table has at most 2^32 row ids and 2^32 - 1 versions, since each is stored in 32 bits. After
   that, inserts or changes are refused.
-- Dropping a field, or writing a shorter text, hides the old bytes and doesn't wipe them from memory.

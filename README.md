@@ -43,7 +43,7 @@ A field's kind is `:bool`, `:int8`, `:int16`, `:int32`, `:int64` or `:text(capac
 | `set(row, field, value)` | Writes a value. It upgrades the row only if the row's own layout can't show that value. |
 | `remove(row)`, `has(row)`, `size` | Removes a row, looks for one, and counts them. |
 | `scan(field, visit)` | Visits one field of every row, in no particular order. |
-| `sweep(budget)` | Upgrades rows, retires layouts and frees dropped fields' long texts, at most `budget` of them in all. Returns `upgraded`, `retired`, `freed` and `is_done`. |
+| `sweep(budget)` | Upgrades rows, retires layouts and frees dropped fields' long texts, at most `budget` of them in all, from 0 to 2^56. Returns `upgraded`, `retired`, `freed` and `is_done`. |
 | `field(name)`, `fields()` | Finds a field by name, or lists them all. |
 | `version()`, `version_of(row)`, `layouts()` | Shows the current version, a row's stamp, and how many rows each layout has. |
 
@@ -78,7 +78,7 @@ bench/main.stet times single calls on narrower rows. There, adding or dropping a
 
 bench/unusual.stet has other loads, and the tuning made some of them slower, by up to a half: tiny tables, a version for every row (which also takes 40% more memory), texts of up to 64 bytes that are stored apart and never repeat, removing most rows soon after they're inserted, and sweeps with a budget of 1.
 
-After a field with five million texts of 80 to 480 bytes is dropped, the longest sweep takes 2 to 5 ms, in whatever order they were written. That's one that hands large blocks of memory back to the system, which a budget can't split.
+After a field with five million texts of 80 to 480 bytes is dropped, the longest sweep takes 2 to 5 ms, in whatever order they were written. That's one that hands large blocks of memory back to the system, which a budget can't split. Widening a text to over 16 bytes makes the sweep fill that field's store, which pauses whenever it doubles. With five million different texts that's 1 to 5 ms, and ten such fields together took 13 to 43 ms. bench/pauses.stet times these.
 
 ## What's proved
 These hold for any table and any arguments. The claims are on the calls in rows.stet, and proved.stet has some about several calls in a row.
@@ -91,7 +91,7 @@ These hold for any table and any arguments. The claims are on the calls in rows.
 - **When a write upgrades.** `set` upgrades its row exactly when the row's own layout can't show the value, so never for the value that it shows already. A read can't change the table.
 - **Refusals.** A call is refused only for a missing row or field, a name in use, a kind that isn't wider, a value that doesn't fit, a read of the wrong kind, or having no versions or ids left. It then changes nothing.
 - **Layouts.** Every row's stamp names a layout that hasn't been retired, so none is later than the table's version. `layouts()` counts the rows that have each stamp, and `size` counts them all.
-- **The sweep.** It reports just the rows that it upgraded, the layouts that it retired and the long texts that it freed. Those add up to its budget, or less if it's done. It always returns, and sweeping on with a budget above 0 finishes the job.
+- **The sweep.** It reports just the rows that it upgraded, the layouts that it retired and the dropped long texts that it counted off. Those add up to its budget, or less if it's done. It always returns, and sweeping on with a budget above 0 finishes the job.
 - **Stored texts.** Each one's count is the number of rows and defaults that have it, unless it's kept for good. A removed row holds none.
 - **Scans.** `scan` visits every row once, unless its visitor fails, and shows the value that `get` would return.
 - **Panics.** No call panics, unless a scan's visitor does, or a table passes one of the limits in limits.stet: a row of 4 GB, or in one field a terabyte of short texts, 2^36 long ones or 2^56 writes. Those limits are checked at run time. Running out of memory isn't covered.
@@ -100,7 +100,7 @@ The proofs of `scan` cover visitors that have no effects, and the ones in this p
 
 ## What's only tested
 - The exact range of each kind, which `Problem` a refusal gives, and what `fields()` lists.
-- Time and memory. That covers the tidying of pages that a sweep's budget doesn't count, a drop leaving its texts to the sweep, equal texts sharing their room, and unused room being reused or given back.
+- Time and memory. That covers the tidying of pages that a sweep's budget doesn't count, a drop leaving its texts to the sweep, their memory going as the sweep counts them, equal texts sharing their room, and unused room being reused or given back.
 
 tests/model.tests checks what a caller can see, by running generated histories against a plain table that rewrites every row at each change. test/large.stet tries 5 million rows, 100,000 live layouts, 1,000 fields and the widest texts. test/budget.stet times each sweep after a field with five million texts is dropped, and test/histories.stet does so after drawn histories of writes and removals. test/retail.sh checks that the retailer's full load gives the answer that it did before tuning. slow/ids.stet uses up all 2^32 row ids, and is run by hand, since it takes over a minute.
 
