@@ -285,3 +285,68 @@ test "runs of inserts, writes and removals agree with the plain table" {
 
   pair.finish()
 }
+
+// Several tables, some of them copies, and every field that any of them has returned. A field is
+// known by its place in `added`, so that nothing here relies on how the package tells them apart.
+type Family { members: List<Member> = [Member {}], added: List<Field> = [] }
+type Member { pair: Pair = Pair {}, own: Map<Name, Int> = Map() }
+
+fn Family.step(edit self, at: Int, step: Step) {
+  edit member = @members[at]
+  version = member.pair.plain.version
+  member.pair.step(step)
+  if member.pair.plain.version == version { return }
+  if step is :drop_field(name) { member.own.swap_remove(name) }
+  if step is :add_field(name, _, _) {
+    field = member.pair.handles[name]
+    expect not @added.has(field)
+    member.own[name] = @added.size
+    @added.push(field)
+  }
+}
+
+// Tries every call that takes a field, with a value and a kind that might well suit it.
+fn Pair.expect_refused(edit self, field: Field, edit rng: random.Rng) {
+  (_, datum) = @likely_value(edit rng)
+  (row, value) = (RowId(u32(rng.below(@plain.next_id + 1))), datum.value())
+  expect @real.get(row, field) fails :no_such_field
+  expect @real.get_int(row, field) fails :no_such_field
+  expect @real.get_bool(row, field) fails :no_such_field
+  expect @real.get_text(row, field) fails :no_such_field
+  expect @real.scan(field, (_, _) => panic("a refused scan visits no row")) fails :no_such_field
+  expect @real.set(row, field, value) fails :no_such_field
+  expect @real.insert([(field, value)]) fails :no_such_field
+  expect @real.set_default(field, value) fails :no_such_field
+  expect @real.widen_field(field, kinds[rng.below(kinds.size)]) fails :no_such_field
+  expect @real.drop_field(field) fails :no_such_field
+}
+
+fn Family.compare(edit self, edit rng: random.Rng) {
+  for edit member in @members {
+    own = member.own.values().sorted()
+    for number, field in @added {
+      if not own.has(number) { member.pair.expect_refused(field, edit rng) }
+    }
+
+    expect member.pair.real.fields().map(info => info.field) == own.map(number => @added[number])
+    for name, number in member.own { expect member.pair.real.field(name.name) == @added[number] }
+    member.pair.compare()
+  }
+}
+
+test "among tables and their copies, each takes its own fields and refuses all others" (seed: u64) {
+  var family = Family {}, rng = random.new(seed)
+  for _ in 0..60 {
+    at = rng.below(family.members.size)
+    step = family.members[at].pair.likely_step(edit rng, 4)
+    match rng.below(20) {
+      0 => family.members.push(Member {})
+      1..=2 => family.members.push(copy family.members[at])
+      3..=7 => family.step(at, step)
+      // Tables that change in the same way are the easiest to confuse.
+      else => for each in 0..family.members.size { family.step(each, step) }
+    }
+
+    family.compare(edit rng)
+  }
+}
