@@ -6,9 +6,6 @@
   text of a capacity that the caller chooses. There are no nulls or floats.
 - "The default that applied when the field was added" suggests that a default can change later, so
   it can. A new default reaches only the rows that are inserted after it.
-- Should a table refuse another table's `Field` or `RowId`? Today it may take one for its own, and
-  read or drop the wrong field. So may a copy of a table, once the two have changed apart. Refusing
-  would need an identity for each table, from the caller or from `Random`, and larger handles.
 - How short must a sweep's longest pause be? The budget counts work and not time. A field's short
   texts lie in a few lists, which are grown or freed whole, and README.md's Speed has the pauses.
   Splitting those lists would add a step to every read of such a text.
@@ -27,6 +24,10 @@
    the new value.
 6. A layout is retired only when no order uses it.
 7. A sweep never does more work than its budget, and sweeping on always finishes the job.
+8. A field of one table never reads, writes, changes or drops a field of another. README.md gives
+   the odds that this rests on.
+9. A table never refuses a field that it has, and never accepts one that it has dropped. That
+   doesn't rest on chance.
 
 ## Other rules
 - The sweep takes the oldest layout first, and its rows in no particular order. An unused layout

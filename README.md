@@ -1,7 +1,7 @@
 # rows
 An in-memory table whose fields can be added, dropped and widened at once, however many rows it has. Each row is stamped with the version of its layout, and is read where it lies through that version's plan. A write upgrades a row only if it must, and a sweep upgrades the rest a little at a time.
 
-Add it to your project with `stet add PATH_TO_THIS_FOLDER shop/rows`, and then:
+Add it to your project with `stet add PATH_TO_THIS_FOLDER shop/rows`, and write `may use Random` below its entry in your package.stet. Then:
 
 ```stet
 import shop/rows { Table }
@@ -49,7 +49,11 @@ A field's kind is `:bool`, `:int8`, `:int16`, `:int32`, `:int64` or `:text(capac
 
 To write a text that you read from the same table, copy it first, as in `orders.set(to, note, :text(copy orders.get_text(from, note)))`.
 
-A call that's refused fails with a `Problem`, and changes nothing. Use a `Field` or a `RowId` only with the table that it came from, since another table may take it for one of its own.
+A call that's refused fails with a `Problem`, and changes nothing.
+
+Every call refuses another table's `Field` with `no_such_field`, even if both tables were given the same fields, and the two `Field`s aren't equal. A copy of a table accepts each `Field` that the original had then. After that they change apart, and each refuses a field that's added to the other. This rests on a random tag that `add_field` draws, so the odds of confusing two fields are at most 1 in 2^62, unless you provide a `Random` that repeats itself. Refusing a table's own dropped field doesn't rest on chance.
+
+A `RowId` is a plain number that counts up from 0, and a table can't tell where one came from. Use it only with its own table, since another will take it for its own row of that number.
 
 ## How it works
 Every change to the fields starts a new layout, with a plan that gives each field's offset and kind. A field remembers the version that added it. So one comparison with a row's stamp tells a read whether to follow the plan or return the field's first default, and no change has to visit an old row or an old plan. The first time that one of a layout's rows is upgraded, all of the changes since are composed into a few copies and widenings that lead straight to the current layout.
@@ -74,7 +78,7 @@ bench/retail.stet has ten million orders of 20 fields, in 100 layouts: `stet bui
 | The whole run | 3.9 s | 2.1 s |
 | Peak memory | 1,670 MB | 909 MB |
 
-bench/main.stet times single calls on narrower rows. There, adding or dropping a field takes under 0.5 µs, and a `get` takes 3 or 4 ns in order of id and 35 ns at random.
+bench/main.stet times single calls on narrower rows. There, dropping a field takes under 0.5 µs, adding one takes about 0.5 µs more to draw its tag, and a `get` takes 3 or 4 ns in order of id and 35 ns at random.
 
 bench/unusual.stet has other loads, and the tuning made some of them slower, by up to a half: tiny tables, a version for every row (which also takes 40% more memory), texts of up to 64 bytes that are stored apart and never repeat, removing most rows soon after they're inserted, and sweeps with a budget of 1.
 
@@ -102,7 +106,7 @@ The proofs of `scan` cover visitors that have no effects, and the ones in this p
 - The exact range of each kind, which `Problem` a refusal gives, and what `fields()` lists.
 - Time and memory. That covers the tidying of pages that a sweep's budget doesn't count, a drop leaving its texts to the sweep, their memory going as the sweep counts them, equal texts sharing their room, and unused room being reused or given back.
 
-tests/model.tests checks what a caller can see, by running generated histories against a plain table that rewrites every row at each change. test/large.stet tries 5 million rows, 100,000 live layouts, 1,000 fields and the widest texts. test/budget.stet times each sweep after a field with five million texts is dropped, and test/histories.stet does so after drawn histories of writes and removals. test/retail.sh checks that the retailer's full load gives the answer that it did before tuning. slow/ids.stet uses up all 2^32 row ids, and is run by hand, since it takes over a minute.
+tests/model.tests checks what a caller can see, by running generated histories against a plain table that rewrites every row at each change, and tries every field on every table in drawn families of tables and copies. test/large.stet tries 5 million rows, 100,000 live layouts, 1,000 fields and the widest texts. test/budget.stet times each sweep after a field with five million texts is dropped, and test/histories.stet does so after drawn histories of writes and removals. test/retail.sh checks that the retailer's full load gives the answer that it did before tuning. slow/ids.stet uses up all 2^32 row ids, and is run by hand, since it takes over a minute.
 
 ## Changing the proofs
 Each type keeps its own rules as claims, and shows the next one up a simpler picture, in `ProofOnly` fields and spec functions. `Packed` and `Slab` are lists of rows, `Block` and `Shelves` are lists of texts, `Pages` is a place and a stamp for each id, and `Texts` is a text for each id. `Store` gives each id a plan and bytes, and `Table.value` is what `get` returns. A parameter whose name starts with `_` is only there for the proofs. The longer lemmas are in proofs/.

@@ -98,7 +98,9 @@ pub fn Table.new() -> Table {
 }
 
 // Adds a field. The rows that are already there show this default until they're given a value.
-pub fn Table.add_field(edit self, name: Str, kind: Kind, default: Value) -> Field fails Problem {
+// Only this table accepts the result, and the copies that are made of it from now on.
+pub fn Table.add_field(edit self, name: Str, kind: Kind, default: Value) -> Field fails Problem
+    uses Random {
   claim fails
     == ((old self).field(name) is not none or not kind.holds(default) or (old @schema).is_spent())
   claim rewrites_no_row(old self, self)

@@ -1,13 +1,19 @@
 // A table's fields as they are now. Of their history it keeps just what an old row needs: the
 // version that added each field, and the default that the field had then.
 
+import clock { random_id }
 import ./cell { Kind, Value }
 import ./problem { Problem }
 
 // Refers to one field of one table. Once that field is dropped it refers to nothing, even if a
-// later field has the same name and column, since no two fields are added in the same version.
-pub type Field { internal column: u32, internal added_in: u32 }
+// later field has the same name and column, since a table adds no two fields in the same version.
+//
+// Another table may have a field of that column and version, so each field also has a random tag.
+// One tag for a whole table wouldn't do, since its copies would share it.
+pub type Field { internal column: u32, internal added_in: u32, internal tag: Int }
 pub Field is Equal
+
+const tag_count = 1 << 62
 
 // A Value that owns its text.
 pub type Default = bool(Bool) | int(Int) | text(Text)
@@ -32,8 +38,13 @@ pub data Definition {
   name: Text,
   kind: Kind,
   added_in: u32,
+  tag: Int,
   first_default: Default,  // This is for the rows that are older than the field.
   default: Default,        // This is for the rows that are inserted now.
+}
+
+fn Definition.field(self, column: Int) -> Field {
+  Field { column: u32(column), added_in: @added_in, tag: @tag }
 }
 
 // A field keeps its column for life, so every version's plan can be indexed by column. A dropped
@@ -72,7 +83,9 @@ pub spec fn follows(before: Schema, after: Schema) -> Bool {
 pub fn Schema.new() -> Schema { Schema { version: 1, columns: [] } }
 
 pub inline fn Schema.definition(self, field: Field) -> read Definition? {
-  if @columns.get(field.column) is some(some(found)) and found.added_in == field.added_in {
+  if @columns.get(field.column) is some(some(found))
+      and found.added_in == field.added_in
+      and found.tag == field.tag {
     found
   } else {
     none
@@ -83,9 +96,7 @@ pub fn Schema.find(self, name: Str) -> Field? {
   claim every field: Field { (result == field) == @is_named(field, name) }
 
   for column, entry in @columns {
-    if entry is some(found) and found.name == name {
-      return Field { column: u32(column), added_in: found.added_in }
-    }
+    if entry is some(found) and found.name == name { return found.field(column) }
   }
 
   none
@@ -104,9 +115,7 @@ pub fn Schema.fields(self) -> List<Field> {
   for column, entry in @columns {
     invariant @are_listed(fields, column)
 
-    if entry is some(found) {
-      fields.push(Field { column: u32(column), added_in: found.added_in })
-    }
+    if entry is some(found) { fields.push(found.field(column)) }
   }
 
   fields.sorted_by(field => field.added_in)
@@ -158,11 +167,14 @@ pub fn Schema.add(edit self, name: Str, kind: Kind, default: Value) -> Field fai
   if not kind.holds(default) { fail :does_not_fit }
   added_in = @next_version()
   kept = Default.of(default)
-  added = Definition { name, kind, added_in, first_default: kept, default: kept }
+
+  // Random.below is faster, but it often repeats itself in a caller's generated tests.
+  tag = random_id(tag_count)
+  added = Definition { name, kind, added_in, tag, first_default: kept, default: kept }
   column = @columns.find_where(entry => entry is none) else @columns.size
   if column == @columns.size { @columns.push(added) } else { @columns[column] = added }
   @version = added_in
-  Field { column: u32(column), added_in }
+  Field { column: u32(column), added_in, tag }
 }
 
 pub fn Schema.drop(edit self, field: Field) fails Problem {
@@ -255,9 +267,7 @@ pub proof fn columns_follow(before: Schema, after: Schema) {
         and (now.kind == was.kind or was.kind.widens_to(now.kind))
     }
   } by {
-    if entry is some(now) {
-      prove after.definition(Field { column: u32(column), added_in: now.added_in }) == now
-    }
+    if entry is some(now) { prove after.definition(now.field(column)) == now }
   }
 }
 

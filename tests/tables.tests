@@ -78,3 +78,21 @@ test "a copy has the fields that the original had, and the two then change apart
   expect trial.get_int(first, again) == 7
   expect live.get(first, again) fails :no_such_field
 }
+
+// The worst luck there is.
+type SameEveryTime {}
+
+SameEveryTime is Random {
+  fn below(self, _n: Int) -> Int { 0 }
+  fn bytes(self, n: Int) -> List<u8> { List.filled(n, u8(0)) }
+}
+
+test "refusing a dropped field doesn't rest on chance" with Random = SameEveryTime {} {
+  (original, cents) = with_cents(1250)
+  var orders = original
+  orders.drop_field(cents)
+  again = orders.add_field("cents", :int32, :int(7))
+  expect again != cents and orders.get_int(first, again) == 7
+  expect orders.get(first, cents) fails :no_such_field
+  expect orders.drop_field(cents) fails :no_such_field
+}
