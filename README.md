@@ -90,6 +90,7 @@ These hold for any table and any arguments. The claims are on the calls in rows.
 - **Defaults.** A new field is newer than every row, and they all show the default that it was added with. Only writing that value or removing the row changes it.
 - **Dropped fields.** A dropped `Field` is refused for good, and a later field of the same name shows none of its values, before or after an upgrade.
 - **Names.** `field(name)` finds the one field that has that name now, if there is one.
+- **Other tables' fields.** A table accepts just the `Field`s that `field(name)` gives, and no call reads or changes anything through any other. Each new `Field` carries its own draw of one of 2^62 tags. That the draws differ is up to `Random`.
 - **Upgrades.** Upgrading a row or a page changes no value.
 - **Writes.** After `insert` or `set`, `get` returns the values that were given, and today's defaults for the rest of a new row. They and `remove` change no other value, and no other row's stamp. That includes texts that are stored apart or shared.
 - **When a write upgrades.** `set` upgrades its row exactly when the row's own layout can't show the value, so never for the value that it shows already. A read can't change the table.

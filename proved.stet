@@ -30,6 +30,30 @@ pub fn replace_field(
   added
 }
 
+// A table's own `Field`s are just those that it gives for its names, however alike another may be.
+spec fn is_own(orders: Table, field: Field) -> Bool {
+  any name: Text { orders.field(name) == field }
+}
+
+pub proof fn only_own_fields_are_read(orders: Table, field: Field, row: RowId) {
+  claim (orders.get(row, field) returns _) == (is_own(orders, field) and orders.has(row))
+  claim is_own(orders, field) or last_scanned(orders, field) fails _
+
+  rows.accepted_field_has_a_name(orders, field)
+}
+
+// No call changes anything through a field that isn't the table's own.
+pub fn try_every_change(edit orders: Table, field: Field, row: RowId, value: Value, wider: Kind) {
+  claim is_own(old orders, field) or identical(orders, old orders)
+
+  proof rows.accepted_field_has_a_name(orders, field)
+  _ = orders.insert([(field, value)]) catch _ {}
+  orders.set(row, field, value) catch _ {}
+  orders.set_default(field, value) catch _ {}
+  orders.widen_field(field, wider) catch _ {}
+  orders.drop_field(field) catch _ {}
+}
+
 // A value that's written is still there after its field is widened, another row is removed, and the
 // sweep has run.
 pub fn write_and_move_on(

@@ -7,6 +7,7 @@ pub module
 
 part scan, proofs/rows
 
+import clock
 import ./cell { Cell }
 import ./ids { words_per_page }
 import ./layout { Layout }
@@ -116,6 +117,11 @@ pub fn Table.add_field(edit self, name: Str, kind: Kind, default: Value) -> Fiel
       and added.default.value() == default
       and schema.changes_only(result, old @schema, @schema)
       and result.added_in > (old self).version()
+  }
+
+  // Its tag is a fresh draw, which is what sets it apart from other tables' fields.
+  claim if succeeds {
+    last clock.random_id(limit) returned tag and tag == result.tag and limit == 1 << 62
   }
 
   // It's newer than every row, and they all show its default, whatever fields there were before.

@@ -149,3 +149,9 @@ internal proof fn row_can_show_its_value(table: Table, row: RowId, field: Field,
 
   if table.schema.definition(field) is not none { value_is_stored(table, row, field) }
 }
+
+internal proof fn accepted_field_has_a_name(table: Table, field: Field) {
+  claim table.has_field(field) == any name: Text { table.field(name) == field }
+
+  if table.schema.definition(field) is some(found) { prove table.field(found.name) == field }
+}
