@@ -264,6 +264,23 @@ test "a sweep frees no more of a dropped field's long texts than its budget allo
   expect dropped_count(s.orders) == 0
 }
 
+test "a dropped field's long texts go as the sweep counts them, and none is left to its last call" {
+  var orders = Table.new()
+  note = orders.add_field("note", :text(65_535), :text(""))
+  for id in 0..200 {
+    _ = orders.insert([(note, :text("{id}".pad_end(65_535, 'x')))])
+  }
+
+  orders.drop_field(note)
+  expect orders.sweep(200) == Swept { upgraded: 200, retired: 0, freed: 0, is_done: false }
+  for stored in [150, 100, 50, 0] {
+    expect orders.sweep(50) == Swept { upgraded: 0, retired: 0, freed: 50, is_done: false }
+    expect dropped_count(orders) == stored
+  }
+
+  expect orders.sweep(50) == Swept { upgraded: 0, retired: 1, freed: 0, is_done: true }
+}
+
 test "a drop leaves the room of long texts to the sweep, even if the table has been emptied" {
   var orders = Table.new()
   note = orders.add_field("note", :text(80), :text(""))

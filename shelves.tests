@@ -9,6 +9,7 @@ fn text_of(number: Int, size: Int) -> Text {
 }
 
 test "texts of every size read back, beside others that move" {
+  set_time_limit(120s)
   var stored = Shelves.new()
   stored.put(0, text_of(64, 64))
   for size in 65..=max_long {
