@@ -28,6 +28,8 @@
    the odds that this rests on.
 9. A table never refuses a field that it has, and never accepts one that it has dropped. That
    doesn't rest on chance.
+10. A dropped field's long texts are given up as the sweep counts them, and aren't left to its last
+    call.
 
 ## Other rules
 - The sweep takes the oldest layout first, and its rows in no particular order. An unused layout

@@ -97,15 +97,16 @@ These hold for any table and any arguments. The claims are on the calls in rows.
 - **Refusals.** A call is refused only for a missing row or field, a name in use, a kind that isn't wider, a value that doesn't fit, a read of the wrong kind, or having no versions or ids left. It then changes nothing.
 - **Layouts.** Every row's stamp names a layout that hasn't been retired, so none is later than the table's version. `layouts()` counts the rows that have each stamp, and `size` counts them all.
 - **The sweep.** It reports just the rows that it upgraded, the layouts that it retired and the dropped long texts that it counted off. Those add up to its budget, or less if it's done. It always returns, and sweeping on with a budget above 0 finishes the job.
+- **Dropped long texts.** They leave their blocks as the sweep counts them off, and a block goes with its last text. No sweep gives up more of them than it reports, so none is left to the call that retires their layout.
 - **Stored texts.** Each one's count is the number of rows and defaults that have it, unless it's kept for good. A removed row holds none.
 - **Scans.** `scan` visits every row once, unless its visitor fails, and shows the value that `get` would return.
-- **Panics.** No call panics, unless a scan's visitor does, or a table passes one of the limits in limits.stet: a row of 4 GB, or in one field a terabyte of short texts, 2^36 long ones or 2^56 writes. Those limits are checked at run time. Running out of memory isn't covered.
+- **Panics.** No call panics, unless a scan's visitor does, or a table passes one of the limits in limits.stet: a row of 4 GB, or in one field a terabyte of short texts, 2^36 long ones or 2^56 writes. Those limits are checked at run time. Running out of memory isn't covered, and nor is a `Random` that panics.
 
 The proofs of `scan` cover visitors that have no effects, and the ones in this project. The claims use the code's own `Kind.holds` and `Kind.widens_to`, of which it's only proved that a wider kind holds all that the narrower one did, and that a value which fits reads back.
 
 ## What's only tested
 - The exact range of each kind, which `Problem` a refusal gives, and what `fields()` lists.
-- Time and memory. That covers the tidying of pages that a sweep's budget doesn't count, a drop leaving its texts to the sweep, their memory going as the sweep counts them, equal texts sharing their room, and unused room being reused or given back.
+- Time and memory. That covers the tidying of pages that a sweep's budget doesn't count, a drop leaving its texts to the sweep, equal texts sharing their room, and unused room being reused or given back.
 
 tests/model.tests checks what a caller can see, by running generated histories against a plain table that rewrites every row at each change, and tries every field on every table in drawn families of tables and copies. test/large.stet tries 5 million rows, 100,000 live layouts, 1,000 fields and the widest texts. test/budget.stet times each sweep after a field with five million texts is dropped, and test/histories.stet does so after drawn histories of writes and removals. test/retail.sh checks that the retailer's full load gives the answer that it did before tuning. slow/ids.stet uses up all 2^32 row ids, and is run by hand, since it takes over a minute.
 

@@ -83,9 +83,19 @@ pub fn Layout.texts_to_free(self) -> Size {
   if @dropped_texts is some(dropped) { dropped.left_to_free() } else { 0 }
 }
 
+// The dropped long texts that still take up memory. `texts_to_free` is the sweep's count of them.
+pub spec fn Layout.stored_texts(self) -> Int {
+  opaque
+
+  claim 0 <= result <= @texts_to_free()
+
+  if @dropped_texts is some(dropped) { dropped.stored() } else { 0 }
+}
+
 pub fn Layout.free_texts(edit self, count: Size) {
   proved require count <= @texts_to_free()
   claim @texts_to_free() == (old self).texts_to_free() - count
+  claim @stored_texts() == max((old self).stored_texts() - count, 0)
   claim never panics
 
   if edit @dropped_texts is some(dropped) { dropped.free_last(count) }

@@ -522,6 +522,11 @@ pub fn Table.sweep(edit self, budget: Size) -> Swept {
     <= @work_left()
     == (old self).work_left() - result.upgraded - result.retired - result.freed
 
+  // Dropped long texts go as they're counted. No more go than it reports, even when it retires
+  // their layout, and no more stay than it has yet to count.
+  claim 0 <= (old @store).view().stored_texts() - @store.view().stored_texts() <= result.freed
+  claim @store.view().stored_texts() <= @store.view().texts_to_free()
+
   // No value changes, and no row goes down with a retired layout.
   claim keeps_values(old self, self, none, none) and @size == old @size
   claim every row: RowId { @has(row) == (old self).has(row) }

@@ -61,6 +61,15 @@ pub type Shelves {
         }
     }
   }
+  claim texts_on(@shelves) == @spots.count(spot => spot.size > 0)
+
+// These count the texts that are really in the blocks, whatever `spots` says.
+spec fn texts_in(shelf: [Block]) -> Int { shelf.sum(each => each.owners.size) }
+spec fn texts_on(shelves: [List<Block>]) -> Int { shelves.sum(shelf => texts_in(shelf)) }
+
+spec fn has_no_empty_block(shelf: [Block]) -> Bool {
+  every each in shelf { each.owners.size > 0 }
+}
 
 spec fn Spot.has(self, number: Int, text: [u8], shelves: [List<Block>]) -> Bool {
   shelves.get(class_of(@size)) is some(shelf)
@@ -134,6 +143,11 @@ inline fn pop_text(edit shelf: List<Block>) {
 
 // Shelves that can only be freed.
 pub type Abandoned { shelves: List<List<Block>>, spots: List<Spot> }
+  // So once they've all been counted off, no text is left, and no block.
+  claim texts_on(@shelves) <= @spots.size
+  claim every shelf in @shelves { has_no_empty_block(shelf) }
+
+pub spec fn Abandoned.stored(self) -> Int { texts_on(@shelves) }
 
 pub fn Shelves.abandon(take self) -> Abandoned {
   Shelves { shelves, spots, .. } = take self
@@ -148,11 +162,19 @@ pub fn Abandoned.free(edit self, count: Size) {
   require count <= @left_to_free()
 
   claim @left_to_free() == (old self).left_to_free() - count
+  claim @stored() == max((old self).stored() - count, 0)
 
   @spots.truncate(@spots.size - count)
   var left = count
-  for edit shelf in @shelves {
+  for at, edit shelf in @shelves {
+    invariant texts_on(@shelves) == (old self).stored() - (count - left)
+    invariant left == 0 or texts_on(@shelves[..at]) == 0
+    invariant every each in @shelves { has_no_empty_block(each) }
+
+    spec kept = texts_in(shelf) - left
     while left > 0 and not shelf.is_empty() {
+      invariant texts_in(shelf) - left == kept and has_no_empty_block(shelf)
+
       pop_text(edit shelf)
       left -= 1
     }

@@ -286,10 +286,13 @@ pub fn Slots.into_dropped(take self) -> Dropped {
 // This counts the long texts, and their unused places. The rest of the memory is in a few blocks.
 pub fn Dropped.left_to_free(self) -> Size { @long.left_to_free() }
 
+pub spec fn Dropped.stored(self) -> Int { @long.stored() }
+
 pub fn Dropped.free_last(edit self, count: Size) {
   require count <= @left_to_free()
 
   claim @left_to_free() == (old self).left_to_free() - count
+  claim @stored() == max((old self).stored() - count, 0)
 
   @long.free(count)
 }

@@ -36,12 +36,24 @@ spec fn left_to_free(older: [Layout]) -> Int {
   older.sum(own => own.texts_to_free())
 }
 
+pub spec fn View.stored_texts(self) -> Int { left_stored(@older) }
+
+spec fn left_stored(older: [Layout]) -> Int {
+  opaque
+
+  claim 0 <= result <= left_to_free(older)
+
+  older.sum(own => own.stored_texts())
+}
+
 spec fn View.oldest_pages(self) -> Int {
   if @older.is_empty() { 0 } else { @older[0].page_numbers.size }
 }
 
 spec fn View.has_same_layouts(self, after: View) -> Bool {
-  after.older.size == @older.size and after.texts_to_free() == @texts_to_free()
+  after.older.size == @older.size
+    and after.texts_to_free() == @texts_to_free()
+    and after.stored_texts() == @stored_texts()
 }
 
 // Moves one row from an older layout to the current one.
@@ -254,6 +266,7 @@ fn Store.free_texts(edit self, count: Size) {
   proved require @older.size > 0 and count <= before.older[0].texts_to_free()
   claim before.keeps_rows(@view()) and @older.size == old @older.size
   claim @view().texts_to_free() == before.texts_to_free() - count
+  claim 0 <= before.stored_texts() - @view().stored_texts() <= count
   claim never panics
 
   proof oldest_is_sound(before)
@@ -273,6 +286,7 @@ fn Store.retire(edit self) {
     and before.older[0].texts_to_free() == 0
   claim before.keeps_rows(@view()) and @older.size == old @older.size - 1
   claim @view().texts_to_free() == before.texts_to_free()
+  claim @view().stored_texts() == before.stored_texts()
   claim never panics
 
   @older.pop_front()
@@ -300,12 +314,14 @@ pub fn Store.sweep(
   claim before.upgrades_to(@view(), old texts, texts, result.upgraded)
   claim @older.size == old @older.size - result.retired
   claim @view().texts_to_free() == before.texts_to_free() - result.freed
+  claim 0 <= before.stored_texts() - @view().stored_texts() <= result.freed
   claim never panics except [out_of_room]
 
   var upgraded: Size = 0, retired: Size = 0, freed: Size = 0
   while upgraded + retired + freed < budget and not @older.is_empty() {
     invariant before.upgrades_to(@view(), old texts, texts, upgraded)
     invariant @view().texts_to_free() == before.texts_to_free() - freed
+    invariant 0 <= before.stored_texts() - @view().stored_texts() <= freed
     decreases (budget - upgraded - retired - freed, @view().oldest_pages())
 
     spec start = @view()
