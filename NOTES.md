@@ -1,18 +1,7 @@
 # Notes
 
 ## Open questions
-- SPEC.md doesn't say whether the table is saved. It's taken to be in memory, with no file format.
-- SPEC.md doesn't list the kinds of field. There are Bools, signed integers of 8 to 64 bits, and
-  text of a capacity that the caller chooses. There are no nulls or floats.
-- "The default that applied when the field was added" suggests that a default can change later, so
-  it can. A new default reaches only the rows that are inserted after it.
-- How short must a sweep's longest pause be? The budget counts work and not time. A field's short
-  texts lie in a few lists, which are grown or freed whole, and README.md's Speed has the pauses.
-  Splitting those lists would add a step to every read of such a text.
-- Should a change merge away a layout that has no rows? Today each keeps its plan until it's swept,
-  so adding 4,000 fields to a table that has a row takes 95 MB. Merging would leave gaps in
-  `layouts()`.
-- Must removed or dropped values be wiped from memory? Today they're only hidden.
+None.
 
 ## What must always hold
 1. Adding, dropping or widening a field rewrites no order, and changes no other value.
@@ -32,11 +21,15 @@
     call.
 
 ## Other rules
-- The sweep takes the oldest layout first, and its rows in no particular order. An unused layout
-  waits its turn.
-- A sweep's budget counts upgrades, retirements and freed texts. Tidying a page's 512 rows isn't
-  counted, so a sweep may also move a few rows for each that it upgrades, and one insert, write,
-  removal or small sweep may move a page's worth. That changes no stamp.
+- There are no kinds but those in README.md, so no nulls or floats, and a table is never saved.
+- Removed and dropped values are hidden for good, but aren't wiped from memory.
+- The sweep takes the oldest layout first, and its rows in no particular order. A layout with no
+  rows waits its turn, and isn't merged away. It keeps its plan until then, so adding 4,000 fields
+  to a table that has a row takes 95 MB until it's swept.
+- A sweep's budget counts work and not time. The pauses that README.md gives are accepted.
+- That work is upgrades, retirements and freed texts. Tidying a page's 512 rows isn't counted, so a
+  sweep may also move a few rows for each that it upgrades, and one insert, write, removal or small
+  sweep may move a page's worth. That changes no stamp.
 - A dropped field's texts are freed when the sweep comes to the last layout with that field. Each
   text of over 64 bytes takes a unit of the budget, and so does the unused room of one. The shorter
   ones lie in a few blocks of memory, which go with the layout.
