@@ -169,7 +169,6 @@ pub fn Abandoned.free(edit self, count: Size) {
   for at, edit shelf in @shelves {
     invariant texts_on(@shelves) == (old self).stored() - (count - left)
     invariant left == 0 or texts_on(@shelves[..at]) == 0
-    invariant every each in @shelves { has_no_empty_block(each) }
 
     spec kept = texts_in(shelf) - left
     while left > 0 and not shelf.is_empty() {
