@@ -19,10 +19,21 @@ None.
    doesn't rest on chance.
 10. A dropped field's long texts are given up as the sweep counts them, and aren't left to its last
     call.
+11. Whatever was saved loads, with the same fields, rows, values, stamps, layouts and next row id.
+    That goes for later releases too.
+12. Saved bytes hold nothing that was removed, overwritten or dropped.
+13. Loading any bytes either is refused, or gives a table that keeps every rule.
 
 ## Other rules
-- There are no kinds but those in README.md, so no nulls or floats, and a table is never saved.
+- There are no kinds but those in README.md, so no nulls or floats.
 - Removed and dropped values are hidden for good, but aren't wiped from memory.
+- Saved bytes show which ids have no row, how many versions there were, and the most fields that the
+  table had at once. They keep the default that a live field was added with, even if `set_default`
+  has replaced it and no row shows it.
+- A loaded table's old layouts have no room for dropped fields, and its texts have no unused room.
+  So it may be smaller than the original, and a later drop may leave its sweep less to free.
+- `load` takes memory in proportion to its bytes, whatever counts they claim. The factor can be a
+  few thousand, since 512 rows with no fields save in 4 bytes.
 - The sweep takes the oldest layout first, and its rows in no particular order. A layout with no
   rows waits its turn, and isn't merged away. It keeps its plan until then, so adding 4,000 fields
   to a table that has a row takes 95 MB until it's swept.
