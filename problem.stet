@@ -9,6 +9,7 @@ pub type Problem =
   | wrong_kind
   | out_of_versions
   | out_of_ids
+  | damaged
 
 Problem is Shown {
   fn text(self) -> Text {
@@ -21,6 +22,8 @@ Problem is Shown {
       :wrong_kind => "the field was read as a kind that it isn't"
       :out_of_versions => "the table has used all of its 2^32 - 1 versions"
       :out_of_ids => "the table has used all of its 2^32 row ids"
+      :damaged =>
+        "the bytes aren't a saved table, or are in a format that this release doesn't know"
     }
   }
 }

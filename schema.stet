@@ -18,7 +18,7 @@ const tag_count = 1 << 62
 // A Value that owns its text.
 pub type Default = bool(Bool) | int(Int) | text(Text)
 
-fn Default.of(value: Value) -> Default {
+pub fn Default.of(value: Value) -> Default {
   match value {
     :bool(flag) => :bool(flag)
     :int(number) => :int(number)
@@ -81,6 +81,33 @@ pub spec fn follows(before: Schema, after: Schema) -> Bool {
 }
 
 pub fn Schema.new() -> Schema { Schema { version: 1, columns: [] } }
+
+// Returns the schema that was saved, or none if no table could have had it.
+pub fn Schema.of(version: u32, take columns: List<Definition?>) -> Schema? {
+  claim if result is some(made) { made.version == version and made.columns == old columns }
+  claim never panics
+
+  if columns.size >= version { return none }
+  var names = Set<Text>(), versions = Set<u32>()
+  for entry in columns {
+    found = entry else continue
+    if not found.is_possible_in(version) or names.has(found.name) or versions.has(found.added_in) {
+      return none
+    }
+
+    names.add(found.name)
+    versions.add(found.added_in)
+  }
+
+  Schema { version, columns }
+}
+
+fn Definition.is_possible_in(self, version: u32) -> Bool {
+  1 < @added_in <= version
+    and 0 <= @tag < tag_count
+    and @kind.holds(@first_default.value())
+    and @kind.holds(@default.value())
+}
 
 pub inline fn Schema.definition(self, field: Field) -> read Definition? {
   if @columns.get(field.column) is some(some(found))

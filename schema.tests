@@ -42,3 +42,28 @@ test "versions run out before they wrap around" {
   expect schema.widen(last, :int16) fails :out_of_versions
   expect schema.drop(last) fails :out_of_versions
 }
+
+test "saved fields that no table could have had are refused" {
+  tax = Definition {
+    name: "tax",
+    kind: :int8,
+    added_in: 2,
+    tag: 7,
+    first_default: :int(19),
+    default: :int(21),
+  }
+
+  tip = Definition { ..tax, name: "tip", added_in: 4 }
+  expect Schema.of(4, [tax, none, tip]) is not none
+  expect Schema.of(4, [tax, none, tip, none]) is none and Schema.of(0, []) is none
+  wrong = each(
+    Definition { ..tip, name: "tax" },
+    Definition { ..tip, added_in: 1 },
+    Definition { ..tip, added_in: 2 },
+    Definition { ..tip, added_in: 5 },
+    Definition { ..tip, tag: -1 },
+    Definition { ..tip, first_default: :int(128) },
+    Definition { ..tip, default: :bool(true) },
+  )
+  expect Schema.of(4, [tax, none, wrong]) is none
+}
