@@ -75,8 +75,11 @@ pub fn Layout.of(fields: Schema) -> Layout {
   claim result.plan.is_for(fields) and result.is_unused() and result.texts_to_free() == 0
   claim never panics except [out_of_room]
 
-  laid_out = Plan.of(fields)
-  Layout { version: fields.version, strays: Slab.new(laid_out.row_size), plan: Frozen.of(laid_out) }
+  Layout.with_plan(Plan.of(fields))
+}
+
+pub inline fn Layout.with_plan(take own: Plan) -> Layout {
+  Layout { version: own.version, strays: Slab.new(own.row_size), plan: Frozen.of(own) }
 }
 
 pub fn Layout.texts_to_free(self) -> Size {
@@ -126,7 +129,7 @@ pub inline fn Layout.add_row(edit self, row: [u8], edit all: Pages) {
   @size += 1
 }
 
-fn Layout.start_page(edit self, edit all: Pages) {
+pub fn Layout.start_page(edit self, edit all: Pages) {
   proved require @agrees_with(all) and all.id_count == all.plans.size * rows_per_page < id_limit
   claim @agrees_with(all) and touches_only_pages(old all, all, @version, @version)
   claim all.plans.size == old all.plans.size + 1

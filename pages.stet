@@ -295,6 +295,16 @@ pub fn Pages.add_stray(edit self, address: Address) {
   @stamps = proof_only(@stamps.with_item_at(id, some(address.version)))
 }
 
+// Uses up some of the last page's ids, as if their rows had been removed.
+pub fn Pages.skip_ids(edit self, count: Size) {
+  proved require 0 < count <= @plans.size * rows_per_page - @id_count
+  claim @id_count == old @id_count + count
+  claim never panics
+
+  @pages[@pages.size - 1].homes.grow_by(u16(count))
+  @id_count += count
+}
+
 // Forgets a row, whether it's at home or a stray.
 pub inline fn Pages.remove(edit self, id: u32) {
   proved require @places[id] is not :nowhere

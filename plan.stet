@@ -1,6 +1,6 @@
 // Where each field lies in the rows of one version. A plan never changes.
 
-import ./cell { Cell, Datum, Offset }
+import ./cell { Cell, Datum, Kind, Offset }
 import ./limits { out_of_room }
 import ./schema { Field, Schema }
 import ./texts { Texts, keeps_defaults, keeps_first_defaults, keeps_row }
@@ -73,6 +73,33 @@ pub fn Plan.of(fields: Schema) -> Plan {
     row_size: max(size, min_row_size),
     cells,
     origins: proof_only(fields.columns.map(entry => origin_of(entry))),
+  }
+}
+
+// Lays out an earlier version of this plan for a table that's being loaded, so with no room for the
+// fields that were dropped since. `kinds` is indexed by column. It returns none unless they're for
+// just the fields that are old enough, and could have been widened to today's.
+pub fn Plan.earlier(self, version: u32, kinds: [Kind?], listed: [Field], _fields: Schema) -> Plan? {
+  proved require @is_for(_fields) and _fields.lists_in_order(listed)
+  claim if result is some(own) { own.version == version and own.precedes(self) }
+  claim never panics
+
+  var cells = List<Cell?>.filled(kinds.size, none), size: Offset = 0
+  for field in listed {
+    if field.added_in > version { break }
+    some(some(kind)) = kinds.get(field.column) else return none
+    cell = Cell { offset: size, column: field.column, kind }
+    if not cell.leads_to(@cell_at(field.column)) { return none }
+    cells[field.column] = cell
+    size = try size.checked_add(cell.size())
+  }
+
+  if cells.count(entry => entry is none) != kinds.count(kind => kind is none) { return none }
+  Plan {
+    version,
+    row_size: max(size, min_row_size),
+    cells,
+    origins: proof_only(kinds.map(_ => origin_of(none))),  // Proofs only read the current plan's.
   }
 }
 

@@ -135,7 +135,7 @@ pub spec fn Schema.is_named(self, field: Field, name: Str) -> Bool {
 
 // Returns the fields in the order that they were added.
 pub fn Schema.fields(self) -> List<Field> {
-  claim @are_listed(result, @columns.size)
+  claim @lists_in_order(result)
   claim never panics
 
   var fields = List<Field>()
@@ -146,6 +146,12 @@ pub fn Schema.fields(self) -> List<Field> {
   }
 
   fields.sorted_by(field => field.added_in)
+}
+
+pub spec fn Schema.lists_in_order(self, fields: [Field]) -> Bool {
+  @are_listed(fields, @columns.size) and every later in 0..fields.size {
+    every at in 0..later { fields[at].added_in <= fields[later].added_in }
+  }
 }
 
 // These are the fields of the first `count` columns, once each.

@@ -1,6 +1,6 @@
 // All of a table's rows, in the layouts that haven't been retired.
 
-part sweep, proofs/store
+part sweep, restore, proofs/store
 
 import ./cell { Datum, Value }
 import ./ids { rows_per_page }

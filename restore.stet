@@ -1,0 +1,64 @@
+// Filling a new Store with what was saved: first its layouts, and then its ids, a page at a time.
+
+part of store
+
+// Adds the layout before the oldest.
+pub fn Store.restore_layout(edit self, take own: Plan) {
+  proved require @pages.plans.is_empty() and own.precedes(@current.plan.value)
+  proved require 0 < own.version == @current.version - @older.size - 1
+  claim @older.size == old @older.size + 1
+  claim never panics
+
+  @older.push_front(Layout.with_plan(own))
+}
+
+// Starts the next page. With no version, it only has room for addresses.
+pub fn Store.restore_page(edit self, version: u32?) {
+  proved require @pages.id_count == @pages.plans.size * rows_per_page < id_limit
+  proved require if version is some(own) { @view().has(own) }
+  claim (old self).view().tidies_to(@view()) and @pages.plans.size == old @pages.plans.size + 1
+  claim never panics
+
+  if @pages.count() > 0 { @rebuild_if_sparse(u32(@pages.count() - 1)) }
+  match version {
+    some(own) => @start_page(own)
+    none => @pages.add_page(@address_plan)
+  }
+}
+
+fn Store.start_page(edit self, version: u32) {
+  proved require @pages.id_count == @pages.plans.size * rows_per_page < id_limit
+  proved require @view().has(version)
+  claim (old self).view().tidies_to(@view()) and @pages.plans.size == old @pages.plans.size + 1
+  claim never panics
+
+  age = Int(@current.version - version)
+  edit own = if age == 0 { @current } else { @older[@older.size - age] }
+  own.start_page(edit @pages)
+}
+
+// Gives the last page's next id to a row of any layout.
+pub inline fn Store.restore_row(edit self, version: u32, row: [u8]) {
+  spec before = (old self).view()
+  spec next = old @pages.id_count
+
+  proved require next < @pages.plans.size * rows_per_page
+  proved require before.has(version) and row.size == before.at(version).plan.row_size
+  claim @view().row(u32(next)) == Row { plan: before.at(version).plan.value, bytes: row }
+  claim before.keeps_others(@view(), u32(next)) and @pages.id_count == next + 1
+  claim @pages.stamps == (old @pages.stamps).with_item_at(next, some(version))
+  claim never panics
+
+  age = Int(@current.version - version)
+  edit own = if age == 0 { @current } else { @older[@older.size - age] }
+  own.add_row(row, edit @pages)
+}
+
+// Passes over ids whose rows were removed.
+pub fn Store.skip_ids(edit self, count: Size) {
+  proved require 0 < count <= @pages.plans.size * rows_per_page - @pages.id_count
+  claim (old self).view().tidies_to(@view()) and @pages.id_count == old @pages.id_count + count
+  claim never panics
+
+  @pages.skip_ids(count)
+}
