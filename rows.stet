@@ -5,11 +5,14 @@
 
 pub module
 
-part scan, proofs/rows
+part scan, save, load, proofs/rows
 
 import clock
+import cursor { Cursor }
 import ./cell { Cell }
-import ./ids { words_per_page }
+import ./encoding { put_kind, put_schema, put_size, put_value, read_kind, read_schema, read_value }
+import ./envelope
+import ./ids { rows_per_page, words_per_page }
 import ./layout { Layout }
 import ./limits { id_limit, out_of_room }
 import ./pages { Pages, page_of, prefetch_row, slot_of }

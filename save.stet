@@ -1,0 +1,72 @@
+// Writing a table as bytes. Inside the envelope are:
+// - The version and the fields.
+// - The older layouts, newest first. Each has a kind for each of its columns.
+// - The number of ids that have been used, and then each page of them.
+//
+// A page has its layout, and then runs of ids. A run has a stamp and a length, and then each row's
+// values, oldest field first. Rows are written value by value, since their own bytes and the stores
+// of texts still have what was dropped or overwritten.
+
+part of rows
+
+// Returns the table as bytes, for `Table.load`. They hold nothing that was removed, overwritten or
+// dropped.
+pub fn Table.save(self) -> List<u8> {
+  claim envelope.is_sealed(result)
+  claim never panics
+
+  var out = envelope.start()
+  put_schema(edit out, @schema)
+  put_size(edit out, @store.older.size)
+  for at in reverse 0..@store.older.size { @put_plan(edit out, @store.older[at].plan) }
+  put_size(edit out, @store.pages.id_count)
+  listed = @schema.fields()
+  for number in 0..@store.pages.id_count.ceil_div(rows_per_page) {
+    @put_page(edit out, u32(number), listed)
+  }
+
+  envelope.seal(edit out)
+  out
+}
+
+fn Table.put_plan(self, edit out: List<u8>, own: Plan) {
+  put_size(edit out, own.cells.size)
+  for column, entry in own.cells {
+    is_live = @schema.columns.get(column) is some(some(found)) and found.added_in <= own.version
+    put_kind(edit out, if is_live { entry?.kind } else { none })
+  }
+}
+
+// A version is written as 1 more than its age. A removed row has none, which is written as 0.
+fn Table.put_version(self, edit out: List<u8>, version: u32?) {
+  put_size(edit out, if version is some(own) { 1 + Int(@schema.version - own) } else { 0 })
+}
+
+fn Table.put_page(self, edit out: List<u8>, number: u32, listed: [Field]) {
+  // A page that only has addresses has no layout, and nor has one whose layout was retired.
+  version = @store.pages.plan(number).version
+  @put_version(edit out, if @version() - version <= @store.older.size { version } else { none })
+
+  var start = Int(number) * rows_per_page
+  page_end = start + @store.pages.used_ids(number)
+  while start < page_end {
+    stamp = @store.pages.stamp(u32(start))
+    var end = start + 1
+    while end < page_end and @store.pages.stamp(u32(end)) == stamp { end += 1 }
+    @put_version(edit out, stamp)
+    put_size(edit out, end - start)
+    if stamp is not none {
+      for id in start..end { @put_row(edit out, u32(id), listed) }
+    }
+
+    start = end
+  }
+}
+
+inline fn Table.put_row(self, edit out: List<u8>, id: u32, listed: [Field]) {
+  found = @store.find(id) else panic("an id with a stamp has a row")
+  for field in listed {
+    cell = found.plan.cell(field) else break
+    put_value(edit out, cell.kind, cell.read(id, found.bytes, @texts))
+  }
+}
