@@ -78,6 +78,35 @@ inline fn read_text(edit input: Cursor) -> Str {
   input.length_prefixed().utf8() else fail Problem.damaged
 }
 
+// How a row gives a text that's stored apart. Rows that share one copy in memory share one here.
+pub type TextForm =
+  | first_default
+  | default
+  | own           // The text follows.
+  | shared        // The text follows, and gets the next number.
+  | repeat(Size)  // It's the shared text with this number.
+
+pub inline fn put_form(edit out: List<u8>, form: TextForm) {
+  leb128.put(edit out, match form {
+    :first_default => 0
+    :default => 1
+    :own => 2
+    :shared => 3
+    :repeat(number) => 4 + u64(number)
+  })
+}
+
+pub inline fn read_form(edit input: Cursor) -> TextForm {
+  code = input.varint_size()
+  match code {
+    0 => :first_default
+    1 => :default
+    2 => :own
+    3 => :shared
+    else => :repeat(code - 4)
+  }
+}
+
 // Every column is written, even if it's unused, since a Field names its own.
 pub fn put_schema(edit out: List<u8>, fields: Schema) {
   out.put_le32(fields.version)

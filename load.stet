@@ -20,9 +20,10 @@ fn read_table(edit input: Cursor) -> Table {
   for _ in 0..input.varint_size() { read_layout(edit input, edit stored, listed, fields) }
   id_count = input.varint_size()
   if id_count > id_limit { fail Problem.damaged }
+  var shared = List<Ticket>()
   while stored.pages.id_count < id_count {
     end = min(stored.pages.id_count + rows_per_page, id_count)
-    read_page(edit input, end, listed, edit stored, edit texts)
+    read_page(edit input, end, listed, edit stored, edit texts, edit shared)
   }
 
   Table {
@@ -63,6 +64,7 @@ fn read_page(
   listed: [Field],
   edit stored: Store,
   edit texts: [Texts],
+  edit shared: List<Ticket>,
 ) {
   stored.restore_page(read_version(edit input, stored))
   while stored.pages.id_count < end {
@@ -70,7 +72,8 @@ fn read_page(
     count = input.varint_size()
     if not (0 < count <= end - stored.pages.id_count) { fail Problem.damaged }
     match stamp {
-      some(version) => read_run(edit input, version, count, listed, edit stored, edit texts)
+      some(version) =>
+        read_run(edit input, version, count, listed, edit stored, edit texts, edit shared)
       none => stored.skip_ids(count)
     }
   }
@@ -83,11 +86,12 @@ fn read_run(
   listed: [Field],
   edit stored: Store,
   edit texts: [Texts],
+  edit shared: List<Ticket>,
 ) {
   var row = List.filled(stored.layout(version).plan.row_size, u8(0))
   for _ in 0..count {
     id = u32(stored.pages.id_count)
-    read_row(edit input, stored.layout(version).plan, id, listed, edit row, edit texts)
+    read_row(edit input, stored.layout(version).plan, id, listed, edit row, edit texts, edit shared)
     stored.restore_row(version, row)
   }
 }
@@ -99,13 +103,44 @@ inline fn read_row(
   listed: [Field],
   edit row: [u8],
   edit texts: [Texts],
+  edit shared: List<Ticket>,
 ) {
   for field in listed {
     cell = own.cell(field) else break
     if cell.has_ticket() {
-      cell.store_ticket(edit row, texts[cell.column].first_default)
+      ticket = read_ticket(edit input, cell.kind, id, edit texts[cell.column], edit shared)
+      cell.store_ticket(edit row, ticket)
+    } else {
+      cell.store(edit row, read_value(edit input, cell.kind))
     }
-
-    cell.write(id, edit row, edit texts, read_value(edit input, cell.kind))
   }
+}
+
+// Reads a text that's stored apart, and gives it to a row. `shared` has the ticket of each shared
+// text so far.
+inline fn read_ticket(
+  edit input: Cursor,
+  kind: Kind,
+  id: u32,
+  edit stored: Texts,
+  edit shared: List<Ticket>,
+) -> Ticket {
+  form = read_form(edit input)
+  ticket = match form {
+    :first_default => stored.first_default
+    :default => stored.default
+    :repeat(number) => shared.get(number) else fail Problem.damaged
+    :own | :shared => {
+      :text(text) = read_value(edit input, kind) else panic("only a text has a ticket")
+      added = stored.put(id, stored.first_default, text)
+      if form is :shared { shared.push(added) }
+      return added
+    }
+  }
+
+  // Crafted bytes may name another field's text, or one that's too long for this row's layout.
+  text = stored.slots.find(ticket) else fail Problem.damaged
+  if not kind.holds(:text(text)) { fail Problem.damaged }
+  stored.give_stored(id, ticket)
+  ticket
 }

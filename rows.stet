@@ -10,7 +10,10 @@ part scan, save, load, proofs/rows
 import clock
 import cursor { Cursor }
 import ./cell { Cell }
-import ./encoding { put_kind, put_schema, put_size, put_value, read_kind, read_schema, read_value }
+import ./encoding {
+  TextForm, put_form, put_kind, put_schema, put_size, put_value, read_form, read_kind, read_schema,
+  read_value,
+}
 import ./envelope
 import ./ids { rows_per_page, words_per_page }
 import ./layout { Layout }
@@ -19,6 +22,7 @@ import ./pages { Pages, page_of, prefetch_row, slot_of }
 import ./plan { Plan, are_whole }
 import ./problem
 import ./schema { Schema }
+import ./slots { Ticket }
 import ./store { Store, View, row_is_sound, values_stay }
 import ./templates { Templates, they_suit }
 import ./texts { Texts }

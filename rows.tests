@@ -393,3 +393,23 @@ test "a sweep's budget bounds the pages that it rewrites, however their rows hav
     expect rewritten <= 2 + budget / 128
   }
 }
+
+test "texts that were shared are shared after loading, and go with their last row" {
+  var orders = Table.new()
+  texts = ["a", "b", "c"].map(letter => letter.repeat(80))
+  note = orders.add_field("note", :text(80), :text(texts[0]))
+  var inserted = List.filled_by(3, _ => orders.insert([]))
+  for text in texts[1..] {
+    orders.set_default(note, :text(text))
+    for _ in 0..3 { inserted.push(orders.insert([])) }
+  }
+
+  var loaded = Table.load(orders.save())
+  expect stored_count(loaded.texts[note.column].slots) == 3
+  for at, row in inserted {
+    expect loaded.get_text(row, note) == texts[at / 3]
+    loaded.remove(row)
+  }
+
+  expect stored_count(loaded.texts[note.column].slots) == 2  // These are the defaults.
+}

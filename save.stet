@@ -9,6 +9,9 @@
 
 part of rows
 
+// The number of each shared text that has been written, by its column and ticket.
+type SharedTexts = Map<(u32, Ticket), Size>
+
 // Returns the table as bytes, for `Table.load`. They hold nothing that was removed, overwritten or
 // dropped.
 pub fn Table.save(self) -> List<u8> {
@@ -21,8 +24,9 @@ pub fn Table.save(self) -> List<u8> {
   for at in reverse 0..@store.older.size { @put_plan(edit out, @store.older[at].plan) }
   put_size(edit out, @store.pages.id_count)
   listed = @schema.fields()
+  var shared = SharedTexts()
   for number in 0..@store.pages.id_count.ceil_div(rows_per_page) {
-    @put_page(edit out, u32(number), listed)
+    @put_page(edit out, u32(number), listed, edit shared)
   }
 
   envelope.seal(edit out)
@@ -42,7 +46,13 @@ fn Table.put_version(self, edit out: List<u8>, version: u32?) {
   put_size(edit out, if version is some(own) { 1 + Int(@schema.version - own) } else { 0 })
 }
 
-fn Table.put_page(self, edit out: List<u8>, number: u32, listed: [Field]) {
+fn Table.put_page(
+  self,
+  edit out: List<u8>,
+  number: u32,
+  listed: [Field],
+  edit shared: SharedTexts,
+) {
   // A page that only has addresses has no layout, and nor has one whose layout was retired.
   version = @store.pages.plan(number).version
   @put_version(edit out, if @version() - version <= @store.older.size { version } else { none })
@@ -56,17 +66,43 @@ fn Table.put_page(self, edit out: List<u8>, number: u32, listed: [Field]) {
     @put_version(edit out, stamp)
     put_size(edit out, end - start)
     if stamp is not none {
-      for id in start..end { @put_row(edit out, u32(id), listed) }
+      for id in start..end { @put_row(edit out, u32(id), listed, edit shared) }
     }
 
     start = end
   }
 }
 
-inline fn Table.put_row(self, edit out: List<u8>, id: u32, listed: [Field]) {
+inline fn Table.put_row(
+  self,
+  edit out: List<u8>,
+  id: u32,
+  listed: [Field],
+  edit shared: SharedTexts,
+) {
   found = @store.find(id) else panic("an id with a stamp has a row")
   for field in listed {
     cell = found.plan.cell(field) else break
+    if cell.has_ticket() {
+      form = form_of(cell.column, cell.load_ticket(found.bytes), @texts[cell.column], edit shared)
+      put_form(edit out, form)
+      if form is not :own | :shared { continue }
+    }
+
     put_value(edit out, cell.kind, cell.read(id, found.bytes, @texts))
   }
+}
+
+inline fn form_of(
+  column: u32,
+  ticket: Ticket,
+  stored: Texts,
+  edit shared: SharedTexts,
+) -> TextForm {
+  if ticket == stored.first_default { return :first_default }
+  if ticket == stored.default { return :default }
+  if not stored.slots.is_shared(ticket) { return :own }
+  if shared.get((column, ticket)) is some(number) { return :repeat(number) }
+  shared[(column, ticket)] = shared.size
+  :shared
 }

@@ -145,6 +145,29 @@ pub inline fn Slots.text(self, ticket: Ticket) -> Str {
   if size > max_short { @long.read(index_in(ticket)) } else { @chunks.read(index_in(ticket), size) }
 }
 
+// This is `text` for a ticket that nobody may hold.
+pub inline fn Slots.find(self, ticket: Ticket) -> Str? {
+  claim if result is some(text) { @content(ticket) == text.bytes } else { @count(ticket) == 0 }
+  claim never panics
+
+  (size, index) = (size_in(ticket), index_in(ticket))
+  is_held = if size == long_mark {
+    @long_holders.get(index) is some(holders) and holders > 0
+  } else {
+    0 < size <= max_short and @sizes.get(index) == u8(size)
+  }
+
+  if is_held or ticket == empty_ticket { @text(ticket) } else { none }
+}
+
+pub inline fn Slots.is_shared(self, ticket: Ticket) -> Bool {
+  proved require @count(ticket) > 0
+  claim result == (@count(ticket) > 1)
+  claim never panics
+
+  ticket == empty_ticket or @holders_of(ticket) > 1
+}
+
 // Stores a text until its ticket is released.
 pub inline fn Slots.add(edit self, text: Str) -> Ticket {
   proved require text.size <= max_long

@@ -140,6 +140,19 @@ pub inline fn Texts.give_default(edit self, id: u32) {
   @held = proof_only(@held.with_item_at(id, @latest))
 }
 
+// Gives a row that's being loaded a text that's stored already.
+pub inline fn Texts.give_stored(edit self, id: u32, ticket: Ticket) {
+  spec now = Held { ticket, bytes: (old @slots).content(ticket) else [] }
+
+  proved require @held[id] == @first and @slots.content(ticket) is not none
+  claim gives(old self, self, id, now)
+  claim never panics
+
+  proof one_holder_changes(@held, id, now)
+  @slots.share(ticket)
+  @held = proof_only(@held.with_item_at(id, now))
+}
+
 // Takes back the ticket of a row that's removed.
 pub inline fn Texts.release(edit self, id: u32, was: Ticket) {
   proved require @held[id].ticket == was

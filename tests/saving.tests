@@ -133,6 +133,34 @@ test "dropped texts that the sweep hasn't freed aren't saved, and leave nothing 
   expect loaded.sweep(1) == Swept { upgraded: 0, retired: 1, freed: 0, is_done: true }
 }
 
+test "a long default is saved once, however many rows got it" {
+  var orders = Table.new()
+  (first, second) = ("a".repeat(65_535), "b".repeat(65_535))
+  terms = orders.add_field("terms", :text(65_535), :text(first))
+  for next in [second, ""] {
+    for _ in 0..100_000 { _ = orders.insert([]) }
+    orders.set_default(terms, :text(next))
+  }
+
+  saved = orders.save()
+  expect saved.size < 10_000_000
+  var loaded = Table.load(saved)
+  expect [RowId(0), RowId(99_999)].all(row => loaded.get_text(row, terms) == first)
+  expect [RowId(100_000), RowId(199_999)].all(row => loaded.get_text(row, terms) == second)
+  row = loaded.insert([])
+  expect row == RowId(200_000) and loaded.get_text(row, terms) == ""
+}
+
+test "a text that's kept for good isn't saved once no row has it" {
+  var orders = Table.new()
+  terms = orders.add_field("terms", :text(300), :text(""))
+  secret = "confidential".repeat(each(1, 9))
+  orders.set_default(terms, :text(secret))
+  for row in List.filled_by(65_535, _ => orders.insert([])) { orders.remove(row) }
+  orders.set_default(terms, :text(""))
+  expect not orders.save().contains("confidential")
+}
+
 test "a table with no rows keeps its next id" {
   var orders = Table.new()
   count = each(0, 1, 511, 512, 513, 1000, 1024)
