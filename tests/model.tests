@@ -286,6 +286,47 @@ test "runs of inserts, writes and removals agree with the plain table" {
   pair.finish()
 }
 
+// Saving and loading does nothing to the plain table.
+fn Pair.reload(edit self) {
+  loaded = Table.load(@real.save())
+  expect loaded.layouts() == @real.layouts() and loaded.fields() == @real.fields()
+  @real = loaded
+  @max_to_free = 0
+  @compare()
+}
+
+test "a table that's saved and loaded between any steps agrees too" (steps: List<(Step, Bool)>) {
+  var pair = Pair {}
+  for (step, reloads) in steps {
+    pair.step(step)
+    if reloads { pair.reload() }
+  }
+
+  pair.finish()
+}
+
+test "a long history goes on in the same way after each load" (seed: u64) {
+  var pair = Pair {}, rng = random.new(seed)
+  for _ in 0..12 {
+    for _ in 0..rng.below(40) { pair.step(pair.likely_step(edit rng, 4)) }
+    pair.reload()
+  }
+
+  pair.finish()
+}
+
+test "pages that are full, sparse, empty or half swept are saved and loaded" {
+  var pair = Pair {}, rng = random.new(u64(each(0..16)))
+  for _ in 0..25 {
+    if rng.below(8) == 0 { pair.empty() }
+    for _ in 0..rng.below(12) { pair.step(pair.likely_step(edit rng, 4)) }
+    pair.burst(edit rng)
+    if rng.below(2) == 0 { pair.reload() }
+  }
+
+  pair.finish()
+}
+
 // Several tables, some of them copies, and every field that any of them has returned. A field is
 // known by its place in `added`, so that nothing here relies on how the package tells them apart.
 type Family { members: List<Member> = [Member {}], added: List<Field> = [] }
@@ -336,12 +377,17 @@ fn Family.compare(edit self, edit rng: random.Rng) {
 
 test "among tables and their copies, each takes its own fields and refuses all others" (seed: u64) {
   var family = Family {}, rng = random.new(seed)
+  copies_by_saving = each(false, true)
   for _ in 0..60 {
     at = rng.below(family.members.size)
     step = family.members[at].pair.likely_step(edit rng, 4)
     match rng.below(20) {
       0 => family.members.push(Member {})
-      1..=2 => family.members.push(copy family.members[at])
+      1..=2 => {
+        var member = copy family.members[at]
+        if copies_by_saving { member.pair.reload() }
+        family.members.push(member)
+      }
       3..=7 => family.step(at, step)
       // Tables that change in the same way are the easiest to confuse.
       else => for each in 0..family.members.size { family.step(each, step) }
