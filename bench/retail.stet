@@ -3,7 +3,8 @@
 // that two builds can be compared.
 //
 // Its arguments are the numbers of orders and of products, which are ten million and 50,000 by
-// default.
+// default. With --reload, it saves the orders once they're inserted, and goes on with the table
+// that it loads from those bytes.
 
 import io
 import random
@@ -15,6 +16,8 @@ const calls_between_sweeps = 10_000
 
 table Job | title: Str {
   insert  | "insert, with 200 changes"
+  save    | "save"
+  load    | "load"
   read    | "read a whole order"
   write   | "set, in place"
   upgrade | "set, with an upgrade"
@@ -198,8 +201,17 @@ fn Shop.time_calls(edit self, job: Job, count: Int, call: fn(edit Shop) fails ro
   })
 }
 
-fn Shop.run(edit self) {
+fn Shop.reload(edit self) {
+  var saved = List<u8>()
+  @time(:save, @count, (edit shop) => { saved = shop.orders.save() })
+  io.print_error("saved in {saved.size.with_commas()} bytes")
+  @orders = Table.new()
+  @time(:load, @count, (edit shop) => { shop.orders = Table.load(saved) })
+}
+
+fn Shop.run(edit self, reloads: Bool) {
   @time(:insert, @count, (edit shop) => shop.insert_orders())
+  if reloads { @reload() }
   fields = @orders.fields().map(info => info.field)
   tenth = @count / 10 / rounds
   for _ in 0..rounds {
@@ -237,10 +249,12 @@ BadArgument is Shown {
 }
 
 fn main() {
-  sizes = Env.args().map(argument => argument.to_int() else fail BadArgument {})
+  reloads = Env.args().any(argument => argument == "--reload")
+  numbers = Env.args().filter(argument => argument != "--reload")
+  sizes = numbers.map(argument => argument.to_int() else fail BadArgument {})
   if sizes.size > 2 or not sizes.all(size => 100 <= size <= 1 << 31) { fail BadArgument {} }
   var shop = Shop.new(sizes.get(0) else 10_000_000, sizes.get(1) else 50_000)
-  shop.run()
+  shop.run(reloads)
   for job, spent in shop.spent {
     each_ns = (spent.time.float_seconds() * 1e9 / F64(spent.count)).to_fixed(1)
     io.print_error(

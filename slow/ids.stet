@@ -1,4 +1,4 @@
-// Uses up all 2^32 row ids, which takes over a minute and 1.4 GB:
+// Uses up all 2^32 row ids, which takes over a minute and 1.5 GB:
 // `stet build slow/ids.stet -o tmp/ids && tmp/ids`.
 
 import rows { RowId, Table }
@@ -42,5 +42,9 @@ fn main() {
 
   orders.remove(last)
   verify(is_refused(edit orders), "a removed row's id isn't used again")
+
+  var loaded = Table.load(orders.save())
+  verify(is_refused(edit loaded) and loaded.size == kept - 1, "nor is it after loading")
+  verify(loaded.get_int(RowId(u32(id_count - 2)), number) == id_count - 2, "the last page loads")
   Console.print("All 2^32 ids were used, and the next insert was refused.")
 }

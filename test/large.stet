@@ -8,9 +8,17 @@ fn verify(holds: Bool, check: Str) {
   if not holds { fail Wrong { check } }
 }
 
-fn sweep_all(edit orders: Table) {
-  while not orders.sweep(1000).is_done {}
-  verify(orders.layouts().size == 1, "one layout is left")
+// Checks a table, and the one that's loaded from it, each before and after it's swept.
+fn check_both(take orders: Table, check: fn(Table) fails Wrong | rows.Problem) {
+  loaded = Table.load(orders.save())
+  verify(loaded.layouts() == orders.layouts(), "the layouts are loaded")
+  var both = [orders, loaded]
+  for edit each in both {
+    check(each)
+    while not each.sweep(1000).is_done {}
+    verify(each.layouts().size == 1, "one layout is left")
+    check(each)
+  }
 }
 
 // Each of `versions` layouts has its own rows, and its own field named "batch".
@@ -29,15 +37,13 @@ fn rows_in_many_versions(versions: Int, rows_in_each: Int) {
 
   orders.widen_field(number, :int64)
   orders.set_default(batch, :int(-2))
-  for _ in 0..2 {
+  check_both(orders, checked => {
     for id in 0..versions * rows_in_each {
       row = RowId(u32(id))
-      verify(orders.get_int(row, number) == -id, "a row keeps its number")
-      verify(orders.get_int(row, batch) == -1, "a row shows the last batch's first default")
+      verify(checked.get_int(row, number) == -id, "a row keeps its number")
+      verify(checked.get_int(row, batch) == -1, "a row shows the last batch's first default")
     }
-
-    sweep_all(edit orders)
-  }
+  })
 }
 
 // Each row is older than one more field than the next row is.
@@ -49,15 +55,13 @@ fn many_fields(count: Int, kind: rows.Kind, filler: Str) {
     _ = orders.insert([])
   }
 
-  for _ in 0..2 {
-    for at, info in orders.fields() {
-      orders.scan(info.field, (row, value) => {
+  check_both(orders, checked => {
+    for at, info in checked.fields() {
+      checked.scan(info.field, (row, value) => {
         verify(value == :text(if Int(row) < at { "first" } else { filler }), "a row's default")
       })
     }
-
-    sweep_all(edit orders)
-  }
+  })
 }
 
 fn main() {
