@@ -79,6 +79,8 @@ pub fn Layout.of(fields: Schema) -> Layout {
 }
 
 pub inline fn Layout.with_plan(take own: Plan) -> Layout {
+  proved require own.version > 0
+
   Layout { version: own.version, strays: Slab.new(own.row_size), plan: Frozen.of(own) }
 }
 

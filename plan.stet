@@ -50,6 +50,16 @@ pub spec fn Plan.has(self, field: Field) -> Bool {
   @cells.get(field.column) is some(some(_)) and @origins[field.column].added_in == field.added_in
 }
 
+// These are its fields, once each and oldest first.
+pub spec fn Plan.has_just(self, listed: [Field]) -> Bool {
+  (every field in listed { @has(field) })
+    and schema.have_own_columns(listed)
+    and schema.are_in_order(listed)
+    and every column, entry in @cells {
+      entry is none or any field in listed { field.column == column }
+    }
+}
+
 // Lays out the schema's fields with no padding, oldest first.
 pub fn Plan.of(fields: Schema) -> Plan {
   claim result.is_for(fields)
@@ -79,13 +89,19 @@ pub fn Plan.of(fields: Schema) -> Plan {
 // Lays out an earlier version of this plan for a table that's being loaded, so with no room for the
 // fields that were dropped since. `kinds` is indexed by column. It returns none unless they're for
 // just the fields that are old enough, and could have been widened to today's.
-pub fn Plan.earlier(self, version: u32, kinds: [Kind?], listed: [Field], _fields: Schema) -> Plan? {
-  proved require @is_for(_fields) and _fields.lists_in_order(listed)
+pub fn Plan.earlier(self, version: u32, kinds: [Kind?], listed: [Field]) -> Plan? {
+  proved require @has_just(listed)
   claim if result is some(own) { own.version == version and own.precedes(self) }
   claim never panics
 
   var cells = List<Cell?>.filled(kinds.size, none), size: Offset = 0
-  for field in listed {
+  for at, field in listed {
+    invariant cells.size == kinds.size and are_laid_out(cells, size)
+    invariant every done in 0..at {
+      column = listed[done].column
+      cells.get(column) is some(some(from)) and @cells[column] is some(to) and from.leads_to(to)
+    }
+
     if field.added_in > version { break }
     some(some(kind)) = kinds.get(field.column) else return none
     cell = Cell { offset: size, column: field.column, kind }

@@ -9,32 +9,48 @@ pub fn Store.restore_layout(edit self, take own: Plan) {
   claim @older.size == old @older.size + 1
   claim never panics
 
-  @older.push_front(Layout.with_plan(own))
+  spec before = @view()
+  added = Layout.with_plan(own)
+  spec after = View { ..before, older: [added] + before.older }
+  proof earlier_layout_is_sound(before, after, added)
+  @older.push_front(added)
+}
+
+pub spec fn Store.can_start_page(self, version: u32?) -> Bool {
+  @pages.id_count == @pages.plans.size * rows_per_page < id_limit
+    and if version is some(own) { @view().has(own) }
 }
 
 // Starts the next page. With no version, it only has room for addresses.
 pub fn Store.restore_page(edit self, version: u32?) {
-  proved require @pages.id_count == @pages.plans.size * rows_per_page < id_limit
-  proved require if version is some(own) { @view().has(own) }
+  proved require @can_start_page(version)
   claim (old self).view().tidies_to(@view()) and @pages.plans.size == old @pages.plans.size + 1
   claim never panics
 
   if @pages.count() > 0 { @rebuild_if_sparse(u32(@pages.count() - 1)) }
-  match version {
-    some(own) => @start_page(own)
-    none => @pages.add_page(@address_plan)
-  }
+  if version is some(own) { return @start_page(own) }
+  spec before = @view()
+  @pages.add_page(@address_plan)
+  proof stays_sound(before, @view(), 0, 0)
 }
 
 fn Store.start_page(edit self, version: u32) {
-  proved require @pages.id_count == @pages.plans.size * rows_per_page < id_limit
-  proved require @view().has(version)
+  proved require @can_start_page(version)
   claim (old self).view().tidies_to(@view()) and @pages.plans.size == old @pages.plans.size + 1
   claim never panics
 
+  spec before = @view()
+  proof layout_is_sound(before, version)
   age = Int(@current.version - version)
   edit own = if age == 0 { @current } else { @older[@older.size - age] }
   own.start_page(edit @pages)
+  spec after = before.edited(own, @current, @pages)
+  prove identical(@view(), after)
+  proof stays_sound(before, after, version, version)
+}
+
+pub spec fn Store.has_row_size(self, version: u32, size: Int) -> Bool {
+  @view().has(version) and @view().at(version).plan.row_size == size
 }
 
 // Gives the last page's next id to a row of any layout.
@@ -43,15 +59,20 @@ pub inline fn Store.restore_row(edit self, version: u32, row: [u8]) {
   spec next = old @pages.id_count
 
   proved require next < @pages.plans.size * rows_per_page
-  proved require before.has(version) and row.size == before.at(version).plan.row_size
+  proved require @has_row_size(version, row.size)
   claim @view().row(u32(next)) == Row { plan: before.at(version).plan.value, bytes: row }
   claim before.keeps_others(@view(), u32(next)) and @pages.id_count == next + 1
   claim @pages.stamps == (old @pages.stamps).with_item_at(next, some(version))
+  claim @pages.plans.size == old @pages.plans.size and @has_row_size(version, row.size)
   claim never panics
 
+  proof layout_is_sound(before, version)
   age = Int(@current.version - version)
   edit own = if age == 0 { @current } else { @older[@older.size - age] }
   own.add_row(row, edit @pages)
+  spec after = before.edited(own, @current, @pages)
+  prove identical(@view(), after)
+  proof stays_sound(before, after, version, version)
 }
 
 // Passes over ids whose rows were removed.
@@ -60,5 +81,7 @@ pub fn Store.skip_ids(edit self, count: Size) {
   claim (old self).view().tidies_to(@view()) and @pages.id_count == old @pages.id_count + count
   claim never panics
 
+  spec before = @view()
   @pages.skip_ids(count)
+  proof stays_sound(before, @view(), 0, 0)
 }

@@ -9,7 +9,7 @@ part scan, save, load, proofs/rows
 
 import clock
 import cursor { Cursor }
-import ./cell { Cell }
+import ./cell { Cell, neighbor_stays }
 import ./encoding {
   TextForm, put_form, put_kind, put_schema, put_size, put_value, read_form, read_kind, read_schema,
   read_value,
@@ -25,7 +25,7 @@ import ./schema { Schema }
 import ./slots { Ticket }
 import ./store { Store, View, row_is_sound, values_stay }
 import ./templates { Templates, they_suit }
-import ./texts { Texts }
+import ./texts { Texts, gives, has_no_texts, keeps_defaults, keeps_others }
 import ./writes { CellWrite, all_fit, last_given }
 
 pub type Datum = cell.Datum

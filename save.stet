@@ -17,6 +17,7 @@ type SharedTexts = Map<(u32, Ticket), Size>
 pub fn Table.save(self) -> List<u8> {
   claim envelope.is_sealed(result)
   claim never panics
+  claim terminates
 
   var out = envelope.start()
   put_schema(edit out, @schema)
@@ -34,6 +35,9 @@ pub fn Table.save(self) -> List<u8> {
 }
 
 fn Table.put_plan(self, edit out: List<u8>, own: Plan) {
+  claim out.size >= old out.size
+  claim never panics
+
   put_size(edit out, own.cells.size)
   for column, entry in own.cells {
     is_live = @schema.columns.get(column) is some(some(found)) and found.added_in <= own.version
@@ -43,6 +47,10 @@ fn Table.put_plan(self, edit out: List<u8>, own: Plan) {
 
 // A version is written as 1 more than its age. A removed row has none, which is written as 0.
 fn Table.put_version(self, edit out: List<u8>, version: u32?) {
+  proved require if version is some(own) { own <= @schema.version }
+  claim out.size >= old out.size
+  claim never panics
+
   put_size(edit out, if version is some(own) { 1 + Int(@schema.version - own) } else { 0 })
 }
 
@@ -53,6 +61,13 @@ fn Table.put_page(
   listed: [Field],
   edit shared: SharedTexts,
 ) {
+  proved require number < @store.pages.plans.size
+    and @schema.are_listed(listed, @schema.columns.size)
+  claim out.size >= old out.size
+  claim never panics
+
+  proof stamps_are_sound(@store)
+
   // A page that only has addresses has no layout, and nor has one whose layout was retired.
   version = @store.pages.plan(number).version
   @put_version(edit out, if @version() - version <= @store.older.size { version } else { none })
@@ -80,11 +95,18 @@ inline fn Table.put_row(
   listed: [Field],
   edit shared: SharedTexts,
 ) {
+  proved require @has(RowId(id)) and @schema.are_listed(listed, @schema.columns.size)
+  claim out.size >= old out.size
+  claim never panics
+
+  proof row_is_sound(@store, id)
   found = @store.find(id) else panic("an id with a stamp has a row")
   for field in listed {
+    proof value_is_stored(self, RowId(id), field)
     cell = found.plan.cell(field) else break
     if cell.has_ticket() {
-      form = form_of(cell.column, cell.load_ticket(found.bytes), @texts[cell.column], edit shared)
+      form =
+        form_of(id, cell.column, cell.load_ticket(found.bytes), @texts[cell.column], edit shared)
       put_form(edit out, form)
       if form is not :own | :shared { continue }
     }
@@ -94,14 +116,18 @@ inline fn Table.put_row(
 }
 
 inline fn form_of(
+  id: u32,
   column: u32,
   ticket: Ticket,
   stored: Texts,
   edit shared: SharedTexts,
 ) -> TextForm {
+  proved require stored.held[id].ticket == ticket
+  claim never panics
+
   if ticket == stored.first_default { return :first_default }
   if ticket == stored.default { return :default }
-  if not stored.slots.is_shared(ticket) { return :own }
+  if not stored.is_shared(id, ticket) { return :own }
   if shared.get((column, ticket)) is some(number) { return :repeat(number) }
   shared[(column, ticket)] = shared.size
   :shared

@@ -89,7 +89,17 @@ pub fn Schema.of(version: u32, take columns: List<Definition?>) -> Schema? {
 
   if columns.size >= version { return none }
   var names = Set<Text>(), versions = Set<u32>()
-  for entry in columns {
+  for at, entry in columns {
+    invariant every done in 0..at {
+      if columns[done] is some(found) { found.is_possible_in(version) and names.has(found.name) }
+    }
+
+    invariant every later in 0..at {
+      every done in 0..later {
+        if columns[later] is some(now) and columns[done] is some(other) { now.name != other.name }
+      }
+    }
+
     found = entry else continue
     if not found.is_possible_in(version) or names.has(found.name) or versions.has(found.added_in) {
       return none
@@ -135,7 +145,8 @@ pub spec fn Schema.is_named(self, field: Field, name: Str) -> Bool {
 
 // Returns the fields in the order that they were added.
 pub fn Schema.fields(self) -> List<Field> {
-  claim @lists_in_order(result)
+  claim @are_listed(result, @columns.size)
+  claim are_in_order(result)
   claim never panics
 
   var fields = List<Field>()
@@ -148,8 +159,8 @@ pub fn Schema.fields(self) -> List<Field> {
   fields.sorted_by(field => field.added_in)
 }
 
-pub spec fn Schema.lists_in_order(self, fields: [Field]) -> Bool {
-  @are_listed(fields, @columns.size) and every later in 0..fields.size {
+pub spec fn are_in_order(fields: [Field]) -> Bool {
+  every later in 0..fields.size {
     every at in 0..later { fields[at].added_in <= fields[later].added_in }
   }
 }

@@ -101,6 +101,7 @@ pub fn Store.new(fields: Schema) -> Store {
   claim result.current.plan.is_for(fields)
     and result.view().row_count() == 0
     and result.pages.id_count == 0
+  claim result.pages.plans.is_empty() and result.older.is_empty()
   claim every id: u32 { result.view().row(id) is none }
   claim never panics except [out_of_room]
 

@@ -13,7 +13,7 @@ fn changed_fields() -> Schema {
 
 fn earlier(version: u32, kinds: [Kind?]) -> Plan? {
   fields = changed_fields()
-  Plan.of(fields).earlier(version, kinds, fields.fields(), fields)
+  Plan.of(fields).earlier(version, kinds, fields.fields())
 }
 
 test "an earlier plan has just the live fields that are old enough, in kinds that are no wider" {

@@ -111,6 +111,13 @@ pub inline fn Texts.text(self, _id: u32, ticket: Ticket) -> Str {
   @slots.text(ticket)
 }
 
+pub inline fn Texts.is_shared(self, _id: u32, ticket: Ticket) -> Bool {
+  proved require @held[_id].ticket == ticket
+  claim never panics
+
+  @slots.is_shared(ticket)
+}
+
 // Gives a row a text in place of the one that it had, and returns its new ticket.
 pub inline fn Texts.put(edit self, id: u32, was: Ticket, text: Str) -> Ticket {
   proved require @held[id].ticket == was and text.size <= max_long

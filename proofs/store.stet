@@ -204,6 +204,21 @@ proof fn new_layout_is_sound(
   }
 }
 
+proof fn earlier_layout_is_sound(before: View, after: View, added: Layout) {
+  require before.is_sound(), before.all.plans.is_empty()
+  require identical(after, View { ..before, older: [added] + before.older })
+  require added.is_unused(), added.plan.precedes(before.current.plan.value)
+  require added.version == before.current.version - before.older.size - 1
+
+  claim after.is_sound()
+
+  prove every version: u32 {
+    if after.has(version) { after.is_sound_at(version) }
+  } by {
+    layout_is_sound(before, version)
+  }
+}
+
 proof fn home_was_written(before: View, after: View, id: u32) {
   require before.is_sound(), identical(after, View { ..before, all: after.all })
   require before.all.places[id] is :home(_), after.all.places[id] is :home(_)
