@@ -48,3 +48,19 @@ pub spec fn is_sealed(saved: [u8]) -> Bool {
     and little_endian(saved[size_at..header_size]) == saved.size
     and little_endian(saved[end..]) == crc.crc32_of(0, saved[..end])
 }
+
+pub proof fn changed_byte_breaks_seal(saved: [u8], at: Int, byte: u8) {
+  require is_sealed(saved), 0 <= at < saved.size, byte != saved[at]
+
+  claim not is_sealed(saved.with_item_at(at, byte))
+
+  end = saved.size - checksum_size
+  changed = saved.with_item_at(at, byte)
+  if at < end {
+    crc.crc32_shows_change(0, saved[..end], at, byte)
+    prove changed[..end] == saved[..end].with_item_at(at, byte)
+    prove changed[end..] == saved[end..]
+  } else {
+    prove changed[..end] == saved[..end]
+  }
+}

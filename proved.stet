@@ -1,5 +1,6 @@
 // What a caller must never see, stated with the public calls alone.
 
+import ./envelope
 import ./limits { out_of_room }
 import ./rows { Field, Kind, Problem, RowId, Table, Value }
 
@@ -114,4 +115,37 @@ pub fn last_scanned(orders: Table, field: Field) -> RowId? fails Problem {
   var last: RowId? = none
   orders.scan(field, (row, _) => { last = row })
   last
+}
+
+// Saved bytes are refused once they're cut short, followed by more, or changed in any one byte.
+// None of that rests on chance.
+pub fn load_cut_short(orders: Table, lost: Size) fails Problem {
+  require lost > 0
+
+  claim fails :damaged
+
+  saved = orders.save()
+  _ = Table.load(saved[..max(saved.size - lost, 0)])
+}
+
+pub fn load_with_more(orders: Table, more: [u8]) fails Problem {
+  require more.size > 0
+
+  claim fails :damaged
+
+  var saved = orders.save()
+  saved.extend(more)
+  _ = Table.load(saved)
+}
+
+pub fn load_changed(orders: Table, pick: Size, difference: u8) fails Problem {
+  require difference > 0
+
+  claim fails :damaged
+
+  var saved = orders.save()
+  at = pick % saved.size
+  proof envelope.changed_byte_breaks_seal(saved, at, saved[at] +% difference)
+  saved[at] = saved[at] +% difference
+  _ = Table.load(saved)
 }

@@ -111,8 +111,22 @@ inline fn Table.put_row(
       if form is not :own | :shared { continue }
     }
 
-    put_value(edit out, cell.kind, cell.read(id, found.bytes, @texts))
+    @put_shown(edit out, id, field, cell.kind, cell.read(id, found.bytes, @texts))
   }
+}
+
+// A row's value is saved only if `get` would return it.
+inline fn Table.put_shown(
+  self,
+  edit out: List<u8>,
+  _id: u32,
+  _field: Field,
+  kind: Kind,
+  value: Value,
+) {
+  proved require @value(RowId(_id), _field) == value.datum() and kind.holds(value)
+
+  put_value(edit out, kind, value)
 }
 
 inline fn form_of(
