@@ -55,12 +55,5 @@ pub proof fn changed_byte_breaks_seal(saved: [u8], at: Int, byte: u8) {
   claim not is_sealed(saved.with_item_at(at, byte))
 
   end = saved.size - checksum_size
-  changed = saved.with_item_at(at, byte)
-  if at < end {
-    crc.crc32_shows_change(0, saved[..end], at, byte)
-    prove changed[..end] == saved[..end].with_item_at(at, byte)
-    prove changed[end..] == saved[end..]
-  } else {
-    prove changed[..end] == saved[..end]
-  }
+  if at < end { crc.crc32_shows_change(0, saved[..end], at, byte) }
 }

@@ -78,8 +78,6 @@ fn read_layouts(edit input: Cursor, fields: Schema) -> Store {
   older = input.varint_size()
   if older >= fields.version { fail Problem.damaged }
   for done in 0..older {
-    invariant stored.older.size == done
-
     var kinds = List<Kind?>()
     for _ in 0..input.varint_size() { kinds.push(read_kind(edit input)) }
     version = fields.version - u32(done) - 1
@@ -167,11 +165,7 @@ fn Loader.read_runs(edit self, edit input: Cursor, end: Size) {
     if not (0 < count <= end - @store.pages.id_count) { fail Problem.damaged }
     match stamp {
       some(version) => @read_rows(edit input, version, count)
-      none => {
-        spec before = @store.view()
-        @store.skip_ids(count)
-        proof values_stay(before, @store.view(), @texts, @texts)
-      }
+      none => @store.skip_ids(count)
     }
   }
 }
@@ -237,7 +231,6 @@ inline fn read_cells(
   claim never panics except [out_of_room]
 
   for at, field in listed {
-    invariant keeps_others(old texts, texts, id)
     invariant every column, stored in texts {
       if any done in 0..at { listed[done].column == column } {
         own.value(_current, id, row, texts, column) is not none

@@ -81,7 +81,5 @@ pub fn Store.skip_ids(edit self, count: Size) {
   claim (old self).view().tidies_to(@view()) and @pages.id_count == old @pages.id_count + count
   claim never panics
 
-  spec before = @view()
   @pages.skip_ids(count)
-  proof stays_sound(before, @view(), 0, 0)
 }

@@ -66,8 +66,6 @@ fn Table.put_page(
   claim out.size >= old out.size
   claim never panics
 
-  proof stamps_are_sound(@store)
-
   // A page that only has addresses has no layout, and nor has one whose layout was retired.
   version = @store.pages.plan(number).version
   @put_version(edit out, if @version() - version <= @store.older.size { version } else { none })

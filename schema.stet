@@ -94,12 +94,6 @@ pub fn Schema.of(version: u32, take columns: List<Definition?>) -> Schema? {
       if columns[done] is some(found) { found.is_possible_in(version) and names.has(found.name) }
     }
 
-    invariant every later in 0..at {
-      every done in 0..later {
-        if columns[later] is some(now) and columns[done] is some(other) { now.name != other.name }
-      }
-    }
-
     found = entry else continue
     if not found.is_possible_in(version) or names.has(found.name) or versions.has(found.added_in) {
       return none

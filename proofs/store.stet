@@ -211,12 +211,6 @@ proof fn earlier_layout_is_sound(before: View, after: View, added: Layout) {
   require added.version == before.current.version - before.older.size - 1
 
   claim after.is_sound()
-
-  prove every version: u32 {
-    if after.has(version) { after.is_sound_at(version) }
-  } by {
-    layout_is_sound(before, version)
-  }
 }
 
 proof fn home_was_written(before: View, after: View, id: u32) {
