@@ -46,6 +46,7 @@ A field's kind is `:bool`, `:int8`, `:int16`, `:int32`, `:int64` or `:text(capac
 | `sweep(budget)` | Upgrades rows, retires layouts and frees dropped fields' long texts, at most `budget` of them in all, from 0 to 2^56. Returns `upgraded`, `retired`, `freed` and `is_done`. |
 | `field(name)`, `fields()` | Finds a field by name, or lists them all. |
 | `version()`, `version_of(row)`, `layouts()` | Shows the current version, a row's stamp, and how many rows each layout has. |
+| `save()`, `Table.load(bytes)` | Returns the table as bytes, and makes a table from them, in this run or a later one. |
 
 To write a text that you read from the same table, copy it first, as in `orders.set(to, note, :text(copy orders.get_text(from, note)))`.
 
@@ -55,12 +56,44 @@ Every call refuses another table's `Field` with `no_such_field`, even if both ta
 
 A `RowId` is a plain number that counts up from 0, and a table can't tell where one came from. Use it only with its own table, since another will take it for its own row of that number.
 
+## Saving and loading
+The package uses no files, so you store the bytes:
+
+```stet
+import io
+import shop/rows { Table }
+
+// Only a missing file starts a new table. Doing that for a damaged one would lose every order.
+fn open_orders(path: Path) -> Table {
+  saved = io.read(path) catch io.Error { reason: :missing, .. } { return Table.new() }
+  Table.load(saved)
+}
+
+fn main() {
+  var orders = open_orders("orders.rows")
+  cents = orders.field("cents") else orders.add_field("cents", :int64, :int(0))
+  order = orders.insert([(cents, :int(1250))])
+
+  // After a crash, the file has all of the old table or all of the new. Only its owner can read it.
+  io.save_private("orders.rows", orders.save())
+  Console.print("Saved order {Int(order)}")
+}
+```
+
+A table may be saved between any two calls, even partway through a sweep. The loaded one is a copy made at that moment, with the same fields, defaults, rows, stamps, layouts and next row id. So it accepts the `Field`s that the original had then. Loading upgrades no row.
+
+The bytes hold no part of a removed row's values, an overwritten value or a dropped field, whether or not the sweep has run. They do hold each live field's tag, and the default that it was added with. They aren't encrypted or signed.
+
+`load` fails with `damaged` if the bytes are empty, cut short, followed by more, changed in any one byte, or in a format that it doesn't know. Other accidental damage gets past their CRC-32 about once in 2^32. Later releases will load what's saved today.
+
 ## How it works
 Every change to the fields starts a new layout, with a plan that gives each field's offset and kind. A field remembers the version that added it. So one comparison with a row's stamp tells a read whether to follow the plan or return the field's first default, and no change has to visit an old row or an old plan. The first time that one of a layout's rows is upgraded, all of the changes since are composed into a few copies and widenings that lead straight to the current layout.
 
 A row's id gives its *home*, in a page of 512 rows of one layout, so most calls wait for memory only once. A row that a write upgrades, or that's inserted in a page of an older layout, is a *stray*: its own layout keeps it, and its home holds the address. The sweep upgrades a page at a time where its budget allows, and brings that page's strays home. A page with under a quarter of its rows at home is rebuilt, which gives the memory back (pages.stet, moves.stet, store.stet).
 
 A text that's stored apart is found by a *ticket* in its row. It's read without checking its UTF-8 again, it takes no room if it's empty, and rows with the same short text usually share one copy (texts.stet, slots.stet). Texts of over 64 bytes are packed by size in blocks of 4 MB, where the last one fills any gap (shelves.stet, block.stet).
+
+Saving writes each row's live values one by one, and a text that rows share only once. Loading checks all that it reads, rebuilds each layout without its dropped fields, and puts each row back under its id (save.stet, load.stet, restore.stet, encoding.stet, envelope.stet).
 
 ## Speed
 bench/retail.stet has ten million orders of 20 fields, in 100 layouts: `stet build bench/retail.stet -o tmp/retail && tmp/retail`. One core gave these times, which include making up the values, on a machine where a cache miss takes about 200 ns.
@@ -84,6 +117,16 @@ bench/unusual.stet has other loads, and the tuning made some of them slower, by 
 
 After a field with five million texts of 80 to 480 bytes is dropped, the longest sweep takes 2 to 5 ms, in whatever order they were written. That's one that hands large blocks of memory back to the system, which a budget can't split. Widening a text to over 16 bytes makes the sweep fill that field's store, which pauses whenever it doubles. With five million different texts that's 1 to 5 ms, and ten such fields together took 13 to 43 ms. bench/pauses.stet times these.
 
+`tmp/retail --reload` saves the retailer's ten million orders and goes on with the loaded table, at about the same speed. The table takes 834 MB in memory, and 710 MB once it's loaded. Each call needs memory for the table and its bytes together. bench/saving.stet times the other shapes here. These times are from a slightly slower machine.
+
+| Table | `save` | `load` | Bytes |
+|-|-:|-:|-:|
+| The ten million orders | 0.6 to 1.0 s | 0.7 s | 596 MB |
+| Ten million rows of 20 texts that are stored apart and repeat | 3.0 s | 2.7 s | 601 MB |
+| Five million different texts of 200 bytes | 0.3 s | 0.8 s | 1,015 MB |
+| 100,000 live layouts of 20 fields, with a row in each | 0.03 s | 0.04 s | 10 MB |
+| 100,000 rows in 1,000 layouts, of up to 1,000 fields | 0.3 s | 0.3 s | 201 MB |
+
 ## What's proved
 These hold for any table and any arguments. The claims are on the calls in rows.stet, and proved.stet has some about several calls in a row.
 - **Changing the fields.** Adding, dropping or widening a field, or setting a default, leaves every row's stamp, place and bytes alone, and changes no other value. A widened field keeps its values, name and defaults.
@@ -100,15 +143,18 @@ These hold for any table and any arguments. The claims are on the calls in rows.
 - **Dropped long texts.** They leave their blocks as the sweep counts them off, and a block goes with its last text. No sweep gives up more of them than it reports, so none is left to the call that retires their layout.
 - **Stored texts.** Each one's count is the number of rows and defaults that have it, unless it's kept for good. A removed row holds none.
 - **Scans.** `scan` visits every row once, unless its visitor fails, and shows the value that `get` would return.
+- **Loading.** For any bytes at all, `load` ends, and either fails with `damaged` or gives a table for which everything here holds. Saved bytes are always refused once they're cut short, followed by more, or changed in one byte.
+- **Saving.** It can't change the table, and each value that it writes out for a row is one that `get` would return.
 - **Panics.** No call panics, unless a scan's visitor does, or a table passes one of the limits in limits.stet: a row of 4 GB, or in one field a terabyte of short texts, 2^36 long ones or 2^56 writes. Those limits are checked at run time. Running out of memory isn't covered, and nor is a `Random` that panics.
 
 The proofs of `scan` cover visitors that have no effects, and the ones in this project. The claims use the code's own `Kind.holds` and `Kind.widens_to`, of which it's only proved that a wider kind holds all that the narrower one did, and that a value which fits reads back.
 
 ## What's only tested
 - The exact range of each kind, which `Problem` a refusal gives, and what `fields()` lists.
+- That saved bytes load, and give the table that was saved. That the rest of those bytes, beside the rows' values, hold nothing that was deleted.
 - Time and memory. That covers the tidying of pages that a sweep's budget doesn't count, a drop leaving its texts to the sweep, equal texts sharing their room, and unused room being reused or given back.
 
-tests/model.tests checks what a caller can see, by running generated histories against a plain table that rewrites every row at each change, and tries every field on every table in drawn families of tables and copies. test/large.stet tries 5 million rows, 100,000 live layouts, 1,000 fields and the widest texts. test/budget.stet times each sweep after a field with five million texts is dropped, and test/histories.stet does so after drawn histories of writes and removals. test/retail.sh checks that the retailer's full load gives the answer that it did before tuning. slow/ids.stet uses up all 2^32 row ids, and is run by hand, since it takes over a minute.
+tests/model.tests checks what a caller can see, by running generated histories against a plain table that rewrites every row at each change, and tries every field on every table in drawn families of tables and copies. It does both again with saves and loads along the way. tests/deleted.tests searches saved bytes for all that drawn histories deleted. tests/format.tests loads a kept sample, and thousands of crafted versions of it that pass the checksum. test/large.stet tries 5 million rows, 100,000 live layouts, 1,000 fields and the widest texts, and saves and loads each. test/budget.stet times each sweep after a field with five million texts is dropped, and test/histories.stet does so after drawn histories of writes and removals. test/retail.sh checks that the retailer's full load gives the answer that it did before tuning, whether or not it's saved and loaded. slow/ids.stet uses up all 2^32 row ids, and is run by hand, since it takes over a minute.
 
 ## Changing the proofs
 Each type keeps its own rules as claims, and shows the next one up a simpler picture, in `ProofOnly` fields and spec functions. `Packed` and `Slab` are lists of rows, `Block` and `Shelves` are lists of texts, `Pages` is a place and a stamp for each id, and `Texts` is a text for each id. `Store` gives each id a plan and bytes, and `Table.value` is what `get` returns. A parameter whose name starts with `_` is only there for the proofs. The longer lemmas are in proofs/.
