@@ -1,7 +1,13 @@
 # Notes
 
 ## Open questions
-None.
+- Should a declared default reach the rows that are older than the field? "As `add_field` would
+  have made it" suggests so, but rule 2 forbids it, and a release that declared a new tax rate would
+  change past orders. So they keep the default that the field was added with.
+- What should declaring a narrower kind do, or another sort of kind, such as a text for an integer?
+  Rows have to keep their values (and see rules 4 and 7), and finding out whether they fit would
+  mean reading them all. So it's refused with `not_wider`, even if the table has no rows. That also
+  refuses an earlier release that starts on a table which a later one has widened and saved.
 
 ## What must always hold
 1. Adding, dropping or widening a field rewrites no order, and changes no other value.
@@ -23,6 +29,9 @@ None.
     That goes for later releases too.
 12. Saved bytes hold nothing that was removed, overwritten or dropped.
 13. Loading any bytes either is refused, or gives a table that keeps every rule.
+14. Declaring a field with the kind and default that it has already changes nothing, not even the
+    saved bytes.
+15. A declaration that's refused changes nothing.
 
 ## Other rules
 - There are no kinds but those in README.md, so no nulls or floats.
@@ -49,7 +58,10 @@ None.
 - The room of a longer text goes to others of about its size, and is given back 4 MB at a time.
 - Only the sweep retires layouts, except that a change to a table with no rows and no old layouts
   keeps no layout behind, unless it drops a field that has had texts of over 64 bytes.
-- A new table is at version 1. Each add, drop or widen adds 1, and `set_default` adds nothing.
+- A new table is at version 1. Each add, drop or widen adds 1, and `set_default` adds nothing. A
+  declaration adds 1 if it adds or widens its field.
+- A declaration whose default doesn't fit the kind that's given with it is refused with
+  `does_not_fit`, whatever else is wrong with it.
 - Widening a field to the kind that it has is refused, as narrowing is. Bools don't widen.
 - Names are compared byte for byte, and any text is a name.
 - An insert that gives a field twice stores the last value.
