@@ -50,7 +50,7 @@ pub type Table {
   // Every row has a value for every field, and no text is held for a row that's gone.
   claim @store.view().is_whole(@texts)
   claim every pub method { schema.follows(old @schema, @schema) }
-  claim every pub method except [add_field, drop_field, widen_field, set_default] {
+  claim every pub method except [add_field, drop_field, widen_field, set_default, declare_field] {
     identical(@schema, old @schema)
   }
   claim every pub method except [insert] { @store.pages.id_count == old @store.pages.id_count }
@@ -218,6 +218,22 @@ pub fn Table.set_default(edit self, field: Field, default: Value) fails Problem 
     @schema,
   )
   proof values_stay(@store.view(), @store.view(), old @texts, @texts)
+}
+
+// Adds a field, or gives the one of that name this kind and default. It's for a program to call for
+// each of its fields at every start. No value changes, so a kind can only be widened, and a new
+// default is for the rows that are inserted from now on.
+pub fn Table.declare_field(edit self, name: Str, kind: Kind, default: Value) -> Field fails Problem
+    uses Random {
+  field = @field(name) else return @add_field(name, kind, default)
+
+  // This comes first, so that nothing can be refused once the field has been widened.
+  if not kind.holds(default) { fail :does_not_fit }
+  if kind != @schema.listed(field).kind { @widen_field(field, kind) }
+
+  // Setting the same text again could store a second copy, apart from the rows that share it.
+  if default != @schema.listed(field).default.value() { @set_default(field, default) }
+  field
 }
 
 // Finds a field by its name. That searches all of them, so keep the result for a loop.

@@ -301,6 +301,26 @@ test "a table that has used every id refuses an insert, and stores nothing of it
   expect values(s.orders, s.first) == [:int(-1200), :text("SPRING"), :text("")]
 }
 
+test "a table that has used every version refuses just the declarations that need another" {
+  fields = try Schema.of(0xffff_fffe, [])
+  stored = Store.new(fields)
+  var orders = Table {
+    templates: Templates.of(fields, stored.current.plan, []),
+    schema: fields,
+    store: stored,
+    texts: [],
+    size: 0,
+  }
+
+  tax = orders.declare_field("tax", :int8, :int(19))
+  before = orders.save()
+  expect orders.declare_field(each("tax", "tip"), :int16, :int(21)) fails :out_of_versions
+  expect orders.save() == before
+  expect orders.declare_field("tax", :int8, :int(19)) == tax and orders.save() == before
+  expect orders.declare_field("tax", :int8, :int(21)) == tax
+  expect orders.fields()[0].default == :int(21)
+}
+
 // Two full pages of orders, whose totals are their ids.
 fn full_shop() -> Shop {
   var s = shop()

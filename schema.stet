@@ -176,7 +176,7 @@ pub spec fn have_own_columns(fields: [Field]) -> Bool {
   }
 }
 
-// Returns the definition of a field that `fields` listed.
+// Returns the definition of a field that `fields` listed, or `find` found.
 pub fn Schema.listed(self, field: Field) -> read Definition {
   @definition(field) else panic("a schema only lists fields that it has")
 }
