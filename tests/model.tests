@@ -12,6 +12,7 @@ type Step =
   | drop_field(Name)
   | widen_field(Name, Kind)
   | set_default(Name, Datum)
+  | declare_field(Name, Kind, Datum)
   | insert(List<(Name, Datum)>)
   | set(u16, Name, Datum)
   | remove(u16)
@@ -46,6 +47,11 @@ fn Pair.step_real(edit self, step: Step) fails Problem {
     }
     :widen_field(name, kind) => @real.widen_field(@handle(name), kind)
     :set_default(name, default) => @real.set_default(@handle(name), default.value())
+    :declare_field(name, kind, default) => {
+      known = @real.field(name.name)
+      @handles[name] = @real.declare_field(name.name, kind, default.value())
+      expect known is none or known == @handles[name]
+    }
     :insert(given) => {
       row = @real.insert(@known(given).map(((name, datum)) => (@handles[name], datum.value())))
       expect Int(row) == @plain.next_id
@@ -67,6 +73,7 @@ fn Pair.step_plain(edit self, step: Step) fails Problem {
     :drop_field(name) => @plain.drop_field(name.name)
     :widen_field(name, kind) => @plain.widen_field(name.name, kind)
     :set_default(name, default) => @plain.set_default(name.name, default)
+    :declare_field(name, kind, default) => @plain.declare_field(name.name, kind, default)
     :insert(given) => @plain.insert(@known(given).map(((name, datum)) => (name.name, datum)))
     :set(pick, name, datum) => @plain.set(@id(pick), name.name, datum)
     :remove(pick) => @plain.remove(@id(pick))
@@ -98,8 +105,8 @@ fn Pair.count_if_long(edit self, name: Name, datum: Datum) {
 
 fn Pair.count_long_texts(edit self, step: Step) {
   match step {
-    :add_field(name, _, datum) | :set_default(name, datum) | :set(_, name, datum) =>
-      @count_if_long(name, datum)
+    :add_field(name, _, datum) | :declare_field(name, _, datum) => @count_if_long(name, datum)
+    :set_default(name, datum) | :set(_, name, datum) => @count_if_long(name, datum)
     :insert(given) => for (name, datum) in @known(given) { @count_if_long(name, datum) }
     :drop_field(name) => @max_to_free += @long_texts.swap_remove(name) else 0
     :widen_field(_, _) | :remove(_) | :sweep(_) => {}
@@ -208,17 +215,20 @@ fn likely_datum(edit rng: random.Rng, kind: Kind) -> Datum {
   }
 }
 
+fn Pair.likely_kind(self, name: Name) -> Kind {
+  @plain.fields.first_where(field => field.name == name.name)?.kind else :bool
+}
+
 fn Pair.likely_value(self, edit rng: random.Rng) -> (Name, Datum) {
   name = Name.all[rng.below(Name.all.size)]
-  kind = @plain.fields.first_where(field => field.name == name.name)?.kind else :bool
-  (name, likely_datum(edit rng, kind))
+  (name, likely_datum(edit rng, @likely_kind(name)))
 }
 
 fn Pair.likely_step(self, edit rng: random.Rng, max_budget: Int) -> Step {
   (name, datum) = @likely_value(edit rng)
   kind = kinds[rng.below(kinds.size)]
   pick = u16(rng.below(1 << 16))
-  match rng.below(32) {
+  match rng.below(35) {
     0..=5 => :add_field(name, kind, likely_datum(edit rng, kind))
     6 => :drop_field(name)
     7..=10 => :widen_field(name, kind)
@@ -226,6 +236,8 @@ fn Pair.likely_step(self, edit rng: random.Rng, max_budget: Int) -> Step {
     13..=18 => :insert([(name, datum), @likely_value(edit rng)][..rng.below(3)])
     19 => :remove(pick)
     20 => :sweep(u16(rng.below(max_budget + 1)))
+    21..=22 => :declare_field(name, kind, likely_datum(edit rng, kind))
+    23 => :declare_field(name, @likely_kind(name), datum)
     else => :set(pick, name, datum)
   }
 }
@@ -327,6 +339,20 @@ test "pages that are full, sparse, empty or half swept are saved and loaded" {
   pair.finish()
 }
 
+test "after any history, declaring each field as it is leaves the same saved bytes" (seed: u64) {
+  var pair = Pair {}, rng = random.new(seed)
+  for _ in 0..6 {
+    for _ in 0..rng.below(60) { pair.step(pair.likely_step(edit rng, 4)) }
+    if rng.below(2) == 0 { pair.reload() }
+    before = pair.real.save()
+    for field in pair.plain.fields {
+      _ = pair.real.declare_field(field.name, field.kind, field.default.value())
+    }
+
+    expect pair.real.save() == before
+  }
+}
+
 // Several tables, some of them copies, and every field that any of them has returned. A field is
 // known by its place in `added`, so that nothing here relies on how the package tells them apart.
 type Family { members: List<Member> = [Member {}], added: List<Field> = [] }
@@ -338,7 +364,7 @@ fn Family.step(edit self, at: Int, step: Step) {
   member.pair.step(step)
   if member.pair.plain.version == version { return }
   if step is :drop_field(name) { member.own.swap_remove(name) }
-  if step is :add_field(name, _, _) {
+  if step is :add_field(name, _, _) | :declare_field(name, _, _) and not member.own.has(name) {
     field = member.pair.handles[name]
     expect not @added.has(field)
     member.own[name] = @added.size

@@ -78,6 +78,18 @@ pub fn PlainTable.set_default(edit self, name: Str, default: Datum) fails Proble
   field.default = default
 }
 
+pub fn PlainTable.declare_field(edit self, name: Str, kind: Kind, default: Datum) fails Problem {
+  if not fits(default, kind) { fail :does_not_fit }
+  if @fields.all(field => field.name != name) { return @add_field(name, kind, default) }
+  edit field = @field(name)
+  if field.kind != kind {
+    if not is_wider(kind, field.kind) { fail :not_wider }
+    @version += 1
+  }
+
+  field = PlainField { name, kind, default }
+}
+
 pub fn PlainTable.insert(edit self, given: [(Str, Datum)]) fails Problem {
   var values = Map.of(@fields, field => (field.name, field.default))
   for (name, datum) in given {
