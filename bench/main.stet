@@ -46,6 +46,21 @@ fn time_reads(orders: Table, total: Field, picks: [RowId], label: Str) {
   check_total("scan", sum, expected)
 }
 
+fn time_declarations(edit orders: Table) {
+  note = orders.declare_field("note", :text(20), :text(""))
+  var start = Clock.monotonic()
+  for _ in 0..5000 { _ = orders.declare_field("note", :text(20), :text("")) }
+  report("declare a field as it is", 5000, start)
+
+  start = Clock.monotonic()
+  for more in u16(1)..=5000 {
+    _ = orders.declare_field("note", :text(20 + more), :text("{more}"))
+  }
+
+  report("declare a wider kind and a new default", 5000, start)
+  orders.drop_field(note)
+}
+
 fn time_sweep(edit orders: Table) {
   start = Clock.monotonic()
   var upgraded = 0, times = List<Duration>()
@@ -108,6 +123,7 @@ fn main() {
   }
 
   report("add or drop a field", 10_000, start)
+  time_declarations(edit orders)
   orders.widen_field(total, :int64)
   time_reads(orders, total, picks, "100 layouts")
 

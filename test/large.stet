@@ -37,6 +37,7 @@ fn rows_in_many_versions(versions: Int, rows_in_each: Int) {
 
   orders.widen_field(number, :int64)
   orders.set_default(batch, :int(-2))
+  verify(orders.declare_field("batch", :int64, :int(1 << 40)) == batch, "a field is declared")
   check_both(orders, checked => {
     for id in 0..versions * rows_in_each {
       row = RowId(u32(id))
@@ -53,6 +54,7 @@ fn many_fields(count: Int, kind: rows.Kind, filler: Str) {
     field = orders.add_field("note {at}", kind, :text("first"))
     orders.set_default(field, :text(filler))
     _ = orders.insert([])
+    verify(orders.declare_field("note {at}", kind, :text(filler)) == field, "a field is declared")
   }
 
   check_both(orders, checked => {
