@@ -31,6 +31,25 @@ pub fn replace_field(
   added
 }
 
+// Whatever a later release declares, and whether or not that's refused, past orders read as they
+// did, however far the sweep has got.
+pub fn start_later_release(
+  edit orders: Table,
+  name: Str,
+  kind: Kind,
+  default: Value,
+  budget: Size,
+) {
+  claim every row: RowId {
+    every field: Field {
+      if (old orders).get(row, field) returns value { orders.get(row, field) == value }
+    }
+  }
+
+  _ = orders.declare_field(name, kind, default) catch _ {}
+  _ = orders.sweep(budget)
+}
+
 // A table's own `Field`s are just those that it gives for its names, however alike another may be.
 spec fn is_own(orders: Table, field: Field) -> Bool {
   any name: Text { orders.field(name) == field }

@@ -225,6 +225,49 @@ pub fn Table.set_default(edit self, field: Field, default: Value) fails Problem 
 // default is for the rows that are inserted from now on.
 pub fn Table.declare_field(edit self, name: Str, kind: Kind, default: Value) -> Field fails Problem
     uses Random {
+  spec known = (old self).field(name)
+  spec keeps_kind = known is some(own) and (old @schema).definition(own)?.kind == kind
+  spec widens =
+    known is some(own) and (old @schema).definition(own) is some(was) and was.kind.widens_to(kind)
+
+  claim succeeds
+    == (kind.holds(default)
+      and (keeps_kind or ((known is none or widens) and not (old @schema).is_spent())))
+  claim rewrites_no_row(old self, self)
+  claim if succeeds {
+    @schema.definition(result) is some(now)
+      and now.name == name
+      and now.kind == kind
+      and now.default.value() == default
+      and schema.changes_only(result, old @schema, @schema)
+      and @version() == (old self).version() + Int(not keeps_kind)
+  }
+
+  // A field that was there is the same `Field`, and no row shows anything new.
+  claim if succeeds and known is some(own) {
+    result == own and keeps_values(old self, self, none, none)
+  }
+
+  // One that wasn't is new, and every row shows its default.
+  claim if succeeds and known is none {
+    result.added_in > (old self).version()
+      and keeps_values(old self, self, none, result)
+      and every row: RowId { not @has(row) or @value(row, result) == default.datum() }
+  }
+
+  claim if succeeds and known is none {
+    last clock.random_id(limit) returned tag and tag == result.tag and limit == 1 << 62
+  }
+
+  // Declaring a field as it is changes nothing.
+  claim if known is some(own) and (old @schema).definition(own) is some(was) {
+    if was.kind == kind and was.default.value() == default {
+      succeeds and identical(self, old self)
+    }
+  }
+
+  claim never panics except [out_of_room]
+
   field = @field(name) else return @add_field(name, kind, default)
 
   // This comes first, so that nothing can be refused once the field has been widened.
