@@ -58,8 +58,7 @@
 - The room of a longer text goes to others of about its size, and is given back 4 MB at a time.
 - Only the sweep retires layouts, except that a change to a table with no rows and no old layouts
   keeps no layout behind, unless it drops a field that has had texts of over 64 bytes.
-- A new table is at version 1. Each add, drop or widen adds 1, and `set_default` adds nothing. A
-  declaration adds 1 if it adds or widens its field.
+- A new table is at version 1. Each add, drop or widen adds 1, and `set_default` adds nothing.
 - A declaration whose default doesn't fit the kind that's given with it is refused with
   `does_not_fit`, whatever else is wrong with it.
 - Widening a field to the kind that it has is refused, as narrowing is. Bools don't widen.

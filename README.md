@@ -38,6 +38,7 @@ A field's kind is `:bool`, `:int8`, `:int16`, `:int32`, `:int64` or `:text(capac
 | `drop_field(field)` | That `Field` never finds anything again, even if its name is reused. |
 | `widen_field(field, kind)` | Makes an integer larger, or gives a text more capacity. |
 | `set_default(field, default)` | Changes the default for rows that are inserted from now on. |
+| `declare_field(name, kind, default)` | Returns the `Field` of that name, after adding it, widening it or setting its default, as needed. |
 | `insert(values)` | Takes `(field, value)` pairs, and returns a `RowId`. Other fields get their defaults. |
 | `get(row, field)` | Reads a value. `get_int`, `get_bool` and `get_text` unwrap it too. A text is borrowed from the table. |
 | `set(row, field, value)` | Writes a value. It upgrades the row only if the row's own layout can't show that value. |
@@ -71,7 +72,7 @@ fn open_orders(path: Path) -> Table {
 
 fn main() {
   var orders = open_orders("orders.rows")
-  cents = orders.field("cents") else orders.add_field("cents", :int64, :int(0))
+  cents = orders.declare_field("cents", :int64, :int(0))
   order = orders.insert([(cents, :int(1250))])
 
   // After a crash, the file has all of the old table or all of the new. Only its owner can read it.
@@ -79,6 +80,11 @@ fn main() {
   Console.print("Saved order {Int(order)}")
 }
 ```
+
+Declare each of your fields at every start. A missing one is added, just as by `add_field`. One that's there keeps its `Field` and its place, and gets the kind and default that you give, even if `set_default` had changed its default. The version goes up by 1 if the field was added or widened. Fields that you don't declare are left alone.
+- The default has to fit the kind that's given with it, or the call is refused with `does_not_fit`.
+- No row's value changes. A new default is for rows that are inserted from then on, and a row that's older than the field still shows the default that it was added with.
+- A narrower kind, or one of another sort, is refused with `not_wider`. So once a release has widened a field and saved the table, an earlier release's declaration of it is refused.
 
 A table may be saved between any two calls, even partway through a sweep. The loaded one is a copy made at that moment, with the same fields, defaults, rows, stamps, layouts and next row id. So it accepts the `Field`s that the original had then. Loading upgrades no row.
 
@@ -111,7 +117,7 @@ bench/retail.stet has ten million orders of 20 fields, in 100 layouts: `stet bui
 | The whole run | 3.9 s | 2.1 s |
 | Peak memory | 1,670 MB | 909 MB |
 
-bench/main.stet times single calls on narrower rows. There, dropping a field takes under 0.5 µs, adding one takes about 0.5 µs more to draw its tag, and a `get` takes 3 or 4 ns in order of id and 35 ns at random.
+bench/main.stet times single calls on narrower rows. There, dropping a field takes under 0.5 µs, adding one takes about 0.5 µs more to draw its tag, and a `get` takes 3 or 4 ns in order of id and 35 ns at random. `declare_field` takes under 1 µs to widen a field and change its default, and about 15 ns if there's nothing to change, with a thousand rows or a hundred million.
 
 bench/unusual.stet has other loads, and the tuning made some of them slower, by up to a half: tiny tables, a version for every row (which also takes 40% more memory), texts of up to 64 bytes that are stored apart and never repeat, removing most rows soon after they're inserted, and sweeps with a budget of 1.
 
@@ -130,6 +136,7 @@ After a field with five million texts of 80 to 480 bytes is dropped, the longest
 ## What's proved
 These hold for any table and any arguments. The claims are on the calls in rows.stet, and proved.stet has some about several calls in a row.
 - **Changing the fields.** Adding, dropping or widening a field, or setting a default, leaves every row's stamp, place and bytes alone, and changes no other value. A widened field keeps its values, name and defaults.
+- **Declaring a field.** Unless that's refused, the field then has the name, kind and default that were given, and is the same `Field` if it was there already. No row is rewritten, and no value or other field changes. The version goes up by 1 if the field was added or widened, and otherwise stays. Declaring a field as it is always succeeds, and changes nothing at all.
 - **Defaults.** A new field is newer than every row, and they all show the default that it was added with. Only writing that value or removing the row changes it.
 - **Dropped fields.** A dropped `Field` is refused for good, and a later field of the same name shows none of its values, before or after an upgrade.
 - **Names.** `field(name)` finds the one field that has that name now, if there is one.
