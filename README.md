@@ -134,31 +134,31 @@ After a field with five million texts of 80 to 480 bytes is dropped, the longest
 | 100,000 rows in 1,000 layouts, of up to 1,000 fields | 0.3 s | 0.3 s | 201 MB |
 
 ## What's proved
-These hold for any table and any arguments. The claims are on the calls in rows.stet, and proved.stet has some about several calls in a row.
+These hold for any table, new or loaded, and any arguments. But none of them follows a table through a save and a load: that you get back the table that you saved is only tested. The claims are on the calls in rows.stet, and proved.stet has some about several calls in a row.
 - **Changing the fields.** Adding, dropping or widening a field, or setting a default, leaves every row's stamp, place and bytes alone, and changes no other value. A widened field keeps its values, name and defaults.
 - **Declaring a field.** Unless that's refused, the field then has the name, kind and default that were given, and is the same `Field` if it was there already. No row is rewritten, and no value or other field changes. The version goes up by 1 if the field was added or widened, and otherwise stays. Declaring a field as it is always succeeds, and changes nothing at all.
-- **Defaults.** A new field is newer than every row, and they all show the default that it was added with. Only writing that value or removing the row changes it.
+- **Defaults.** The rows that were there before a field was added show the default that it was added with, until you write another value.
 - **Dropped fields.** A dropped `Field` is refused for good, and a later field of the same name shows none of its values, before or after an upgrade.
 - **Names.** `field(name)` finds the one field that has that name now, if there is one.
-- **Other tables' fields.** A table accepts just the `Field`s that `field(name)` gives, and no call reads or changes anything through any other. Each new `Field` carries its own draw of one of 2^62 tags. That the draws differ is up to `Random`.
-- **Upgrades.** Upgrading a row or a page changes no value.
+- **Other tables' fields.** A table accepts just the `Field`s that `field(name)` gives, and no call reads or changes anything through any other. Each new `Field` draws one of 2^62 tags at random. That the draws differ is up to `Random`.
+- **Upgrades.** Upgrading rows changes no value.
 - **Writes.** After `insert` or `set`, `get` returns the values that were given, and today's defaults for the rest of a new row. They and `remove` change no other value, and no other row's stamp. That includes texts that are stored apart or shared.
 - **When a write upgrades.** `set` upgrades its row exactly when the row's own layout can't show the value, so never for the value that it shows already. A read can't change the table.
-- **Refusals.** A call is refused only for a missing row or field, a name in use, a kind that isn't wider, a value that doesn't fit, a read of the wrong kind, or having no versions or ids left. It then changes nothing.
+- **Refusals.** Apart from `load`, a call is refused only for a missing row or field, a name in use, a kind that isn't wider, a value that doesn't fit, a read of the wrong kind, or having no versions or ids left. It then changes nothing.
 - **Layouts.** Every row's stamp names a layout that hasn't been retired, so none is later than the table's version. `layouts()` counts the rows that have each stamp, and `size` counts them all.
-- **The sweep.** It reports just the rows that it upgraded, the layouts that it retired and the dropped long texts that it counted off. Those add up to its budget, or less if it's done. It always returns, and sweeping on with a budget above 0 finishes the job.
-- **Dropped long texts.** They leave their blocks as the sweep counts them off, and a block goes with its last text. No sweep gives up more of them than it reports, so none is left to the call that retires their layout.
-- **Stored texts.** Each one's count is the number of rows and defaults that have it, unless it's kept for good. A removed row holds none.
-- **Scans.** `scan` visits every row once, unless its visitor fails, and shows the value that `get` would return.
-- **Loading.** For any bytes at all, `load` ends, and either fails with `damaged` or gives a table for which everything here holds. Saved bytes are always refused once they're cut short, followed by more, or changed in one byte.
-- **Saving.** It can't change the table, and each value that it writes out for a row is one that `get` would return.
-- **Panics.** No call panics, unless a scan's visitor does, or a table passes one of the limits in limits.stet: a row of 4 GB, or in one field a terabyte of short texts, 2^36 long ones or 2^56 writes. Those limits are checked at run time. Running out of memory isn't covered, and nor is a `Random` that panics.
+- **The sweep.** It reports just the rows that it upgraded and the layouts that it retired. With `freed`, those add up to its budget, or less if it's done. It always returns, and sweeping on with a budget above 0 finishes the job.
+- **Dropped long texts.** When a drop leaves texts of over 64 bytes to the sweep, no sweep frees more of them than it reports in `freed`. They're all gone before their layout is retired.
+- **Stored texts.** A text that's stored apart stays while any row or default has it. After that it's either given up at once or kept until its field is dropped. Which of those happens is only tested.
+- **Scans.** A `scan` that runs to its end visits every row once, and shows the value that `get` would return. That nothing but a failing visitor ends it early is only tested.
+- **Loading.** For any bytes at all, `load` ends, and either fails with `damaged` or gives a table that keeps these rules. Saved bytes are always refused once they're cut short, followed by more, or changed in one byte.
+- **Saving.** `save` always returns, and can't change the table. The only values that it reads from a row are ones that `get` would return. Turning them into the right bytes is only tested.
+- **Panics.** The package's only panic is for a table that outgrows a limit, which is checked at run time. The limits are a row of 4 GB, or in one field a terabyte of short texts, 2^36 long ones or 2^56 writes, but those figures aren't proved. Running out of memory isn't covered, and nor is a panic in a scan's visitor or in your own `Random`.
 
-The proofs of `scan` cover visitors that have no effects, and the ones in this project. The claims use the code's own `Kind.holds` and `Kind.widens_to`, of which it's only proved that a wider kind holds all that the narrower one did, and that a value which fits reads back.
+The proofs of `scan` cover visitors that have no effects, and the ones in this project. "Fits" and "wider" mean what the code's own `Kind.holds` and `Kind.widens_to` say. Of those it's only proved that a wider kind holds all that the narrower one did, and that a value which fits reads back.
 
 ## What's only tested
 - The exact range of each kind, which `Problem` a refusal gives, and what `fields()` lists.
-- That saved bytes load, and give the table that was saved. That the rest of those bytes, beside the rows' values, hold nothing that was deleted.
+- That saved bytes load at all, and give back the same fields, rows, values, stamps, layouts and next row id. That they hold nothing that was removed, overwritten or dropped.
 - Time and memory. That covers the tidying of pages that a sweep's budget doesn't count, a drop leaving its texts to the sweep, equal texts sharing their room, and unused room being reused or given back.
 
 tests/model.tests checks what a caller can see, by running generated histories against a plain table that rewrites every row at each change, and tries every field on every table in drawn families of tables and copies. It does both again with saves and loads along the way. tests/deleted.tests searches saved bytes for all that drawn histories deleted. tests/format.tests loads a kept sample, and thousands of crafted versions of it that pass the checksum. test/large.stet tries 5 million rows, 100,000 live layouts, 1,000 fields and the widest texts, and saves and loads each. test/budget.stet times each sweep after a field with five million texts is dropped, and test/histories.stet does so after drawn histories of writes and removals. test/retail.sh checks that the retailer's full load gives the answer that it did before tuning, whether or not it's saved and loaded. slow/ids.stet uses up all 2^32 row ids, and is run by hand, since it takes over a minute.
