@@ -25,3 +25,45 @@ Each of these was seen, and could hurt a user. Most look deliberate.
 - A field panics at 16 KB of short texts, and not at a terabyte.
 
 Also, README.md's proved list of all the reasons for a refusal leaves out `load`, whose claims allow it to refuse any bytes.
+
+## 2027-01-08, again, at d49b07d
+One bug was found. No call gave a wrong answer or lost data.
+
+### Bug: a program that uses the package can't be released
+**Input.**
+1. Run `stet new shop tool`, and in that folder delete the starter's src/rules.stet, src/main.tests and test/.
+2. As README.md says, run `stet add PATH_TO_THIS_FOLDER shop/rows`, and write `may use Random` below its entry in package.stet.
+3. Make README.md's first example src/main.stet, and run `stet release`.
+
+**Right answer.** It builds out/main. SPEC.md asks for "a package that other programs import", and `stet release` is how a program ships. This one is the package's own example, and has no claims of its own.
+
+**What it did.** It exits with 1, and builds nothing:
+
+```
+deps/shop.rows/shelves.stet:64: not proved: `Shelves.put` couldn't be proved to preserve it. The search reached its limit …
+  It couldn't prove `texts_on(@shelves) == @spots.count(spot => spot.size > 0)`.
+…
+release: FAILED: the claim at deps/shop.rows/shelves.stet:64 isn't proved.
+```
+
+- It fails in the same way with `--fresh --thorough`, with an empty cache, and with the tar that `stet publish` writes. So does a program that only adds one int16 field, and so does README.md's saving example, where `stet prove` fails too.
+- `stet build` and `stet prove deps` pass in the caller's project, and `stet release` passes in the package's own folder. So none of those shows the bug.
+- The first example is released with the package as it was at a4cb488, and isn't at 944fb42 or 50b10d0.
+
+### What else was tried
+All of this was from separate projects that import the package, and nothing went wrong.
+- 60 drawn histories, built natively, as JavaScript and as WebAssembly, with int64's extremes, and byte order marks and emoji in texts. All three gave the same values, stamps and layouts, and the last two loaded what the first had saved.
+- A separate decoder, in Python, on those 180 saved tables. It read each to its last byte, and found the same live values.
+- 200 copies of one table, changed, swept, saved and loaded on four cores at once. Each matched a run on one core, and the original didn't change. 20,000 copies that each added a field got 20,000 different `Field`s. Two tables' `Field`s also differ in a caller's generated and simulated tests.
+- Changing a table during its own `scan`, or while holding one of its texts or its `fields()`. The compiler refuses each.
+- 80 million different short texts in one field, which is 4.8 GB of them. All read back.
+- 40 million orders through a queue of 100,000, with writes, new defaults, drops and small sweeps. It kept its speed, and ended at 55 MB.
+- README.md's saving example on a file of 203 MB, killed at 40 different moments. The file still loaded, with the same next row id.
+
+### For the owner to decide
+These follow the seven points above, which still stand.
+
+8. **`stet publish` passes, but prints `malformed-claim` errors** for layout.stet, moves.stet and upgrade.stet. It says that programs which trust the package "will have to prove the claims that they rely on". Should users be spared that?
+9. **A finished sweep can leave a table larger and slower than it need be.** Take ten million rows of one int64. Three times, add an int8 and write it in a different third of the rows, taking every third id. Once swept, the process has 265 MB, and a `has` and a read at random take 120 ns. Without those writes, that's 146 MB and 50 ns. Reads stay as slow after another change and sweep, and after a save and a load. README.md says that the sweep brings a page's strays home. Should it here?
+10. **A short text's room is reused only by texts of about its size.** Five million rows each had a different text of 10 bytes, then 30, 45 and 60. That took 1,125 MB, where writing only the last takes 430 MB. NOTES.md says just that the room "is reused by its field". A save and a load give it back.
+11. **The sweep gives removed rows room for new fields too.** Insert four million rows of one int64, keep every fourth, add 50 int64 fields and sweep. The million rows have 408 MB of values, and take 1,492 MB. NOTES.md says that a removed row keeps its room, but not that the room grows.
