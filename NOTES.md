@@ -32,6 +32,7 @@
 14. Declaring a field with the kind and default that it has already changes nothing, not even the
     saved bytes.
 15. A declaration that's refused changes nothing.
+16. A program that uses the package as README.md shows can be released.
 
 ## Other rules
 - There are no kinds but those in README.md, so no nulls or floats.

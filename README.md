@@ -165,3 +165,5 @@ tests/model.tests checks what a caller can see, by running generated histories a
 
 ## Changing the proofs
 Each type keeps its own rules as claims, and shows the next one up a simpler picture, in `ProofOnly` fields and spec functions. `Packed` and `Slab` are lists of rows, `Block` and `Shelves` are lists of texts, `Pages` is a place and a stamp for each id, and `Texts` is a text for each id. `Store` gives each id a plan and bytes, and `Table.value` is what `get` returns. A parameter whose name starts with `_` is only there for the proofs. The longer lemmas are in proofs/.
+
+A caller's release proves again the claims that its program relies on, which takes about a minute the first time. It doesn't get proofs/found/, and may miss a proof that only just passes here. So after any change to the package, run slow/release.sh, which releases both examples above and a caller of each call.

@@ -67,6 +67,32 @@ pub type Shelves {
 spec fn texts_in(shelf: [Block]) -> Int { shelf.sum(each => each.owners.size) }
 spec fn texts_on(shelves: [List<Block>]) -> Int { shelves.sum(shelf => texts_in(shelf)) }
 
+proof fn empty_shelves_add_nothing(before: [List<Block>], after: [List<Block>]) {
+  require before.size <= after.size, identical(after[..before.size], before)
+  require every at in before.size..after.size { after[at].is_empty() }
+  decreases after.size
+
+  claim texts_on(after) == texts_on(before)
+
+  if after.size > before.size { empty_shelves_add_nothing(before, after[..after.size - 1]) }
+}
+
+// That block may be a new one.
+proof fn last_block_gains_one(before: [Block], after: [Block]) {
+  spec last = after.size - 1
+
+  require 0 <= last <= before.size <= after.size, identical(after[..last], before[..last])
+  require after[last].owners.size == (before.get(last)?.owners.size else 0) + 1
+
+  claim texts_in(after) == texts_in(before) + 1
+}
+
+proof fn one_shelf_changes(before: [List<Block>], after: [List<Block>], at: Int) {
+  require 0 <= at < before.size == after.size, identical(after, before.with_item_at(at, after[at]))
+
+  claim texts_on(after) == texts_on(before) - texts_in(before[at]) + texts_in(after[at])
+}
+
 spec fn has_no_empty_block(shelf: [Block]) -> Bool {
   every each in shelf { each.owners.size > 0 }
 }
@@ -101,6 +127,7 @@ pub fn Shelves.put(edit self, number: Size, text: Str) {
   size = u16(text.size)
   class = class_of(size)
   @shelves.grow_to(class + 1, [])
+  spec grown = @shelves
   edit shelf = @shelves[class]
   if shelf.last()?.is_full() else true { shelf.push(Block.new(slot_size_of(class))) }
   last = shelf.size - 1
@@ -110,6 +137,14 @@ pub fn Shelves.put(edit self, number: Size, text: Str) {
   // come and go just past the end of a block.
   if last > 0 and spot.slot == 8 { shelf[last].reserve_all() }
   shelf[last].push(number, text)
+
+  // Without these steps, the search is too long for a caller's release.
+  proof {
+    empty_shelves_add_nothing(old @shelves, grown)
+    last_block_gains_one(grown[class], @shelves[class])
+    one_shelf_changes(grown, @shelves, class)
+  }
+
   if number == @spots.size {
     @spots.push(spot)
     @texts = proof_only(@texts + [text.bytes])
