@@ -1,18 +1,9 @@
 # Notes
 
-## Open questions
-- Should a declared default reach the rows that are older than the field? "As `add_field` would
-  have made it" suggests so, but rule 2 forbids it, and a release that declared a new tax rate would
-  change past orders. So they keep the default that the field was added with.
-- What should declaring a narrower kind do, or another sort of kind, such as a text for an integer?
-  Rows have to keep their values (and see rules 4 and 7), and finding out whether they fit would
-  mean reading them all. So it's refused with `not_wider`, even if the table has no rows. That also
-  refuses an earlier release that starts on a table which a later one has widened and saved.
-
 ## What must always hold
 1. Adding, dropping or widening a field rewrites no order, and changes no other value.
 2. An order that's older than a field shows the default that the field was added with, until that
-   value is written.
+   value is written. So a declared default never reaches it.
 3. A dropped field's values never come back, even under a new field with the same name.
 4. Upgrading an order never changes a value that anyone can see.
 5. A read never upgrades an order, and a write does so only if the order's own layout can't show
@@ -54,18 +45,22 @@
 - A dropped field's texts are freed when the sweep comes to the last layout with that field. Each
   text of over 64 bytes takes a unit of the budget, and so does the unused room of one. The shorter
   ones lie in a few blocks of memory, which go with the layout.
-- The room of a text of up to 64 bytes is reused by its field, and isn't given back before the field
-  is dropped. A text that 65,535 rows have shared at once stays until then too.
+- The room of a text of up to 64 bytes is reused only by its field's texts of about its size. It
+  isn't given back until the field is dropped, or the table is saved and loaded. A text that 65,535
+  rows have shared at once stays until then too.
 - The room of a longer text goes to others of about its size, and is given back 4 MB at a time.
 - Only the sweep retires layouts, except that a change to a table with no rows and no old layouts
   keeps no layout behind, unless it drops a field that has had texts of over 64 bytes.
 - A new table is at version 1. Each add, drop or widen adds 1, and `set_default` adds nothing.
 - A declaration whose default doesn't fit the kind that's given with it is refused with
   `does_not_fit`, whatever else is wrong with it.
+- Declaring a narrower kind, or one of another sort, is refused with `not_wider`, even with no rows,
+  or after a release is rolled back.
 - Widening a field to the kind that it has is refused, as narrowing is. Bools don't widen.
 - Names are compared byte for byte, and any text is a name.
 - An insert that gives a field twice stores the last value.
 - Row ids count up from 0 and aren't reused. A removed row keeps its room until under a quarter of
   its page's rows are at home. It then takes 8 bytes, and under half a byte once the page is empty.
+- The room that a removed row keeps grows when the sweep upgrades its page.
 - A table has at most 2^32 row ids and 2^32 - 1 versions, since each is stored in 32 bits. After
   that, inserts or changes are refused.
