@@ -58,7 +58,7 @@ Every call refuses another table's `Field` with `no_such_field`, even if both ta
 A `RowId` is a plain number that counts up from 0, and a table can't tell where one came from. Use it only with its own table, since another will take it for its own row of that number.
 
 ## Saving and loading
-The package uses no files, so you store the bytes:
+The package uses no files, so storing the bytes is your job, and so is keeping two writers apart. If two runs load the same file and each saves it, the second wipes out the first one's orders. So hold a lock from before the load until after the save. This example also needs `may edit orders.lock, orders.rows` below `limits` in your package.stet:
 
 ```stet
 import io
@@ -71,6 +71,9 @@ fn open_orders(path: Path) -> Table {
 }
 
 fn main() {
+  // Other runs wait here until this one ends or is killed. The lock needs a file of its own, since
+  // a save replaces the table's.
+  _lock = io.lock("orders.lock")
   var orders = open_orders("orders.rows")
   cents = orders.declare_field("cents", :int64, :int(0))
   order = orders.insert([(cents, :int(1250))])

@@ -13,7 +13,7 @@ expect_same "$(out/main)" "$(printf '19\n1300')"
 
 new_shop saving
 example 2 >src/main.stet
-stet needs src/main.stet --fix >/dev/null
+allow_files
 stet release
 expect_same "$(out/main)" "Saved order 0"
 expect_same "$(out/main)" "Saved order 1"

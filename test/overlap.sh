@@ -5,7 +5,7 @@ set -eu
 
 new_shop saving
 example 2 >src/main.stet
-stet needs src/main.stet --fix >/dev/null
+allow_files
 stet build
 program=$PWD/tmp/main
 

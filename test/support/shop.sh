@@ -20,6 +20,13 @@ new_shop() {
   echo "  may use Random" >>package.stet
 }
 
+# Adds the limit that README.md gives for its saving example.
+allow_files() {
+  limit=$(grep -o 'may edit [^`]*' "$package/README.md")
+  awk -v limit="$limit" '{ print } /^limits/ { print "  " limit }' package.stet >package.new
+  mv package.new package.stet
+}
+
 expect_same() {
   if [ "$1" != "$2" ]; then
     printf 'Got:\n%s\nExpected:\n%s\n' "$1" "$2"
