@@ -1,0 +1,44 @@
+// Checks the memory that `save` needs. A process has only one peak, so test/memory.sh runs this
+// once for each table.
+
+import rows { RowId, Table }
+import unix { Process }
+
+const mb = 1_000_000
+
+data Wrong { check: Text }
+
+fn verify(holds: Bool, check: Str) {
+  if not holds { fail Wrong { check } }
+}
+
+fn peak_memory() -> Int {
+  :ok(_, _, peak) = Process.resource_usage() else fail Wrong { check: "the peak can be read" }
+  peak
+}
+
+// The table has only grown so far, so the peak before the save is its size.
+fn checked_save(orders: Table) -> List<u8> {
+  table_size = peak_memory()
+  saved = orders.save()
+  peak = peak_memory()
+  Console.print("table {table_size / mb} MB, bytes {saved.size / mb} MB, peak {peak / mb} MB")
+  verify(4 * peak <= 5 * (table_size + saved.size), "the peak is at most a quarter above the sum")
+  saved
+}
+
+fn save_pairs() {
+  var orders = Table.new()
+  fields = ["a", "b", "c"].map(name => orders.add_field(name, :text(40), :text("")))
+  for id in 0..10_000_000 {
+    text = "{id - id % 2}".pad_end(14)
+    _ = orders.insert(fields.map(field => (field, :text(text))))
+  }
+
+  loaded = Table.load(checked_save(orders))
+  for field in fields {
+    verify(loaded.get_text(RowId(9_999_999), field) == "9999998       ", "the last row loads")
+  }
+}
+
+fn main() { save_pairs() }
