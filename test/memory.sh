@@ -3,3 +3,4 @@
 set -eu
 stet build test/support/saving_peak.stet -o tmp/saving-peak
 tmp/saving-peak
+for seed in $(seq 10); do tmp/saving-peak "$seed"; done

@@ -1,6 +1,7 @@
 // Checks the memory that `save` needs. A process has only one peak, so test/memory.sh runs this
-// once for each table.
+// once for each table. An argument is the seed of a drawn one.
 
+import random
 import rows { RowId, Table }
 import unix { Process }
 
@@ -41,4 +42,25 @@ fn save_pairs() {
   }
 }
 
-fn main() { save_pairs() }
+// Draws the texts' size, how many rows share each, and whether those rows are near each other.
+fn save_drawn(seed: u64) {
+  var orders = Table.new(), rng = random.new(seed)
+  fields = List.filled_by(1 + rng.below(4), at => orders.add_field("{at}", :text(64), :text("")))
+  count = 6_000_000 / fields.size
+  (size, sharers) = ([1, 16, 17, 64][rng.below(4)], [1, 2, 2, 3, 5][rng.below(5)])
+  stride = [1, 2_654_435_761][rng.below(2)]
+  for _ in 0..count { _ = orders.insert([]) }
+  for at in 0..count {
+    text = (at / sharers).to_radix(36, size)
+    for field in fields {
+      orders.set(RowId(u32(at * stride % count)), field, :text(text))
+    }
+  }
+
+  _ = checked_save(orders)
+}
+
+fn main() {
+  [seed] = Env.args() else return save_pairs()
+  save_drawn(seed.to_u64() else fail Wrong { check: "the seed is a number" })
+}
