@@ -91,6 +91,8 @@ Declare each of your fields at every start. A missing one is added, just as by `
 
 A table may be saved between any two calls, even partway through a sweep. The loaded one is a copy made at that moment, with the same fields, defaults, rows, stamps, layouts and next row id. So it accepts the `Field`s that the original had then. Loading upgrades no row.
 
+`save` needs memory for the table and its bytes together, and at most a quarter more. Nearly all of that extra is 8 bytes for each text that rows share, and `load` needs that too. So if pairs of rows share 15 million texts, a table of 485 MB that saves as 298 MB peaks at about 910 MB.
+
 The bytes hold no part of a removed row's values, an overwritten value or a dropped field, whether or not the sweep has run. They do hold each live field's tag, and the default that it was added with. They aren't encrypted or signed.
 
 `load` fails with `damaged` if the bytes are empty, cut short, followed by more, changed in any one byte, or in a format that it doesn't know. Other accidental damage gets past their CRC-32 about once in 2^32. Later releases will load what's saved today.
@@ -102,7 +104,7 @@ A row's id gives its *home*, in a page of 512 rows of one layout, so most calls 
 
 A text that's stored apart is found by a *ticket* in its row. It's read without checking its UTF-8 again, it takes no room if it's empty, and rows with the same short text usually share one copy (texts.stet, slots.stet). Texts of over 64 bytes are packed by size in blocks of 4 MB, where the last one fills any gap (shelves.stet, block.stet).
 
-Saving writes each row's live values one by one, and a text that rows share only once. Loading checks all that it reads, rebuilds each layout without its dropped fields, and puts each row back under its id (save.stet, load.stet, restore.stet, encoding.stet, envelope.stet).
+Saving writes each row's live values one by one, and a text that rows share only once. Loading checks all that it reads, rebuilds each layout without its dropped fields, and puts each row back under its id (save.stet, numbering.stet, load.stet, restore.stet, encoding.stet, envelope.stet).
 
 ## Speed
 bench/retail.stet has ten million orders of 20 fields, in 100 layouts: `stet build bench/retail.stet -o tmp/retail && tmp/retail`. One core gave these times, which include making up the values, on a machine where a cache miss takes about 200 ns.
@@ -126,7 +128,7 @@ bench/unusual.stet has other loads, and the tuning made some of them slower, by 
 
 After a field with five million texts of 80 to 480 bytes is dropped, the longest sweep takes 2 to 5 ms, in whatever order they were written. That's one that hands large blocks of memory back to the system, which a budget can't split. Widening a text to over 16 bytes makes the sweep fill that field's store, which pauses whenever it doubles. With five million different texts that's 1 to 5 ms, and ten such fields together took 13 to 43 ms. bench/pauses.stet times these.
 
-`tmp/retail --reload` saves the retailer's ten million orders and goes on with the loaded table, at about the same speed. The table takes 834 MB in memory, and 710 MB once it's loaded. Each call needs memory for the table and its bytes together. bench/saving.stet times the other shapes here. These times are from a slightly slower machine.
+`tmp/retail --reload` saves the retailer's ten million orders and goes on with the loaded table, at about the same speed. The table takes 834 MB in memory, and 710 MB once it's loaded. bench/saving.stet times the other shapes here. These times are from a slightly slower machine.
 
 | Table | `save` | `load` | Bytes |
 |-|-:|-:|-:|

@@ -22,7 +22,7 @@ import ./pages { Pages, page_of, prefetch_row, slot_of }
 import ./plan { Plan, are_whole }
 import ./problem
 import ./schema { Schema }
-import ./slots { Ticket }
+import ./slots { TextNumbers, Ticket }
 import ./store { Store, View, row_is_sound, values_stay }
 import ./templates { Templates, they_suit }
 import ./texts { Texts, gives, has_no_texts, keeps_defaults, keeps_others }

@@ -9,8 +9,8 @@
 
 part of rows
 
-// The number of each shared text that has been written, by its column and ticket.
-type SharedTexts = Map<(u32, Ticket), Size>
+// The numbers of the shared texts that have been written, by column, and how many there are.
+type SharedTexts { numbers: List<TextNumbers>, count: Size = 0 }
 
 // Returns the table as bytes, for `Table.load`. They hold nothing that was removed, overwritten or
 // dropped.
@@ -25,7 +25,7 @@ pub fn Table.save(self) -> List<u8> {
   for at in reverse 0..@store.older.size { @put_plan(edit out, @store.older[at].plan) }
   put_size(edit out, @store.pages.id_count)
   listed = @schema.fields()
-  var shared = SharedTexts()
+  var shared = SharedTexts { numbers: @texts.map(stored => TextNumbers.of(stored.slots)) }
   for number in 0..@store.pages.id_count.ceil_div(rows_per_page) {
     @put_page(edit out, u32(number), listed, edit shared)
   }
@@ -63,7 +63,8 @@ fn Table.put_page(
 ) {
   proved require number < @store.pages.plans.size
     and @schema.are_listed(listed, @schema.columns.size)
-  claim out.size >= old out.size
+  proved require shared.numbers.size == @texts.size and shared.count <= out.size
+  claim out.size >= old out.size and shared.count <= out.size
   claim never panics
 
   // A page that only has addresses has no layout, and nor has one whose layout was retired.
@@ -94,18 +95,22 @@ inline fn Table.put_row(
   edit shared: SharedTexts,
 ) {
   proved require @has(RowId(id)) and @schema.are_listed(listed, @schema.columns.size)
-  claim out.size >= old out.size
+  proved require shared.numbers.size == @texts.size and shared.count <= out.size
+  claim out.size >= old out.size and shared.count <= out.size
   claim never panics
 
   proof row_is_sound(@store, id)
   found = @store.find(id) else panic("an id with a stamp has a row")
   for field in listed {
+    invariant shared.numbers.size == @texts.size and shared.count <= out.size
+
     proof value_is_stored(self, RowId(id), field)
     cell = found.plan.cell(field) else break
     if cell.has_ticket() {
       form =
         form_of(id, cell.column, cell.load_ticket(found.bytes), @texts[cell.column], edit shared)
       put_form(edit out, form)
+      if form is :shared { shared.count += 1 }
       if form is not :own | :shared { continue }
     }
 
@@ -134,13 +139,12 @@ inline fn form_of(
   stored: Texts,
   edit shared: SharedTexts,
 ) -> TextForm {
-  proved require stored.held[id].ticket == ticket
+  proved require stored.held[id].ticket == ticket and column < shared.numbers.size
   claim never panics
 
   if ticket == stored.first_default { return :first_default }
   if ticket == stored.default { return :default }
   if not stored.is_shared(id, ticket) { return :own }
-  if shared.get((column, ticket)) is some(number) { return :repeat(number) }
-  shared[(column, ticket)] = shared.size
-  :shared
+  earlier = shared.numbers[column].find_or_give(ticket, shared.count)
+  if earlier is some(number) { :repeat(number) } else { :shared }
 }

@@ -3,6 +3,7 @@
 
 import ./chunks { Chunks, max_chunks, max_short, span_for }
 import ./limits { count_one, out_of_room }
+import ./numbering { Numbering }
 import ./recent { Recent, are_equal, hash_of }
 import ./shelves { Abandoned, Shelves, max_long }
 
@@ -296,6 +297,20 @@ fn Slots.discard(edit self, ticket: Ticket) {
   } else {
     (@sizes[index], @holders[index]) = (0, 0)
   }
+}
+
+// The numbers that a save has given to one field's shared texts.
+pub type TextNumbers { empty: Int = numbering.no_number, short: Numbering, long: Numbering }
+
+pub fn TextNumbers.of(stored: Slots) -> TextNumbers {
+  TextNumbers { short: Numbering.of(stored.holders), long: Numbering.of(stored.long_holders) }
+}
+
+// Returns a shared text's number. If it has none yet, it gets `next`, and this returns none.
+pub inline fn TextNumbers.find_or_give(edit self, ticket: Ticket, next: Size) -> Size? {
+  if ticket == empty_ticket { return numbering.find_or_give(edit @empty, next) }
+  edit numbers = if size_in(ticket) > max_short { @long } else { @short }
+  numbers.find_or_give(index_in(ticket), next)
 }
 
 // The texts of a field that was dropped, which can only be freed.
