@@ -1,3 +1,4 @@
+import random
 import ./ids { rows_per_page }
 import ./store { use_up_ids }
 import ./slots { long_count, stored_count }
@@ -383,6 +384,16 @@ fn page_versions(orders: Table) -> List<u32> {
   List.filled_by(orders.store.pages.count(), number => orders.store.pages.plan(u32(number)).version)
 }
 
+// A sweep may rewrite only a few pages for its budget.
+fn checked_sweep(edit orders: Table, budget: Size) -> Swept {
+  before = page_versions(orders)
+  swept = orders.sweep(budget)
+  after = page_versions(orders)
+  rewritten = List.filled_by(after.size, at => after[at] != before[at]).count(is_new => is_new)
+  expect rewritten <= 2 + budget / 128
+  swept
+}
+
 type Leaving = removed_at_once | removed_later | upgraded
 
 // A sweep pays for a page by its residents, so it could rewrite any number of empty ones for free.
@@ -404,14 +415,45 @@ test "a sweep's budget bounds the pages that it rewrites, however their rows hav
     if leaving is :upgraded { orders.set(RowId(id), gift, :bool(true)) }
   }
 
-  var is_done = false
-  while not is_done {
-    before = page_versions(orders)
-    is_done = orders.sweep(budget).is_done
-    after = page_versions(orders)
-    rewritten = List.filled_by(after.size, at => after[at] != before[at]).count(is_new => is_new)
-    expect rewritten <= 2 + budget / 128
+  while not checked_sweep(edit orders, budget).is_done {}
+}
+
+// Every id, in order, shuffled, or going round the pages so that they all fill up together.
+fn drawn_order(pages: Int, edit rng: random.Rng) -> List<RowId> {
+  var all = List.filled_by(pages * rows_per_page, id => RowId(u32(id)))
+  match rng.below(3) {
+    0 => rng.shuffle(edit all)
+    1 => all.sort_by(row => slot_of(u32(row)))
+    else => {}
   }
+
+  all
+}
+
+test "however rows were written, a finished sweep has brought them all home within its budget" {
+  var orders = Table.new(), rng = random.new(u64(each(0..60)))
+  all = drawn_order(8, edit rng)
+  for _ in all { _ = orders.insert([]) }
+  kept = [rows_per_page, rows_per_page * 3 / 4][rng.below(2)]
+  for row in all.filter(each => slot_of(u32(each)) >= kept) { orders.remove(row) }
+
+  versions = [2, 3, 4, 20][rng.below(4)]
+  turns = all.filter(row => orders.has(row)).map(row => (row, rng.below(versions)))
+  for turn in 0..versions {
+    flag = orders.add_field("flag {turn}", :bool, :bool(false))
+    for (row, own_turn) in turns {
+      if own_turn == turn { orders.set(row, flag, :bool(true)) }
+      if rng.below(3000) == 0 { _ = checked_sweep(edit orders, rng.below(300)) }
+    }
+
+    if rng.below(4) == 0 { orders = Table.load(orders.save()) }
+  }
+
+  budget = [1, 100, 1000][rng.below(3)]
+  while not checked_sweep(edit orders, budget).is_done {}
+  expect orders.store.current.strays.size == 0
+  flags = orders.fields()
+  for (row, turn) in turns { expect orders.get_bool(row, flags[turn].field) }
 }
 
 test "texts that were shared are shared after loading, and go with their last row" {
