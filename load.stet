@@ -136,6 +136,7 @@ fn Loader.read_pages(edit self, edit input: Cursor, id_count: Size) {
 
     @start_page(read_version(edit input, @store))
     @read_runs(edit input, min((number + 1) * rows_per_page, id_count))
+    @finish_page(u32(number))
   }
 }
 
@@ -146,6 +147,15 @@ fn Loader.start_page(edit self, version: u32?) {
   claim never panics
 
   @store.restore_page(version)
+  proof values_stay((old @store).view(), @store.view(), @texts, @texts)
+}
+
+fn Loader.finish_page(edit self, number: u32) {
+  proved require @is_sound() and number < @store.pages.plans.size
+  claim (old self).fills_page(self, old @store.pages.id_count)
+  claim never panics
+
+  @store.finish_page(number)
   proof values_stay((old @store).view(), @store.view(), @texts, @texts)
 }
 

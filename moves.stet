@@ -257,6 +257,19 @@ pub fn Layout.give_up(edit self, number: u32, address_plan: Frozen<Plan>, edit a
   all.keep_only_addresses(number, address_plan)
 }
 
+// Takes a full page of addresses, and gives it an empty home for each id.
+pub fn Layout.take_back(edit self, number: u32, edit all: Pages) {
+  proved require @agrees_with(all) and all.is_vacant(number) and all.plans[number].version == 0
+  claim (old self).only_moves(old all, self, all) and all.places == old all.places
+  claim all.plans.get(number) == @plan.value
+  claim never panics
+
+  homes = Packed.zeros(@plan.row_size, rows_per_page)
+  proof pages.vacant_page_has_no_rows(all, number, @version, homes.rows)
+  all.replace_page(number, @plan, homes)
+  @add_page(number, edit all)
+}
+
 pub spec fn Layout.are_strays_in(self, listed: [u32], number: u32, all: Pages) -> Bool {
   are_rising(listed) and every id in listed {
     page_of(id) == number and is_stray_of(all.places[id], @version)

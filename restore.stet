@@ -27,7 +27,6 @@ pub fn Store.restore_page(edit self, version: u32?) {
   claim (old self).view().tidies_to(@view()) and @pages.plans.size == old @pages.plans.size + 1
   claim never panics
 
-  if @pages.count() > 0 { @rebuild_if_sparse(u32(@pages.count() - 1)) }
   if version is some(own) { return @start_page(own) }
   spec before = @view()
   @pages.add_page(@address_plan)

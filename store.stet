@@ -3,6 +3,7 @@
 part sweep, restore, proofs/store
 
 import ./cell { Datum, Value }
+import ./homecoming { Homecoming, min_returning }
 import ./ids { rows_per_page }
 import ./layout { Layout, Scene, touches_only }
 import ./limits { id_limit, out_of_room }
@@ -25,6 +26,7 @@ pub type Store {
   pub readonly older: Deque<Layout>,  // These are the versions just before it, oldest first.
   pub readonly pages: Pages,
   address_plan: Frozen<Plan>,
+  homecoming: Homecoming = Homecoming.new(),
 }
   claim @address_plan.version == 0
   claim View { current: @current, older: @older.items(), all: @pages }.is_sound()
@@ -132,6 +134,7 @@ pub fn Store.start_layout(
   var previous = replace(edit @current, Layout.of(fields))
   previous.dropped_texts = dropped
   spec kept = previous
+  @homecoming.clear()
 
   // Setting up an empty table's fields leaves no layouts behind.
   if previous.size > 0 or previous.texts_to_free() > 0 or not @older.is_empty() {
@@ -257,7 +260,7 @@ pub inline fn Store.add_row(edit self, row: [u8]) {
   claim never panics
 
   id = u32(@pages.id_count)
-  if slot_of(id) == 0 and id > 0 { @rebuild_if_sparse(page_of(id) - 1) }
+  if slot_of(id) == 0 and id > 0 { @finish_page(page_of(id) - 1) }
   spec before = @view()
   proof layout_is_sound(before, @current.version)
   @current.add_row(row, edit @pages)
@@ -284,6 +287,16 @@ pub inline fn Store.remove(edit self, id: u32, version: u32) {
 // Rows have at most moved between their homes and the strays.
 spec fn View.tidies_to(self, after: View) -> Bool {
   @keeps_rows(after) and after.all.stamps == @all.stamps and @has_same_layouts(after)
+}
+
+// A page is tidied only once all of its ids have been used, so this is for when they just have.
+pub fn Store.finish_page(edit self, number: u32) {
+  proved require number < @pages.plans.size
+  claim (old self).view().tidies_to(@view())
+  claim never panics
+
+  @rebuild_if_sparse(number)
+  @take_back_if_due(number)
 }
 
 inline fn Store.rebuild_if_sparse(edit self, number: u32) {
@@ -315,12 +328,35 @@ fn Store.rebuild(edit self, number: u32) {
   @vacate(number, version)
   proof layout_is_sound(@view(), version)
   returning = @current.strays_in(number, @pages)
-  if age > 0 and returning.size >= rows_per_page / 2 {
+  if age > 0 and returning.size >= min_returning {
     @hand_over(number, version)
     @bring_home(returning, number)
   } else {
     @give_up(number, version)
+    @homecoming.set_count(number, returning.size)
   }
+}
+
+// A full page of addresses takes the current layout too, once half of its ids have that one.
+fn Store.take_back_if_due(edit self, number: u32) {
+  claim (old self).view().tidies_to(@view())
+  claim never panics
+
+  if @pages.used_ids(number) < rows_per_page or not @has_only_addresses(number) { return }
+  proof layout_is_sound(@view(), @current.version)
+  returning = @current.strays_in(number, @pages)
+  if returning.size >= min_returning {
+    @take_back(number)
+    @bring_home(returning, number)
+  } else {
+    @homecoming.set_count(number, returning.size)
+  }
+}
+
+inline fn Store.has_only_addresses(self, number: u32) -> Bool {
+  proved require number < @pages.plans.size
+
+  @pages.plan(number).version == @address_plan.version
 }
 
 spec fn Store.has_page(self, number: u32, version: u32) -> Bool {
@@ -334,11 +370,7 @@ fn Store.shrink_unowned(edit self, number: u32) {
   claim never panics
 
   spec (before, version) = (@view(), @pages.plans[number].version)
-  proof pages.page_is_vacant(@pages.places, number)
-  prove every id: u32 { page_of(id) != number or @pages.places[id] is not :home(_) } by {
-    stamp_is_sound(before, id)
-  }
-
+  proof unowned_page_is_vacant(before, number)
   @pages.keep_only_addresses(number, @address_plan)
   proof stays_sound(before, @view(), version, version)
 }
@@ -390,6 +422,22 @@ fn Store.hand_over(edit self, number: u32, version: u32) {
   spec after = before.edited(own, @current, @pages)
   prove identical(@view(), after)
   proof stays_sound(before, after, version, @current.version)
+}
+
+fn Store.take_back(edit self, number: u32) {
+  proved require @pages.plans.get(number)?.version == 0 and @pages.used_ids(number) == rows_per_page
+  claim (old self).view().tidies_to(@view()) and @pages.places == old @pages.places
+  claim @pages.plans.get(number) == @current.plan.value
+  claim never panics
+
+  spec before = @view()
+  proof {
+    layout_is_sound(before, @current.version)
+    unowned_page_is_vacant(before, number)
+  }
+
+  @current.take_back(number, edit @pages)
+  proof stays_sound(before, @view(), @current.version, @current.version)
 }
 
 fn Store.bring_home(edit self, returning: [u32], number: u32) {

@@ -35,6 +35,7 @@ test "restored rows keep their stamps, and a page keeps its layout only if it ha
   stored.restore_row(6, new_row)
   for _ in 0..residents { stored.restore_row(5, old_row) }
   stored.skip_ids(rows_per_page - 1 - residents)
+  stored.finish_page(0)
   stored.restore_page(none)
   stored.restore_row(5, old_row)
 

@@ -73,14 +73,27 @@ pub fn Store.upgrade(
   claim @pages.stamps == (old @pages.stamps).with_item_at(id, some(@current.version))
   claim never panics except [out_of_room]
 
-  if not @pages.is_at_home(id) {
-    return @upgrade_stray(id, version, fields, blank, edit texts)
+  if @pages.is_at_home(id) {
+    @upgrade_resident(id, version, fields, blank, edit texts)
+    spec upgraded = @view()
+    @rebuild_if_sparse(page_of(id))
+    proof values_stay(upgraded, @view(), texts, texts)
+  } else {
+    @upgrade_stray(id, version, fields, blank, edit texts)
+    spec upgraded = @view()
+    @tidy_after_stray(page_of(id))
+    proof values_stay(upgraded, @view(), texts, texts)
   }
+}
 
-  @upgrade_resident(id, version, fields, blank, edit texts)
-  spec upgraded = @view()
-  @rebuild_if_sparse(page_of(id))
-  proof values_stay(upgraded, @view(), texts, texts)
+// This is for when one of a page's strays has been upgraded.
+inline fn Store.tidy_after_stray(edit self, number: u32) {
+  proved require number < @pages.plans.size
+  claim (old self).view().tidies_to(@view())
+  claim never panics
+
+  if @has_only_addresses(number) { @homecoming.count_one(number) }
+  if @homecoming.next_page() is some(due) { @take_back_if_due(due) }
 }
 
 inline fn Store.upgrade_resident(

@@ -31,6 +31,19 @@ pub proof fn row_is_sound(stored: Store, id: u32) {
   }
 }
 
+proof fn unowned_page_is_vacant(view: View, number: u32) {
+  require view.is_sound(), number < view.all.plans.size
+  require not view.has(view.all.plans[number].version)
+
+  claim residents_of(view.all.places, number) == 0
+  claim every id: u32 { page_of(id) != number or view.all.places[id] is not :home(_) }
+
+  pages.page_is_vacant(view.all.places, number)
+  prove every id: u32 { page_of(id) != number or view.all.places[id] is not :home(_) } by {
+    stamp_is_sound(view, id)
+  }
+}
+
 // Only these two layouts differ, and only in where their rows are.
 spec fn View.differs_in(self, after: View, first: u32, second: u32) -> Bool {
   after.older.size == @older.size
