@@ -62,5 +62,8 @@
 - Row ids count up from 0 and aren't reused. A removed row keeps its room until under a quarter of
   its page's rows are at home. It then takes 8 bytes, and under half a byte once the page is empty.
 - The room that a removed row keeps grows when the sweep upgrades its page.
+- A page that has given its room back takes it again once half of its ids have rows of the current
+  layout. Such pages take turns, one for every 128 strays that are upgraded. So a finished sweep may
+  leave strays in a table that has lost many rows. Loading gives every such page its turn.
 - A table has at most 2^32 row ids and 2^32 - 1 versions, since each is stored in 32 bits. After
   that, inserts or changes are refused.

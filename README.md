@@ -100,7 +100,7 @@ The bytes hold no part of a removed row's values, an overwritten value or a drop
 ## How it works
 Every change to the fields starts a new layout, with a plan that gives each field's offset and kind. A field remembers the version that added it. So one comparison with a row's stamp tells a read whether to follow the plan or return the field's first default, and no change has to visit an old row or an old plan. The first time that one of a layout's rows is upgraded, all of the changes since are composed into a few copies and widenings that lead straight to the current layout.
 
-A row's id gives its *home*, in a page of 512 rows of one layout, so most calls wait for memory only once. A row that a write upgrades, or that's inserted in a page of an older layout, is a *stray*: its own layout keeps it, and its home holds the address. The sweep upgrades a page at a time where its budget allows, and brings that page's strays home. A page with under a quarter of its rows at home is rebuilt, which gives the memory back (pages.stet, moves.stet, store.stet).
+A row's id gives its *home*, in a page of 512 rows of one layout, so most calls wait for memory only once. A row that a write upgrades, or that's inserted in a page of an older layout, is a *stray*: its own layout keeps it, and its home holds the address. The sweep upgrades a page at a time where its budget allows, and brings that page's strays home. A page with under a quarter of its rows at home is rebuilt, and keeps only addresses, which gives the memory back. It gets its homes again once half of its ids have rows of the current layout, so the sweep brings those strays home too. The rows of a mostly removed page stay strays (pages.stet, moves.stet, store.stet, homecoming.stet).
 
 A text that's stored apart is found by a *ticket* in its row. It's read without checking its UTF-8 again, it takes no room if it's empty, and rows with the same short text usually share one copy (texts.stet, slots.stet). Texts of over 64 bytes are packed by size in blocks of 4 MB, where the last one fills any gap (shelves.stet, block.stet).
 
@@ -127,6 +127,8 @@ bench/main.stet times single calls on narrower rows. There, dropping a field tak
 bench/unusual.stet has other loads, and the tuning made some of them slower, by up to a half: tiny tables, a version for every row (which also takes 40% more memory), texts of up to 64 bytes that are stored apart and never repeat, removing most rows soon after they're inserted, and sweeps with a budget of 1.
 
 After a field with five million texts of 80 to 480 bytes is dropped, the longest sweep takes 2 to 5 ms, in whatever order they were written. That's one that hands large blocks of memory back to the system, which a budget can't split. Widening a text to over 16 bytes makes the sweep fill that field's store, which pauses whenever it doubles. With five million different texts that's 1 to 5 ms, and ten such fields together took 13 to 43 ms. bench/pauses.stet times these.
+
+Ten million narrow rows that were written under three versions read as quickly, once they're swept, as if they hadn't been written. The process then has 186 MB against 144, since the allocator keeps some of the strays' memory for reuse.
 
 `tmp/retail --reload` saves the retailer's ten million orders and goes on with the loaded table, at about the same speed. The table takes 834 MB in memory, and 710 MB once it's loaded. bench/saving.stet times the other shapes here. These times are from a slightly slower machine.
 

@@ -24,6 +24,7 @@ pub type Layout {
   pub readonly page_numbers: List<u32> = [],
   pub readonly strays: Slab,
   pub readonly stray_ids: List<u32> = [],
+  most_strays: Size = 0,  // `stray_ids` is known to have room for this many.
   pub readonly upgrade: Upgrade = Upgrade.new(),
   upgrade_target: u32 = 0,  // The version that `upgrade` leads to. No version is 0.
 

@@ -268,6 +268,18 @@ pub fn Layout.take_back(edit self, number: u32, edit all: Pages) {
   proof pages.vacant_page_has_no_rows(all, number, @version, homes.rows)
   all.replace_page(number, @plan, homes)
   @add_page(number, edit all)
+  @trim_stray_ids()
+}
+
+// Gives back the list's room once most strays have gone home, when there's little left to copy.
+fn Layout.trim_stray_ids(edit self) {
+  claim identical(self, Layout { ..old self, most_strays: @most_strays })
+
+  @most_strays = max(@most_strays, @stray_ids.size)
+  if @stray_ids.size < @most_strays / 16 {
+    @stray_ids.shrink_to_fit()
+    @most_strays = @stray_ids.size
+  }
 }
 
 pub spec fn Layout.are_strays_in(self, listed: [u32], number: u32, all: Pages) -> Bool {

@@ -7,7 +7,9 @@ import ./limits { out_of_room }
 import ./packed { Packed, RowChange }
 import ./texts { Texts }
 
-const rows_per_page = 1024
+// Strays that go home free these pages, and their new homes are made in that memory. With smaller
+// pages, much of it would be left in pieces that are too small for a page of homes.
+const rows_per_page = 4096
 
 pub type Slab {
   pub readonly row_size: u32,

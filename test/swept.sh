@@ -8,3 +8,5 @@ fi
 
 stet build test/support/swept.stet -o tmp/swept
 tmp/swept
+tmp/swept --load
+rm tmp/plain.rows tmp/written.rows

@@ -90,11 +90,17 @@ fn compare(plain: Measured, written: Measured) {
   verify(written_time * 3 <= plain_time * 4, "the time is within a third")
 }
 
+// With --load, it compares the tables that the last run saved. They get a process of their own, or
+// the first would seem smaller for reusing freed memory.
 fn main() {
-  plain = measure(() => swept_table(false))
-  written = measure(() => swept_table(true))
-  compare(plain, written)
-
-  (plain_bytes, written_bytes) = (plain.orders.save(), written.orders.save())
-  compare(measure(() => Table.load(plain_bytes)), measure(() => Table.load(written_bytes)))
+  (plain_file, written_file): (Path, Path) = ("tmp/plain.rows", "tmp/written.rows")
+  if Env.args().any(argument => argument == "--load") {
+    (plain, written) = (io.read(plain_file), io.read(written_file))
+    compare(measure(() => Table.load(plain)), measure(() => Table.load(written)))
+  } else {
+    (plain, written) = (measure(() => swept_table(false)), measure(() => swept_table(true)))
+    compare(plain, written)
+    io.save(plain_file, plain.orders.save())
+    io.save(written_file, written.orders.save())
+  }
 }
