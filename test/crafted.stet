@@ -3,13 +3,24 @@
 import crc
 import cursor { put_length_prefixed }
 import leb128
+import random
 import rows { RowId, Table }
 
 const rows_per_page = 512
 
-// Each field is a text, which was added in a version of its own. Each page is full, and has the
-// current layout. Its first ids have rows of version 1, and the rest were removed.
-data Shape { fields: Int, older: Int = 0, pages: Int, old_rows: Int = 0 }
+// Each field is a text, which was added in a version of its own. Each page is full. It has some
+// rows of version 1, then some of the current version, and the rest were removed. Every text is
+// empty.
+data Shape {
+  fields: Int,
+  capacity: u16 = 16,
+  default: Text = "",
+  older: Int = 0,
+  pages: Int,
+  has_homes: Bool = true,  // The pages have the current layout, or else only addresses.
+  old_rows: Int = 0,
+  new_rows: Int = 0,
+}
 
 fn put_sizes(edit out: List<u8>, sizes: [Int]) {
   for size in sizes { leb128.put(edit out, u64(size)) }
@@ -17,7 +28,7 @@ fn put_sizes(edit out: List<u8>, sizes: [Int]) {
 
 fn Shape.put_kind(self, edit out: List<u8>) {
   out.push(6)
-  out.put_le16(16)
+  out.put_le16(@capacity)
 }
 
 fn Shape.put_fields(self, edit out: List<u8>) {
@@ -28,7 +39,7 @@ fn Shape.put_fields(self, edit out: List<u8>) {
     put_length_prefixed(edit out, "f{at}")
     out.put_le32(u32(at + 2))
     out.put_le64(u64(at))
-    for default in ["", ""] { put_length_prefixed(edit out, default) }
+    for default in ["", @default] { put_length_prefixed(edit out, default) }
   }
 }
 
@@ -41,9 +52,11 @@ fn Shape.put_layouts(self, edit out: List<u8>) {
 }
 
 fn Shape.put_page(self, edit out: List<u8>) {
-  put_sizes(edit out, [1])
+  put_sizes(edit out, [Int(@has_homes)])
   if @old_rows > 0 { put_sizes(edit out, [1 + @fields, @old_rows]) }
-  put_sizes(edit out, [0, rows_per_page - @old_rows])
+  if @new_rows > 0 { put_sizes(edit out, [1, @new_rows]) }
+  out.grow_by(@new_rows * @fields, 0)
+  put_sizes(edit out, [0, rows_per_page - @old_rows - @new_rows])
 }
 
 fn Shape.bytes(self) -> List<u8> {
@@ -69,8 +82,12 @@ fn Shape.time_load(self, saved: [u8]) -> Duration {
   start = Clock.monotonic()
   var loaded = Table.load(saved) catch :damaged { return Clock.monotonic() - start }
   taken = Clock.monotonic() - start
-  @verify(loaded.size == @pages * @old_rows, "the number of rows")
+  @verify(loaded.size == @pages * (@old_rows + @new_rows), "the number of rows")
   @verify(@pages * @old_rows == 0 or loaded.version_of(RowId(0)) == 1, "the first row's stamp")
+  for info in loaded.fields().first_items(10) {
+    loaded.scan(info.field, (_, value) => @verify(value == :text(""), "a row's text"))
+  }
+
   @verify(Int(loaded.insert([])) == @pages * rows_per_page, "the next row id")
   taken
 }
@@ -78,9 +95,30 @@ fn Shape.time_load(self, saved: [u8]) -> Duration {
 fn Shape.check(self, saved: [u8], limit: Duration) {
   // A busy machine can hold up any one call.
   var taken = @time_load(saved)
-  if taken > limit { taken = @time_load(saved) }
+  for _ in 0..3 {
+    if taken > limit { taken = @time_load(saved) }
+  }
+
   Console.print("{saved.size} bytes took {taken}")
   @verify(taken <= limit, "the time")
+}
+
+// Each count is either small or large, so any work that grows with the product of two will show.
+fn drawn_shape(seed: u64) -> Shape {
+  var rng = random.new(seed)
+  fields = [1, 1000, 1000, 300_000][rng.below(4)]
+  has_rows = fields <= 1000
+  new_rows = if has_rows { [0, 1, 127, 128, 256][rng.below(5)] } else { 0 }
+  Shape {
+    fields,
+    capacity: [u16(16), 17][rng.below(2)],
+    default: ["", "new"][rng.below(2)],
+    older: if has_rows { fields } else { 0 },
+    pages: [0, min(20_000, 5_000_000 / (1 + fields * new_rows))][min(rng.below(3), 1)],
+    has_homes: rng.below(2) == 0,
+    old_rows: if has_rows { [0, 1, 8][rng.below(3)] } else { 0 },
+    new_rows,
+  }
 }
 
 fn main() {
@@ -92,5 +130,11 @@ fn main() {
     saved = shape.bytes()
     shape.verify(saved.size == size, "the size")
     shape.check(saved, 2s)
+  }
+
+  for seed in u64(0)..60 {
+    shape = drawn_shape(seed)
+    saved = shape.bytes()
+    shape.check(saved, 100ms + 150us * saved.size / 1000 + 30us * shape.pages)
   }
 }
