@@ -33,8 +33,10 @@
   has replaced it and no row shows it.
 - A loaded table's old layouts have no room for dropped fields, and its texts have no unused room.
   So it may be smaller than the original, and a later drop may leave its sweep less to free.
-- `load` takes memory in proportion to its bytes, whatever counts they claim. The factor can be a
-  few thousand, since 512 rows with no fields save in 4 bytes.
+- `load` takes time and memory in proportion to its bytes, whatever counts they claim. The memory can
+  be a few thousand times as much, since 512 rows with no fields save in 4 bytes.
+- `load` refuses a page that has a layout and under a quarter of its rows at home, unless it's the
+  last. `save` never writes one.
 - The sweep takes the oldest layout first, and its rows in no particular order. A layout with no
   rows waits its turn, and isn't merged away. It keeps its plan until then, so adding 4,000 fields
   to a table that has a row takes 95 MB until it's swept.

@@ -95,7 +95,7 @@ A table may be saved between any two calls, even partway through a sweep. The lo
 
 The bytes hold no part of a removed row's values, an overwritten value or a dropped field, whether or not the sweep has run. They do hold each live field's tag, and the default that it was added with. They aren't encrypted or signed.
 
-`load` fails with `damaged` if the bytes are empty, cut short, followed by more, changed in any one byte, or in a format that it doesn't know. Other accidental damage gets past their CRC-32 about once in 2^32. Later releases will load what's saved today.
+`load` fails with `damaged` if the bytes are empty, cut short, followed by more, changed in any one byte, or in a format that it doesn't know. Other accidental damage gets past their CRC-32 about once in 2^32. It may also refuse bytes that `save` could never have written, and even crafted ones take time in proportion to their size. Later releases will load what's saved today.
 
 ## How it works
 Every change to the fields starts a new layout, with a plan that gives each field's offset and kind. A field remembers the version that added it. So one comparison with a row's stamp tells a read whether to follow the plan or return the field's first default, and no change has to visit an old row or an old plan. The first time that one of a layout's rows is upgraded, all of the changes since are composed into a few copies and widenings that lead straight to the current layout.

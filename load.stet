@@ -136,6 +136,11 @@ fn Loader.read_pages(edit self, edit input: Cursor, id_count: Size) {
 
     @start_page(read_version(edit input, @store))
     @read_runs(edit input, min((number + 1) * rows_per_page, id_count))
+
+    // A table rebuilds a sparse page before it starts the next, so `save` never writes one here.
+    // Its few bytes don't pay for the homes that were just made for it.
+    is_last = @store.pages.id_count == id_count
+    if not is_last and @store.has_sparse_homes(u32(number)) { fail Problem.damaged }
     @finish_page(u32(number))
   }
 }

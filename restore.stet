@@ -48,6 +48,14 @@ fn Store.start_page(edit self, version: u32) {
   proof stays_sound(before, after, version, version)
 }
 
+// Says that a page has room for all of its rows, though too few are there for it to keep that.
+pub fn Store.has_sparse_homes(self, number: u32) -> Bool {
+  proved require number < @pages.plans.size
+  claim never panics
+
+  not @has_only_addresses(number) and @pages.residents(number) < min_residents
+}
+
 pub spec fn Store.has_row_size(self, version: u32, size: Int) -> Bool {
   @view().has(version) and @view().at(version).plan.row_size == size
 }

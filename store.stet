@@ -18,7 +18,8 @@ import ./texts {
 import ./writes { CellWrite, RowWrite, all_fit, with_given }
 
 // A full page is rebuilt when it has fewer residents than this. That limits the memory in empty
-// homes, and the strays that a sweep has to look at for each row that it upgrades.
+// homes, and the strays that a sweep has to look at for each row that it upgrades. `load` refuses a
+// page with fewer, so raising this would lock out tables that have been saved.
 const min_residents = rows_per_page / 4
 
 pub type Store {

@@ -96,6 +96,10 @@ pub fn Templates.of(fields: Schema, current: Plan, texts: [Texts]) -> Templates 
       every later in at..listed.size { each.column != listed[later].column }
     }
 
+    invariant every column in made.counted {
+      every later in at..listed.size { column != listed[later].column }
+    }
+
     invariant every done in 0..at {
       column = listed[done].column
       fields.columns[column] is some(found)
@@ -116,13 +120,15 @@ inline fn Templates.add(edit self, current: Plan, field: Field, found: Definitio
   proved require found.kind.holds(found.default.value())
     and found.kind.holds(found.first_default.value())
   proved require every each in @ticketed { each.column != field.column }
+  proved require not @counted.has(field.column)
   claim @fit(current) and (old self).grow_to(self, current, field.column)
   claim current.cells[field.column] is some(cell) and @cover(found, cell, stored)
   claim @ticketed == old @ticketed or @ticketed == old @ticketed + [field]
+  claim @counted == old @counted or @counted == old @counted + [field.column]
   claim never panics
 
   cell = current.cell_at(field.column)
-  @put_default(current, cell, found.default.value(), stored)
+  @put_default(current, cell, found.default.value(), stored, is_counted: false)
   put(current, cell, edit @upgraded, found.first_default.value(), stored.first_default)
   if cell.has_ticket() { @ticketed.push(field) }
 }
@@ -149,18 +155,27 @@ fn put(_current: Plan, cell: Cell, edit row: [u8], value: Value, ticket: Ticket)
   }
 }
 
-fn Templates.put_default(edit self, current: Plan, cell: Cell, default: Value, stored: Texts) {
+fn Templates.put_default(
+  edit self,
+  current: Plan,
+  cell: Cell,
+  default: Value,
+  stored: Texts,
+  is_counted: Bool,
+) {
   proved require @fit(current)
     and current.cells.get(cell.column) == some(some(cell))
     and cell.kind.holds(default)
+  proved require is_counted == @counted.has(cell.column)
+  claim @counted == old @counted or @counted == old @counted + [cell.column]
   claim @fit(current) and (old self).grow_to(self, current, cell.column)
   claim cell.peek(@inserted) == written_as(cell, default, stored.latest.ticket)
   claim not cell.has_ticket() or stored.latest == stored.first or @counted.has(cell.column)
   claim never panics
 
   put(current, cell, edit @inserted, default, stored.default)
-  if cell.has_ticket() and stored.default != stored.first_default {
-    @counted.push_unique(cell.column)
+  if cell.has_ticket() and stored.default != stored.first_default and not is_counted {
+    @counted.push(cell.column)
   }
 }
 
@@ -184,7 +199,7 @@ pub fn Templates.set_default(
   claim never panics except [out_of_room]
 
   if default is :text(text) { texts[column].set_default(text) }
-  @put_default(current, current.cell_at(column), default, texts[column])
+  @put_default(current, current.cell_at(column), default, texts[column], @counted.has(column))
 }
 
 // Each field's default, by column.

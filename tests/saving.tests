@@ -169,3 +169,18 @@ test "a table with no rows keeps its next id" {
   expect loaded.version() == 1 and loaded.fields().is_empty() and loaded.size == 0
   expect Int(loaded.insert([])) == count
 }
+
+// `load` refuses a page that should have been rebuilt, so no table may be left with one.
+test "a table loads however few rows are at home in a page, and however the others left" {
+  (staying, more) = (each(0, 1, 127, 128), each(0, 1, 600))
+  (is_removed, leaves_early) = (each(false, true), each(false, true))
+  var orders = Table.new()
+  page = List.filled_by(if leaves_early { 511 } else { 512 + more }, _ => orders.insert([]))
+  gift = orders.add_field("gift", :bool, :bool(false))
+  for row in page[staying..min(page.size, 512)] {
+    if is_removed { orders.remove(row) } else { orders.set(row, gift, :bool(true)) }
+  }
+
+  for _ in page.size..512 + more { _ = orders.insert([]) }
+  expect reload(reload(orders)).layouts() == orders.layouts()
+}
