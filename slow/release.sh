@@ -6,15 +6,22 @@
 set -eu
 . test/support/shop.sh
 
+# A new caller has no earlier proofs to go by.
+export STET_CACHE="$scratch/cache"
+release() {
+  rm -rf "$STET_CACHE" proofs
+  stet release </dev/null
+}
+
 new_shop first
 example 1 >src/main.stet
-stet release
+release
 expect_same "$(out/main)" "$(printf '19\n1300')"
 
 new_shop saving
 example 2 >src/main.stet
 allow_files
-stet release
+release
 expect_same "$(out/main)" "Saved order 0"
 expect_same "$(out/main)" "Saved order 1"
 
@@ -45,8 +52,7 @@ $(echo "$1" | sed 's/^/  /')
   Console.print("{orders.field("note") == note} {orders.fields().size} {orders.layouts().size}")
 }
 END
-  rm -rf proofs
-  stet release </dev/null
+  release
 }
 
 new_shop calls
