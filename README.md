@@ -166,11 +166,11 @@ The proofs of `scan` cover visitors that have no effects, and the ones in this p
 ## What's only tested
 - The exact range of each kind, which `Problem` a refusal gives, and what `fields()` lists.
 - That saved bytes load at all, and give back the same fields, rows, values, stamps, layouts and next row id. That they hold nothing that was removed, overwritten or dropped.
-- Time and memory. That covers the tidying of pages that a sweep's budget doesn't count, a drop leaving its texts to the sweep, equal texts sharing their room, and unused room being reused or given back.
+- Time and memory. That covers the tidying of pages that a sweep's budget doesn't count, strays coming home, what `save` and `load` need, a drop leaving its texts to the sweep, equal texts sharing their room, and unused room being reused or given back.
 
-tests/model.tests checks what a caller can see, by running generated histories against a plain table that rewrites every row at each change, and tries every field on every table in drawn families of tables and copies. It does both again with saves and loads along the way. tests/deleted.tests searches saved bytes for all that drawn histories deleted. tests/format.tests loads a kept sample, and thousands of crafted versions of it that pass the checksum. test/large.stet tries 5 million rows, 100,000 live layouts, 1,000 fields and the widest texts, and saves and loads each. test/budget.stet times each sweep after a field with five million texts is dropped, and test/histories.stet does so after drawn histories of writes and removals. test/retail.sh checks that the retailer's full load gives the answer that it did before tuning, whether or not it's saved and loaded. slow/ids.stet uses up all 2^32 row ids, and is run by hand, since it takes over a minute.
+tests/model.tests checks what a caller can see, by running generated histories against a plain table that rewrites every row at each change, and tries every field on every table in drawn families of tables and copies. It does both again with saves and loads along the way. tests/deleted.tests searches saved bytes for all that drawn histories deleted. tests/format.tests loads a kept sample, and thousands of crafted versions of it that pass the checksum. test/large.stet tries 5 million rows, 100,000 live layouts, 1,000 fields and the widest texts, and saves and loads each. test/budget.stet times each sweep after a field with five million texts is dropped, and test/histories.stet does so after drawn histories of writes and removals. test/retail.sh checks that the retailer's full load gives the answer that it did before tuning, whether or not it's saved and loaded. test/overlap.sh runs the saving example many times at once, and kills some of the runs. test/memory.sh measures the peaks of saves, test/swept.sh compares swept tables with and without writes, and test/crafted.stet times the loading of crafted bytes. slow/ids.stet uses up all 2^32 row ids, and is run by hand, since it takes over a minute.
 
 ## Changing the proofs
 Each type keeps its own rules as claims, and shows the next one up a simpler picture, in `ProofOnly` fields and spec functions. `Packed` and `Slab` are lists of rows, `Block` and `Shelves` are lists of texts, `Pages` is a place and a stamp for each id, and `Texts` is a text for each id. `Store` gives each id a plan and bytes, and `Table.value` is what `get` returns. A parameter whose name starts with `_` is only there for the proofs. The longer lemmas are in proofs/.
 
-A caller's release proves again the claims that its program relies on, which takes about a minute the first time. It doesn't get proofs/found/, and may miss a proof that only just passes here. So after any change to the package, run slow/release.sh, which releases both examples above and a caller of each call.
+A caller's release proves again the claims that its program relies on, which takes about a minute the first time. It doesn't get proofs/found/, and may miss a proof that only just passes here. So after any change to the package, run slow/release.sh by hand. It takes about a quarter of an hour to release both examples above, and callers of the main calls, alone and together.
