@@ -255,7 +255,6 @@ inline fn read_cells(
     }
 
     cell = own.cell(field) else break
-    prove own.carried(_current, field.column) == cell
     spec before = row
     read_cell(edit input, cell, id, edit row, edit texts[cell.column], edit shared)
     prove every column, entry in own.cells {

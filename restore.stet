@@ -28,9 +28,7 @@ pub fn Store.restore_page(edit self, version: u32?) {
   claim never panics
 
   if version is some(own) { return @start_page(own) }
-  spec before = @view()
   @pages.add_page(@address_plan)
-  proof stays_sound(before, @view(), 0, 0)
 }
 
 fn Store.start_page(edit self, version: u32) {

@@ -102,6 +102,7 @@ inline fn Table.put_row(
   proof row_is_sound(@store, id)
   found = @store.find(id) else panic("an id with a stamp has a row")
   for field in listed {
+    // Each shared text has added a byte, so their count can't overflow.
     invariant shared.numbers.size == @texts.size and shared.count <= out.size
 
     proof value_is_stored(self, RowId(id), field)

@@ -38,7 +38,10 @@ proof fn unowned_page_is_vacant(view: View, number: u32) {
   claim residents_of(view.all.places, number) == 0
   claim every id: u32 { page_of(id) != number or view.all.places[id] is not :home(_) }
 
+  // The two claims say the same.
   pages.page_is_vacant(view.all.places, number)
+
+  // A resident would have the page's version as its stamp, and every stamp has a layout.
   prove every id: u32 { page_of(id) != number or view.all.places[id] is not :home(_) } by {
     stamp_is_sound(view, id)
   }
