@@ -124,24 +124,14 @@ pub fn Shelves.put(edit self, number: Size, text: Str) {
   claim every other, was in old @texts { other == number or @texts[other] == was }
   claim never panics
 
-  size = u16(text.size)
-  class = class_of(size)
+  class = class_of(u16(text.size))
   @shelves.grow_to(class + 1, [])
   spec grown = @shelves
-  edit shelf = @shelves[class]
-  if shelf.last()?.is_full() else true { shelf.push(Block.new(slot_size_of(class))) }
-  last = shelf.size - 1
-  spot = Spot { block: last, slot: u32(shelf[last].owners.size), size }
-
-  // A block grows as it's used at first, since a shelf may only ever have a few texts, or a few may
-  // come and go just past the end of a block.
-  if last > 0 and spot.slot == 8 { shelf[last].reserve_all() }
-  shelf[last].push(number, text)
+  spot = push_text(edit @shelves[class], slot_size_of(class), number, text)
 
   // Without these steps, the search is too long for a caller's release.
   proof {
     empty_shelves_add_nothing(old @shelves, grown)
-    last_block_gains_one(grown[class], @shelves[class])
     one_shelf_changes(grown, @shelves, class)
   }
 
@@ -152,6 +142,36 @@ pub fn Shelves.put(edit self, number: Size, text: Str) {
     @spots[number] = spot
     @texts = proof_only(@texts.with_item_at(number, text.bytes))
   }
+}
+
+// Adds a text at the end of a shelf, and returns its spot.
+fn push_text(edit shelf: List<Block>, slot_size: SlotSize, number: Size, text: Str) -> Spot {
+  proved require text.size <= max_long and 0 <= slot_size - text.size <= max_padding
+  proved require every each in shelf { each.slot_size == slot_size }
+  claim result.size == text.size and texts_in(shelf) == texts_in(old shelf) + 1
+  claim result.block == shelf.size - 1 <= old shelf.size <= shelf.size
+  claim every at in 0..result.block { identical(shelf[at], (old shelf)[at]) }
+  claim shelf[result.block].slot_size == slot_size
+    and shelf[result.block].owners.size == result.slot + 1
+  claim if result.block < old shelf.size {
+    shelf[result.block].owners == (old shelf)[result.block].owners + [number]
+      and shelf[result.block].texts == (old shelf)[result.block].texts + [text.bytes]
+  } else {
+    shelf[result.block].owners == [number] and shelf[result.block].texts == [text.bytes]
+  }
+
+  claim never panics
+
+  if shelf.last()?.is_full() else true { shelf.push(Block.new(slot_size)) }
+  last = shelf.size - 1
+  spot = Spot { block: last, slot: u32(shelf[last].owners.size), size: u16(text.size) }
+
+  // A block grows as it's used at first, since a shelf may only ever have a few texts, or a few may
+  // come and go just past the end of a block.
+  if last > 0 and spot.slot == 8 { shelf[last].reserve_all() }
+  shelf[last].push(number, text)
+  proof last_block_gains_one(old shelf, shelf)  // This spares a caller's release the search.
+  spot
 }
 
 pub fn Shelves.remove(edit self, number: Size) {
