@@ -42,9 +42,7 @@ proof fn unowned_page_is_vacant(view: View, number: u32) {
   pages.page_is_vacant(view.all.places, number)
 
   // A resident would have the page's version as its stamp, and every stamp has a layout.
-  prove every id: u32 { page_of(id) != number or view.all.places[id] is not :home(_) } by {
-    stamp_is_sound(view, id)
-  }
+  prove every id: u32 { page_of(id) != number or view.all.places[id] is not :home(_) }
 }
 
 // Only these two layouts differ, and only in where their rows are.
