@@ -33,8 +33,8 @@
   has replaced it and no row shows it.
 - A loaded table's old layouts have no room for dropped fields, and its texts have no unused room.
   So it may be smaller than the original, and a later drop may leave its sweep less to free.
-- `load` takes time and memory in proportion to its bytes, whatever counts they claim. The memory can
-  be a few thousand times as much, since 512 rows with no fields save in 4 bytes.
+- `load` takes time and memory in proportion to its bytes, whatever counts they claim. The memory
+  can be a few thousand times as much, since 512 rows with no fields save in 4 bytes.
 - `load` refuses a page that has a layout and under a quarter of its rows at home, unless it's the
   last. `save` never writes one.
 - The sweep takes the oldest layout first, and its rows in no particular order. A layout with no
@@ -66,6 +66,6 @@
 - The room that a removed row keeps grows when the sweep upgrades its page.
 - A page that has given its room back takes it again once half of its ids have rows of the current
   layout. Such pages take turns, one for every 128 strays that are upgraded. So a finished sweep may
-  leave strays in a table that has lost many rows. Loading gives every such page its turn.
+  leave strays in a table that has lost many rows. In a loaded table, no page is left waiting.
 - A table has at most 2^32 row ids and 2^32 - 1 versions, since each is stored in 32 bits. After
   that, inserts or changes are refused.

@@ -100,7 +100,7 @@ The bytes hold no part of a removed row's values, an overwritten value or a drop
 ## How it works
 Every change to the fields starts a new layout, with a plan that gives each field's offset and kind. A field remembers the version that added it. So one comparison with a row's stamp tells a read whether to follow the plan or return the field's first default, and no change has to visit an old row or an old plan. The first time that one of a layout's rows is upgraded, all of the changes since are composed into a few copies and widenings that lead straight to the current layout.
 
-A row's id gives its *home*, in a page of 512 rows of one layout, so most calls wait for memory only once. A row that a write upgrades, or that's inserted in a page of an older layout, is a *stray*: its own layout keeps it, and its home holds the address. The sweep upgrades a page at a time where its budget allows, and brings that page's strays home. A page with under a quarter of its rows at home is rebuilt, and keeps only addresses, which gives the memory back. It gets its homes again once half of its ids have rows of the current layout, so the sweep brings those strays home too. The rows of a mostly removed page stay strays (pages.stet, moves.stet, store.stet, homecoming.stet).
+A row's id gives its *home*, in a page of 512 rows of one layout, so most calls wait for memory only once. A row that a write upgrades, or that's inserted in a page of an older layout, is a *stray*: its own layout keeps it, and its home holds the address. The sweep upgrades a page at a time where its budget allows, and brings that page's strays home. A page with under a quarter of its rows at home is rebuilt, and keeps only addresses, which gives the memory back. It gets its homes again once half of its ids have rows of the current layout, so the sweep brings those strays home too. The rows of a mostly removed page stay strays, and so may some others in a table that has lost many rows (pages.stet, moves.stet, store.stet, homecoming.stet).
 
 A text that's stored apart is found by a *ticket* in its row. It's read without checking its UTF-8 again, it takes no room if it's empty, and rows with the same short text usually share one copy (texts.stet, slots.stet). Texts of over 64 bytes are packed by size in blocks of 4 MB, where the last one fills any gap (shelves.stet, block.stet).
 
