@@ -26,46 +26,42 @@
 16. A program that uses the package as README.md shows can be released.
 
 ## Other rules
-- There are no kinds but those in README.md, so no nulls or floats.
-- Removed and dropped values are hidden for good, but aren't wiped from memory.
-- Saved bytes show which ids have no row, how many versions there were, and the most fields that the
-  table had at once. They keep the default that a live field was added with, even if `set_default`
-  has replaced it and no row shows it.
-- A loaded table's old layouts have no room for dropped fields, and its texts have no unused room.
-  So it may be smaller than the original, and a later drop may leave its sweep less to free.
-- `load` takes time and memory in proportion to its bytes, whatever counts they claim. The memory
-  can be a few thousand times as much, since 512 rows with no fields save in 4 bytes.
-- `load` refuses a page that has a layout and under a quarter of its rows at home, unless it's the
-  last. `save` never writes one.
+### Fields and rows
+- Names are compared byte for byte, and any text is a name.
+- A new table is at version 1. Each add, drop or widen adds 1, and `set_default` adds nothing.
+- Widening a field to the kind that it has is refused, as narrowing is. Bools don't widen.
+- An insert that gives a field twice checks both values, and stores the last.
+
+### The sweep
 - The sweep takes the oldest layout first, and its rows in no particular order. A layout with no
-  rows waits its turn, and isn't merged away. It keeps its plan until then, so adding 4,000 fields
-  to a table that has a row takes 95 MB until it's swept.
-- A sweep's budget counts work and not time. The pauses that README.md gives are accepted.
-- That work is upgrades, retirements and freed texts. Tidying a page's 512 rows isn't counted, so a
-  sweep may also move a few rows for each that it upgrades, and one insert, write, removal or small
-  sweep may move a page's worth. That changes no stamp.
+  rows keeps its plan until its turn, so adding 4,000 fields to a table that has a row takes 95 MB
+  until it's swept.
+- Only the sweep retires layouts, except that a change to a table with no rows and no old layouts
+  keeps no layout behind, unless it drops a field that has had texts of over 64 bytes.
 - A dropped field's texts are freed when the sweep comes to the last layout with that field. Each
   text of over 64 bytes takes a unit of the budget, and so does the unused room of one. The shorter
   ones lie in a few blocks of memory, which go with the layout.
-- The room of a text of up to 64 bytes is reused only by its field's texts of about its size. It
-  isn't given back until the field is dropped, or the table is saved and loaded. A text that 65,535
-  rows have shared at once stays until then too.
-- The room of a longer text goes to others of about its size, and is given back 4 MB at a time.
-- Only the sweep retires layouts, except that a change to a table with no rows and no old layouts
-  keeps no layout behind, unless it drops a field that has had texts of over 64 bytes.
-- A new table is at version 1. Each add, drop or widen adds 1, and `set_default` adds nothing.
-- A declaration whose default doesn't fit the kind that's given with it is refused with
-  `does_not_fit`, whatever else is wrong with it.
-- Declaring a narrower kind, or one of another sort, is refused with `not_wider`, even with no rows,
-  or after a release is rolled back.
-- Widening a field to the kind that it has is refused, as narrowing is. Bools don't widen.
-- Names are compared byte for byte, and any text is a name.
-- An insert that gives a field twice stores the last value.
-- Row ids count up from 0 and aren't reused. A removed row keeps its room until under a quarter of
-  its page's rows are at home. It then takes 8 bytes, and under half a byte once the page is empty.
-- The room that a removed row keeps grows when the sweep upgrades its page.
-- A page that has given its room back takes it again once half of its ids have rows of the current
-  layout. Such pages take turns, one for every 128 strays that are upgraded. So a finished sweep may
-  leave strays in a table that has lost many rows. In a loaded table, no page is left waiting.
-- A table has at most 2^32 row ids and 2^32 - 1 versions, since each is stored in 32 bits. After
-  that, inserts or changes are refused.
+- The budget doesn't count tidying a page's 512 rows. So a sweep may also move a few rows for each
+  that it upgrades, and one insert, write, removal or small sweep may move a page's worth. That
+  changes no stamp.
+
+### Memory
+- Removed and dropped values aren't wiped from memory.
+- A removed row keeps its room, which grows when the sweep upgrades its page, until under a quarter
+  of that page's rows are at home. It then takes 8 bytes, and under half a byte once the page is
+  empty. The page takes its room again once half of its ids have rows of the current layout. Such
+  pages take turns, one for every 128 strays that are upgraded, so a finished sweep may leave strays
+  in a table that has lost many rows. In a loaded table, no page is left waiting.
+- A text's room is reused only by its field's texts of about its size. Over 64 bytes, it's given
+  back 4 MB at a time. Up to 64, it isn't given back until the field is dropped, or the table is
+  saved and loaded. A text that 65,535 rows have shared at once stays until then too.
+
+### Saving and loading
+- Saved bytes show which ids have no row, how many versions there were, and the most fields that the
+  table had at once.
+- A loaded table's old layouts have no room for dropped fields, and its texts have no unused room.
+  So it may be smaller than the original, and a later drop may leave its sweep less to free.
+- `load` takes memory in proportion to its bytes, as it does time, whatever counts they claim. For
+  that, it refuses a page that has a layout and under a quarter of its rows at home, unless it's the
+  last. `save` never writes one. The memory can still be a few thousand times the bytes, since 512
+  rows with no fields save in 4.

@@ -55,7 +55,7 @@ A call that's refused fails with a `Problem`, and changes nothing.
 
 Every call refuses another table's `Field` with `no_such_field`, even if both tables were given the same fields, and the two `Field`s aren't equal. A copy of a table accepts each `Field` that the original had then. After that they change apart, and each refuses a field that's added to the other. This rests on a random tag that `add_field` draws, so the odds of confusing two fields are at most 1 in 2^62, unless you provide a `Random` that repeats itself. Refusing a table's own dropped field doesn't rest on chance.
 
-A `RowId` is a plain number that counts up from 0, and a table can't tell where one came from. Use it only with its own table, since another will take it for its own row of that number.
+A `RowId` is a plain number that counts up from 0, and a table can't tell where one came from. Use it only with its own table, since another will take it for its own row of that number. Ids aren't reused. A table has at most 2^32 row ids and 2^32 - 1 versions, and after that it refuses inserts or changes.
 
 ## Saving and loading
 The package uses no files, so storing the bytes is your job, and so is keeping two writers apart. If two runs load the same file and each saves it, the second wipes out the first one's orders. So hold a lock from before the load until after the save. This example also needs `may edit orders.lock, orders.rows` below `limits` in your package.stet:
@@ -85,15 +85,15 @@ fn main() {
 ```
 
 Declare each of your fields at every start. A missing one is added, just as by `add_field`. One that's there keeps its `Field` and its place, and gets the kind and default that you give, even if `set_default` had changed its default. The version goes up by 1 if the field was added or widened. Fields that you don't declare are left alone.
-- The default has to fit the kind that's given with it, or the call is refused with `does_not_fit`.
+- The default has to fit the kind that's given with it, or the call is refused with `does_not_fit`, whatever else is wrong with it.
 - No row's value changes. A new default is for rows that are inserted from then on, and a row that's older than the field still shows the default that it was added with.
-- A narrower kind, or one of another sort, is refused with `not_wider`. So once a release has widened a field and saved the table, an earlier release's declaration of it is refused.
+- A narrower kind, or one of another sort, is refused with `not_wider`, even if the table has no rows. So once a release has widened a field and saved the table, an earlier release's declaration of it is refused.
 
 A table may be saved between any two calls, even partway through a sweep. The loaded one is a copy made at that moment, with the same fields, defaults, rows, stamps, layouts and next row id. So it accepts the `Field`s that the original had then. Loading upgrades no row.
 
 `save` needs memory for the table and its bytes together, and at most a quarter more. Nearly all of that extra is 8 bytes for each text that rows share, and `load` needs that too. So if pairs of rows share 15 million texts, a table of 485 MB that saves as 298 MB peaks at about 910 MB.
 
-The bytes hold no part of a removed row's values, an overwritten value or a dropped field, whether or not the sweep has run. They do hold each live field's tag, and the default that it was added with. They aren't encrypted or signed.
+The bytes hold no part of a removed row's values, an overwritten value or a dropped field, whether or not the sweep has run. They do hold each live field's tag, and the default that it was added with, even if `set_default` has replaced it and no row shows it. They aren't encrypted or signed.
 
 `load` fails with `damaged` if the bytes are empty, cut short, followed by more, changed in any one byte, or in a format that it doesn't know. Other accidental damage gets past their CRC-32 about once in 2^32. It may also refuse bytes that `save` could never have written, and even crafted ones take time in proportion to their size. Later releases will load what's saved today.
 
