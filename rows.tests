@@ -2,6 +2,7 @@ import random
 import ./ids { rows_per_page }
 import ./store { use_up_ids }
 import ./slots { long_count, stored_count }
+import ./tests/helpers { row_counts }
 
 type Shop { orders: Table, total: Field, coupon: Field, first: RowId, second: RowId }
 
@@ -17,10 +18,6 @@ fn shop() -> Shop {
 
 fn values(orders: Table, row: RowId) -> List<Value> {
   orders.fields().map(info => orders.get(row, info.field))
-}
-
-fn row_counts(orders: Table) -> List<(Int, Int)> {
-  orders.layouts().map(used => (used.version, Int(used.rows)))
 }
 
 test "a row has the values that it was given, and defaults for the rest" {

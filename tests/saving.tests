@@ -1,6 +1,7 @@
 // A saved table comes back as it was, and its bytes have nothing that was deleted.
 
 import rows { Field, FieldInfo, RowId, Swept, Table }
+import ./helpers { row_counts }
 
 type Shop { orders: Table, cents: Field, card: Field, tax: Field }
 
@@ -28,10 +29,6 @@ fn reload(orders: Table) -> Table { Table.load(orders.save()) }
 fn numbers(orders: Table, field: Field) -> List<Int> { ids.map(row => orders.get_int(row, field)) }
 
 fn stamps(orders: Table) -> List<Int?> { ids.map(row => orders.version_of(row)) }
-
-fn row_counts(orders: Table) -> List<(Int, Int)> {
-  orders.layouts().map(used => (used.version, Int(used.rows)))
-}
 
 test "a loaded table has the same fields, rows, stamps, layouts and next id" {
   Shop { orders, cents, tax, .. } = shop()
