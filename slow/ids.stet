@@ -2,15 +2,10 @@
 // `stet build slow/ids.stet -o tmp/ids && tmp/ids`.
 
 import rows { RowId, Table }
+import ../test/support/checks { verify }
 
 const id_count = 1 << 32
 const kept = 1000
-
-data Wrong { check: Text }
-
-fn verify(holds: Bool, check: Str) {
-  if not holds { fail Wrong { check } }
-}
 
 fn is_refused(edit orders: Table) -> Bool {
   _ = orders.insert([]) catch problem { return problem == :out_of_ids }

@@ -2,21 +2,14 @@
 // different texts is dropped. Freeing them all at once takes some 50 ms.
 
 import random
-import rows { RowId, Table }
+import rows { Field, RowId, Table }
+import ./support/pauses { check_pauses }
 
 const order_count = 5_000_000
-const budget = 1000
-
-// A sweep averages 0.02 ms, and the one that frees the largest block of memory takes 2 or 3 ms.
-const limit = 10ms
 
 type History = untouched | emptied | rewritten
 
-data TooSlow { note_size: Int, history: History, longest: Duration }
-
-// Returns the time of the slowest call, from the drop to the last sweep.
-fn longest_call(note_size: Int, history: History) -> Duration {
-  var orders = Table.new()
+fn fill(edit orders: Table, note_size: Int, history: History) -> Field {
   _ = orders.add_field("total", :int32, :int(0))
   note = orders.add_field("note", :text(500), :text(""))
   for id in 0..order_count { _ = orders.insert([(note, :text(id.zero_pad(note_size)))]) }
@@ -30,29 +23,16 @@ fn longest_call(note_size: Int, history: History) -> Duration {
     }
   }
 
-  var start = Clock.monotonic()
-  orders.drop_field(note)
-  var longest = Clock.monotonic() - start, is_done = false
-  while not is_done {
-    start = Clock.monotonic()
-    is_done = orders.sweep(budget).is_done
-    longest = max(longest, Clock.monotonic() - start)
-  }
-
-  longest
+  note
 }
 
 fn main() {
   // Texts of up to 64 bytes are stored in another way than longer ones.
   loads: [(Int, History)] = [(80, :untouched), (64, :untouched), (80, :emptied), (80, :rewritten)]
   for (note_size, history) in loads {
-    // A busy machine can hold up any one call, but not a call in each of this many runs.
-    var longest = longest_call(note_size, history)
-    for _ in 0..20 {
-      if longest > limit { longest = min(longest, longest_call(note_size, history)) }
-    }
-
-    Console.print("{history} notes of {note_size} bytes: the longest call took {longest}")
-    if longest > limit { fail TooSlow { note_size, history, longest } }
+    check_pauses(
+      "{history} notes of {note_size} bytes",
+      (edit orders) => fill(edit orders, note_size, history),
+    )
   }
 }

@@ -5,6 +5,7 @@ import cursor { put_length_prefixed }
 import leb128
 import random
 import rows { RowId, Table }
+import ./support/checks { verify }
 
 const rows_per_page = 512
 
@@ -71,28 +72,24 @@ fn Shape.bytes(self) -> List<u8> {
   out
 }
 
-data Wrong { check: Text, shape: Shape }
-
-fn Shape.verify(self, holds: Bool, check: Str) {
-  if not holds { fail Wrong { check, shape: self } }
-}
-
 // Bytes that aren't refused have to give the right table.
 fn Shape.time_load(self, saved: [u8]) -> Duration {
   start = Clock.monotonic()
   var loaded = Table.load(saved) catch :damaged { return Clock.monotonic() - start }
   taken = Clock.monotonic() - start
-  @verify(loaded.size == @pages * (@old_rows + @new_rows), "the number of rows")
-  @verify(@pages * @old_rows == 0 or loaded.version_of(RowId(0)) == 1, "the first row's stamp")
+  verify(loaded.size == @pages * (@old_rows + @new_rows), "the number of rows")
+  verify(@pages * @old_rows == 0 or loaded.version_of(RowId(0)) == 1, "the first row's stamp")
   for info in loaded.fields().first_items(10) {
-    loaded.scan(info.field, (_, value) => @verify(value == :text(""), "a row's text"))
+    loaded.scan(info.field, (_, value) => verify(value == :text(""), "a row's text"))
   }
 
-  @verify(Int(loaded.insert([])) == @pages * rows_per_page, "the next row id")
+  verify(Int(loaded.insert([])) == @pages * rows_per_page, "the next row id")
   taken
 }
 
 fn Shape.check(self, saved: [u8], limit: Duration) {
+  Console.print("{self}")
+
   // A busy machine can hold up any one call.
   var taken = @time_load(saved)
   for _ in 0..3 {
@@ -100,7 +97,7 @@ fn Shape.check(self, saved: [u8], limit: Duration) {
   }
 
   Console.print("{saved.size} bytes took {taken}")
-  @verify(taken <= limit, "the time")
+  verify(taken <= limit, "the time")
 }
 
 // Each count is either small or large, so any work that grows with the product of two will show.
@@ -128,7 +125,7 @@ fn main() {
     (Shape { ..empty, older: 1000, old_rows: 1 }, 2_222_290),
   ] {
     saved = shape.bytes()
-    shape.verify(saved.size == size, "the size")
+    verify(saved.size == size, "the size")
     shape.check(saved, 2s)
   }
 

@@ -1,12 +1,7 @@
 // Takes a table far in each direction: many rows, many versions, many fields and the widest texts.
 
 import rows { RowId, Table }
-
-data Wrong { check: Text }
-
-fn verify(holds: Bool, check: Str) {
-  if not holds { fail Wrong { check } }
-}
+import ./support/checks { Wrong, verify }
 
 // Checks a table, and the one that's loaded from it, each before and after it's swept.
 fn check_both(take orders: Table, check: fn(Table) fails Wrong | rows.Problem) {

@@ -4,14 +4,9 @@
 import random
 import rows { RowId, Table }
 import unix { Process }
+import ./checks { Wrong, verify }
 
 const mb = 1_000_000
-
-data Wrong { check: Text }
-
-fn verify(holds: Bool, check: Str) {
-  if not holds { fail Wrong { check } }
-}
 
 fn peak_memory() -> Int {
   :ok(_, _, peak) = Process.resource_usage() else fail Wrong { check: "the peak can be read" }

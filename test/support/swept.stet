@@ -4,15 +4,10 @@
 import io
 import random
 import rows { Field, RowId, Table }
+import ./checks { Wrong, verify }
 
 const order_count = 10_000_000
 const reads = 200_000
-
-data Wrong { check: Text }
-
-fn verify(holds: Bool, check: Str) {
-  if not holds { fail Wrong { check } }
-}
 
 fn total(orders: Table, field: Field) -> Int {
   var sum = 0
