@@ -536,7 +536,7 @@ inline fn Table.upgrade_and_write(edit self, id: u32, version: u32, field: Field
   claim keeps_values(old self, self, RowId(id), none) and keeps_values(old self, self, none, field)
   claim never panics except [out_of_room]
 
-  @store.upgrade(id, version, @schema, @templates.upgraded, edit @texts)
+  @store.upgrade(id, version, @schema, @templates.blank, edit @texts)
   proof they_suit(@templates, @schema, @store.current.plan.value, old @texts, @texts)
   @write_current(id, [(field, value)])
 }
@@ -599,7 +599,7 @@ pub fn Table.sweep(edit self, budget: Size) -> Swept {
   claim never panics except [out_of_room]
   claim terminates
 
-  swept = @store.sweep(budget, @schema, @templates.upgraded, edit @texts)
+  swept = @store.sweep(budget, @schema, @templates.blank, edit @texts)
   proof store.work_is_left(@store.view())
   swept
 }

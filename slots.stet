@@ -313,12 +313,14 @@ pub inline fn TextNumbers.find_or_give(edit self, ticket: Ticket, next: Size) ->
   numbers.find_or_give(index_in(ticket), next)
 }
 
-// The texts of a field that was dropped, which can only be freed.
-pub type Dropped { long: Abandoned, _rest: (Chunks, List<u16>, List<u8>, List<u16>, Free) }
+// The texts of a field that was dropped, which can only be freed. Nothing reads `_held_memory`.
+// It's here so that the sweep frees those large blocks, with their layout, and the drop stays
+// instant.
+pub type Dropped { long: Abandoned, _held_memory: (Chunks, List<u16>, List<u8>, List<u16>, Free) }
 
 pub fn Slots.into_dropped(take self) -> Dropped {
   Slots { chunks: short, holders, sizes, long, long_holders, free, .. } = take self
-  Dropped { long: long.abandon(), _rest: (short, holders, sizes, long_holders, free) }
+  Dropped { long: long.abandon(), _held_memory: (short, holders, sizes, long_holders, free) }
 }
 
 // This counts the long texts, and their unused places. The rest of the memory is in a few blocks.

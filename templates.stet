@@ -9,7 +9,7 @@ import ./texts { Texts, has_no_texts, keeps_defaults, keeps_others }
 
 pub type Templates {
   pub readonly inserted: List<u8>,  // This has today's defaults.
-  pub readonly upgraded: List<u8>,  // This has each field's first default.
+  pub readonly blank: List<u8>,  // This has each field's first default, for a row that's upgraded.
   ticketed: List<Field>,
   counted: List<u32>,  // In these columns, `inserted` has a ticket that isn't pinned.
 }
@@ -44,7 +44,7 @@ spec fn has_ticket_in(current: Plan, column: u32) -> Bool {
 
 spec fn Templates.fit(self, current: Plan) -> Bool {
   @inserted.size == current.row_size
-    and @upgraded.size == current.row_size
+    and @blank.size == current.row_size
     and have_own_columns(@ticketed)
     and (every field in @ticketed { current.has(field) })
     and (every column in @counted { has_ticket_in(current, column) })
@@ -52,7 +52,7 @@ spec fn Templates.fit(self, current: Plan) -> Bool {
 }
 
 spec fn Templates.cover(self, found: Definition, cell: Cell, stored: Texts) -> Bool {
-  cell.peek(@upgraded) == written_as(cell, found.first_default.value(), stored.first.ticket)
+  cell.peek(@blank) == written_as(cell, found.first_default.value(), stored.first.ticket)
     and cell.peek(@inserted) == written_as(cell, found.default.value(), stored.latest.ticket)
     and if cell.has_ticket() {
       (stored.latest == stored.first or @counted.has(cell.column))
@@ -80,7 +80,7 @@ pub proof fn they_suit(
   require made.suit(fields, current, before), keeps_defaults(before, after)
 
   claim made.suit(fields, current, after) and have_defaults(after, fields)
-  claim current.is_blank(made.upgraded, after) and made.inserted.size == current.row_size
+  claim current.is_blank(made.blank, after) and made.inserted.size == current.row_size
 }
 
 pub fn Templates.of(fields: Schema, current: Plan, texts: [Texts]) -> Templates {
@@ -88,8 +88,8 @@ pub fn Templates.of(fields: Schema, current: Plan, texts: [Texts]) -> Templates 
   claim result.suit(fields, current, texts)
   claim never panics
 
-  blank = List.filled(current.row_size, u8(0))
-  var made = Templates { inserted: blank, upgraded: blank, ticketed: [], counted: [] }
+  zeros = List.filled(current.row_size, u8(0))
+  var made = Templates { inserted: zeros, blank: zeros, ticketed: [], counted: [] }
   listed = fields.fields()
   for at, field in listed {
     invariant every each in made.ticketed {
@@ -129,14 +129,14 @@ inline fn Templates.add(edit self, current: Plan, field: Field, found: Definitio
 
   cell = current.cell_at(field.column)
   @put_default(current, cell, found.default.value(), stored, is_counted: false)
-  put(current, cell, edit @upgraded, found.first_default.value(), stored.first_default)
+  put(current, cell, edit @blank, found.first_default.value(), stored.first_default)
   if cell.has_ticket() { @ticketed.push(field) }
 }
 
 // They still cover each other column that they did.
 spec fn Templates.grow_to(self, after: Templates, current: Plan, column: u32) -> Bool {
   keeps_other_cells(current, column, @inserted, after.inserted)
-    and keeps_other_cells(current, column, @upgraded, after.upgraded)
+    and keeps_other_cells(current, column, @blank, after.blank)
     and @counted.is_prefix_of(after.counted)
     and @ticketed.is_prefix_of(after.ticketed)
 }
