@@ -128,9 +128,17 @@ inline fn Templates.add(edit self, current: Plan, field: Field, found: Definitio
   claim never panics
 
   cell = current.cell_at(field.column)
-  @put_default(current, cell, found.default.value(), stored, is_counted: false)
+  put(current, cell, edit @inserted, found.default.value(), stored.default)
   put(current, cell, edit @blank, found.first_default.value(), stored.first_default)
   if cell.has_ticket() { @ticketed.push(field) }
+
+  // The column can't be listed yet, and searching for it would make `of` take quadratic time.
+  if needs_counting(cell, stored) { @counted.push(cell.column) }
+}
+
+// A first default is pinned, so only the copies of a later one's ticket are counted.
+fn needs_counting(cell: Cell, stored: Texts) -> Bool {
+  cell.has_ticket() and stored.default != stored.first_default
 }
 
 // They still cover each other column that they did.
@@ -155,30 +163,6 @@ fn put(_current: Plan, cell: Cell, edit row: [u8], value: Value, ticket: Ticket)
   }
 }
 
-fn Templates.put_default(
-  edit self,
-  current: Plan,
-  cell: Cell,
-  default: Value,
-  stored: Texts,
-  is_counted: Bool,
-) {
-  proved require @fit(current)
-    and current.cells.get(cell.column) == some(some(cell))
-    and cell.kind.holds(default)
-  proved require is_counted == @counted.has(cell.column)
-  claim @counted == old @counted or @counted == old @counted + [cell.column]
-  claim @fit(current) and (old self).grow_to(self, current, cell.column)
-  claim cell.peek(@inserted) == written_as(cell, default, stored.latest.ticket)
-  claim not cell.has_ticket() or stored.latest == stored.first or @counted.has(cell.column)
-  claim never panics
-
-  put(current, cell, edit @inserted, default, stored.default)
-  if cell.has_ticket() and stored.default != stored.first_default and not is_counted {
-    @counted.push(cell.column)
-  }
-}
-
 // Follows a change to one field's default, which gave `_fields` from `_earlier`.
 pub fn Templates.set_default(
   edit self,
@@ -199,7 +183,9 @@ pub fn Templates.set_default(
   claim never panics except [out_of_room]
 
   if default is :text(text) { texts[column].set_default(text) }
-  @put_default(current, current.cell_at(column), default, texts[column], @counted.has(column))
+  cell = current.cell_at(column)
+  put(current, cell, edit @inserted, default, texts[column].default)
+  if needs_counting(cell, texts[column]) { @counted.push_unique(column) }
 }
 
 // Each field's default, by column.
