@@ -27,13 +27,11 @@ pub fn Numbering.of(holders: [u16]) -> Numbering {
   Numbering { groups, numbers: List.filled(total, no_number) }
 }
 
-// Returns a shared text's number. If it has none yet, it gets `next`, and this returns none.
-pub inline fn Numbering.find_or_give(edit self, place: Size, next: Size) -> Size? {
-  claim never panics
-
+// Finds where the number of the text in this place is kept, if that text is shared.
+pub fn Numbering.number_at(self, place: Size) -> edit Int? {
   group = try @groups.get(place / group_size)
   rank = try rank_of(group.shared, place % group_size)
-  find_or_give(edit @numbers[group.start + rank], next)
+  @numbers[group.start + rank]
 }
 
 // If a word has this bit, returns how many it has above it.
@@ -45,10 +43,4 @@ inline fn rank_of(word: u64, at: Size) -> Size? {
   if (word >> at) & 1 == 0 { return none }
   prove 0 < (word >> at).count_ones() <= word.count_ones() by bits
   (word >> at).count_ones() - 1
-}
-
-pub inline fn find_or_give(edit number: Int, next: Size) -> Size? {
-  earlier = Size.of(number)
-  if earlier is none { number = next }
-  earlier
 }

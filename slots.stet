@@ -306,11 +306,21 @@ pub fn TextNumbers.of(stored: Slots) -> TextNumbers {
   TextNumbers { short: Numbering.of(stored.holders), long: Numbering.of(stored.long_holders) }
 }
 
+// The empty text is always shared, but takes no place among the stored ones.
+fn TextNumbers.number_of(self, ticket: Ticket) -> edit Int? {
+  if ticket == empty_ticket { return @empty }
+  edit numbers = if size_in(ticket) > max_short { @long } else { @short }
+  numbers.number_at(index_in(ticket))
+}
+
 // Returns a shared text's number. If it has none yet, it gets `next`, and this returns none.
 pub inline fn TextNumbers.find_or_give(edit self, ticket: Ticket, next: Size) -> Size? {
-  if ticket == empty_ticket { return numbering.find_or_give(edit @empty, next) }
-  edit numbers = if size_in(ticket) > max_short { @long } else { @short }
-  numbers.find_or_give(index_in(ticket), next)
+  claim never panics
+
+  edit number = try @number_of(ticket)
+  earlier = Size.of(number)
+  if earlier is none { number = next }
+  earlier
 }
 
 // The texts of a field that was dropped, which can only be freed. Nothing reads `_held_memory`.

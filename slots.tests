@@ -88,3 +88,22 @@ test "texts are shared again after a long run of different ones" {
   for _ in 0..1000 { _ = stored.add("Zürich") }
   expect stored.holders.size < 3 * patience + 50
 }
+
+fn drawn_holders(edit rng: random.Rng, most: Int) -> List<u16> {
+  List.filled_by(1 + rng.below(200), _ => u16(rng.below(most)))
+}
+
+test "a shared text keeps the first number that it's given, and no other text has one" (seed: u64) {
+  var rng = random.new(seed), given = Map<Ticket, Size>()
+  most = each(2, 3, 100, 1 << 16)
+  (short, long) = (drawn_holders(edit rng, most), drawn_holders(edit rng, most))
+  var numbers = TextNumbers { short: Numbering.of(short), long: Numbering.of(long) }
+  var texts: List<(Ticket, u16)> = [(empty_ticket, pinned)]
+  for place, holders in short { texts.push((ticket_for(1, place), holders)) }
+  for place, holders in long { texts.push((ticket_for(long_mark, place), holders)) }
+  for next in 0..3 * 600 {
+    (ticket, holders) = texts[rng.below(texts.size)]
+    expect numbers.find_or_give(ticket, next) == given.get(ticket)
+    if holders > 1 and not given.has(ticket) { given[ticket] = next }
+  }
+}
