@@ -82,6 +82,9 @@ fn Steps.carry(edit self, from: Cell, to: Cell, _own: ProofOnly<Plan>, _current:
 
 // Writes the carried fields into the new row, which starts with every field's first default.
 pub inline fn Upgrade.apply(self, id: u32, old_row: [u8], edit new_row: [u8], edit texts: [Texts]) {
+  // The thorough tests call this with damaged bytes, and only a plain `require` tells them that no
+  // caller passes those. These two follow from the proved ones, which can't be run. So they need
+  // `old_size` and `Cell.has_whole_text`, which nothing else does.
   require old_row.size >= @old_size
   require @steps.widenings.all(widening => widening.from.has_whole_text(old_row))
 
