@@ -31,17 +31,7 @@ pub spec fn Value.datum(self) -> Datum {
   }
 }
 
-// The number of bytes that it takes to write out any value of this kind, with a text's length.
-pub fn Kind.width(self) -> Size {
-  match self {
-    :bool | :int8 => 1
-    :int16 => 2
-    :int32 => 4
-    :int64 => 8
-    :text(capacity) => 2 + Int(capacity)
-  }
-}
-
+// Says that a value is of this sort, and within its range or capacity.
 pub fn Kind.holds(self, value: Value) -> Bool {
   match value {
     :bool(_) => self is :bool
@@ -56,6 +46,7 @@ pub fn Kind.holds(self, value: Value) -> Bool {
   }
 }
 
+// Says that a field of this kind may be widened to another.
 pub fn Kind.widens_to(self, wider: Kind) -> Bool {
   // Widening never leaves a value without room.
   claim if result {
@@ -85,8 +76,13 @@ pub data Cell { offset: Offset, column: u32, kind: Kind }
 pub inline fn Cell.has_ticket(self) -> Bool { @kind is :text(capacity) and capacity > max_in_row }
 
 pub fn Cell.size(self) -> Offset {
-  :text(capacity) = @kind else return u32(@kind.width())
-  if @has_ticket() { ticket_size } else { 1 + u32(capacity) }
+  match @kind {
+    :bool | :int8 => 1
+    :int16 => 2
+    :int32 => 4
+    :int64 => 8
+    :text(capacity) => if @has_ticket() { ticket_size } else { 1 + u32(capacity) }
+  }
 }
 
 pub spec fn Cell.end(self) -> Int { @offset + @size() }
