@@ -2,10 +2,13 @@
 //
 // Each row is stamped with the version of the layout that it was written in, and is read through
 // that layout.
+//
+// This file has the public calls, apart from those in scan.stet, save.stet and load.stet. The terms
+// in their claims are defined in terms.stet, and their private helpers are in steps.stet.
 
 pub module
 
-part scan, save, load, proofs/rows
+part scan, save, load, terms, steps, proofs/rows
 
 import clock
 import cursor { Cursor }
@@ -38,6 +41,12 @@ pub type Problem = problem.Problem
 // Rows are numbered from 0 as they're inserted, and a number is never used again.
 pub type RowId = distinct u32
 
+// A field as `Table.fields` lists it, with the kind and the default that it has now.
+pub data FieldInfo { field: Field, name: Str, kind: Kind, default: Value }
+
+// A layout as `Table.layouts` lists it, with the number of rows that have its stamp.
+pub data LayoutUse { version: Int, rows: Size }
+
 pub type Table {
   schema: Schema,
   store: Store,
@@ -58,36 +67,6 @@ pub type Table {
   claim every pub method except [sweep] {
     if fails { identical(self, old self) }
   }
-
-// What `get` returns, or none if it's refused. The calls' claims are stated in terms of this.
-pub spec fn Table.value(self, row: RowId, field: Field) -> Datum? {
-  values = @store.view().values(u32(row), @texts)
-  if @schema.definition(field) is not none and field.column < values.size {
-    values[field.column]
-  } else {
-    none
-  }
-}
-
-// Every value is the same in both tables, unless it's in the row or the field that's left out.
-pub spec fn keeps_values(before: Table, after: Table, but_row: RowId?, but_field: Field?) -> Bool {
-  every row: RowId {
-    every field: Field {
-      row == but_row or field == but_field or after.value(row, field) == before.value(row, field)
-    }
-  }
-}
-
-// Every row has the stamp, the place and the bytes that it had.
-pub spec fn rewrites_no_row(before: Table, after: Table) -> Bool {
-  identical(after.store.pages, before.store.pages)
-    and every id: u32 { after.store.view().row(id) == before.store.view().row(id) }
-}
-
-// One row now has this stamp, or is gone, and every other row has the stamp that it had.
-pub spec fn stamps_only(before: Table, after: Table, row: RowId, stamp: u32?) -> Bool {
-  after.store.pages.stamps == before.store.pages.stamps.with_item_at(u32(row), stamp)
-}
 
 // Returns a table with no fields and no rows.
 pub fn Table.new() -> Table {
@@ -287,8 +266,6 @@ pub fn Table.field(self, name: Str) -> Field? {
   @schema.find(name)
 }
 
-pub data FieldInfo { field: Field, name: Str, kind: Kind, default: Value }
-
 // Lists the fields in the order that they were added.
 pub fn Table.fields(self) -> List<FieldInfo> {
   claim never panics
@@ -334,69 +311,6 @@ pub fn Table.insert(edit self, values: [(Field, Value)]) -> RowId fails Problem 
   RowId(id)
 }
 
-pub spec fn Table.has_field(self, field: Field) -> Bool { @schema.definition(field) is not none }
-
-// The table has this field, and the value fits it.
-pub spec fn Table.takes(self, field: Field, value: Value) -> Bool {
-  @schema.definition(field) is some(found) and found.kind.holds(value)
-}
-
-inline fn Table.check_fit(self, values: [(Field, Value)]) fails Problem {
-  claim succeeds == every pair in values { @takes(pair.0, pair.1) }
-  claim if succeeds { all_fit(@store.current.plan.value, values) }
-
-  for (field, value) in values {
-    if value is :text(text) { text.bytes.prefetch(0) }
-    definition = @schema.definition(field) else fail :no_such_field
-    if not definition.kind.holds(value) { fail :does_not_fit }
-  }
-}
-
-// Adds a row of defaults under the next id.
-inline fn Table.add_row(edit self, id: u32) {
-  proved require id == @store.pages.id_count
-  claim @store.view().values(id, @texts) == templates.defaults_of(@schema)
-  claim keeps_values(old self, self, RowId(id), none)
-    and stamps_only(old self, self, RowId(id), @schema.version)
-  claim @store.pages.id_count == id + 1
-  claim never panics
-
-  spec before = @store.view()
-  proof {
-    they_suit(@templates, @schema, @store.current.plan.value, @texts, @texts)
-    row_is_sound(@store, id)
-    pages.one_is_restamped(@store.pages.stamps, id, @schema.version)
-    prove are_whole(before.values(id, @texts))
-  }
-
-  @store.add_row(@templates.inserted)
-  @templates.count_copy(id, edit @texts, @schema, @store.current.plan)
-  @size += 1
-  proof {
-    they_suit(@templates, @schema, @store.current.plan.value, old @texts, @texts)
-    values_stay(before, @store.view(), old @texts, @texts)
-  }
-}
-
-// Writes values that fit, to a row of the current layout.
-inline fn Table.write_current(edit self, id: u32, values: [(Field, Value)]) {
-  spec before = (old @store).view()
-
-  proved require @store.pages.stamps[id] == @schema.version
-    and all_fit(@store.current.plan.value, values)
-  claim @store.view().values(id, @texts)
-    == writes.with_given(before.values(id, old @texts), values, values.size)
-  claim keeps_values(old self, self, RowId(id), none)
-    and @store.pages.stamps == old @store.pages.stamps
-  claim never panics except [out_of_room]
-
-  @store.write_all(id, values, edit @texts)
-  proof {
-    they_suit(@templates, @schema, @store.current.plan.value, old @texts, @texts)
-    values_stay(before, @store.view(), old @texts, @texts)
-  }
-}
-
 // Reads a value where it lies, in whichever layout the row has.
 pub inline fn Table.get(self, row: RowId, field: Field) -> Value fails Problem {
   claim fails == (@schema.definition(field) is none or not @has(row))
@@ -416,7 +330,7 @@ pub inline fn Table.get(self, row: RowId, field: Field) -> Value fails Problem {
   }
 }
 
-// These three are `get` for a caller who knows the field's kind.
+// Reads an integer of any size. A field of another kind is refused with `wrong_kind`.
 pub inline fn Table.get_int(self, row: RowId, field: Field) -> Int fails Problem {
   claim if succeeds {
     @value(row, field) == :int(result)
@@ -430,6 +344,7 @@ pub inline fn Table.get_int(self, row: RowId, field: Field) -> Int fails Problem
   number
 }
 
+// Reads a bool. A field of another kind is refused with `wrong_kind`.
 pub inline fn Table.get_bool(self, row: RowId, field: Field) -> Bool fails Problem {
   claim if succeeds {
     @value(row, field) == :bool(result)
@@ -443,6 +358,8 @@ pub inline fn Table.get_bool(self, row: RowId, field: Field) -> Bool fails Probl
   flag
 }
 
+// Reads a text, which is borrowed from the table. A field of another kind is refused with
+// `wrong_kind`.
 pub inline fn Table.get_text(self, row: RowId, field: Field) -> Str fails Problem {
   claim if succeeds {
     @value(row, field) == :text(result.bytes)
@@ -492,55 +409,6 @@ pub fn Table.set(edit self, row: RowId, field: Field, value: Value) fails Proble
   @upgrade_and_write(id, version, field, value)
 }
 
-// Says that a row's own layout has room for a value, or shows it as the field's first default.
-pub spec fn Table.can_show(self, row: RowId, field: Field, value: Value) -> Bool {
-  own = @store.view().row(u32(row)) else return false
-  match own.plan.carried(@store.current.plan.value, field.column) {
-    some(cell) => cell.kind.holds(value)
-    none => @value(row, field) == value.datum()
-  }
-}
-
-inline fn Table.write_in_place(
-  edit self,
-  id: u32,
-  target: Cell,
-  value: Value,
-  own: ProofOnly<Plan>,
-) {
-  spec before = (old @store).view()
-
-  proved require before.row(id)?.plan == own and target.kind.holds(value)
-  proved require own.carried(@store.current.plan.value, target.column) == target
-  claim @store.view().values(id, @texts)
-    == before.values(id, old @texts).with_item_at(target.column, value.datum())
-  claim keeps_values(old self, self, RowId(id), none)
-    and @store.pages.stamps == old @store.pages.stamps
-  claim never panics except [out_of_room]
-
-  prove are_whole(before.values(id, @texts))
-  write = CellWrite { own, current: proof_only(@store.current.plan.value), id, target, value }
-  @store.write(write, edit @texts)
-  proof {
-    they_suit(@templates, @schema, @store.current.plan.value, old @texts, @texts)
-    values_stay(before, @store.view(), old @texts, @texts)
-  }
-}
-
-inline fn Table.upgrade_and_write(edit self, id: u32, version: u32, field: Field, value: Value) {
-  proved require @store.pages.stamps[id] == version
-    and version < @schema.version
-    and @takes(field, value)
-  claim @value(RowId(id), field) == value.datum()
-    and stamps_only(old self, self, RowId(id), @schema.version)
-  claim keeps_values(old self, self, RowId(id), none) and keeps_values(old self, self, none, field)
-  claim never panics except [out_of_room]
-
-  @store.upgrade(id, version, @schema, @templates.blank, edit @texts)
-  proof they_suit(@templates, @schema, @store.current.plan.value, old @texts, @texts)
-  @write_current(id, [(field, value)])
-}
-
 // Removes a row, from whichever layout it has.
 pub fn Table.remove(edit self, row: RowId) fails Problem {
   claim succeeds == (old self).has(row)
@@ -565,6 +433,7 @@ pub fn Table.remove(edit self, row: RowId) fails Problem {
   @size -= 1
 }
 
+// Says whether a row was inserted, and hasn't been removed.
 pub fn Table.has(self, row: RowId) -> Bool {
   claim result == (@store.pages.stamps[u32(row)] is not none)
   claim never panics
@@ -604,11 +473,6 @@ pub fn Table.sweep(edit self, budget: Size) -> Swept {
   swept
 }
 
-// The rows to upgrade, the layouts to retire and the long texts to free.
-pub spec fn Table.work_left(self) -> Int {
-  @store.view().old_rows() + @store.older.size + @store.view().texts_to_free()
-}
-
 // The version that new rows are stamped with. Each change to the fields adds 1 to it.
 pub fn Table.version(self) -> Int {
   claim never panics
@@ -623,8 +487,6 @@ pub fn Table.version_of(self, row: RowId) -> Int? {
 
   Int(try @store.pages.stamp(u32(row)))
 }
-
-pub data LayoutUse { version: Int, rows: Size }
 
 // Lists the layouts that haven't been retired, oldest first.
 pub fn Table.layouts(self) -> List<LayoutUse> {
@@ -643,19 +505,3 @@ pub fn Table.layouts(self) -> List<LayoutUse> {
   layouts.push(use_of(@store.current))
   layouts
 }
-
-fn use_of(used: Layout) -> LayoutUse { LayoutUse { version: used.version, rows: used.size } }
-
-// The layouts' versions run without a gap up to the schema's, and each row's stamp is one of them.
-// So no stamp names a retired layout, or is later than the table's version.
-pub spec fn Table.is_valid(self) -> Bool {
-  oldest = @version() - @store.older.size
-  oldest > 0
-    and @version() == @schema.version
-    and (every at, each in @store.older.items() { each.version == oldest + at })
-    and every row: RowId {
-      if @version_of(row) is some(stamp) { oldest <= stamp <= @version() }
-    }
-}
-
-pub proof fn every_table_is_valid(table: Table) { claim table.is_valid() }
