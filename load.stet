@@ -29,13 +29,7 @@ fn read_table(edit input: Cursor) -> Table {
   if id_count > id_limit { fail Problem.damaged }
   loader.read_pages(edit input, id_count)
   Loader { store: stored, texts, size, .. } = take loader
-  Table {
-    templates: Templates.of(fields, stored.current.plan, texts),
-    schema: fields,
-    store: stored,
-    texts,
-    size,
-  }
+  Table.assemble(fields, stored, texts, size)
 }
 
 fn default_texts(fields: Schema) -> List<Texts> {

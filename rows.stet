@@ -74,14 +74,7 @@ pub fn Table.new() -> Table {
   claim never panics except [out_of_room]
 
   fields = Schema.new()
-  stored = Store.new(fields)
-  Table {
-    templates: Templates.of(fields, stored.current.plan, []),
-    schema: fields,
-    store: stored,
-    texts: [],
-    size: 0,
-  }
+  Table.assemble(fields, Store.new(fields), [], 0)
 }
 
 // Adds a field. The rows that are already there show this default until they're given a value.

@@ -23,15 +23,7 @@ test "a table that has used every id refuses an insert, and stores nothing of it
 
 test "a table that has used every version refuses just the declarations that need another" {
   fields = try Schema.of(0xffff_fffe, [])
-  stored = Store.new(fields)
-  var orders = Table {
-    templates: Templates.of(fields, stored.current.plan, []),
-    schema: fields,
-    store: stored,
-    texts: [],
-    size: 0,
-  }
-
+  var orders = Table.assemble(fields, Store.new(fields), [], 0)
   tax = orders.declare_field("tax", :int8, :int(19))
   before = orders.save()
   expect orders.declare_field(each("tax", "tip"), :int16, :int(21)) fails :out_of_versions

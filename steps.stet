@@ -2,6 +2,20 @@
 
 part of rows
 
+// Makes a table from parts that agree with each other.
+inline fn Table.assemble(
+  take fields: Schema,
+  take stored: Store,
+  take texts: List<Texts>,
+  size: Size,
+) -> Table {
+  proved require stored.current.plan.is_for(fields) and templates.have_defaults(texts, fields)
+  proved require stored.view().is_whole(texts) and size == stored.view().row_count()
+
+  made = Templates.of(fields, stored.current.plan, texts)
+  Table { schema: fields, store: stored, texts, templates: made, size }
+}
+
 inline fn Table.check_fit(self, values: [(Field, Value)]) fails Problem {
   claim succeeds == every pair in values { @takes(pair.0, pair.1) }
   claim if succeeds { all_fit(@store.current.plan.value, values) }
