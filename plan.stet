@@ -60,30 +60,54 @@ pub spec fn Plan.has_just(self, listed: [Field]) -> Bool {
     }
 }
 
-// Lays out the schema's fields with no padding, oldest first.
+// A plan that's being laid out. Each cell follows the one that was added before it, with no
+// padding.
+type Draft { cells: List<Cell?>, size: Offset = 0 }
+  claim are_laid_out(@cells, @size)
+
+inline fn Draft.new(columns: Size) -> Draft { Draft { cells: List<Cell?>.filled(columns, none) } }
+
+// Returns the new cell, or none if the row would be too large.
+inline fn Draft.add(edit self, column: u32, kind: Kind) -> Cell? {
+  proved require column < @cells.size
+  claim if result is some(cell) {
+    cell.column == column
+      and cell.kind == kind
+      and @cells == (old @cells).with_item_at(column, some(cell))
+  }
+
+  cell = Cell { offset: @size, column, kind }
+  @size = try @size.checked_add(cell.size())
+  @cells[column] = cell
+  cell
+}
+
+inline fn Draft.finish(take self, version: u32, origins: ProofOnly<List<Origin>>) -> Plan {
+  proved require origins.size == @cells.size and every each in origins { each.added_in <= version }
+
+  Draft { cells, size } = take self
+  Plan { version, row_size: max(size, min_row_size), cells, origins }
+}
+
+// Lays out the schema's fields, oldest first.
 pub fn Plan.of(fields: Schema) -> Plan {
   claim result.is_for(fields)
   claim never panics except [out_of_room]
 
-  var cells = List<Cell?>.filled(fields.columns.size, none), size: Offset = 0
+  var draft = Draft.new(fields.columns.size)
   listed = fields.fields()
-  for field in listed {
-    invariant cells.size == fields.columns.size and are_laid_out(cells, size)
-    invariant every column, entry in cells {
+  for at, field in listed {
+    invariant draft.cells.size == fields.columns.size
+    invariant every column, entry in draft.cells {
       entry is none or entry?.kind == fields.columns[column]?.kind
     }
 
-    cell = Cell { offset: size, column: field.column, kind: fields.listed(field).kind }
-    cells[field.column] = cell
-    size = size.checked_add(cell.size()) else out_of_room()
+    invariant every done in 0..at { draft.cells[listed[done].column] is not none }
+
+    if draft.add(field.column, fields.listed(field).kind) is none { out_of_room() }
   }
 
-  Plan {
-    version: fields.version,
-    row_size: max(size, min_row_size),
-    cells,
-    origins: proof_only(fields.columns.map(entry => origin_of(entry))),
-  }
+  draft.finish(fields.version, proof_only(fields.columns.map(entry => origin_of(entry))))
 }
 
 // Lays out an earlier version of this plan for a table that's being loaded, so with no room for the
@@ -94,29 +118,26 @@ pub fn Plan.earlier(self, version: u32, kinds: [Kind?], listed: [Field]) -> Plan
   claim if result is some(own) { own.version == version and own.precedes(self) }
   claim never panics
 
-  var cells = List<Cell?>.filled(kinds.size, none), size: Offset = 0
+  var draft = Draft.new(kinds.size)
   for at, field in listed {
-    invariant cells.size == kinds.size and are_laid_out(cells, size)
+    invariant draft.cells.size == kinds.size
     invariant every done in 0..at {
       column = listed[done].column
-      cells.get(column) is some(some(from)) and @cells[column] is some(to) and from.leads_to(to)
+      draft.cells.get(column) is some(some(from))
+        and @cells[column] is some(to)
+        and from.leads_to(to)
     }
 
     if field.added_in > version { break }
     some(some(kind)) = kinds.get(field.column) else return none
-    cell = Cell { offset: size, column: field.column, kind }
+    cell = try draft.add(field.column, kind)
     if not cell.leads_to(@cell_at(field.column)) { return none }
-    cells[field.column] = cell
-    size = try size.checked_add(cell.size())
   }
 
-  if cells.count(entry => entry is none) != kinds.count(kind => kind is none) { return none }
-  Plan {
-    version,
-    row_size: max(size, min_row_size),
-    cells,
-    origins: proof_only(kinds.map(_ => origin_of(none))),  // Proofs only read the current plan's.
-  }
+  if draft.cells.count(entry => entry is none) != kinds.count(kind => kind is none) { return none }
+
+  // Proofs only read the current plan's origins.
+  draft.finish(version, proof_only(kinds.map(_ => origin_of(none))))
 }
 
 // This is for a page that all of its rows have left. No version is 0.
