@@ -38,12 +38,9 @@ fn Store.start_page(edit self, version: u32) {
 
   spec before = @view()
   proof layout_is_sound(before, version)
-  age = Int(@current.version - version)
-  edit own = if age == 0 { @current } else { @older[@older.size - age] }
+  edit own = @layout_of(version)
   own.start_page(edit @pages)
-  spec after = before.edited(own, @current, @pages)
-  prove identical(@view(), after)
-  proof stays_sound(before, after, version, version)
+  proof edit_is_sound(before, own, @current, @pages)
 }
 
 // Says that a page has room for all of its rows, though too few are there for it to keep that.
@@ -72,12 +69,9 @@ pub inline fn Store.restore_row(edit self, version: u32, row: [u8]) {
   claim never panics
 
   proof layout_is_sound(before, version)
-  age = Int(@current.version - version)
-  edit own = if age == 0 { @current } else { @older[@older.size - age] }
+  edit own = @layout_of(version)
   own.add_row(row, edit @pages)
-  spec after = before.edited(own, @current, @pages)
-  prove identical(@view(), after)
-  proof stays_sound(before, after, version, version)
+  proof edit_is_sound(before, own, @current, @pages)
 }
 
 // Passes over ids whose rows were removed.

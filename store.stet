@@ -145,14 +145,23 @@ pub fn Store.start_layout(
   proof new_layout_is_sound(before, @view(), kept, _earlier, fields)
 }
 
+// Finds the layout of a version that hasn't been retired.
+fn Store.layout_of(self, version: u32) -> edit Layout {
+  if version == @current.version { @current } else { @older_layout(version) }
+}
+
+// This one leaves the current layout free, for a change that needs both.
+fn Store.older_layout(self, version: u32) -> edit Layout {
+  @older[@older.size - Int(@current.version - version)]
+}
+
 pub inline fn Store.layout(self, version: u32) -> read Layout {
   proved require @view().has(version)
   claim identical(result, @view().at(version)) and @view().is_sound_at(version)
   claim never panics
 
   proof layout_is_sound(@view(), version)
-  age = Int(@current.version - version)
-  if age == 0 { @current } else { @older[@older.size - age] }
+  @layout_of(version)
 }
 
 pub data Found { plan: read Plan, bytes: [u8] }
@@ -200,13 +209,9 @@ fn Store.write_stray(edit self, write: CellWrite, edit texts: [Texts]) {
 
   spec before = @view()
   proof stamp_is_sound(before, write.id)
-  version = @pages.address(write.id).version
-  age = Int(@current.version - version)
-  edit own = if age == 0 { @current } else { @older[@older.size - age] }
+  edit own = @layout_of(@pages.address(write.id).version)
   own.change_stray(write.id, write, @pages, edit texts)
-  spec after = before.edited(own, @current, @pages)
-  prove identical(@view(), after)
-  proof stray_was_written(before, after, write.id, version)
+  proof stray_was_written(before, own, @current, write.id)
 }
 
 pub spec fn View.allows(self, write: CellWrite, texts: [Texts]) -> Bool {
@@ -246,7 +251,7 @@ pub inline fn Store.write_all(edit self, id: u32, given: [(Field, Value)], edit 
     proof home_was_written(before, @view(), id)
   } else {
     @current.write_stray(id, given, @pages, edit texts)
-    proof stray_was_written(before, @view(), id, @current.version)
+    proof stray_was_written(before, @current, @current, id)
   }
 }
 
@@ -276,12 +281,9 @@ pub inline fn Store.remove(edit self, id: u32, version: u32) {
 
   spec before = @view()
   proof stamp_is_sound(before, id)
-  age = Int(@current.version - version)
-  edit own = if age == 0 { @current } else { @older[@older.size - age] }
+  edit own = @layout_of(version)
   own.remove_row(id, edit @pages)
-  spec after = before.edited(own, @current, @pages)
-  prove identical(@view(), after)
-  proof stays_sound(before, after, version, version)
+  proof edit_is_sound(before, own, @current, @pages)
   @rebuild_if_sparse(page_of(id))
 }
 
@@ -383,12 +385,9 @@ fn Store.vacate(edit self, number: u32, version: u32) {
 
   spec before = @view()
   proof layout_is_sound(before, version)
-  age = Int(@current.version - version)
-  edit own = if age == 0 { @current } else { @older[@older.size - age] }
+  edit own = @layout_of(version)
   own.vacate(number, edit @pages)
-  spec after = before.edited(own, @current, @pages)
-  prove identical(@view(), after)
-  proof stays_sound(before, after, version, version)
+  proof edit_is_sound(before, own, @current, @pages)
 }
 
 fn Store.give_up(edit self, number: u32, version: u32) {
@@ -398,12 +397,9 @@ fn Store.give_up(edit self, number: u32, version: u32) {
 
   spec before = @view()
   proof layout_is_sound(before, version)
-  age = Int(@current.version - version)
-  edit own = if age == 0 { @current } else { @older[@older.size - age] }
+  edit own = @layout_of(version)
   own.give_up(number, @address_plan, edit @pages)
-  spec after = before.edited(own, @current, @pages)
-  prove identical(@view(), after)
-  proof stays_sound(before, after, version, version)
+  proof edit_is_sound(before, own, @current, @pages)
 }
 
 fn Store.hand_over(edit self, number: u32, version: u32) {
@@ -418,11 +414,9 @@ fn Store.hand_over(edit self, number: u32, version: u32) {
   proof layout_is_sound(before, version)
   homes = Packed.zeros(@current.plan.row_size, rows_per_page)
   proof pages.vacant_page_has_no_rows(@pages, number, @current.version, homes.rows)
-  edit own = @older[@older.size - Int(@current.version - version)]
+  edit own = @older_layout(version)
   own.hand_over(number, homes, edit @current, edit @pages)
-  spec after = before.edited(own, @current, @pages)
-  prove identical(@view(), after)
-  proof stays_sound(before, after, version, @current.version)
+  proof move_is_sound(before, own, @current, @pages)
 }
 
 fn Store.take_back(edit self, number: u32) {

@@ -113,16 +113,10 @@ inline fn Store.upgrade_resident(
   claim residents_of(@pages.places, page_of(id)) == residents_of(old @pages.places, page_of(id)) - 1
   claim never panics except [out_of_room]
 
-  proof {
-    stamp_is_sound(before, id)
-    upgrade_can_start(before, version, fields, blank, texts)
-  }
-
-  edit own = @older[@older.size - Int(@current.version - version)]
+  proof upgrade_can_start(before, version, fields, blank, texts)
+  edit own = @older_layout(version)
   own.upgrade_resident(id, fields, blank, edit @current, edit @pages, edit texts)
-  spec after = before.edited(own, @current, @pages)
-  prove identical(@view(), after)
-  proof upgrade_keeps_values(before, after, version, old texts, texts, 1)
+  proof upgrade_keeps_values(before, own, @current, @pages, old texts, texts, 1)
 }
 
 inline fn Store.upgrade_stray(
@@ -141,21 +135,15 @@ inline fn Store.upgrade_stray(
   claim @pages.stamps == (old @pages.stamps).with_item_at(id, some(@current.version))
   claim never panics except [out_of_room]
 
-  proof {
-    stamp_is_sound(before, id)
-    upgrade_can_start(before, version, fields, blank, texts)
-  }
-
-  edit own = @older[@older.size - Int(@current.version - version)]
+  proof upgrade_can_start(before, version, fields, blank, texts)
+  edit own = @older_layout(version)
   if @pages.plan(page_of(id)).version == @current.version {
     own.upgrade_to_home(id, fields, blank, edit @current, edit @pages, edit texts)
   } else {
     own.upgrade_stray(id, fields, blank, edit @current, edit @pages, edit texts)
   }
 
-  spec after = before.edited(own, @current, @pages)
-  prove identical(@view(), after)
-  proof upgrade_keeps_values(before, after, version, old texts, texts, 1)
+  proof upgrade_keeps_values(before, own, @current, @pages, old texts, texts, 1)
 }
 
 // Upgrades all the residents of one of the oldest layout's pages, and brings home its strays that
@@ -169,10 +157,11 @@ fn Store.upgrade_page(
   edit texts: [Texts],
 ) {
   spec before = (old self).view()
+  spec count = residents_of(old @pages.places, number)
 
   proved require before.can_upgrade(fields, blank, texts) and @has_page(number, _version)
   proved require 0 < @older.size == @current.version - _version
-  claim before.upgrades_to(@view(), old texts, texts, residents_of(old @pages.places, number))
+  claim before.upgrades_to(@view(), old texts, texts, count)
   claim before.has_same_layouts(@view()) and @view().oldest_pages() < before.oldest_pages()
   claim never panics except [out_of_room]
 
@@ -183,20 +172,10 @@ fn Store.upgrade_page(
 
   edit own = @older[0]
   own.upgrade_page(number, fields, blank, edit @current, edit @pages, edit texts)
-  spec upgraded = before.edited(own, @current, @pages)
-  prove identical(@view(), upgraded)
-  proof {
-    upgrade_keeps_values(
-      before,
-      upgraded,
-      _version,
-      old texts,
-      texts,
-      residents_of(old @pages.places, number),
-    )
-    layout_is_sound(upgraded, _version)
-  }
+  proof upgrade_keeps_values(before, own, @current, @pages, old texts, texts, count)
 
+  spec upgraded = @view()
+  proof layout_is_sound(upgraded, _version)
   @bring_home(@current.strays_in(number, @pages), number)
   proof values_stay(upgraded, @view(), texts, texts)
 }
@@ -285,9 +264,7 @@ fn Store.free_texts(edit self, count: Size) {
   proof oldest_is_sound(before)
   edit own = @older[0]
   own.free_texts(count)
-  spec after = before.edited(own, @current, @pages)
-  prove identical(@view(), after)
-  proof stays_sound(before, after, before.older[0].version, before.older[0].version)
+  proof edit_is_sound(before, own, @current, @pages)
 }
 
 // A layout is retired only when no row uses it, and none of its texts would go with it uncounted.

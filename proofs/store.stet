@@ -104,6 +104,58 @@ proof fn stays_sound(before: View, after: View, first: u32, second: u32) {
   }
 }
 
+// The view after an edit to `own`, which may be the current layout.
+spec fn View.edited(self, own: Layout, current: Layout, all: Pages) -> View {
+  at = @older.size - (@current.version - own.version)
+  View {
+    current,
+    older: if 0 <= at < @older.size { @older.with_item_at(at, own) } else { @older },
+    all,
+  }
+}
+
+// An edit leaves a layout's dropped texts alone.
+spec fn keeps_dropped(was: Layout, now: Layout) -> Bool {
+  now.texts_to_free() == was.texts_to_free() and now.stored_texts() == was.stored_texts()
+}
+
+// One layout was edited, and each row that it still has is unchanged.
+proof fn edit_is_sound(before: View, own: Layout, current: Layout, all: Pages) {
+  spec (was, after) = (before.at(own.version), before.edited(own, current, all))
+
+  require before.is_sound(), before.has(own.version), own.plan.value == was.plan.value
+  require identical(
+    current,
+    if own.version == before.current.version { own } else { before.current },
+  )
+  require touches_only(before.all, all, own.version, own.version), was.becomes(before.all, own, all)
+  require own.is_ready_for(before.current.plan.value)
+
+  claim after.is_sound() and before.keeps_rows(after) and identical(after.at(own.version), own)
+  claim if keeps_dropped(was, own) { before.has_same_layouts(after) }
+
+  layout_is_sound(before, own.version)
+  stays_sound(before, after, own.version, own.version)
+}
+
+// Rows or pages went from an older layout to the current one.
+proof fn move_is_sound(before: View, own: Layout, current: Layout, all: Pages) {
+  spec (was, after) = (before.at(own.version), before.edited(own, current, all))
+
+  require before.is_sound(), before.has(own.version), own.version < before.current.version
+  require own.plan.value == was.plan.value, current.plan.value == before.current.plan.value
+  require touches_only(before.all, all, own.version, before.current.version),
+    keeps_dropped(was, own)
+  require was.becomes(before.all, own, all), before.current.becomes(before.all, current, all)
+  require own.is_ready_for(current.plan.value), current.is_ready_for(current.plan.value)
+
+  claim after.is_sound() and before.keeps_rows(after) and identical(after.at(own.version), own)
+  claim before.has_same_layouts(after)
+
+  layout_is_sound(before, own.version)
+  stays_sound(before, after, own.version, before.current.version)
+}
+
 // A row's values go by its own bytes and texts.
 pub proof fn values_stay(before: View, after: View, old_texts: [Texts], texts: [Texts]) {
   require after.current.plan.value == before.current.plan.value,
@@ -125,12 +177,11 @@ spec fn View.scene(self, version: u32, texts: [Texts]) -> Scene {
 }
 
 proof fn upgrade_can_start(view: View, version: u32, fields: Schema, blank: [u8], texts: [Texts]) {
-  require view.is_sound(),
-    view.can_upgrade(fields, blank, texts),
-    view.has(version),
-    version < view.current.version
+  require view.is_sound(), view.can_upgrade(fields, blank, texts), version < view.current.version
+  require view.has(version) or any id: u32 { view.all.stamps[id] == version }
 
-  claim view.scene(version, texts).can_upgrade(fields, blank)
+  claim view.has(version)
+    and view.scene(version, texts).can_upgrade(fields, blank)
     and view.at(version).version == version
 
   layout_is_sound(view, version)
@@ -143,20 +194,26 @@ proof fn upgrade_can_start(view: View, version: u32, fields: Schema, blank: [u8]
 
 proof fn upgrade_keeps_values(
   before: View,
-  after: View,
-  version: u32,
+  own: Layout,
+  current: Layout,
+  all: Pages,
   old_texts: [Texts],
   texts: [Texts],
   count: Int,
 ) {
-  require before.is_sound(), before.has(version), version < before.current.version
-  require before.differs_in(after, version, before.current.version)
-  require before.scene(version, old_texts).upgrades_to(after.scene(version, texts), count)
+  spec (was, after) = (before.at(own.version), before.edited(own, current, all))
+
+  require before.is_sound(), before.has(own.version), own.version < before.current.version
+  require own.plan.value == was.plan.value, current.plan.value == before.current.plan.value
+  require keeps_dropped(was, own)
+  require before.scene(own.version, old_texts)
+    .upgrades_to(Scene { own, current, all, texts }, count)
 
   claim after.is_sound() and before.upgrades_to(after, old_texts, texts, count)
+  claim before.has_same_layouts(after)
 
-  layout_is_sound(before, version)
-  stays_sound(before, after, version, before.current.version)
+  layout_is_sound(before, own.version)
+  move_is_sound(before, own, current, all)
   values_stay(before, after, old_texts, texts)
   prove every id: u32 { after.values(id, texts) == before.values(id, old_texts) }
 }
@@ -237,22 +294,23 @@ proof fn home_was_written(before: View, after: View, id: u32) {
   claim after.is_sound() and before.keeps_others(after, id)
 }
 
-proof fn stray_was_written(before: View, after: View, id: u32, version: u32) {
-  require before.is_sound(), before.all.stamps[id] == version, identical(after.all, before.all)
-  require before.differs_in(after, version, version), after.is_sound_at(version)
-  require before.at(version).keeps_other_rows(after.at(version), before.all, id)
+proof fn stray_was_written(before: View, own: Layout, current: Layout, id: u32) {
+  spec (was, after) = (before.at(own.version), before.edited(own, current, before.all))
 
-  claim after.is_sound() and before.keeps_others(after, id)
-}
-
-// The view after an edit to `own`, which may be the current layout.
-spec fn View.edited(self, own: Layout, current: Layout, all: Pages) -> View {
-  at = @older.size - (@current.version - own.version)
-  View {
+  require before.is_sound(), before.all.stamps[id] == own.version, own.plan.value == was.plan.value
+  require identical(
     current,
-    older: if 0 <= at < @older.size { @older.with_item_at(at, own) } else { @older },
-    all,
-  }
+    if own.version == before.current.version { own } else { before.current },
+  )
+  require own.agrees_with(before.all), own.is_ready_for(before.current.plan.value)
+  require was.keeps_other_rows(own, before.all, id)
+
+  claim after.is_sound()
+    and before.keeps_others(after, id)
+    and identical(after.at(own.version), own)
+
+  stamp_is_sound(before, id)
+  others_stay(before, after, own.version, own.version)
 }
 
 pub proof fn layouts_are_counted(view: View) {
