@@ -107,16 +107,16 @@ pub fn Layout.free_texts(edit self, count: Size) {
   if edit @dropped_texts is some(dropped) { dropped.free_last(count) }
 }
 
-// Adds a row under the next id.
+// Adds a row under the last page's next id.
 pub inline fn Layout.add_row(edit self, row: [u8], edit all: Pages) {
-  proved require @agrees_with(all) and row.size == @plan.row_size and all.id_count < id_limit
+  proved require @agrees_with(all) and row.size == @plan.row_size
+  proved require all.id_count < all.plans.size * rows_per_page
   claim (old self).becomes(old all, self, all) and touches_only(old all, all, @version, @version)
   claim all.id_count == old all.id_count + 1 and @bytes(all, u32(old all.id_count)) == row
   claim all.stamps == (old all.stamps).with_item_at(old all.id_count, some(@version))
   claim never panics
 
   id = u32(all.id_count)
-  if page_of(id) == all.count() { @start_page(edit all) }
   proof {
     pages.one_is_restamped(all.stamps, id, @version)
     page_has_its_plan(self, all, page_of(id))
@@ -132,7 +132,8 @@ pub inline fn Layout.add_row(edit self, row: [u8], edit all: Pages) {
   @size += 1
 }
 
-pub fn Layout.start_page(edit self, edit all: Pages) {
+// Adds a page at the end, and lists it as its own.
+pub fn Layout.add_own_page(edit self, edit all: Pages) {
   proved require @agrees_with(all) and all.id_count == all.plans.size * rows_per_page < id_limit
   claim @agrees_with(all) and touches_only_pages(old all, all, @version, @version)
   claim all.plans.size == old all.plans.size + 1
@@ -140,7 +141,7 @@ pub fn Layout.start_page(edit self, edit all: Pages) {
 
   number = u32(all.count())
   all.add_page(@plan)
-  @add_page(number, edit all)
+  @list_page(number, edit all)
 }
 
 pub inline fn Layout.remove_row(edit self, id: u32, edit all: Pages) {
@@ -209,7 +210,7 @@ pub inline fn Layout.write_stray(
 }
 
 // The next four functions each keep one of its lists in step with the pages.
-fn Layout.add_page(edit self, number: u32, edit all: Pages) {
+fn Layout.list_page(edit self, number: u32, edit all: Pages) {
   proved require all.plans.get(number) == @plan.value
   proved require lists_pages(@plan.value, @page_numbers, all.plans, all.ranks, number)
   claim lists_pages(@plan.value, @page_numbers, all.plans, all.ranks, none)
@@ -221,7 +222,7 @@ fn Layout.add_page(edit self, number: u32, edit all: Pages) {
   @page_numbers.push(number)
 }
 
-fn Layout.remove_page(edit self, number: u32, edit all: Pages) {
+fn Layout.unlist_page(edit self, number: u32, edit all: Pages) {
   proved require all.plans.get(number)?.version == @version
   proved require lists_pages(@plan.value, @page_numbers, all.plans, all.ranks, none)
   claim lists_pages(@plan.value, @page_numbers, all.plans, all.ranks, number)

@@ -128,34 +128,33 @@ fn Loader.read_pages(edit self, edit input: Cursor, id_count: Size) {
     invariant (old self).grows_to(self) and @store.pages.plans.size == number
     invariant @store.pages.id_count == min(number * rows_per_page, id_count)
 
-    @start_page(read_version(edit input, @store))
-    @read_runs(edit input, min((number + 1) * rows_per_page, id_count))
-
-    // A table rebuilds a sparse page before it starts the next, so `save` never writes one here.
-    // Its few bytes don't pay for the homes that were just made for it.
-    is_last = @store.pages.id_count == id_count
-    if not is_last and @store.has_sparse_homes(u32(number)) { fail Problem.damaged }
-    @finish_page(u32(number))
+    @read_page(edit input, u32(number), id_count)
   }
 }
 
-fn Loader.start_page(edit self, version: u32?) {
-  proved require @is_sound() and @store.can_start_page(version)
-  claim (old self).grows_to(self) and @store.pages.id_count == old @store.pages.id_count
-  claim @store.pages.plans.size == old @store.pages.plans.size + 1
-  claim never panics
+// `id_count` is the number of ids that the whole table has used.
+fn Loader.read_page(edit self, edit input: Cursor, number: u32, id_count: Size) {
+  proved require @is_sound() and @store.pages.plans.size == number
+  proved require @store.pages.id_count == number * rows_per_page < id_count <= id_limit
+  claim if succeeds {
+    (old self).grows_to(self)
+      and @store.pages.plans.size == number + 1
+      and @store.pages.id_count == min((number + 1) * rows_per_page, id_count)
+  }
 
-  @store.restore_page(version)
+  claim never panics except [out_of_room]
+
+  @store.start_page(read_version(edit input, @store))
   proof values_stay((old @store).view(), @store.view(), @texts, @texts)
-}
+  @read_runs(edit input, min((Int(number) + 1) * rows_per_page, id_count))
 
-fn Loader.finish_page(edit self, number: u32) {
-  proved require @is_sound() and number < @store.pages.plans.size
-  claim (old self).fills_page(self, old @store.pages.id_count)
-  claim never panics
-
+  // A table rebuilds a sparse page before it starts the next, so `save` never writes one here. Its
+  // few bytes don't pay for the homes that were just made for it.
+  is_last = @store.pages.id_count == id_count
+  if not is_last and @store.has_sparse_homes(number) { fail Problem.damaged }
+  spec filled = @store.view()
   @store.finish_page(number)
-  proof values_stay((old @store).view(), @store.view(), @texts, @texts)
+  proof values_stay(filled, @store.view(), @texts, @texts)
 }
 
 // Fills the last page, up to the id `end`.
@@ -216,7 +215,7 @@ inline fn Loader.read_row(edit self, edit input: Cursor, version: u32, edit row:
 
   own = @store.layout(version).plan.value
   read_cells(edit input, own, @listed, id, edit row, edit @texts, edit @shared, @store.current.plan)
-  @store.restore_row(version, row)
+  @store.add_row(version, row)
   @size += 1
   proof values_stay(before, @store.view(), old @texts, @texts)
 }

@@ -21,25 +21,17 @@ pub spec fn Store.can_start_page(self, version: u32?) -> Bool {
     and if version is some(own) { @view().has(own) }
 }
 
-// Starts the next page. With no version, it only has room for addresses.
-pub fn Store.restore_page(edit self, version: u32?) {
-  proved require @can_start_page(version)
+// Starts the next page, with homes in this version's layout. With none, it has only addresses.
+pub fn Store.start_page(edit self, owner: u32?) {
+  proved require @can_start_page(owner)
   claim (old self).view().tidies_to(@view()) and @pages.plans.size == old @pages.plans.size + 1
   claim never panics
 
-  if version is some(own) { return @start_page(own) }
-  @pages.add_page(@address_plan)
-}
-
-fn Store.start_page(edit self, version: u32) {
-  proved require @can_start_page(version)
-  claim (old self).view().tidies_to(@view()) and @pages.plans.size == old @pages.plans.size + 1
-  claim never panics
-
+  version = owner else return @pages.add_page(@address_plan)
   spec before = @view()
   proof layout_is_sound(before, version)
   edit own = @layout_of(version)
-  own.start_page(edit @pages)
+  own.add_own_page(edit @pages)
   proof edit_is_sound(before, own, @current, @pages)
 }
 
@@ -49,29 +41,6 @@ pub fn Store.has_sparse_homes(self, number: u32) -> Bool {
   claim never panics
 
   not @has_only_addresses(number) and @pages.residents(number) < min_residents
-}
-
-pub spec fn Store.has_row_size(self, version: u32, size: Int) -> Bool {
-  @view().has(version) and @view().at(version).plan.row_size == size
-}
-
-// Gives the last page's next id to a row of any layout.
-pub inline fn Store.restore_row(edit self, version: u32, row: [u8]) {
-  spec before = (old self).view()
-  spec next = old @pages.id_count
-
-  proved require next < @pages.plans.size * rows_per_page
-  proved require @has_row_size(version, row.size)
-  claim @view().row(u32(next)) == Row { plan: before.at(version).plan.value, bytes: row }
-  claim before.keeps_others(@view(), u32(next)) and @pages.id_count == next + 1
-  claim @pages.stamps == (old @pages.stamps).with_item_at(next, some(version))
-  claim @pages.plans.size == old @pages.plans.size and @has_row_size(version, row.size)
-  claim never panics
-
-  proof layout_is_sound(before, version)
-  edit own = @layout_of(version)
-  own.add_row(row, edit @pages)
-  proof edit_is_sound(before, own, @current, @pages)
 }
 
 // Passes over ids whose rows were removed.

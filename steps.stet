@@ -44,7 +44,8 @@ inline fn Table.add_row(edit self, id: u32) {
     prove are_whole(before.values(id, @texts))
   }
 
-  @store.add_row(@templates.inserted)
+  @store.make_room()
+  @store.add_row(@store.current.version, @templates.inserted)
   @templates.count_copy(id, edit @texts, @schema, @store.current.plan)
   @size += 1
   proof {

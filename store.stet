@@ -255,22 +255,27 @@ pub inline fn Store.write_all(edit self, id: u32, given: [(Field, Value)], edit 
   }
 }
 
-// Adds a row of the current layout, under the next id.
-pub inline fn Store.add_row(edit self, row: [u8]) {
+pub spec fn Store.has_row_size(self, version: u32, size: Int) -> Bool {
+  @view().has(version) and @view().at(version).plan.row_size == size
+}
+
+// Gives the last page's next id to a row of any layout. A new row has the current one.
+pub inline fn Store.add_row(edit self, version: u32, row: [u8]) {
+  spec before = (old self).view()
   spec next = old @pages.id_count
 
-  proved require row.size == @current.plan.row_size and next < id_limit
-  claim @view().row(u32(next)) == Row { plan: @current.plan.value, bytes: row }
-  claim (old self).view().keeps_others(@view(), u32(next)) and @pages.id_count == next + 1
-  claim @pages.stamps == (old @pages.stamps).with_item_at(next, some(@current.version))
+  proved require next < @pages.plans.size * rows_per_page
+  proved require @has_row_size(version, row.size)
+  claim @view().row(u32(next)) == Row { plan: before.at(version).plan.value, bytes: row }
+  claim before.keeps_others(@view(), u32(next)) and @pages.id_count == next + 1
+  claim @pages.stamps == (old @pages.stamps).with_item_at(next, some(version))
+  claim @pages.plans.size == old @pages.plans.size and @has_row_size(version, row.size)
   claim never panics
 
-  id = u32(@pages.id_count)
-  if slot_of(id) == 0 and id > 0 { @finish_page(page_of(id) - 1) }
-  spec before = @view()
-  proof layout_is_sound(before, @current.version)
-  @current.add_row(row, edit @pages)
-  proof stays_sound(before, @view(), @current.version, @current.version)
+  proof layout_is_sound(before, version)
+  edit own = @layout_of(version)
+  own.add_row(row, edit @pages)
+  proof edit_is_sound(before, own, @current, @pages)
 }
 
 pub inline fn Store.remove(edit self, id: u32, version: u32) {
@@ -292,10 +297,22 @@ spec fn View.tidies_to(self, after: View) -> Bool {
   @keeps_rows(after) and after.all.stamps == @all.stamps and @has_same_layouts(after)
 }
 
+// Before an insert, finishes the last page and starts another, if it has no ids left.
+pub inline fn Store.make_room(edit self) {
+  proved require @pages.id_count < id_limit
+  claim (old self).view().tidies_to(@view()) and @pages.id_count < @pages.plans.size * rows_per_page
+  claim never panics
+
+  number = page_of(u32(@pages.id_count))
+  if number < @pages.count() { return }
+  if number > 0 { @finish_page(number - 1) }
+  @start_page(@current.version)
+}
+
 // A page is tidied only once all of its ids have been used, so this is for when they just have.
 pub fn Store.finish_page(edit self, number: u32) {
   proved require number < @pages.plans.size
-  claim (old self).view().tidies_to(@view())
+  claim (old self).view().tidies_to(@view()) and @pages.plans.size == old @pages.plans.size
   claim never panics
 
   @rebuild_if_sparse(number)

@@ -31,13 +31,13 @@ test "restored rows keep their stamps, and a page keeps its layout only if it ha
   stored.restore_layout(try earlier(5, [none, :int32, :int64]))
   (old_row, new_row) = ([u8(5); 12], [u8(6); 12])
   residents = each(min_residents - 1, min_residents)
-  stored.restore_page(5)
-  stored.restore_row(6, new_row)
-  for _ in 0..residents { stored.restore_row(5, old_row) }
+  stored.start_page(5)
+  stored.add_row(6, new_row)
+  for _ in 0..residents { stored.add_row(5, old_row) }
   stored.skip_ids(rows_per_page - 1 - residents)
   stored.finish_page(0)
-  stored.restore_page(none)
-  stored.restore_row(5, old_row)
+  stored.start_page(none)
+  stored.add_row(5, old_row)
 
   expect stored.pages.plan(0).version == if residents == min_residents { 5 } else { 0 }
   expect stored.older[0].size == residents + 1 and stored.current.size == 1
