@@ -1,6 +1,6 @@
 // All of a table's rows, in the layouts that haven't been retired.
 
-part sweep, restore, proofs/store
+part page_life, sweep, proofs/store
 
 import ./cell { Datum, Value }
 import ./homecoming { Homecoming, min_returning }
@@ -16,11 +16,6 @@ import ./texts {
   Texts, has_no_texts, keeps_defaults, keeps_first_defaults, keeps_others, keeps_row,
 }
 import ./writes { CellWrite, RowWrite, all_fit, with_given }
-
-// A full page is rebuilt when it has fewer residents than this. That limits the memory in empty
-// homes, and the strays that a sweep has to look at for each row that it upgrades. `load` refuses a
-// page with fewer, so raising this would lock out tables that have been saved.
-const min_residents = rows_per_page / 4
 
 pub type Store {
   pub readonly current: Layout,
@@ -143,6 +138,20 @@ pub fn Store.start_layout(
   }
 
   proof new_layout_is_sound(before, @view(), kept, _earlier, fields)
+}
+
+// Adds the layout before the oldest, to a store that's being loaded and has no pages yet.
+pub fn Store.restore_layout(edit self, take own: Plan) {
+  proved require @pages.plans.is_empty() and own.precedes(@current.plan.value)
+  proved require 0 < own.version == @current.version - @older.size - 1
+  claim @older.size == old @older.size + 1
+  claim never panics
+
+  spec before = @view()
+  added = Layout.with_plan(own)
+  spec after = View { ..before, older: [added] + before.older }
+  proof earlier_layout_is_sound(before, after, added)
+  @older.push_front(added)
 }
 
 // Finds the layout of a version that hasn't been retired.
@@ -278,6 +287,15 @@ pub inline fn Store.add_row(edit self, version: u32, row: [u8]) {
   proof edit_is_sound(before, own, @current, @pages)
 }
 
+// Passes over ids whose rows were removed before the table was saved.
+pub fn Store.skip_ids(edit self, count: Size) {
+  proved require 0 < count <= @pages.plans.size * rows_per_page - @pages.id_count
+  claim (old self).view().tidies_to(@view()) and @pages.id_count == old @pages.id_count + count
+  claim never panics
+
+  @pages.skip_ids(count)
+}
+
 pub inline fn Store.remove(edit self, id: u32, version: u32) {
   proved require @pages.stamps[id] == version
   claim (old self).view().keeps_others(@view(), id)
@@ -290,176 +308,4 @@ pub inline fn Store.remove(edit self, id: u32, version: u32) {
   own.remove_row(id, edit @pages)
   proof edit_is_sound(before, own, @current, @pages)
   @rebuild_if_sparse(page_of(id))
-}
-
-// Rows have at most moved between their homes and the strays.
-spec fn View.tidies_to(self, after: View) -> Bool {
-  @keeps_rows(after) and after.all.stamps == @all.stamps and @has_same_layouts(after)
-}
-
-// Before an insert, finishes the last page and starts another, if it has no ids left.
-pub inline fn Store.make_room(edit self) {
-  proved require @pages.id_count < id_limit
-  claim (old self).view().tidies_to(@view()) and @pages.id_count < @pages.plans.size * rows_per_page
-  claim never panics
-
-  number = page_of(u32(@pages.id_count))
-  if number < @pages.count() { return }
-  if number > 0 { @finish_page(number - 1) }
-  @start_page(@current.version)
-}
-
-// A page is tidied only once all of its ids have been used, so this is for when they just have.
-pub fn Store.finish_page(edit self, number: u32) {
-  proved require number < @pages.plans.size
-  claim (old self).view().tidies_to(@view()) and @pages.plans.size == old @pages.plans.size
-  claim never panics
-
-  @rebuild_if_sparse(number)
-  @take_back_if_due(number)
-}
-
-inline fn Store.rebuild_if_sparse(edit self, number: u32) {
-  proved require number < @pages.plans.size
-  claim (old self).view().tidies_to(@view())
-  claim never panics
-
-  if @pages.residents(number) < min_residents and @pages.used_ids(number) == rows_per_page {
-    @rebuild(number)
-  }
-}
-
-// Turns a page's residents into strays. The page then takes the current layout if half of its ids
-// have that one, and otherwise keeps only addresses, for as long as it has any.
-fn Store.rebuild(edit self, number: u32) {
-  proved require number < @pages.plans.size and @pages.used_ids(number) == rows_per_page
-  claim (old self).view().tidies_to(@view())
-  claim never panics
-
-  version = @pages.plan(number).version
-  age = Int(@current.version - version)
-
-  // No layout has a page of addresses, or the last page of a table that was changed while empty.
-  if age > @older.size {
-    if version != @address_plan.version or not @pages.has_strays(number) { @shrink_unowned(number) }
-    return
-  }
-
-  @vacate(number, version)
-  proof layout_is_sound(@view(), version)
-  returning = @current.strays_in(number, @pages)
-  if age > 0 and returning.size >= min_returning {
-    @hand_over(number, version)
-    @bring_home(returning, number)
-  } else {
-    @give_up(number, version)
-    @homecoming.set_count(number, returning.size)
-  }
-}
-
-// A full page of addresses takes the current layout too, once half of its ids have that one.
-fn Store.take_back_if_due(edit self, number: u32) {
-  claim (old self).view().tidies_to(@view())
-  claim never panics
-
-  if @pages.used_ids(number) < rows_per_page or not @has_only_addresses(number) { return }
-  proof layout_is_sound(@view(), @current.version)
-  returning = @current.strays_in(number, @pages)
-  if returning.size >= min_returning {
-    @take_back(number)
-    @bring_home(returning, number)
-  } else {
-    @homecoming.set_count(number, returning.size)
-  }
-}
-
-inline fn Store.has_only_addresses(self, number: u32) -> Bool {
-  proved require number < @pages.plans.size
-
-  @pages.plan(number).version == @address_plan.version
-}
-
-spec fn Store.has_page(self, number: u32, version: u32) -> Bool {
-  @pages.plans.get(number)?.version == version and @view().has(version)
-}
-
-fn Store.shrink_unowned(edit self, number: u32) {
-  proved require number < @pages.plans.size and @pages.used_ids(number) == rows_per_page
-  proved require @pages.plans[number].version < @current.version - @older.size
-  claim (old self).view().tidies_to(@view())
-  claim never panics
-
-  spec (before, version) = (@view(), @pages.plans[number].version)
-  proof unowned_page_is_vacant(before, number)
-  @pages.keep_only_addresses(number, @address_plan)
-  proof stays_sound(before, @view(), version, version)
-}
-
-fn Store.vacate(edit self, number: u32, version: u32) {
-  proved require @has_page(number, version)
-  claim (old self).view().tidies_to(@view()) and residents_of(@pages.places, number) == 0
-  claim never panics
-
-  spec before = @view()
-  proof layout_is_sound(before, version)
-  edit own = @layout_of(version)
-  own.vacate(number, edit @pages)
-  proof edit_is_sound(before, own, @current, @pages)
-}
-
-fn Store.give_up(edit self, number: u32, version: u32) {
-  proved require @has_page(number, version) and @pages.is_vacant(number)
-  claim (old self).view().tidies_to(@view())
-  claim never panics
-
-  spec before = @view()
-  proof layout_is_sound(before, version)
-  edit own = @layout_of(version)
-  own.give_up(number, @address_plan, edit @pages)
-  proof edit_is_sound(before, own, @current, @pages)
-}
-
-fn Store.hand_over(edit self, number: u32, version: u32) {
-  proved require @has_page(number, version)
-    and version < @current.version
-    and @pages.is_vacant(number)
-  claim (old self).view().tidies_to(@view()) and @pages.places == old @pages.places
-  claim @pages.plans.get(number) == @current.plan.value
-  claim never panics
-
-  spec before = @view()
-  proof layout_is_sound(before, version)
-  homes = Packed.zeros(@current.plan.row_size, rows_per_page)
-  proof pages.vacant_page_has_no_rows(@pages, number, @current.version, homes.rows)
-  edit own = @older_layout(version)
-  own.hand_over(number, homes, edit @current, edit @pages)
-  proof move_is_sound(before, own, @current, @pages)
-}
-
-fn Store.take_back(edit self, number: u32) {
-  proved require @pages.plans.get(number)?.version == 0 and @pages.used_ids(number) == rows_per_page
-  claim (old self).view().tidies_to(@view()) and @pages.places == old @pages.places
-  claim @pages.plans.get(number) == @current.plan.value
-  claim never panics
-
-  spec before = @view()
-  proof {
-    layout_is_sound(before, @current.version)
-    unowned_page_is_vacant(before, number)
-  }
-
-  @current.take_back(number, edit @pages)
-  proof stays_sound(before, @view(), @current.version, @current.version)
-}
-
-fn Store.bring_home(edit self, returning: [u32], number: u32) {
-  proved require @pages.plans.get(number) == @current.plan.value
-  proved require @current.are_strays_in(returning, number, @pages)
-  claim (old self).view().tidies_to(@view())
-  claim never panics
-
-  spec before = @view()
-  proof layout_is_sound(before, @current.version)
-  @current.bring_home(returning, number, edit @pages)
-  proof stays_sound(before, @view(), @current.version, @current.version)
 }

@@ -86,16 +86,6 @@ pub fn Store.upgrade(
   }
 }
 
-// This is for when one of a page's strays has been upgraded.
-inline fn Store.tidy_after_stray(edit self, number: u32) {
-  proved require number < @pages.plans.size
-  claim (old self).view().tidies_to(@view())
-  claim never panics
-
-  if @has_only_addresses(number) { @homecoming.count_one(number) }
-  if @homecoming.next_page() is some(due) { @take_back_if_due(due) }
-}
-
 inline fn Store.upgrade_resident(
   edit self,
   id: u32,
