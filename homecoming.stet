@@ -1,5 +1,5 @@
-// Says when the current layout should take back a page that has only addresses. It doesn't hear of
-// removals, so its counts may be too high, and the caller checks each page that it names.
+// Says when a page that has only addresses may be due for the current layout. It doesn't hear of
+// removals, so its counts may be too high, and page_life.stet checks each page that it names.
 
 import ./ids { rows_per_page }
 

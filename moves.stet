@@ -1,4 +1,5 @@
 // How rows move: to the current layout, and between their homes and their layouts' strays.
+// Pages also change hands here, when page_life.stet or the sweep decides that they should.
 
 part of layout
 
@@ -169,11 +170,11 @@ pub fn Layout.upgrade_page(
 
   @prepare_upgrade(current.plan, fields)
   homes = @upgrade.apply_to_page(all, number, blank, edit texts)
-  @hand_over(number, homes, edit current, edit all)
+  @pass_page(number, homes, edit current, edit all)
 }
 
 // Gives one of its pages to the current layout. `homes` has the page's residents in that one.
-pub fn Layout.hand_over(
+pub fn Layout.pass_page(
   edit self,
   number: u32,
   take homes: Packed,
@@ -246,10 +247,10 @@ inline fn Layout.move_out(edit self, id: u32, edit all: Pages) {
   all.move_out(id, to)
 }
 
-// Gives up one of its pages that's full and has no residents.
-pub fn Layout.give_up(edit self, number: u32, address_plan: Frozen<Plan>, edit all: Pages) {
+// Leaves one of its pages with only addresses, and so with no layout.
+pub fn Layout.shrink_page(edit self, number: u32, address_plan: Frozen<Plan>, edit all: Pages) {
   proved require @agrees_with(all) and all.plans.get(number)?.version == @version
-  proved require all.is_vacant(number) and address_plan.version == 0
+  proved require all.is_vacant(number) and address_plan.is_for_addresses()
   claim (old self).only_moves(old all, self, all)
   claim never panics
 
@@ -257,14 +258,16 @@ pub fn Layout.give_up(edit self, number: u32, address_plan: Frozen<Plan>, edit a
   all.keep_only_addresses(number, address_plan)
 }
 
-// Takes a full page of addresses, and gives it an empty home for each id.
-pub fn Layout.take_back(edit self, number: u32, edit all: Pages) {
-  proved require @agrees_with(all) and all.is_vacant(number) and all.plans[number].version == 0
+// Makes a page of addresses its own, and gives it these empty homes.
+pub fn Layout.adopt_page(edit self, number: u32, take homes: Packed, edit all: Pages) {
+  proved require @agrees_with(all)
+    and all.is_vacant(number)
+    and all.plans[number].is_for_addresses()
+  proved require homes.row_size == @plan.row_size and homes.rows.size == rows_per_page
   claim (old self).only_moves(old all, self, all) and all.places == old all.places
   claim all.plans.get(number) == @plan.value
   claim never panics
 
-  homes = Packed.zeros(@plan.row_size, rows_per_page)
   proof pages.vacant_page_has_no_rows(all, number, @version, homes.rows)
   all.replace_page(number, @plan, homes)
   @list_page(number, edit all)

@@ -30,7 +30,7 @@ test "a page gives its memory back as its rows are removed" {
   var s = full_shop()
   for id in u32(1)..rows_per_page { s.orders.remove(RowId(id)) }
   check_totals(s)
-  expect store_of(s.orders).pages.plan(0).version == 0 and s.orders.version_of(s.first) == 3
+  expect store_of(s.orders).page_state(0) is :addresses and s.orders.version_of(s.first) == 3
   s.orders.remove(s.first)
   check_totals(s)
   expect store_of(s.orders).pages.homes(0).bytes.is_empty()

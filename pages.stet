@@ -1,7 +1,8 @@
 // Each row id has a home, which is found by arithmetic alone, so most calls wait for memory once.
 //
 // A page has the homes of consecutive ids, all in one layout. A row that isn't at home is a stray.
-// Its own layout keeps its bytes, and its home has their address.
+// Its own layout keeps its bytes, and its home has their address. page_life.stet says how a page
+// gains and loses its homes.
 
 part proofs/pages
 
@@ -80,7 +81,7 @@ spec fn have_heads(all: [Page], id_count: Int, plans: [Plan], ranks: [u32]) -> B
     plans.get(number) == page.plan.value
       and ranks.get(number) == page.rank
       and page.homes.row_size == page.plan.row_size
-      and (page.homes.rows.size == used or (page.plan.version == 0 and used == rows_per_page))
+      and (page.homes.rows.size == used or (page.plan.is_for_addresses() and used == rows_per_page))
   }
 }
 
@@ -196,7 +197,7 @@ pub inline fn Pages.home(self, id: u32) -> [u8] {
 
 // Returns all of a page's homes, whether or not their rows are there.
 pub fn Pages.homes(self, number: u32) -> read Packed {
-  proved require number < @plans.size and @plans[number].version > 0
+  proved require number < @plans.size and not @plans[number].is_for_addresses()
   claim result.row_size == @plans[number].row_size and result.rows.size == @used_ids(number)
   claim every id: u32 {
     if page_of(id) == number and @places[id] is :home(row) { result.rows.get(slot_of(id)) == row }
@@ -334,7 +335,8 @@ pub inline fn Pages.move_out(edit self, id: u32, address: Address) {
 // Puts a stray's bytes in its home.
 pub inline fn Pages.move_in(edit self, id: u32, row: [u8]) {
   proved require @places[id] is :stray(_)
-  proved require @plans[page_of(id)].version > 0 and row.size == @plans[page_of(id)].row_size
+  proved require not @plans[page_of(id)].is_for_addresses()
+    and row.size == @plans[page_of(id)].row_size
   claim @places == (old @places).with_item_at(id, :home(row))
   claim @stamps == (old @stamps).with_item_at(id, some(@plans[page_of(id)].version))
   claim never panics
@@ -420,7 +422,7 @@ pub fn Pages.strays_in(self, number: u32) -> List<u32> {
 pub fn Pages.replace_page(edit self, number: u32, take plan: Frozen<Plan>, take homes: Packed) {
   proved require number < @plans.size and homes.row_size == plan.row_size
   proved require homes.rows.size == @used_ids(number)
-    or (plan.version == 0
+    or (plan.is_for_addresses()
       and @used_ids(number) == rows_per_page
       and every id: u32 { page_of(id) != number or @places[id] is :nowhere })
   claim @plans == (old @plans).with_item_at(number, plan.value)
@@ -458,7 +460,7 @@ pub spec fn Pages.is_vacant(self, number: u32) -> Bool {
 
 // Shrinks a page to its addresses, or to nothing if it has none.
 pub fn Pages.keep_only_addresses(edit self, number: u32, address_plan: Frozen<Plan>) {
-  proved require @is_vacant(number) and address_plan.version == 0
+  proved require @is_vacant(number) and address_plan.is_for_addresses()
 
   prove every id in 0..id_limit {
     page_of(u32(id)) != number or @places[u32(id)] is not :home(_)

@@ -145,6 +145,8 @@ pub fn Plan.for_addresses() -> Plan {
   Plan { version: 0, row_size: min_row_size, cells: [], origins: proof_only([]) }
 }
 
+pub fn Plan.is_for_addresses(self) -> Bool { @version == 0 }
+
 // Says where these rows keep a field that the table has now, or returns none if they're older than
 // it. One comparison stands for the whole history since this version, however long that is.
 pub inline fn Plan.cell(self, field: Field) -> Cell? {

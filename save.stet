@@ -67,9 +67,8 @@ fn Table.put_page(
   claim out.size >= old out.size and shared.count <= out.size
   claim never panics
 
-  // A page that only has addresses has no layout, and nor has one whose layout was retired.
-  version = @store.pages.plan(number).version
-  @put_version(edit out, if @version() - version <= @store.older.size { version } else { none })
+  owner = if @store.page_state(number) is :owned(version) { some(version) } else { none }
+  @put_version(edit out, owner)
 
   var start = Int(number) * rows_per_page
   page_end = start + @store.pages.used_ids(number)

@@ -24,7 +24,7 @@ pub type Store {
   address_plan: Frozen<Plan>,
   homecoming: Homecoming = Homecoming.new(),
 }
-  claim @address_plan.version == 0
+  claim @address_plan.is_for_addresses()
   claim View { current: @current, older: @older.items(), all: @pages }.is_sound()
 
 // A Store as proofs see it, which may be partway through a change.

@@ -282,7 +282,7 @@ inline fn Widening.apply_to_page(
   spec rows_before = old new_rows.rows
   spec texts_before = old texts
 
-  proved require number < all.plans.size and all.plans[number].version > 0
+  proved require number < all.plans.size and not all.plans[number].is_for_addresses()
   proved require @ends_in(current) and is_text == @to.has_ticket()
   proved require new_rows.rows.size == all.used_ids(number)
   proved require every id: u32 {

@@ -72,7 +72,11 @@ spec fn touches_only_rows(before: Pages, after: Pages, first: u32, second: u32) 
 
 // A page of addresses belongs to no layout.
 spec fn owner(plans: [Plan], number: Int) -> u32? {
-  if 0 <= number < plans.size and plans[number].version > 0 { plans[number].version } else { none }
+  if 0 <= number < plans.size and not plans[number].is_for_addresses() {
+    plans[number].version
+  } else {
+    none
+  }
 }
 
 spec fn touches_only_pages(before: Pages, after: Pages, first: u32, second: u32) -> Bool {

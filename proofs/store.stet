@@ -33,16 +33,14 @@ pub proof fn row_is_sound(stored: Store, id: u32) {
 
 proof fn unowned_page_is_vacant(view: View, number: u32) {
   require view.is_sound(), number < view.all.plans.size
-  require not view.has(view.all.plans[number].version)
 
-  claim residents_of(view.all.places, number) == 0
-  claim every id: u32 { page_of(id) != number or view.all.places[id] is not :home(_) }
+  claim view.has(view.all.plans[number].version) or residents_of(view.all.places, number) == 0
 
-  // The two claims say the same.
   pages.page_is_vacant(view.all.places, number)
 
   // A resident would have the page's version as its stamp, and every stamp has a layout.
-  prove every id: u32 { page_of(id) != number or view.all.places[id] is not :home(_) }
+  prove view.has(view.all.plans[number].version)
+    or every id: u32 { page_of(id) != number or view.all.places[id] is not :home(_) }
 }
 
 // Only these two layouts differ, and only in where their rows are.
