@@ -154,7 +154,9 @@ pub fn Store.restore_layout(edit self, take own: Plan) {
   @older.push_front(added)
 }
 
-// Finds the layout of a version that hasn't been retired.
+// Finds the layout of a version that hasn't been retired. An edit to it has a lemma on each side,
+// to show that the store stays sound. A helper that took the edit as a closure couldn't hold those,
+// since it would have to prove the closure's requirements for any caller.
 fn Store.layout_of(self, version: u32) -> edit Layout {
   if version == @current.version { @current } else { @older_layout(version) }
 }
@@ -164,6 +166,7 @@ fn Store.older_layout(self, version: u32) -> edit Layout {
   @older[@older.size - Int(@current.version - version)]
 }
 
+// This is `layout_of` for readers, with the claims that a function which returns `edit` can't have.
 pub inline fn Store.layout(self, version: u32) -> read Layout {
   proved require @view().has(version)
   claim identical(result, @view().at(version)) and @view().is_sound_at(version)
