@@ -117,13 +117,8 @@ pub inline fn Layout.add_row(edit self, row: [u8], edit all: Pages) {
   claim never panics
 
   id = u32(all.id_count)
-  proof {
-    pages.one_is_restamped(all.stamps, id, @version)
-    page_has_its_plan(self, all, page_of(id))
-  }
-
+  proof pages.one_is_restamped(all.stamps, id, @version)
   if all.plan(page_of(id)).version == @version {
-    proof stray_list_stays(@version, @stray_ids, all.places, id, :home(row))
     all.add_resident(row)
   } else {
     all.add_stray(@add_stray(id, row, all.places))

@@ -125,7 +125,6 @@ fn Loader.read_pages(edit self, edit input: Cursor, id_count: Size) {
   claim never panics except [out_of_room]
 
   for number in 0..id_count.ceil_div(rows_per_page) {
-    invariant (old self).grows_to(self) and @store.pages.plans.size == number
     invariant @store.pages.id_count == min(number * rows_per_page, id_count)
 
     @read_page(edit input, u32(number), id_count)

@@ -123,6 +123,7 @@ fn Store.rebuild(edit self, number: u32) {
   claim (old self).view().tidies_to(@view())
   claim never panics
 
+  // Only a page that's owned can have residents to move out.
   proof unowned_page_is_vacant(@view(), number)
   match @page_state(number) {
     :owned(version) => {
@@ -139,7 +140,6 @@ fn Store.settle_if_addresses(edit self, number: u32) {
   claim never panics
 
   if @pages.used_ids(number) < rows_per_page or @page_state(number) is not :addresses { return }
-  proof unowned_page_is_vacant(@view(), number)
   @settle(number)
 }
 

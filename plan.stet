@@ -97,7 +97,6 @@ pub fn Plan.of(fields: Schema) -> Plan {
   var draft = Draft.new(fields.columns.size)
   listed = fields.fields()
   for at, field in listed {
-    invariant draft.cells.size == fields.columns.size
     invariant every column, entry in draft.cells {
       entry is none or entry?.kind == fields.columns[column]?.kind
     }
@@ -120,7 +119,6 @@ pub fn Plan.earlier(self, version: u32, kinds: [Kind?], listed: [Field]) -> Plan
 
   var draft = Draft.new(kinds.size)
   for at, field in listed {
-    invariant draft.cells.size == kinds.size
     invariant every done in 0..at {
       column = listed[done].column
       draft.cells.get(column) is some(some(from))

@@ -155,11 +155,7 @@ fn Store.upgrade_page(
   claim before.has_same_layouts(@view()) and @view().oldest_pages() < before.oldest_pages()
   claim never panics except [out_of_room]
 
-  proof {
-    upgrade_can_start(before, _version, fields, blank, texts)
-    layout.page_has_its_plan(before.at(_version), @pages, number)
-  }
-
+  proof upgrade_can_start(before, _version, fields, blank, texts)
   edit own = @older[0]
   own.upgrade_page(number, fields, blank, edit @current, edit @pages, edit texts)
   proof upgrade_keeps_values(before, own, @current, @pages, old texts, texts, count)

@@ -132,7 +132,6 @@ proof fn edit_is_sound(before: View, own: Layout, current: Layout, all: Pages) {
   claim after.is_sound() and before.keeps_rows(after) and identical(after.at(own.version), own)
   claim if keeps_dropped(was, own) { before.has_same_layouts(after) }
 
-  layout_is_sound(before, own.version)
   stays_sound(before, after, own.version, own.version)
 }
 
@@ -150,7 +149,6 @@ proof fn move_is_sound(before: View, own: Layout, current: Layout, all: Pages) {
   claim after.is_sound() and before.keeps_rows(after) and identical(after.at(own.version), own)
   claim before.has_same_layouts(after)
 
-  layout_is_sound(before, own.version)
   stays_sound(before, after, own.version, before.current.version)
 }
 
@@ -307,8 +305,8 @@ proof fn stray_was_written(before: View, own: Layout, current: Layout, id: u32) 
     and before.keeps_others(after, id)
     and identical(after.at(own.version), own)
 
-  stamp_is_sound(before, id)
-  others_stay(before, after, own.version, own.version)
+  stamp_is_sound(before, id)  // The row's stamp names a layout, which is the one that was edited.
+  others_stay(before, after, own.version, own.version)  // No page changed, so the rest still agree.
 }
 
 pub proof fn layouts_are_counted(view: View) {
