@@ -104,12 +104,12 @@ These hold for any table, new or loaded, and any arguments. None of them follows
 - **Declaring a field**, unless it's refused, gives it that name, kind and default, and keeps its `Field` if it had one. No row is rewritten, and no value or other field changes. The version goes up by 1 just when the field was added or widened. Declaring a field as it is always succeeds, and changes nothing.
 - **Rows that are older than a field** show the default that it was added with, until you write another value.
 - **A dropped field** is refused for good, and a later field of the same name shows none of its values.
-- **`field(name)`** finds the one field that has that name now, if there is one. No call reads or changes anything through any other `Field`. Each new one draws one of 2^62 tags, but that the draws differ is up to `Random`.
+- **`field(name)`** finds the one field that has that name now, if there is one. A table accepts just the `Field`s that it finds that way, and no call reads or changes anything through any other. Each new `Field` draws one of 2^62 tags, but that the draws differ is up to `Random`.
 - **After `insert` or `set`,** `get` returns the values that were given, and today's defaults for the rest of a new row. They and `remove` change no other value, and no other row's stamp.
 - **Upgrading** changes no value. `set` upgrades its row exactly when the row's own layout can't show the value, and a read can't change the table.
 - **Every row's stamp** names a layout that hasn't been retired. `layouts()` counts the rows that have each stamp, and `size` counts them all.
 - **A sweep** reports just the rows that it upgraded and the layouts that it retired. With `freed`, those add up to its budget, or less if it's done. It always returns, and sweeping on with a budget above 0 finishes the job.
-- **A text that's stored apart** stays while any row or default has it. When a drop leaves texts of over 64 bytes to the sweep, no sweep frees more of them than it reports, and they're all gone before their layout is retired.
+- **A text that's stored apart** stays while any row or default has it. After that, it's either given up at once or kept until its field is dropped. When a drop leaves texts of over 64 bytes to the sweep, no sweep frees more of them than it reports, and they're all gone before their layout is retired.
 - **A scan** that runs to its end visits every row once, and shows the value that `get` would return. This covers visitors that have no effects, and the ones in this project.
 - **`save`** always returns, and the only values that it reads from a row are ones that `get` would return.
 - **`load`** ends for any bytes, and either fails with `damaged` or gives a table that keeps these rules. It always refuses saved bytes that were cut short, followed by more, or changed in one byte.
@@ -122,7 +122,7 @@ These hold for any table, new or loaded, and any arguments. None of them follows
 - Saved bytes load at all, give back the table that was saved, and hold nothing that was removed, overwritten or dropped.
 - Each kind has the right range, each refusal gives the right `Problem`, and `fields()` lists the right fields.
 - Only a visitor that fails ends a scan early.
-- Time and memory are as this page and NOTES.md say. That includes a drop leaving its texts to the sweep, equal texts sharing their room, and unused room being reused or given back.
+- Time and memory are as this page and NOTES.md say. That includes a drop leaving its texts to the sweep, equal texts sharing their room, the tidying that a budget doesn't count, and unused room being reused or given back.
 
 ## Speed
 These times are for one core and ten million orders of 20 fields, in 100 layouts, and include making up the values. The table takes 834 MB, or 710 MB once it's loaded, and saves as 596 MB. A slower machine took up to four times as long, so try yours with `stet build bench/retail.stet -o tmp/retail && tmp/retail --reload`.
@@ -140,6 +140,8 @@ These times are for one core and ten million orders of 20 fields, in 100 layouts
 | Load it | 0.7 s |
 
 With a few fields, adding, dropping or widening one takes about 1 µs or less, however many rows there are. Saving and loading are slowest for texts that are stored apart: ten million rows of 20 such texts take about 3 s each way.
+
+The table is tuned for loads like that one. It does less well with tiny tables, a version for every row, short texts that are stored apart and never repeat, rows that are mostly removed soon after they're inserted, and sweeps with a budget of 1. Rows that writes have upgraded read at full speed once they're swept, but the allocator may keep some of the memory that they used, as in 186 MB against 144.
 
 A budget can't split the freeing or growing of one large block of memory. After a field with five million texts of 80 to 480 bytes is dropped, the longest sweep takes 2 to 5 ms. Widening a field with five million different texts to over 16 bytes gives pauses of 1 to 5 ms, and ten such fields together gave 13 to 43 ms.
 
